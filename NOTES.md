@@ -1,0 +1,19 @@
+# Notes
+
+## Open questions about the spec
+- **How does wear weaken a piece?** Wear is taken as the percentage of thickness lost at the thinnest place, and strength falls with the cross-section: 10% of wear leaves 81% of the rating. That is stricter than a linear rule.
+- **What weight is suspended?** Everything but the anchor, at its weight on deck, since a hard pull lifts the whole line off the bottom. There is no credit for buoyancy or for chain that rests on the seabed.
+- **What is a "short" assembly?** The one with the fewest pieces comes first. One with more pieces is offered only if its line is shorter.
+- **Which anchor holds?** The spec asks only that it be strong enough. The engineer also gives each site a least anchor weight, which may be 0.
+- **Does every connector fit every piece?** It's assumed so, since the spec records no sizes.
+- **May two voyages reserve one piece?** Yes, since the spec forbids it only on the same voyage. The first to deploy it gets it, and the other's mooring becomes unfit.
+
+## Rules that must always hold
+1. No mooring is offered, reserved or deployed unless every piece, including the anchor and each connector, has the required strength at its latest measured wear.
+2. A buoy is never given more to carry than its allowed load.
+3. A mooring reaches the bottom at high tide, and keeps the buoy within its circle at every tide.
+4. No piece is reserved for two moorings on the same voyage.
+5. A mooring that has stopped being safe is never shown as ready to deploy.
+6. The list runs from anchor to buoy, and no piece on it is weaker than the one that it names as the weakest.
+
+## Other rules
