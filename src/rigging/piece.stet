@@ -1,0 +1,41 @@
+// One piece of gear, and the strength that its wear leaves it.
+import json { Json }
+import sql { Row }
+import ./units { Force, Kilonewtons, Length, Wear, Weight }
+
+pub type Kind = anchor | connector | chain | rope
+pub Kind is Json
+pub Kind is Row
+
+pub data Piece is Json, Row {
+  id: Int,
+  tag: Text,
+  kind: Kind,
+  length_m: Length,
+  weight_kg: Weight,
+  rated_strength_kn: Force,  // when it was new
+  wear_percent: Wear,        // at its latest measurement
+}
+
+// Whether the piece bears `millinewtons`, with no rounding. Strength goes with the cross-section,
+// and so with the square of the thickness that's left.
+pub spec fn Piece.bears(self, millinewtons: Int) -> Bool {
+  thousandths_left = 1000 - @wear_percent.units
+  @rated_strength_kn.units * thousandths_left * thousandths_left >= millinewtons * 100
+}
+
+pub fn Piece.strength(self) -> Kilonewtons {
+  // It's rounded down, and by less than its last place.
+  claim @bears(result.units * 10_000) and not @bears((result.units + 1) * 10_000)
+  claim 0 <= result <= @rated_strength_kn
+
+  left = 1000 - @wear_percent.units
+  Kilonewtons.units(@rated_strength_kn.units * left * left / 1_000_000)
+}
+
+pub proof fn wear_never_adds_strength(before: Piece, after: Piece) {
+  require before.rated_strength_kn == after.rated_strength_kn
+  require before.wear_percent <= after.wear_percent
+
+  claim after.strength() <= before.strength()
+}

@@ -1,0 +1,43 @@
+// What an engineer enters for a site, and the limits that follow for its mooring.
+import json { Json }
+import sql { Row }
+import ./units { Force, Kilonewtons, Length, Metres, SafetyFactor, Weight }
+
+pub data Site is Json, Row {
+  low_tide_depth_m: Length,
+  high_tide_depth_m: Length,
+  swing_radius_m: Length,
+  design_load_kn: Force,  // the hardest pull that's expected
+  buoy_allowed_load_kg: Weight,
+  min_anchor_weight_kg: Weight,
+  safety_factor: SafetyFactor,
+  reach_margin_m: Length,  // the slack that's left at high tide
+} where low_tide_depth_m <= high_tide_depth_m, "low tide can't be deeper than high tide"
+
+pub fn Site.required_strength(self) -> Kilonewtons {
+  // It's rounded up, and by less than its last place.
+  claim 0 <= result.units * 100 - @design_load_kn.units * @safety_factor.units < 100
+
+  Kilonewtons.units((@design_load_kn.units * @safety_factor.units).ceil_div(100))
+}
+
+pub fn Site.min_length(self) -> Metres { @high_tide_depth_m + @reach_margin_m }
+
+// The longest line that keeps the buoy in its circle. The buoy strays farthest at low tide, with
+// the line pulled straight.
+pub fn Site.max_length(self) -> Metres {
+  spec limit = square(@swing_radius_m.units) + square(@low_tide_depth_m.units)
+  claim result >= 0 and square(result.units) <= limit < square(result.units + 1)
+
+  (radius, depth) = (@swing_radius_m.units, @low_tide_depth_m.units)
+  Metres.units((radius * radius + depth * depth).isqrt())
+}
+
+// How far from its anchor the buoy can stray on a line of this length, rounded up.
+pub fn Site.swing(self, length: Metres) -> Metres {
+  if length <= @low_tide_depth_m { return 0 }
+  depth = @low_tide_depth_m.units
+  Metres.units((length.units * length.units - depth * depth - 1).isqrt() + 1)
+}
+
+pub spec fn square(n: Int) -> Int { n * n }
