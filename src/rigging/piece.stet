@@ -7,6 +7,10 @@ pub type Kind = anchor | connector | chain | rope
 pub Kind is Json
 pub Kind is Row
 
+pub type Place = aboard | deployed | discarded
+pub Place is Json
+pub Place is Row
+
 pub data Piece is Json, Row {
   id: Int,
   tag: Text,
@@ -15,6 +19,7 @@ pub data Piece is Json, Row {
   weight_kg: Weight,
   rated_strength_kn: Force,  // when it was new
   wear_percent: Wear,        // at its latest measurement
+  place: Place,
 }
 
 // Whether the piece bears `millinewtons`, with no rounding. Strength goes with the cross-section,
@@ -24,13 +29,20 @@ pub spec fn Piece.bears(self, millinewtons: Int) -> Bool {
   @rated_strength_kn.units * thousandths_left * thousandths_left >= millinewtons * 100
 }
 
+// Decisions use this, so that rounding never changes one.
+pub fn Piece.strength_millinewtons(self) -> Int {
+  claim @bears(result) and not @bears(result + 1)
+
+  left = 1000 - @wear_percent.units
+  @rated_strength_kn.units * left * left / 100
+}
+
+// The strength that's shown, which is rounded down.
 pub fn Piece.strength(self) -> Kilonewtons {
-  // It's rounded down, and by less than its last place.
   claim @bears(result.units * 10_000) and not @bears((result.units + 1) * 10_000)
   claim 0 <= result <= @rated_strength_kn
 
-  left = 1000 - @wear_percent.units
-  Kilonewtons.units(@rated_strength_kn.units * left * left / 1_000_000)
+  Kilonewtons.units(@strength_millinewtons() / 10_000)
 }
 
 pub proof fn wear_never_adds_strength(before: Piece, after: Piece) {

@@ -5,7 +5,16 @@ import ./units { Length, Weight }
 
 // An unworn piece that's rated at 100 kN.
 pub fn new_piece(id: Int, kind: Kind, length_m: Length, weight_kg: Weight) -> Piece {
-  Piece { id, tag: "P{id}", kind, length_m, weight_kg, rated_strength_kn: 100, wear_percent: 0 }
+  Piece {
+    id,
+    tag: "P{id}",
+    kind,
+    length_m,
+    weight_kg,
+    rated_strength_kn: 100,
+    wear_percent: 0,
+    place: :aboard,
+  }
 }
 
 // It needs 81 kN, and a line of 35 m to 50 m.
@@ -20,4 +29,16 @@ pub fn shoal() -> Site {
     safety_factor: 3,
     reach_margin_m: 2,
   }
+}
+
+// A safe mooring for the shoal, with 40 m of line that weighs 216 kg.
+pub fn chain_and_rope() -> List<Piece> {
+  [
+    new_piece(1, :anchor, 1, 1000),
+    new_piece(2, :connector, 0.2, 2),
+    new_piece(3, :chain, 20, 200),
+    new_piece(4, :connector, 0.2, 2),
+    new_piece(5, :rope, 19.4, 10),
+    new_piece(6, :connector, 0.2, 2),
+  ]
 }

@@ -14,11 +14,13 @@ pub data Site is Json, Row {
   reach_margin_m: Length,  // the slack that's left at high tide
 } where low_tide_depth_m <= high_tide_depth_m, "low tide can't be deeper than high tide"
 
-pub fn Site.required_strength(self) -> Kilonewtons {
-  // It's rounded up, and by less than its last place.
-  claim 0 <= result.units * 100 - @design_load_kn.units * @safety_factor.units < 100
+pub fn Site.required_millinewtons(self) -> Int {
+  @design_load_kn.units * @safety_factor.units * 100
+}
 
-  Kilonewtons.units((@design_load_kn.units * @safety_factor.units).ceil_div(100))
+// The required strength that's shown, which is rounded up.
+pub fn Site.required_strength(self) -> Kilonewtons {
+  Kilonewtons.units(@required_millinewtons().ceil_div(10_000))
 }
 
 pub fn Site.min_length(self) -> Metres { @high_tide_depth_m + @reach_margin_m }

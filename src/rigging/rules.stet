@@ -1,0 +1,70 @@
+// What makes a mooring safe, in exact arithmetic. Only claims use this, and it shares no function
+// with the code that it judges. Pieces are listed from anchor to buoy.
+import ./piece { Piece }
+import ./site { Site, square }
+
+pub spec fn is_safe(site: Site, pieces: [Piece]) -> Bool {
+  is_rigged(pieces)
+    and has_no_repeats(pieces)
+    and (every piece in pieces { piece.place == :aboard and is_strong_enough(site, piece) })
+    and pieces[0].weight_kg >= site.min_anchor_weight_kg
+    and line_length(pieces) >= site.high_tide_depth_m.units + site.reach_margin_m.units
+    and square(line_length(pieces))
+      <= square(site.swing_radius_m.units) + square(site.low_tide_depth_m.units)
+    and line_weight(pieces) <= site.buoy_allowed_load_kg.units
+}
+
+// An anchor and then chain or rope, with a connector at each joint, including the one at the buoy.
+pub spec fn is_rigged(pieces: [Piece]) -> Bool {
+  pieces.size >= 4
+    and pieces.size % 2 == 0
+    and pieces[0].kind == :anchor
+    and every at in 1..pieces.size {
+      if at % 2 == 1 { pieces[at].kind == :connector } else { pieces[at].kind is :chain | :rope }
+    }
+}
+
+pub spec fn has_no_repeats(pieces: [Piece]) -> Bool {
+  every at in 0..pieces.size {
+    every below in 0..at { pieces[below].id != pieces[at].id }
+  }
+}
+
+pub spec fn is_strong_enough(site: Site, piece: Piece) -> Bool {
+  piece.bears(site.design_load_kn.units * site.safety_factor.units * 100)
+}
+
+// The line is everything above the anchor.
+pub spec fn line_length(pieces: [Piece]) -> Int {
+  pieces.sum(piece => if piece.kind == :anchor { 0 } else { piece.length_m.units })
+}
+
+pub spec fn line_weight(pieces: [Piece]) -> Int {
+  pieces.sum(piece => if piece.kind == :anchor { 0 } else { piece.weight_kg.units })
+}
+
+// ## The harms that these rules prevent
+
+pub proof fn nothing_parts(site: Site, pieces: [Piece], pull_millinewtons: Int) {
+  require is_safe(site, pieces), pull_millinewtons <= site.design_load_kn.units * 10_000
+
+  claim every piece in pieces { piece.bears(pull_millinewtons) }
+}
+
+// At any tide the buoy can float, and no spot that the line lets it reach is outside the circle.
+pub proof fn buoy_stays_on_station(site: Site, pieces: [Piece], depth_cm: Int, drift_cm: Int) {
+  require is_safe(site, pieces)
+  require site.low_tide_depth_m.units <= depth_cm <= site.high_tide_depth_m.units
+
+  claim line_length(pieces) >= depth_cm
+  claim if square(drift_cm) + square(depth_cm) <= square(line_length(pieces)) {
+    drift_cm <= site.swing_radius_m.units
+  }
+}
+
+// However many pieces lie on the bottom, the buoy can carry the rest.
+pub proof fn buoy_is_not_overloaded(site: Site, pieces: [Piece], on_bottom: Int) {
+  require is_safe(site, pieces), 1 <= on_bottom <= pieces.size
+
+  claim pieces[on_bottom..].sum(piece => piece.weight_kg.units) <= site.buoy_allowed_load_kg.units
+}
