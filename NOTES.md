@@ -17,3 +17,7 @@
 6. The list runs from anchor to buoy, and no piece on it is weaker than the one that it names as the weakest.
 
 ## Other rules
+- Pieces are used whole, and are never cut. An anchor's own length doesn't count toward the reach.
+- The search takes the lightest anchor that will do, and puts chain below rope. Of equally short lines it takes the lightest.
+- Of equally weak pieces, the one nearest the anchor is named.
+- Strength and swing are compared exactly. When they're shown, a piece's strength is rounded down, and the required strength and the swing are rounded up.

@@ -1,0 +1,77 @@
+// Finds short assemblies for a site. selection.stet proposes them, and assembly.stet decides.
+import ./assembly { SafeAssembly }
+import ./piece { Kind, Piece }
+import ./selection { Bounds, Budget, OverBudget, Pool }
+import ./site { Site }
+
+// An alternative may have this many more lengths of chain or rope than the first assembly.
+const max_extra_lines = 2
+
+// This is a few seconds of work.
+const default_max_steps = 100_000_000
+
+pub data Found {
+  // The first has the fewest pieces, and each of the others has more pieces and a shorter line.
+  assemblies: List<SafeAssembly>,
+
+  // It's false if the search gave up, so that it may have missed some.
+  is_exhaustive: Bool,
+}
+
+pub fn find(site: Site, stock: [Piece], max_steps: Int = default_max_steps) -> Found {
+  claim every found in result.assemblies { found.site == site }
+
+  usable = stock.filter(piece => assembly.piece_problem(site, piece) is none)
+  var assemblies = List<SafeAssembly>()
+  anchor = lightest_anchor(site, usable) else return Found { assemblies, is_exhaustive: true }
+  lines = Pool(usable.filter(piece => piece.kind is :chain | :rope))
+  connectors = Pool(of_kind(usable, :connector))
+
+  var budget = Budget { steps_left: max_steps }
+  var goal = Bounds {
+    min_length: site.min_length(),
+    max_length: site.max_length(),
+    max_weight: site.buoy_allowed_load_kg,
+  }
+
+  var count = 1, max_count = min(lines.size(), connectors.size() - 1)
+  while count <= max_count and goal.min_length <= goal.max_length {
+    chosen = selection.shortest(lines, connectors, count, goal, edit budget) catch OverBudget(_) {
+      return Found { assemblies, is_exhaustive: false }
+    }
+
+    if chosen is some(ids) {
+      rigged = rig(anchor, usable.filter(piece => ids.has(piece.id)))
+      assemblies.push(assembly.approve(site, rigged) catch _ { panic("a selection is unsafe") })
+      goal.max_length = assembly.length(rigged) - 0.01
+      max_count = min(max_count, count + max_extra_lines)
+    }
+
+    count += 1
+  }
+
+  Found { assemblies, is_exhaustive: true }
+}
+
+// Heavier anchors are kept for the sites that need them.
+fn lightest_anchor(site: Site, usable: [Piece]) -> Piece? {
+  of_kind(usable, :anchor)
+    .filter(anchor => anchor.weight_kg >= site.min_anchor_weight_kg)
+    .min_by(anchor => anchor.weight_kg)
+}
+
+// Puts the pieces in order. Chain goes below rope, which would chafe on the bottom.
+fn rig(anchor: Piece, others: [Piece]) -> List<Piece> {
+  connectors = of_kind(others, :connector)
+  var rigged = List<Piece>()
+  for at, piece in [anchor] + of_kind(others, :chain) + of_kind(others, :rope) {
+    rigged.push(piece)
+    rigged.push(connectors[at])
+  }
+
+  rigged
+}
+
+fn of_kind(pieces: [Piece], kind: Kind) -> List<Piece> {
+  pieces.filter(piece => piece.kind == kind)
+}
