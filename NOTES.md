@@ -21,3 +21,5 @@
 - The search takes the lightest anchor that will do, and puts chain below rope. Of equally short lines it takes the lightest.
 - Of equally weak pieces, the one nearest the anchor is named.
 - Strength and swing are compared exactly. When they're shown, a piece's strength is rounded down, and the required strength and the swing are rounded up.
+- The latest measurement is the one with the latest `measured_at`, and on a tie the one entered last. It counts even if it shows less wear, so that a mistake can be corrected. A time in the future is refused.
+- No two pieces aboard have the same tag. To correct any figure but wear, discard the piece and record it again.

@@ -62,3 +62,13 @@ pub Voyages is row_ids.Table {
 }
 
 pub fn voyages(_: Crew) -> sql.Writable<Voyages, sql.Everyone> { Voyages.rows() }
+
+pub type Pieces {}
+Pieces is tables.Shared { name = "piece" }
+
+pub fn pieces(_: Crew) -> sql.Writable<Pieces, sql.Everyone> { Pieces.rows() }
+
+pub type Measurements {}
+Measurements is tables.Shared { name = "measurement" }
+
+pub fn measurements(_: Crew) -> sql.Writable<Measurements, sql.Everyone> { Measurements.rows() }

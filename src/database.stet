@@ -24,5 +24,26 @@ pub Migrations is db.Schema {
         """,
     ),
     db.step("create_voyage", "create table voyage (id bigserial primary key, name text not null)"),
+    db.step(
+      "create_piece",
+      """
+        create table piece (
+          id bigserial primary key,
+          tag text not null,
+          kind text not null,
+          length_m numeric(8, 2) not null,
+          weight_kg numeric(9, 2) not null,
+          rated_strength_kn numeric(9, 2) not null,
+          place text not null default 'aboard');
+        create unique index tag_once_aboard on piece (tag) where place = 'aboard';
+        create index piece_by_place on piece (place, id);
+        create table measurement (
+          id bigserial primary key,
+          piece_id bigint not null references piece,
+          wear_percent numeric(4, 1) not null,
+          measured_at timestamptz not null);
+        create index measurement_by_piece on measurement (piece_id, measured_at, id)
+        """,
+    ),
   ]
 }

@@ -11,11 +11,13 @@ import server/http
 import ./access { Role }
 import ./accounts
 import ./database
+import ./stock
 import ./voyages
 
 fn add_routes(edit router: http.Router<Text>) {
   accounts.add_routes(edit router)
   voyages.add_routes(edit router)
+  stock.add_routes(edit router)
   router.health("/healthz", () => true)
 }
 

@@ -51,3 +51,77 @@ test "the whole crew sees a voyage" {
     expect listed.int_at("items.0.id") == id and listed.text_at("items.0.name") == "Spring round"
   })
 }
+
+// ## Stock
+
+fn piece_body(tag: Str, kind: Str, length_m: Str, weight_kg: Str, wear_percent: Str = "0") -> Text {
+  """
+    \{"tag":"{tag}","kind":"{kind}","length_m":{length_m},"weight_kg":{weight_kg},
+    "rated_strength_kn":100,"wear_percent":{wear_percent}}
+    """
+}
+
+fn add_piece(client: TestClient, tag: Str, kind: Str, length_m: Str, weight_kg: Str) -> Int {
+  client.post("/pieces", piece_body(tag, kind, length_m, weight_kg)).int_at("id")
+}
+
+fn measure(client: TestClient, piece_id: Int, wear_percent: Int, at: Str? = none) -> Reply {
+  var body = json.object().int("wear_percent", wear_percent)
+  if at is some(time) { body = body.text("measured_at", time) }
+  client.post("/pieces/{piece_id}/measurements", body.finish())
+}
+
+// The clock starts on 2027-03-01, just after 09:00.
+test "the latest measurement counts, whenever it was entered" {
+  with_server(() => {
+    ann = add_account("ann", "deckhand")
+    id = add_piece(ann, "C1", "chain", "27.5", "300")
+    wait(3h)
+    expect measure(ann, id, 20, "2027-03-01T11:00:00Z").json_at("strength_kn") == "64.00"
+    expect measure(ann, id, 5, "2027-03-01T10:00:00Z").json_at("strength_kn") == "64.00"
+
+    // A second reading for the same moment corrects the first.
+    expect measure(ann, id, 10, "2027-03-01T11:00:00Z").json_at("strength_kn") == "81.00"
+    expect measure(ann, id, 0, "2072-03-01T11:00:00Z").status() == 400
+    expect measure(ann, id, 50).status() == 201
+    expect ann.get("/pieces/{id}").json_at("strength_kn") == "25.00"
+
+    history = ann.get("/pieces/{id}/measurements")
+    expect history.int_at("items.size") == 5 and history.json_at("items.0.wear_percent") == "50.0"
+    expect measure(ann, 99, 5).status() == 404
+      and ann.get("/pieces/99/measurements").status() == 404
+  })
+}
+
+test "a piece with an impossible figure is refused" {
+  with_server(() => {
+    for body in [
+      piece_body("", "chain", "10", "100"),
+      piece_body("C1", "wire", "10", "100"),
+      piece_body("C1", "chain", "0", "100"),
+      piece_body("C1", "anchor", "-1", "100"),
+      piece_body("C1", "chain", "10.001", "100"),
+      piece_body("C1", "chain", "1e30", "100"),
+      piece_body("C1", "chain", "10", "0"),
+      piece_body("C1", "chain", "10", "100", "100.1"),
+      piece_body("C1", "chain", "10", "100", "null"),
+    ] {
+      expect admin().post("/pieces", body).status() == 400
+    }
+
+    expect admin().get("/pieces").int_at("items.size") == 0
+  })
+}
+
+test "a discarded piece leaves the deck, and frees its tag" {
+  with_server(() => {
+    body = piece_body("S1", "connector", "0.2", "2")
+    id = admin().post("/pieces", body).int_at("id")
+    expect admin().post("/pieces", body).text_at("code") == "tag_taken"
+    expect admin().post("/pieces/{id}/discard", "").status() == 204
+    expect admin().get("/pieces").int_at("items.size") == 0
+    expect admin().get("/pieces?place=discarded").int_at("items.0.id") == id
+    expect measure(admin(), id, 5).text_at("code") == "not_aboard"
+    expect admin().post("/pieces", body).status() == 201
+  })
+}

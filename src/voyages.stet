@@ -7,7 +7,7 @@ import server/row
 import server/row_ids { Id }
 import server/verbs { Verbs }
 import ./access { Crew, Voyages }
-import ./inputs { Name, Paging }
+import ./api { Name, Paging }
 
 pub fn add_routes(edit router: http.Router<Text>) {
   router.change("POST /voyages", add_voyage)

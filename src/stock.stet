@@ -1,0 +1,118 @@
+// Deckhands record the pieces on deck, and each measurement of their wear.
+import error
+import json { Json }
+import sql { Row }
+import server/db { Page, Tx }
+import server/http { Created }
+import server/row
+import server/verbs { Verbs }
+import ./access { Crew }
+import ./api { Name, Paging, Saved }
+import ./rigging/piece { Kind, Piece, Place }
+import ./rigging/sheet { RatedPiece }
+import ./rigging/units { Force, Length, Wear, Weight }
+
+pub fn add_routes(edit router: http.Router<Text>) {
+  router.change_then("POST /pieces", add_piece, created_piece)
+  router.read("GET /pieces", list_pieces)
+  router.query("GET /pieces/:id", show_piece)
+  router.change_then("POST /pieces/:id/measurements", measure, created_piece)
+  router.query("GET /pieces/:id/measurements", list_measurements)
+  router.change("POST /pieces/:id/discard", discard)
+}
+
+// Every piece, at its latest measured wear. That isn't stored with the piece, so it can't go stale.
+pub fn pieces(crew: Crew) -> sql.Rows<Piece> {
+  """
+    select piece.*, latest.wear_percent from {access.pieces(crew)}
+    cross join lateral (
+      select wear_percent from {access.measurements(crew)} where measurement.piece_id = piece.id
+      order by measurement.measured_at desc, measurement.id desc limit 1) latest
+    """
+}
+
+fn find(crew: Crew, edit tx: Tx, id: Int) -> Piece { error.found(tx.find<Piece>(pieces(crew), id)) }
+
+data NewPiece is Json {
+  tag: Name,
+  kind: Kind,
+  length_m: Length,
+  weight_kg: Weight,
+  rated_strength_kn: Force,
+  wear_percent: Wear,
+  measured_at: Moment? = none,
+}
+
+fn add_piece(crew: Crew, edit tx: Tx, new: NewPiece) -> Saved {
+  error.check(new.weight_kg > 0, "a piece needs a weight")
+  error.check(new.length_m > 0 or new.kind is :anchor | :connector, "chain or rope needs a length")
+  id = tx.execute_one<Int>("""
+    insert into {access.pieces(crew)} (tag, kind, length_m, weight_kg, rated_strength_kn)
+    values ({new.tag}, {new.kind}, {new.length_m}, {new.weight_kg}, {new.rated_strength_kn})
+    on conflict do nothing returning id
+    """)
+    else fail error.conflict("a piece aboard has that tag", code: "tag_taken")
+
+  record_wear(crew, edit tx, id, Reading {
+    wear_percent: new.wear_percent,
+    measured_at: new.measured_at,
+  })
+
+  api.saved(id)
+}
+
+fn show_piece(crew: Crew, edit tx: Tx, id: Int) -> RatedPiece {
+  RatedPiece(find(crew, edit tx, id))
+}
+
+fn created_piece(crew: Crew, edit tx: Tx, id: Int) -> Created<RatedPiece>? {
+  Created(show_piece(crew, edit tx, id))
+}
+
+data Filter is http.Query { place: Place = :aboard }
+
+fn list_pieces(crew: Crew, filter: Filter, paging: Paging) -> Page<RatedPiece> {
+  page = db.page<Piece>(pieces(crew).where("place = {filter.place}"), "id", paging.page())
+  Page { items: page.items.map(piece => RatedPiece(piece)), next: page.next }
+}
+
+fn discard(crew: Crew, edit tx: Tx, id: Int) {
+  check_aboard(crew, edit tx, id)
+  tx.must_change("update {access.pieces(crew)} set place = {Place.discarded} where id = {id}")
+}
+
+fn check_aboard(crew: Crew, edit tx: Tx, id: Int) {
+  if find(crew, edit tx, id).place != :aboard {
+    fail error.conflict("piece {id} is no longer aboard", code: "not_aboard")
+  }
+}
+
+// ## Measurements
+
+data Reading is Json { wear_percent: Wear, measured_at: Moment? = none }
+data Measurement is Json, Row { id: Int, wear_percent: Wear, measured_at: Moment }
+
+// A reading is a fact, so it's kept even if it makes a reserved mooring unfit.
+fn measure(crew: Crew, edit tx: Tx, id: Int, reading: Reading) -> Saved {
+  check_aboard(crew, edit tx, id)
+  record_wear(crew, edit tx, id, reading)
+  api.saved(id)
+}
+
+fn record_wear(crew: Crew, edit tx: Tx, piece_id: Int, reading: Reading) {
+  now = row.required(tx.one<Moment>("select now()"))
+  measured_at = reading.measured_at else now
+
+  // A date in the future would hide every real measurement until then.
+  error.check(measured_at <= now, "measured_at is in the future")
+  tx.execute("""
+    insert into {access.measurements(crew)} (piece_id, wear_percent, measured_at)
+    values ({piece_id}, {reading.wear_percent}, {measured_at})
+    """)
+}
+
+fn list_measurements(crew: Crew, edit tx: Tx, id: Int, paging: Paging) -> Page<Measurement> {
+  piece = find(crew, edit tx, id)
+  measurements = access.measurements(crew).where("piece_id = {piece.id}")
+  tx.page<Measurement>(measurements, "measured_at desc, id desc", paging.page())
+}
