@@ -8,6 +8,7 @@ import server/auth
 import server/http { SignedIn, Staff }
 import server/row_ids
 import server/tables
+import server/verbs
 
 // ## Callers
 
@@ -18,6 +19,11 @@ pub Role is Row
 
 // Anyone who is signed in, whatever their role.
 pub type Crew = SignedIn<Text>
+
+// An engineer or an admin.
+pub type Engineer = verbs.HasRole<Text, engineer_rank>
+const engineer_rank = 1
+expect engineer_rank == Int(Role.engineer)
 
 // The first migration adds this account.
 const admin_id: Str = "1"
@@ -72,3 +78,9 @@ pub type Measurements {}
 Measurements is tables.Shared { name = "measurement" }
 
 pub fn measurements(_: Crew) -> sql.Writable<Measurements, sql.Everyone> { Measurements.rows() }
+
+pub type Sites {}
+Sites is tables.Shared { name = "site" }
+
+pub fn sites(_: Crew) -> sql.Rows<Sites> { Sites.rows().read_only() }
+pub fn sites_to_edit(_: Engineer) -> sql.Writable<Sites, sql.Everyone> { Sites.rows() }

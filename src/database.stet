@@ -45,5 +45,21 @@ pub Migrations is db.Schema {
         create index measurement_by_piece on measurement (piece_id, measured_at, id)
         """,
     ),
+    db.step(
+      "create_site",
+      """
+        create table site (
+          id bigserial primary key,
+          name text not null,
+          low_tide_depth_m numeric(8, 2) not null,
+          high_tide_depth_m numeric(8, 2) not null,
+          swing_radius_m numeric(8, 2) not null,
+          design_load_kn numeric(9, 2) not null,
+          buoy_allowed_load_kg numeric(9, 2) not null,
+          min_anchor_weight_kg numeric(9, 2) not null,
+          safety_factor numeric(5, 2) not null,
+          reach_margin_m numeric(8, 2) not null)
+        """,
+    ),
   ]
 }

@@ -125,3 +125,43 @@ test "a discarded piece leaves the deck, and frees its tag" {
     expect admin().post("/pieces", body).status() == 201
   })
 }
+
+// ## Sites
+
+// It needs 81 kN, and a line of 35 m to 50 m.
+const shoal: Str = """
+  \{"name":"Shoal","low_tide_depth_m":30,"high_tide_depth_m":33,"swing_radius_m":40,
+  "design_load_kn":27,"buoy_allowed_load_kg":400,"min_anchor_weight_kg":1000,
+  "safety_factor":3,"reach_margin_m":2}
+  """
+
+test "only an engineer enters or changes a site" {
+  with_server(() => {
+    (eve, dan) = (add_account("eve", "engineer"), add_account("dan", "deckhand"))
+    expect dan.post("/sites", shoal).status() == 403
+    id = eve.post("/sites", shoal).int_at("id")
+    expect dan.get("/sites").json_at("items.0").replace(".00", "")
+      == shoal.replace("\n", "").replace(`"name"`, `"id":1,"name"`)
+
+    deeper = shoal.replace(":33", ":34.5")
+    expect dan.put("/sites/{id}", deeper).status() == 403
+    expect eve.put("/sites/{id}", deeper).status() == 204
+    expect dan.get("/sites/{id}").json_at("high_tide_depth_m") == "34.50"
+    expect eve.put("/sites/99", deeper).status() == 404
+  })
+}
+
+test "a site with an impossible or a missing figure is refused" {
+  with_server(() => {
+    for body in [
+      shoal.replace(":33", ":29.99"),
+      shoal.replace(":27", ":0"),
+      shoal.replace(`"safety_factor":3`, `"safety_factor":0.99`),
+      shoal.replace(`"safety_factor":3,`, ""),
+      shoal.replace(`"reach_margin_m":2`, `"reach_margin_m":-2`),
+      shoal.replace(`"name"`, `"wave_margin_m":2,"name"`),
+    ] {
+      expect admin().post("/sites", body).status() == 400
+    }
+  })
+}
