@@ -84,3 +84,13 @@ Sites is tables.Shared { name = "site" }
 
 pub fn sites(_: Crew) -> sql.Rows<Sites> { Sites.rows().read_only() }
 pub fn sites_to_edit(_: Engineer) -> sql.Writable<Sites, sql.Everyone> { Sites.rows() }
+
+pub type Moorings {}
+Moorings is tables.Shared { name = "mooring" }
+
+pub fn moorings(_: Crew) -> sql.Writable<Moorings, sql.Everyone> { Moorings.rows() }
+
+pub type Reservations {}
+Reservations is tables.Shared { name = "reservation" }
+
+pub fn reservations(_: Crew) -> sql.Writable<Reservations, sql.Everyone> { Reservations.rows() }

@@ -61,5 +61,23 @@ pub Migrations is db.Schema {
           reach_margin_m numeric(8, 2) not null)
         """,
     ),
+    db.step(
+      "create_mooring",
+      """
+        create table mooring (
+          id bigserial primary key,
+          voyage_id bigint not null references voyage,
+          site_id bigint not null references site,
+          unique (voyage_id, id));
+        create table reservation (
+          mooring_id bigint not null,
+          position bigint not null,
+          voyage_id bigint not null,
+          piece_id bigint not null references piece,
+          primary key (mooring_id, position),
+          foreign key (voyage_id, mooring_id) references mooring (voyage_id, id) on delete cascade,
+          constraint reserved_once_per_voyage unique (voyage_id, piece_id))
+        """,
+    ),
   ]
 }

@@ -11,6 +11,7 @@ import server/http
 import ./access { Role }
 import ./accounts
 import ./database
+import ./moorings
 import ./sites
 import ./stock
 import ./voyages
@@ -20,6 +21,7 @@ fn add_routes(edit router: http.Router<Text>) {
   voyages.add_routes(edit router)
   stock.add_routes(edit router)
   sites.add_routes(edit router)
+  moorings.add_routes(edit router)
   router.health("/healthz", () => true)
 }
 

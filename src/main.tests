@@ -1,4 +1,5 @@
 // These tests run the real server beside an empty database, on a simulated network and clock.
+import error
 import json
 import keys { FakeKeys }
 import tasks
@@ -163,5 +164,131 @@ test "a site with an impossible or a missing figure is refused" {
     ] {
       expect admin().post("/sites", body).status() == 400
     }
+  })
+}
+
+// ## Moorings
+
+// Adds voyage 1, the shoal as site 1, and pieces 1 to 8, which make two moorings for it. Returns a
+// deckhand.
+fn put_to_sea() -> TestClient {
+  dan = add_account("dan", "deckhand")
+  expect add_voyage(dan) == 1 and admin().post("/sites", shoal).int_at("id") == 1
+  for n, length_m in ["36", "40"] {
+    _ = add_piece(dan, "A{n}", "anchor", "0", "1000")
+    _ = add_piece(dan, "S{n}", "connector", "0.2", "2")
+    _ = add_piece(dan, "C{n}", "chain", length_m, "350")
+    _ = add_piece(dan, "T{n}", "connector", "0.2", "2")
+  }
+
+  dan
+}
+
+fn reserve(client: TestClient, piece_ids: [Int], voyage_id: Int = 1, site_id: Int = 1) -> Reply {
+  body = json.object().int("site_id", site_id).put("piece_ids", piece_ids).finish()
+  client.post("/voyages/{voyage_id}/moorings", body)
+}
+
+fn ids_at(reply: Reply, path: Str) -> List<Int> {
+  List.filled_by(reply.int_at("{path}.size"), at => reply.int_at("{path}.{at}.id"))
+}
+
+test "a piece is reserved for one mooring on a voyage, until that's released" {
+  with_server(() => {
+    dan = put_to_sea()
+    first = reserve(dan, [5, 4, 3, 2])
+    expect first.status() == 201 and ids_at(first, "pieces") == [5, 4, 3, 2]
+    expect reserve(dan, [1, 6, 7, 4]).text_at("error") == "piece 4 is reserved for mooring 1"
+    expect reserve(dan, [1, 6, 7, 4], add_voyage(dan)).status() == 201
+    expect ids_at(dan.get("/voyages/1/moorings"), "items") == [1]
+
+    expect dan.delete("/moorings/1").status() == 204 and dan.get("/moorings/1").status() == 404
+    expect reserve(dan, [1, 6, 7, 4]).status() == 201
+  })
+}
+
+test "an unsafe assembly is refused, with the reason" {
+  with_server(() => {
+    dan = put_to_sea()
+    expect reserve(dan, []).text_at("code") == "out_of_order"
+    expect reserve(dan, [1, 2, 3, 2]).text_at("code") == "repeated"
+    expect reserve(dan, [1, 2, 3, 4, 7, 8]).text_at("code") == "swings_too_far"
+    expect reserve(dan, [1, 2, add_piece(dan, "R", "rope", "34", "9"), 4]).text_at("code")
+      == "too_short"
+    expect reserve(dan, [1, 2, add_piece(dan, "H", "chain", "36", "397"), 4]).text_at("code")
+      == "too_heavy"
+
+    expect reserve(dan, [1, 2, 3, 99]).text_at("error") == "there's no piece 99"
+    expect reserve(dan, [1, 2, 3, 4], voyage_id: 9).text_at("error") == "there's no voyage 9"
+    expect reserve(dan, [1, 2, 3, 4], site_id: 9).text_at("error") == "there's no site 9"
+
+    _ = measure(dan, 4, 11)
+    expect reserve(dan, [1, 2, 3, 4]).text_at("error") == "piece 4 is too weak at its latest wear"
+    expect dan.get("/voyages/1/moorings").int_at("items.size") == 0
+  })
+}
+
+test "a reserved mooring is judged by the latest wear, site and stock" {
+  with_server(() => {
+    dan = put_to_sea()
+    expect reserve(dan, [1, 2, 3, 4]).text_at("status") == "ready"
+
+    expect measure(dan, 4, 11).status() == 201
+    worn = dan.get("/moorings/1")
+    expect worn.text_at("status") == "unfit" and worn.int_at("weakest.id") == 4
+    expect worn.json_at("faults") == `[{"problem":"too_weak","piece_id":4}]`
+    expect dan.get("/voyages/1/moorings").text_at("items.0.status") == "unfit"
+    _ = measure(dan, 4, 10)
+    expect dan.get("/moorings/1").text_at("status") == "ready"
+
+    _ = admin().put("/sites/1", shoal.replace(":400", ":353"))
+    _ = dan.post("/pieces/2/discard", "")
+    expect dan.get("/moorings/1").json_at("faults")
+      == `[{"problem":"not_aboard","piece_id":2},{"problem":"too_heavy"}]`
+  })
+}
+
+test "when two hands reserve one shackle at once, only one gets it" {
+  with_server(() => {
+    hands = [put_to_sea(), add_account("bo", "deckhand")]
+    wanted = [[1, 2, 3, 4], [5, 6, 7, 4]]
+    replies = tasks.map_index(2, i => reserve(hands[i], wanted[i]))
+    expect replies.map(reply => reply.status()).sorted() == [201, 409]
+    expect replies.any(reply => reply.contains("already_reserved"))
+    expect admin().get("/voyages/1/moorings").int_at("items.size") == 1
+  })
+}
+
+test "the database itself refuses a second reservation of a piece" {
+  with_server(() => {
+    dan = put_to_sea()
+    _ = reserve(dan, [1, 2, 3, 4])
+    _ = reserve(dan, [5, 6, 7, 8])
+    with db.Pool = db.new_pool(), db.Db = test_db.of_scene() {
+      expect db.transaction(
+        tx => tx.execute("update reservation set piece_id = 4 where piece_id = 8")
+      ) fails error.Error { cause: :duplicate("reserved_once_per_voyage"), .. }
+    }
+  })
+}
+
+test "a retry reserves once, whatever went wrong the first time" {
+  set_time_limit(5m)
+  with_server(() => {
+    dan = put_to_sea().with_header("idempotency-key", "k")
+    _ = simulate(() => reserve(dan, [1, 2, 3, 4]))
+    expect ids_at(reserve(dan, [1, 2, 3, 4]), "pieces") == [1, 2, 3, 4]
+    expect dan.get("/voyages/1/moorings").int_at("items.size") == 1
+  })
+}
+
+test "a retry after a restart doesn't repeat a status that's out of date" {
+  with_server(() => {
+    dan = put_to_sea().with_header("idempotency-key", "k")
+    expect reserve(dan, [1, 2, 3, 4]).text_at("status") == "ready"
+    _ = measure(admin(), 3, 40)
+    kill()
+    start([])
+    expect reserve(dan, [1, 2, 3, 4]).text_at("status") == "unfit"
   })
 }

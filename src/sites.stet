@@ -40,8 +40,10 @@ fn created_site(engineer: Engineer, edit tx: Tx, id: Int) -> Created<SiteRow>? {
 }
 
 fn show_site(crew: Crew, edit tx: Tx, id: Int) -> SiteRow {
-  error.found(tx.find<SiteRow>(access.sites(crew), id))
+  tx.find<SiteRow>(access.sites(crew), id) else fail error.new(404, "there's no site {id}")
 }
+
+pub fn find(crew: Crew, edit tx: Tx, id: Int) -> Site { show_site(crew, edit tx, id).figures.value }
 
 fn list_sites(crew: Crew, paging: Paging) -> Page<SiteRow> {
   db.page<SiteRow>(access.sites(crew), "id", paging.page())

@@ -33,6 +33,13 @@ pub fn pieces(crew: Crew) -> sql.Rows<Piece> {
 
 fn find(crew: Crew, edit tx: Tx, id: Int) -> Piece { error.found(tx.find<Piece>(pieces(crew), id)) }
 
+// Returns the pieces in the order of `ids`.
+pub fn find_each(crew: Crew, edit tx: Tx, ids: [Int]) -> List<Piece> {
+  found = tx.all<Piece>("select * from {pieces(crew)} measured where id = any({ids})")
+  by_id = Map.of(found, piece => (piece.id, piece))
+  ids.map(id => by_id.get(id) else fail error.new(404, "there's no piece {id}"))
+}
+
 data NewPiece is Json {
   tag: Name,
   kind: Kind,

@@ -1,4 +1,5 @@
 // A voyage is one trip to sea. Pieces are reserved for the moorings of a voyage.
+import error
 import json { Json }
 import sql { Row }
 import server/db { Page, Tx }
@@ -29,4 +30,10 @@ fn add_voyage(crew: Crew, edit tx: Tx, new: NewVoyage) -> Created<Voyage> {
 
 fn list_voyages(crew: Crew, paging: Paging) -> Page<Voyage> {
   db.page<Voyage>(access.voyages(crew), "id", paging.page())
+}
+
+pub fn check_exists(crew: Crew, edit tx: Tx, id: Int) {
+  if tx.find<Voyage>(access.voyages(crew), id) is none {
+    fail error.new(404, "there's no voyage {id}")
+  }
 }

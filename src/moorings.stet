@@ -1,0 +1,143 @@
+// A mooring is an assembly that the crew has reserved for a site, on one voyage.
+import error
+import format { Flat }
+import json { Json }
+import sql { Row }
+import server/db { Page, Tx }
+import server/http { Created }
+import server/row
+import server/verbs { Verbs }
+import ./access { Crew }
+import ./api { Paging, Saved }
+import ./rigging/assembly { Fault, SafeAssembly }
+import ./rigging/piece { Piece }
+import ./rigging/rules
+import ./rigging/sheet { Sheet }
+import ./rigging/site { Site }
+import ./sites
+import ./stock
+import ./voyages
+
+pub fn add_routes(edit router: http.Router<Text>) {
+  router.change_then("POST /voyages/:voyage_id/moorings", reserve, created_mooring)
+  router.query("GET /voyages/:voyage_id/moorings", list_moorings)
+  router.query("GET /moorings/:id", show_mooring)
+  router.change("DELETE /moorings/:id", release)
+}
+
+data Mooring is Json, Row { id: Int, voyage_id: Int, site_id: Int }
+
+// A piece's place in a mooring. The anchor's position is 0.
+data Reservation is Row { mooring_id: Int, position: Int, voyage_id: Int, piece_id: Int }
+
+fn find(crew: Crew, edit tx: Tx, id: Int) -> Mooring {
+  error.found(tx.find<Mooring>(access.moorings(crew), id))
+}
+
+fn pieces_of(crew: Crew, edit tx: Tx, mooring: Mooring) -> List<Piece> {
+  tx.all<Piece>("""
+    select measured.* from {access.reservations(crew)}
+    join {stock.pieces(crew)} measured on measured.id = reservation.piece_id
+    where reservation.mooring_id = {mooring.id} order by reservation.position
+    """)
+}
+
+// ## Reserving
+
+data NewMooring is Json { site_id: Int, piece_ids: List<Int> }
+
+fn reserve(crew: Crew, edit tx: Tx, voyage_id: Int, new: NewMooring) -> Saved {
+  voyages.check_exists(crew, edit tx, voyage_id)
+  site = sites.find(crew, edit tx, new.site_id)
+  safe = approve(site, stock.find_each(crew, edit tx, new.piece_ids))
+
+  // The key `reserved_once_per_voyage` enforces this. Looking first tells the crew which piece it
+  // is.
+  taken = tx.one<Reservation>("""
+    select * from {access.reservations(crew)}
+    where voyage_id = {voyage_id} and piece_id = any({new.piece_ids}) order by piece_id limit 1
+    """)
+  if taken is some(other) {
+    fail error.conflict(
+      "piece {other.piece_id} is reserved for mooring {other.mooring_id}",
+      code: "already_reserved",
+    )
+  }
+
+  api.saved(save_reserved(crew, edit tx, voyage_id, new.site_id, safe))
+}
+
+fn approve(site: Site, pieces: [Piece]) -> SafeAssembly {
+  assembly.approve(site, pieces) catch fault {
+    problem = fault.problem
+    fail match fault.piece_id {
+      some(id) => error.conflict("piece {id} {problem.words}", code: "{problem}")
+      none => error.conflict("{problem.words}", code: "{problem}")
+    }
+  }
+}
+
+fn save_reserved(crew: Crew, edit tx: Tx, voyage_id: Int, site_id: Int, safe: SafeAssembly) -> Int {
+  mooring_id = row.required(tx.execute_one<Int>("""
+    insert into {access.moorings(crew)} (voyage_id, site_id) values ({voyage_id}, {site_id})
+    returning id
+    """))
+
+  reservations = List.filled_by(safe.pieces.size, position => {
+    Reservation { mooring_id, position, voyage_id, piece_id: safe.pieces[position].id }
+  })
+
+  _ = tx.insert_all(access.reservations(crew), reservations)
+  mooring_id
+}
+
+// The mooring's reservations are deleted with it.
+fn release(crew: Crew, edit tx: Tx, id: Int) {
+  tx.delete(access.moorings(crew), find(crew, edit tx, id))
+}
+
+// ## Showing
+
+type Status = ready | unfit
+
+data MooringView is Json {
+  mooring: Flat<Mooring>,
+  status: Status,
+  faults: List<Fault>,
+  sheet: Flat<Sheet>,
+}
+
+// The status isn't stored, so it always follows the latest wear and the site's current figures.
+fn Mooring.view(self, site: Site, pieces: [Piece]) -> MooringView {
+  claim (result.status == :ready) == rules.is_safe(site, pieces)
+
+  faults = assembly.faults(site, pieces)
+  MooringView {
+    mooring: Flat(self),
+    status: if faults.is_empty() { :ready } else { :unfit },
+    faults,
+    sheet: Flat(Sheet(site, pieces)),
+  }
+}
+
+fn load_view(crew: Crew, edit tx: Tx, mooring: Mooring) -> MooringView {
+  site = sites.find(crew, edit tx, mooring.site_id)
+  mooring.view(site, pieces_of(crew, edit tx, mooring))
+}
+
+fn show_mooring(crew: Crew, edit tx: Tx, id: Int) -> MooringView {
+  mooring = find(crew, edit tx, id)
+  load_view(crew, edit tx, mooring)
+}
+
+fn created_mooring(crew: Crew, edit tx: Tx, id: Int) -> Created<MooringView>? {
+  mooring = try tx.find<Mooring>(access.moorings(crew), id)
+  Created(load_view(crew, edit tx, mooring))
+}
+
+fn list_moorings(crew: Crew, edit tx: Tx, voyage_id: Int, paging: Paging) -> Page<MooringView> {
+  voyages.check_exists(crew, edit tx, voyage_id)
+  moorings = access.moorings(crew).where("voyage_id = {voyage_id}")
+  page = tx.page<Mooring>(moorings, "id", paging.page())
+  Page { items: page.items.map(mooring => load_view(crew, edit tx, mooring)), next: page.next }
+}
