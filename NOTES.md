@@ -25,3 +25,4 @@
 - No two pieces aboard have the same tag. To correct any figure but wear, discard the piece and record it again.
 - A new measurement, a changed site or a discarded piece is always accepted, even if it makes a reserved mooring unfit. An unfit mooring keeps its pieces until it's released.
 - The crew may reserve any safe assembly, and not only one that the search offered. It may have rope below chain. A site may have several moorings on a voyage, such as a spare.
+- A search gives up after 100 million steps, or once it holds 500,000 partial assemblies, and then says that it wasn't exhaustive.

@@ -12,6 +12,7 @@ import ./access { Role }
 import ./accounts
 import ./database
 import ./moorings
+import ./offers
 import ./sites
 import ./stock
 import ./voyages
@@ -22,6 +23,7 @@ fn add_routes(edit router: http.Router<Text>) {
   stock.add_routes(edit router)
   sites.add_routes(edit router)
   moorings.add_routes(edit router)
+  offers.add_routes(edit router)
   router.health("/healthz", () => true)
 }
 

@@ -292,3 +292,38 @@ test "a retry after a restart doesn't repeat a status that's out of date" {
     expect reserve(dan, [1, 2, 3, 4]).text_at("status") == "unfit"
   })
 }
+
+// ## Offers
+
+fn offered(client: TestClient, voyage_id: Int = 1) -> List<List<Int>> {
+  reply = client.get("/voyages/{voyage_id}/sites/1/assemblies")
+  expect reply.json_at("is_exhaustive") == "true"
+  List.filled_by(reply.int_at("assemblies.size"), at => ids_at(reply, "assemblies.{at}.pieces"))
+}
+
+test "an offer leaves out what this voyage has reserved" {
+  with_server(() => {
+    dan = put_to_sea()
+    for piece_ids in [[1, 2, 3, 4], [5, 6, 7, 8]] {
+      expect offered(dan) == [piece_ids]
+      expect reserve(dan, piece_ids).status() == 201
+    }
+
+    expect offered(dan) == []
+    expect offered(dan, add_voyage(dan)) == [[1, 2, 3, 4]]
+    expect dan.get("/voyages/9/sites/1/assemblies").status() == 404
+    expect dan.get("/voyages/1/sites/9/assemblies").status() == 404
+  })
+}
+
+test "an offer follows the latest wear" {
+  with_server(() => {
+    dan = put_to_sea()
+    _ = measure(dan, 2, 10)
+    expect dan.get("/voyages/1/sites/1/assemblies").int_at("assemblies.0.weakest.id") == 2
+    _ = measure(dan, 2, 11)
+    expect offered(dan) == [[1, 4, 3, 6]]
+    _ = dan.post("/pieces/3/discard", "")
+    expect offered(dan) == [[1, 4, 7, 6]]
+  })
+}

@@ -10,7 +10,7 @@ import server/verbs { Verbs }
 import ./access { Crew }
 import ./api { Paging, Saved }
 import ./rigging/assembly { Fault, SafeAssembly }
-import ./rigging/piece { Piece }
+import ./rigging/piece { Piece, Place }
 import ./rigging/rules
 import ./rigging/sheet { Sheet }
 import ./rigging/site { Site }
@@ -39,6 +39,17 @@ fn pieces_of(crew: Crew, edit tx: Tx, mooring: Mooring) -> List<Piece> {
     select measured.* from {access.reservations(crew)}
     join {stock.pieces(crew)} measured on measured.id = reservation.piece_id
     where reservation.mooring_id = {mooring.id} order by reservation.position
+    """)
+}
+
+// The pieces aboard that no mooring of this voyage has reserved.
+pub fn free_pieces(crew: Crew, edit tx: Tx, voyage_id: Int) -> List<Piece> {
+  tx.all<Piece>("""
+    select * from {stock.pieces(crew)} measured
+    where place = {Place.aboard} and not exists (
+      select 1 from {access.reservations(crew)}
+      where reservation.voyage_id = {voyage_id} and reservation.piece_id = measured.id)
+    order by id
     """)
 }
 
