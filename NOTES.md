@@ -26,3 +26,4 @@
 - A new measurement, a changed site or a discarded piece is always accepted, even if it makes a reserved mooring unfit. An unfit mooring keeps its pieces until it's released.
 - The crew may reserve any safe assembly, and not only one that the search offered. It may have rope below chain. A site may have several moorings on a voyage, such as a spare.
 - A search gives up after 100 million steps, or once it holds 500,000 partial assemblies, and then says that it wasn't exhaustive.
+- A deployed mooring can't be released, and its pieces can't be measured. Recovered gear is recorded as new pieces, with fresh wear. A deployed mooring still shows any faults against its site's current figures.

@@ -79,5 +79,6 @@ pub Migrations is db.Schema {
           constraint reserved_once_per_voyage unique (voyage_id, piece_id))
         """,
     ),
+    db.step("add_deployed_at", "alter table mooring add column deployed_at timestamptz"),
   ]
 }

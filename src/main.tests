@@ -327,3 +327,62 @@ test "an offer follows the latest wear" {
     expect offered(dan) == [[1, 4, 7, 6]]
   })
 }
+
+// ## Deploying
+
+fn deploy(client: TestClient, id: Int) -> Reply { client.post("/moorings/{id}/deploy", "") }
+
+test "a deployed mooring's pieces are gone for every voyage" {
+  with_server(() => {
+    dan = put_to_sea()
+    _ = reserve(dan, [1, 2, 3, 4])
+    expect deploy(dan, 1).status() == 204
+    deployed = dan.get("/moorings/1")
+    expect deployed.text_at("status") == "deployed" and deployed.json_at("faults") == "[]"
+    expect deploy(dan, 1).text_at("code") == "already_deployed"
+    expect dan.delete("/moorings/1").text_at("code") == "already_deployed"
+
+    next_voyage = add_voyage(dan)
+    expect ids_at(dan.get("/pieces"), "items") == [5, 6, 7, 8]
+    expect offered(dan, next_voyage) == [[5, 6, 7, 8]]
+    expect reserve(dan, [5, 6, 7, 4], next_voyage).text_at("code") == "not_aboard"
+
+    _ = admin().put("/sites/1", shoal.replace(":33", ":35"))
+    expect dan.get("/moorings/1").json_at("faults") == `[{"problem":"too_short"}]`
+  })
+}
+
+test "a mooring that has become unfit isn't deployed" {
+  with_server(() => {
+    dan = put_to_sea()
+    _ = reserve(dan, [1, 2, 3, 4])
+    _ = admin().put("/sites/1", shoal.replace(":33", ":35"))
+    expect deploy(dan, 1).text_at("code") == "too_short"
+    _ = admin().put("/sites/1", shoal)
+    _ = measure(dan, 2, 11)
+    expect deploy(dan, 1).text_at("code") == "too_weak"
+    expect dan.get("/pieces").int_at("items.size") == 8
+  })
+}
+
+test "when two voyages deploy one shackle at once, only one does" {
+  with_server(() => {
+    dan = put_to_sea()
+    _ = reserve(dan, [1, 2, 3, 4])
+    _ = reserve(dan, [5, 6, 7, 4], add_voyage(dan))
+    expect tasks.map_index(2, i => deploy(dan, i + 1).status()).sorted() == [204, 409]
+    statuses = [1, 2].map(id => dan.get("/moorings/{id}").text_at("status"))
+    expect statuses.sorted() == ["deployed", "unfit"]
+  })
+}
+
+test "a deployment and a bad reading that arrive at once don't both succeed" {
+  first = each(0, 1)
+  with_server(() => {
+    dan = put_to_sea()
+    _ = reserve(dan, [1, 2, 3, 4])
+    replies = tasks.map_index(2, i => if i == first { deploy(dan, 1) } else { measure(dan, 2, 50) })
+    statuses = (replies[first].status(), replies[1 - first].status())
+    expect statuses == (204, 409) or statuses == (409, 201)
+  })
+}

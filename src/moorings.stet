@@ -23,15 +23,25 @@ pub fn add_routes(edit router: http.Router<Text>) {
   router.query("GET /voyages/:voyage_id/moorings", list_moorings)
   router.query("GET /moorings/:id", show_mooring)
   router.change("DELETE /moorings/:id", release)
+  router.change("POST /moorings/:id/deploy", deploy)
 }
 
-data Mooring is Json, Row { id: Int, voyage_id: Int, site_id: Int }
+data Mooring is Json, Row { id: Int, voyage_id: Int, site_id: Int, deployed_at: Moment? }
 
 // A piece's place in a mooring. The anchor's position is 0.
 data Reservation is Row { mooring_id: Int, position: Int, voyage_id: Int, piece_id: Int }
 
 fn find(crew: Crew, edit tx: Tx, id: Int) -> Mooring {
   error.found(tx.find<Mooring>(access.moorings(crew), id))
+}
+
+fn find_undeployed(crew: Crew, edit tx: Tx, id: Int) -> Mooring {
+  mooring = find(crew, edit tx, id)
+  if mooring.deployed_at is not none {
+    fail error.conflict("mooring {id} is already deployed", code: "already_deployed")
+  }
+
+  mooring
 }
 
 fn pieces_of(crew: Crew, edit tx: Tx, mooring: Mooring) -> List<Piece> {
@@ -104,12 +114,23 @@ fn save_reserved(crew: Crew, edit tx: Tx, voyage_id: Int, site_id: Int, safe: Sa
 
 // The mooring's reservations are deleted with it.
 fn release(crew: Crew, edit tx: Tx, id: Int) {
-  tx.delete(access.moorings(crew), find(crew, edit tx, id))
+  tx.delete(access.moorings(crew), find_undeployed(crew, edit tx, id))
+}
+
+// ## Deploying
+
+// Clears the mooring to go over the side. Wear or the site may have changed since it was reserved.
+fn deploy(crew: Crew, edit tx: Tx, id: Int) {
+  mooring = find_undeployed(crew, edit tx, id)
+  site = sites.find(crew, edit tx, mooring.site_id)
+  safe = approve(site, pieces_of(crew, edit tx, mooring))
+  stock.mark_deployed(crew, edit tx, safe)
+  tx.must_change("update {access.moorings(crew)} set deployed_at = now() where id = {id}")
 }
 
 // ## Showing
 
-type Status = ready | unfit
+type Status = ready | unfit | deployed
 
 data MooringView is Json {
   mooring: Flat<Mooring>,
@@ -120,15 +141,16 @@ data MooringView is Json {
 
 // The status isn't stored, so it always follows the latest wear and the site's current figures.
 fn Mooring.view(self, site: Site, pieces: [Piece]) -> MooringView {
-  claim (result.status == :ready) == rules.is_safe(site, pieces)
+  claim (result.status == :ready) == (@deployed_at is none and rules.is_safe(site, pieces))
 
-  faults = assembly.faults(site, pieces)
-  MooringView {
-    mooring: Flat(self),
-    status: if faults.is_empty() { :ready } else { :unfit },
-    faults,
-    sheet: Flat(Sheet(site, pieces)),
+  var faults = assembly.faults(site, pieces)
+  var status: Status = if faults.is_empty() { :ready } else { :unfit }
+  if @deployed_at is not none {
+    status = :deployed
+    faults.retain(fault => fault.problem != :not_aboard)
   }
+
+  MooringView { mooring: Flat(self), status, faults, sheet: Flat(Sheet(site, pieces)) }
 }
 
 fn load_view(crew: Crew, edit tx: Tx, mooring: Mooring) -> MooringView {

@@ -8,6 +8,7 @@ import server/row
 import server/verbs { Verbs }
 import ./access { Crew }
 import ./api { Name, Paging, Saved }
+import ./rigging/assembly { SafeAssembly }
 import ./rigging/piece { Kind, Piece, Place }
 import ./rigging/sheet { RatedPiece }
 import ./rigging/units { Force, Length, Wear, Weight }
@@ -86,6 +87,11 @@ fn list_pieces(crew: Crew, filter: Filter, paging: Paging) -> Page<RatedPiece> {
 fn discard(crew: Crew, edit tx: Tx, id: Int) {
   check_aboard(crew, edit tx, id)
   tx.must_change("update {access.pieces(crew)} set place = {Place.discarded} where id = {id}")
+}
+
+pub fn mark_deployed(crew: Crew, edit tx: Tx, safe: SafeAssembly) {
+  ids = safe.pieces.map(piece => piece.id)
+  tx.execute("update {access.pieces(crew)} set place = {Place.deployed} where id = any({ids})")
 }
 
 fn check_aboard(crew: Crew, edit tx: Tx, id: Int) {
