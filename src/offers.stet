@@ -11,7 +11,10 @@ import ./sites
 import ./voyages
 
 pub fn add_routes(edit router: http.Router<Text>) {
-  router.read("GET /voyages/:voyage_id/sites/:site_id/assemblies", offer)
+  // The search has its own limit on work, so it may run past a request's usual CPU time.
+  router.with(http.Options { slow: :finish }, group => {
+    group.read("GET /voyages/:voyage_id/sites/:site_id/assemblies", offer)
+  })
 }
 
 data Offers is Json { assemblies: List<Sheet>, is_exhaustive: Bool }

@@ -7,7 +7,7 @@ import ./site { Site }
 // An alternative may have this many more lengths of chain or rope than the first assembly.
 const max_extra_lines = 2
 
-// This is a few seconds of work.
+// This takes up to about ten seconds. 40 million were too few for 5,000 pieces in deep water.
 const default_max_steps = 100_000_000
 
 pub data Found {
