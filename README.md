@@ -1,3 +1,80 @@
 # Moorings From Deck Stock
 
 An HTTP service on Postgres for a buoy crew. It assembles a mooring from the used chain, rope, connectors and anchors on deck, to suit a site's depth, load and room to swing.
+
+## Running it
+
+Build it with `stet build`, and give it a database on Postgres 14 or later. It creates its own tables.
+
+    export ADMIN_TOKEN=$(openssl rand -hex 16)
+    DATABASE_URL=postgres://user:password@localhost/moorings tmp/main
+
+It listens on 127.0.0.1:8080, unless `HOST` or `PORT` says otherwise. To rig a first mooring:
+
+    api() { path=$1; shift; curl -s "127.0.0.1:8080$path" -H "Authorization: Bearer $ADMIN_TOKEN" "$@"; echo; }
+
+    api /voyages --json '{"name": "Spring round"}'
+    api /sites --json '{"name": "North Shoal", "low_tide_depth_m": 18, "high_tide_depth_m": 22,
+      "swing_radius_m": 25, "design_load_kn": 30, "safety_factor": 3, "reach_margin_m": 4,
+      "buoy_allowed_load_kg": 500, "min_anchor_weight_kg": 1500}'
+    api /pieces --json '{"tag": "A1", "kind": "anchor", "length_m": 0, "weight_kg": 2000, "rated_strength_kn": 300, "wear_percent": 5}'
+    api /pieces --json '{"tag": "S1", "kind": "connector", "length_m": 0.15, "weight_kg": 3.5, "rated_strength_kn": 200, "wear_percent": 20}'
+    api /pieces --json '{"tag": "C1", "kind": "chain", "length_m": 27.5, "weight_kg": 400, "rated_strength_kn": 250, "wear_percent": 12.5}'
+    api /pieces --json '{"tag": "S2", "kind": "connector", "length_m": 0.15, "weight_kg": 3.5, "rated_strength_kn": 200, "wear_percent": 0}'
+
+    api /voyages/1/sites/1/assemblies    # A1, S1, C1, S2. The weakest is S1, at 128 kN.
+    api /voyages/1/moorings --json '{"site_id": 1, "piece_ids": [1, 2, 3, 4]}'
+    api /moorings/1/deploy -X POST
+
+## What makes a mooring safe
+
+A mooring is an anchor and then lengths of chain or rope, with a connector at every joint, including the buoy's. Its *line* is everything above the anchor.
+
+| Rule | Fault if it's broken |
+|-|-|
+| The pieces are in that order, each listed once, and aboard | `out_of_order`, `repeated`, `not_aboard` |
+| For every piece, rated strength × (1 − wear)² ≥ design load × safety factor | `too_weak` |
+| The anchor weighs at least the site's minimum | `anchor_too_light` |
+| Line length ≥ high tide depth + reach margin | `too_short` |
+| Line length² ≤ swing radius² + low tide depth² | `swings_too_far` |
+| Line weight ≤ the buoy's allowed load | `too_heavy` |
+
+Wear is the percentage of thickness lost, to one decimal place. Other figures have up to two. NOTES.md has the assumptions behind these rules, which an engineer should read first.
+
+## Routes
+
+Callers send a bearer token, and are a `deckhand`, an `engineer` or an `admin`. Each role can do what those before it can, and everyone shares one deck.
+
+| Route | Least role | What it does |
+|-|-|-|
+| `POST /accounts` | admin | Adds an account, from `name` and `role` |
+| `POST /accounts/:id/token` | admin | Gives it a new token, and ends the last |
+| `POST /sites`, `PUT /sites/:id` | engineer | Enters or replaces a site's figures |
+| `GET /sites`, `GET /sites/:id` | | Shows them |
+| `POST /voyages`, `GET /voyages` | | Adds and lists voyages |
+| `POST /pieces` | | Records an `anchor`, `connector`, `chain` or `rope`, with its first measurement |
+| `GET /pieces`, `GET /pieces/:id` | | Shows pieces at their latest wear. `?place=` is `aboard` (the default), `deployed` or `discarded` |
+| `POST /pieces/:id/measurements` | | Records a `wear_percent`. Here and for a new piece, `measured_at` can give an earlier time than now |
+| `GET /pieces/:id/measurements` | | Lists them, latest first |
+| `POST /pieces/:id/discard` | | Takes a piece out of the stock |
+| `GET /voyages/:id/sites/:id/assemblies` | | Finds up to three assemblies from the voyage's free pieces |
+| `POST /voyages/:id/moorings` | | Reserves `piece_ids`, from anchor to buoy, for `site_id` |
+| `GET /voyages/:id/moorings`, `GET /moorings/:id` | | Shows moorings as `ready`, `unfit` or `deployed`, with their `faults` |
+| `DELETE /moorings/:id` | | Releases its pieces |
+| `POST /moorings/:id/deploy` | | Judges it again, and takes its pieces off the deck. Call it before they go over the side |
+
+The first assembly has the fewest pieces, and the shortest line that so few can make. The others have one or two more lengths, and a shorter line. If `is_exhaustive` is false, the search gave up and may have missed some. That takes a few hundred pieces and a site that's hard to suit.
+
+Lists have `items`, and a `next` to pass as `?after=`. A refusal has an `error`, and an unsafe mooring gets 409 with its first fault as the `code`. Send an `Idempotency-Key` header to make a write safe to retry.
+
+## What's proved, and what's only tested
+
+**Proved,** for any site and pieces (src/rigging/rules.stet states the rules):
+- An assembly is approved exactly when it meets the table above. Offering, reserving and deploying each take an approved assembly.
+- In an approved assembly, every piece bears the design load, the buoy can carry the line, and at every tide the line reaches and keeps the buoy in its circle. That assumes a line that doesn't stretch, and an anchor that doesn't drag.
+- A mooring is called `ready` exactly when it's undeployed, and the pieces and site that were loaded for it meet the table.
+- The list keeps the pieces' order, and none of them is weaker than the one that's named weakest.
+
+**Checked at run time:** each assembly that the search proposes goes through that approval. A unique key in the database refuses a second reservation of a piece on a voyage.
+
+**Only tested:** that the latest wear and the right site and pieces are loaded and saved; that the search finds the best assemblies, against trying every subset of small stocks; which faults are named, and the swing and required strength that are shown; roles and input ranges; and callers who race, retry or outlast a crash.
