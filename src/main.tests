@@ -8,6 +8,7 @@ import server/scenarios {
   Reply, TestClient, anonymous, as_user, becomes_true, day, kill, start, wait,
 }
 import server/test_db
+import ./rigging/assembly { Fault }
 
 with scenarios
 
@@ -384,5 +385,108 @@ test "a deployment and a bad reading that arrive at once don't both succeed" {
     replies = tasks.map_index(2, i => if i == first { deploy(dan, 1) } else { measure(dan, 2, 50) })
     statuses = (replies[first].status(), replies[1 - first].status())
     expect statuses == (204, 409) or statuses == (409, 201)
+  })
+}
+
+// ## Moorings in the sea
+
+// README.md's site.
+const north_shoal: Str = """
+  \{"name":"North Shoal","low_tide_depth_m":18,"high_tide_depth_m":22,"swing_radius_m":25,
+  "design_load_kn":30,"safety_factor":3,"reach_margin_m":4,"buoy_allowed_load_kg":500,
+  "min_anchor_weight_kg":1500}
+  """
+
+// Reserves README.md's first mooring. Pieces 1 to 4 bear 270.75, 128, 191.40 and 200 kN, and the
+// line is 27.8 m and 407 kg.
+fn rig_north_shoal() {
+  expect add_voyage(admin()) == 1 and admin().post("/sites", north_shoal).int_at("id") == 1
+  for (tag, kind, length_m, weight_kg, rating_kn, wear_percent) in [
+    ("A1", "anchor", "0", "2000", 300, "5"),
+    ("S1", "connector", "0.15", "3.5", 200, "20"),
+    ("C1", "chain", "27.5", "400", 250, "12.5"),
+    ("S2", "connector", "0.15", "3.5", 200, "0"),
+  ] {
+    body = piece_body(tag, kind, length_m, weight_kg, wear_percent)
+    expect admin().post("/pieces", body.replace(`_kn":100`, "_kn\":{rating_kn}")).status() == 201
+  }
+
+  expect reserve(admin(), [1, 2, 3, 4]).int_at("id") == 1
+}
+
+// Gives North Shoal these figures, and its first ones for the rest.
+fn revise_north_shoal(figures: [(Str, Str)]) {
+  var body = json.object()
+  for name, first in json.decode<Map<Text, json.RawJson>>(north_shoal) {
+    revised = figures.first_where(figure => figure.0 == name)
+    body = body.put(
+      name,
+      if revised is some((_, value)) { json.decode<json.RawJson>(value) } else { first },
+    )
+  }
+
+  expect admin().put("/sites/1", body.finish()).status() == 204
+}
+
+// Returns mooring 1's faults, as in "too_weak 2", once its own page and its voyage's list agree.
+fn faults_in_the_sea() -> List<Text> {
+  shown = admin().get("/moorings/1")
+  expect shown.text_at("status") == "deployed" and shown.text_at("pieces.0.place") == "deployed"
+  expect admin().get("/voyages/1/moorings").json_at("items.0") == shown.body
+  faults_of(shown)
+}
+
+fn faults_of(mooring: Reply) -> List<Text> {
+  json.decode<List<Fault>>(mooring.json_at("faults")).map(fault => {
+    if fault.piece_id is some(id) { "{fault.problem} {id}" } else { "{fault.problem}" }
+  })
+}
+
+test "a deployed mooring shows each piece that's too weak for its site's current figures" {
+  with_server(() => {
+    rig_north_shoal()
+    expect deploy(admin(), 1).status() == 204
+
+    revise_north_shoal([("design_load_kn", "50")])
+    expect faults_in_the_sea() == ["too_weak 2"]
+    revise_north_shoal([("design_load_kn", "30")])
+    expect faults_in_the_sea() == []
+
+    revise_north_shoal([("design_load_kn", "32"), ("safety_factor", "4")])
+    expect faults_in_the_sea() == []
+    revise_north_shoal([("design_load_kn", "32.01"), ("safety_factor", "4")])
+    expect faults_in_the_sea() == ["too_weak 2"]
+  })
+}
+
+test "a deployed mooring lists its weak pieces from the anchor up, and then its other faults" {
+  with_server(() => {
+    rig_north_shoal()
+    expect deploy(admin(), 1).status() == 204
+
+    revise_north_shoal([
+      ("design_load_kn", "65"),
+      ("high_tide_depth_m", "24"),
+      ("buoy_allowed_load_kg", "400"),
+    ])
+    expect faults_in_the_sea() == ["too_weak 2", "too_weak 3", "too_short", "too_heavy"]
+
+    revise_north_shoal([("design_load_kn", "100"), ("min_anchor_weight_kg", "2500")])
+    expect faults_in_the_sea()
+      == ["too_weak 1", "too_weak 2", "too_weak 3", "too_weak 4", "anchor_too_light"]
+  })
+}
+
+test "a weak piece that another voyage deployed is named only as not aboard" {
+  with_server(() => {
+    rig_north_shoal()
+    expect reserve(admin(), [1, 2, 3, 4], add_voyage(admin())).int_at("id") == 2
+    expect deploy(admin(), 1).status() == 204
+    revise_north_shoal([("design_load_kn", "50")])
+
+    other = admin().get("/moorings/2")
+    expect other.text_at("status") == "unfit"
+    expect faults_of(other) == ["not_aboard 1", "not_aboard 2", "not_aboard 3", "not_aboard 4"]
+    expect faults_in_the_sea() == ["too_weak 2"]
   })
 }
