@@ -142,6 +142,14 @@ data MooringView is Json {
 // The status isn't stored, so it always follows the latest wear and the site's current figures.
 fn Mooring.view(self, site: Site, pieces: [Piece]) -> MooringView {
   claim (result.status == :ready) == (@deployed_at is none and rules.is_safe(site, pieces))
+  claim (result.status == :deployed) == (@deployed_at is not none)
+
+  // A mooring in the sea shows every rule that it breaks, and no other.
+  claim if @deployed_at is not none and rules.is_rigged(pieces) and rules.has_no_repeats(pieces) {
+    every fault: Fault {
+      result.faults.has(fault) == rules.has_fault_at(site, pieces, fault)
+    }
+  }
 
   var faults = assembly.faults(site, pieces)
   var status: Status = if faults.is_empty() { :ready } else { :unfit }

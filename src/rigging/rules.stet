@@ -1,5 +1,6 @@
 // What makes a mooring safe, in exact arithmetic. Only claims use this, and it shares no function
 // with the code that it judges. Pieces are listed from anchor to buoy.
+import ./assembly { Fault }
 import ./piece { Piece }
 import ./site { Site, square }
 
@@ -7,11 +8,24 @@ pub spec fn is_safe(site: Site, pieces: [Piece]) -> Bool {
   is_rigged(pieces)
     and has_no_repeats(pieces)
     and (every piece in pieces { piece.place == :aboard and is_strong_enough(site, piece) })
-    and pieces[0].weight_kg >= site.min_anchor_weight_kg
-    and line_length(pieces) >= site.high_tide_depth_m.units + site.reach_margin_m.units
-    and square(line_length(pieces))
-      <= square(site.swing_radius_m.units) + square(site.low_tide_depth_m.units)
-    and line_weight(pieces) <= site.buoy_allowed_load_kg.units
+    and has_heavy_anchor(site, pieces)
+    and reaches(site, pieces)
+    and keeps_to_circle(site, pieces)
+    and can_be_carried(site, pieces)
+}
+
+// Whether rigged pieces have this fault at the site's figures, wherever those pieces are.
+pub spec fn has_fault_at(site: Site, pieces: [Piece], fault: Fault) -> Bool {
+  match fault.problem {
+    :too_weak => any piece in pieces {
+      fault.piece_id == piece.id and not is_strong_enough(site, piece)
+    }
+    :anchor_too_light => fault.piece_id is none and not has_heavy_anchor(site, pieces)
+    :too_short => fault.piece_id is none and not reaches(site, pieces)
+    :swings_too_far => fault.piece_id is none and not keeps_to_circle(site, pieces)
+    :too_heavy => fault.piece_id is none and not can_be_carried(site, pieces)
+    :out_of_order | :repeated | :not_aboard => false
+  }
 }
 
 // An anchor and then chain or rope, with a connector at each joint, including the one at the buoy.
@@ -32,6 +46,23 @@ pub spec fn has_no_repeats(pieces: [Piece]) -> Bool {
 
 pub spec fn is_strong_enough(site: Site, piece: Piece) -> Bool {
   piece.bears(site.design_load_kn.units * site.safety_factor.units * 100)
+}
+
+spec fn has_heavy_anchor(site: Site, pieces: [Piece]) -> Bool {
+  pieces.size > 0 and pieces[0].weight_kg >= site.min_anchor_weight_kg
+}
+
+spec fn reaches(site: Site, pieces: [Piece]) -> Bool {
+  line_length(pieces) >= site.high_tide_depth_m.units + site.reach_margin_m.units
+}
+
+spec fn keeps_to_circle(site: Site, pieces: [Piece]) -> Bool {
+  square(line_length(pieces))
+    <= square(site.swing_radius_m.units) + square(site.low_tide_depth_m.units)
+}
+
+spec fn can_be_carried(site: Site, pieces: [Piece]) -> Bool {
+  line_weight(pieces) <= site.buoy_allowed_load_kg.units
 }
 
 // The line is everything above the anchor.
