@@ -15,6 +15,7 @@
 4. No piece is reserved for two moorings on the same voyage.
 5. A mooring that has stopped being safe is never shown as ready to deploy.
 6. The list runs from anchor to buoy, and no piece on it is weaker than the one that it names as the weakest.
+7. A mooring in the sea shows every rule that it breaks at its site's current figures.
 
 ## Other rules
 - Pieces are used whole, and are never cut. An anchor's own length doesn't count toward the reach.
@@ -26,4 +27,6 @@
 - A new measurement, a changed site or a discarded piece is always accepted, even if it makes a reserved mooring unfit. An unfit mooring keeps its pieces until it's released.
 - The crew may reserve any safe assembly, and not only one that the search offered. It may have rope below chain. A site may have several moorings on a voyage, such as a spare.
 - A search gives up after 100 million steps, or once it holds 500,000 partial assemblies, and then says that it wasn't exhaustive.
-- A deployed mooring can't be released, and its pieces can't be measured. Recovered gear is recorded as new pieces, with fresh wear. A deployed mooring still shows any faults against its site's current figures.
+- A deployed mooring can't be released, and its pieces can't be measured. Recovered gear is recorded as new pieces, with fresh wear.
+- A deployed mooring stays `deployed`, and shows the same faults, in the same order, as it would if its pieces were aboard at their last measured wear. So it never shows `not_aboard`.
+- In an undeployed mooring, a piece that has left the deck is named once, as `not_aboard`, even if it's also too weak.

@@ -73,8 +73,9 @@ Lists have `items`, and a `next` to pass as `?after=`. A refusal has an `error`,
 - An assembly is approved exactly when it meets the table above. Offering, reserving and deploying each take an approved assembly.
 - In an approved assembly, every piece bears the design load, the buoy can carry the line, and at every tide the line reaches and keeps the buoy in its circle. That assumes a line that doesn't stretch, and an anchor that doesn't drag.
 - A mooring is called `ready` exactly when it's undeployed, and the pieces and site that were loaded for it meet the table.
+- A deployed mooring is called `deployed`. Its faults are just the strength, anchor, length and weight rules that its loaded pieces and site break, with `too_weak` for each weak piece. That assumes pieces that are in order and listed once, as they were when it was approved.
 - The list keeps the pieces' order, and none of them is weaker than the one that's named weakest.
 
 **Checked at run time:** each assembly that the search proposes goes through that approval. A unique key in the database refuses a second reservation of a piece on a voyage.
 
-**Only tested:** that the latest wear and the right site and pieces are loaded and saved; that the search finds the best assemblies, against trying every subset of small stocks; which faults are named, and the swing and required strength that are shown; roles and input ranges; and callers who race, retry or outlast a crash.
+**Only tested:** that the latest wear and the right site and pieces are loaded and saved; that the search finds the best assemblies, against trying every subset of small stocks; the order of faults, and which ones an unfit mooring or a refusal names; the swing and required strength that are shown; roles and input ranges; and callers who race, retry or outlast a crash.

@@ -151,13 +151,14 @@ fn Mooring.view(self, site: Site, pieces: [Piece]) -> MooringView {
     }
   }
 
-  var faults = assembly.faults(site, pieces)
-  var status: Status = if faults.is_empty() { :ready } else { :unfit }
-  if @deployed_at is not none {
-    status = :deployed
-    faults.retain(fault => fault.problem != :not_aboard)
+  is_deployed = @deployed_at is not none
+  faults = if is_deployed {
+    assembly.faults_in_the_sea(site, pieces)
+  } else {
+    assembly.faults(site, pieces)
   }
 
+  status: Status = if is_deployed { :deployed } else if faults.is_empty() { :ready } else { :unfit }
   MooringView { mooring: Flat(self), status, faults, sheet: Flat(Sheet(site, pieces)) }
 }
 

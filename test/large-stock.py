@@ -15,11 +15,12 @@ tags = count()
 rng = random.Random(1)
 
 
-def call(path, body=None):
+def call(path, body=None, method=None):
     request = urllib.request.Request(
         os.environ["URL"] + path,
         data=None if body is None else json.dumps(body).encode(),
         headers={"Authorization": f"Bearer {TOKEN}", "Content-Type": "application/json"},
+        method=method,
     )
     try:
         with urllib.request.urlopen(request, timeout=60) as reply:
@@ -28,8 +29,8 @@ def call(path, body=None):
         return refusal.code, json.load(refusal)
 
 
-def ok(path, body=None):
-    status, reply = call(path, body)
+def ok(path, body=None, method=None):
+    status, reply = call(path, body, method)
     assert status < 300, (path, status, reply)
     return reply
 
@@ -41,12 +42,16 @@ def add_piece(kind, length_cm, weight_kg, strength_kn):
     })["id"]
 
 
-def add_site(depth_m, radius_m, load_kn):
-    return ok("/sites", {
+def site_body(depth_m, radius_m, load_kn):
+    return {
         "name": "Site", "low_tide_depth_m": depth_m, "high_tide_depth_m": depth_m,
         "swing_radius_m": radius_m, "design_load_kn": load_kn, "buoy_allowed_load_kg": 1_000_000,
         "min_anchor_weight_kg": 0, "safety_factor": 1, "reach_margin_m": 0,
-    })["id"]
+    }
+
+
+def add_site(depth_m, radius_m, load_kn):
+    return ok("/sites", site_body(depth_m, radius_m, load_kn))["id"]
 
 
 def search(site):
@@ -57,7 +62,7 @@ def search(site):
 
 
 def longest_list():
-    """A mooring of 2,000 pieces is reserved and deployed, and a body full of repeats is refused."""
+    """A mooring of 2,000 pieces is deployed and then found too weak, and repeats are refused."""
     ids = [add_piece("anchor", 0, 1000, 10), add_piece("connector", 0, 1, 10)]
     for _ in range(999):
         ids += [add_piece("rope", 100, 1, 10), add_piece("connector", 0, 1, 10)]
@@ -66,6 +71,11 @@ def longest_list():
     assert (status, reply["code"]) == (409, "repeated"), reply
     mooring = ok("/voyages/1/moorings", {"site_id": site, "piece_ids": ids})
     ok(f"/moorings/{mooring['id']}/deploy", {})
+
+    ok(f"/sites/{site}", site_body(999, 0, 11), "PUT")
+    too_weak = [{"problem": "too_weak", "piece_id": piece_id} for piece_id in ids]
+    assert ok(f"/moorings/{mooring['id']}")["faults"] == too_weak
+    assert ok("/voyages/1/moorings")["items"][0]["faults"] == too_weak
 
 
 def deep_water():

@@ -36,6 +36,11 @@ pub fn approve(site: Site, pieces: [Piece]) -> SafeAssembly {
 
 pub fn faults(site: Site, pieces: [Piece]) -> List<Fault> {
   claim result.is_empty() == rules.is_safe(site, pieces)
+  claim if rules.is_rigged(pieces)
+      and rules.has_no_repeats(pieces)
+      and (every piece in pieces { piece.place == :aboard }) {
+    every fault: Fault { result.has(fault) == rules.has_fault_at(site, pieces, fault) }
+  }
 
   if not is_in_order(pieces) { return [Fault { problem: :out_of_order }] }
   if has_repeats(pieces) { return [Fault { problem: :repeated }] }
@@ -52,6 +57,20 @@ pub fn faults(site: Site, pieces: [Piece]) -> List<Fault> {
   }
 
   found
+}
+
+// A deployed mooring's pieces are where they belong, so they're judged as if they were aboard.
+pub fn faults_in_the_sea(site: Site, pieces: [Piece]) -> List<Fault> {
+  claim if rules.is_rigged(pieces) and rules.has_no_repeats(pieces) {
+    every fault: Fault { result.has(fault) == rules.has_fault_at(site, pieces, fault) }
+  }
+
+  aboard = pieces.map(piece => Piece { ..piece, place: :aboard })
+  prove rules.line_length(aboard) == rules.line_length(pieces)
+  prove rules.line_weight(aboard) == rules.line_weight(pieces)
+  prove rules.is_rigged(aboard) == rules.is_rigged(pieces)
+  prove rules.has_no_repeats(aboard) == rules.has_no_repeats(pieces)
+  faults(site, aboard)
 }
 
 // Why this piece can't be in any mooring at the site, if it can't.
