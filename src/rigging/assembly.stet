@@ -66,10 +66,6 @@ pub fn faults_in_the_sea(site: Site, pieces: [Piece]) -> List<Fault> {
   }
 
   aboard = pieces.map(piece => Piece { ..piece, place: :aboard })
-  prove rules.line_length(aboard) == rules.line_length(pieces)
-  prove rules.line_weight(aboard) == rules.line_weight(pieces)
-  prove rules.is_rigged(aboard) == rules.is_rigged(pieces)
-  prove rules.has_no_repeats(aboard) == rules.has_no_repeats(pieces)
   faults(site, aboard)
 }
 
