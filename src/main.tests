@@ -2,6 +2,7 @@
 import error
 import json
 import keys { FakeKeys }
+import sql
 import tasks
 import server/db { Schema }
 import server/scenarios {
@@ -43,6 +44,45 @@ test "only an admin hands out tokens, and a new token ends the last one" {
     expect ann.post("/accounts/2/token", "").status() == 403
     expect admin().post("/accounts/2/token", "").status() == 201
     expect ann.get("/voyages").status() == 401
+  })
+}
+
+test "the first admin's token is a setting, which no call replaces" {
+  with_server(() => {
+    (ada, eve) = (add_account("ada", "admin"), add_account("eve", "engineer"))
+    accounts_before = test_db.rows("select account::text from account order by id")
+    for client in [admin(), ada] {
+      refusal = client.post("/accounts/1/token", "")
+      expect refusal.status() == 409 and refusal.text_at("code") == "token_is_a_setting"
+      expect refusal.text_at("error").contains("change ADMIN_TOKEN and restart")
+    }
+
+    expect eve.post("/accounts/1/token", "").status() == 403
+    expect admin().get("/voyages").status() == 200
+    expect test_db.rows("select account::text from account order by id") == accounts_before
+  })
+}
+
+test "a second admin replaces their own token" {
+  with_server(() => {
+    ada = add_account("ada", "admin")
+    renewed = with_token("ada", ada.post("/accounts/2/token", "").text_at("token"))
+    expect renewed.post("/accounts", `{"name":"bo","role":"deckhand"}`).status() == 201
+    expect ada.get("/voyages").status() == 401
+  })
+}
+
+test "a token that an older build gave the first admin is unknown, and other tokens are kept" {
+  older_steps = database.Migrations.steps[..8]  // up to add_deployed_at
+  inserts: List<Sql> = [
+    "update account set token_hash = sha256('the first token') where id = 1",
+    "insert into account (name, role, token_hash) values ('ada', 'admin', sha256('the second token'))",
+  ]
+
+  test_db.run(main, older_steps, inserts: inserts, () => {
+    expect with_token("ada", "the second token").get("/voyages").status() == 200
+    expect with_token("first", "the first token").get("/voyages").status() == 401
+    expect admin().get("/voyages").status() == 200
   })
 }
 
