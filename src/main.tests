@@ -86,6 +86,58 @@ test "a token that an older build gave the first admin is unknown, and other tok
   })
 }
 
+// An account's role, the token that it has now, and those that it had before.
+data Holder { role: Role, token: Text?, replaced: List<Text> = [] }
+
+// `replace_token` counts round the accounts that there are.
+type AccountAction = add(Role) | replace_token(u8)
+type AccountActions = List<AccountAction> where it.size <= 8
+
+// The role that a token signs in with, going by which routes get as far as reading an empty body.
+fn role_of(token: Str) -> Role? {
+  client = with_token("holder", token)
+  match ["/voyages", "/sites", "/accounts"].map(path => client.post(path, "\{}").status()) {
+    [401, 401, 401] => none
+    [400, 403, 403] => :deckhand
+    [400, 400, 403] => :engineer
+    [400, 400, 400] => :admin
+    else => panic("the token is neither accepted nor refused")
+  }
+}
+
+test "a token that's handed out signs its owner in, and those that it replaced don't" (
+  actions: AccountActions,
+) {
+  with_server(() => {
+    var holders: List<Holder> = [Holder { role: :admin, token: admin_token }]
+    for action in actions {
+      match action {
+        :add(role) => {
+          body = json.object().text("name", "ann").text("role", role.name).finish()
+          expect admin().post("/accounts", body).int_at("id") == holders.size + 1
+          holders.push(Holder { role, token: none })
+        }
+        :replace_token(turn) => {
+          at = Int(turn) % holders.size
+          reply = admin().post("/accounts/{at + 1}/token", "")
+          edit holder = holders[at]
+          if reply.status() == 201 {
+            if holder.token is some(last) { holder.replaced.push(last) }
+            holder.token = reply.text_at("token")
+          } else {
+            expect holder.token == admin_token and reply.status() == 409
+          }
+        }
+      }
+    }
+
+    for holder in holders {
+      for token in holder.replaced { expect role_of(token) is none }
+      if holder.token is some(token) { expect role_of(token) == holder.role }
+    }
+  })
+}
+
 test "the whole crew sees a voyage" {
   with_server(() => {
     id = add_voyage(add_account("ann", "deckhand"))
