@@ -16,6 +16,7 @@
 5. A mooring that has stopped being safe is never shown as ready to deploy.
 6. The list runs from anchor to buoy, and no piece on it is weaker than the one that it names as the weakest.
 7. A mooring in the sea shows every rule that it breaks at its site's current figures.
+8. A token that the service hands out signs its owner in, and the one that it replaces no longer does.
 
 ## Other rules
 - Pieces are used whole, and are never cut. An anchor's own length doesn't count toward the reach.
@@ -30,3 +31,4 @@
 - A deployed mooring can't be released, and its pieces can't be measured. Recovered gear is recorded as new pieces, with fresh wear.
 - A deployed mooring stays `deployed`, and shows the same faults, in the same order, as it would if its pieces were aboard at their last measured wear. So it never shows `not_aboard`.
 - In an undeployed mooring, a piece that has left the deck is named once, as `not_aboard`, even if it's also too weak.
+- A token that an older build handed out for account 1 gets 401, like any unknown token.

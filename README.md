@@ -45,10 +45,12 @@ Wear is the percentage of thickness lost, to one decimal place. Other figures ha
 
 Callers send a bearer token, and are a `deckhand`, an `engineer` or an `admin`. Each role can do what those before it can, and everyone shares one deck.
 
+Account 1 is the first admin, whose only token is the `ADMIN_TOKEN` setting. To replace it, change `ADMIN_TOKEN` and restart every copy of the service.
+
 | Route | Least role | What it does |
 |-|-|-|
 | `POST /accounts` | admin | Adds an account, from `name` and `role` |
-| `POST /accounts/:id/token` | admin | Gives it a new token, and ends the last |
+| `POST /accounts/:id/token` | admin | Gives it a new token, and ends the last. Account 1 gets 409 `token_is_a_setting` |
 | `POST /sites`, `PUT /sites/:id` | engineer | Enters or replaces a site's figures |
 | `GET /sites`, `GET /sites/:id` | | Shows them |
 | `POST /voyages`, `GET /voyages` | | Adds and lists voyages |
@@ -76,6 +78,6 @@ Lists have `items`, and a `next` to pass as `?after=`. A refusal has an `error`,
 - A deployed mooring is called `deployed`. Its faults are just the strength, anchor, length and weight rules that its loaded pieces and site break, with `too_weak` for each weak piece. That assumes pieces that are in order and listed once, as they were when it was approved.
 - The list keeps the pieces' order, and none of them is weaker than the one that's named weakest.
 
-**Checked at run time:** each assembly that the search proposes goes through that approval. A unique key in the database refuses a second reservation of a piece on a voyage.
+**Checked at run time:** each assembly that the search proposes goes through that approval. A unique key in the database refuses a second reservation of a piece on a voyage, and a constraint refuses a stored token for the first admin.
 
-**Only tested:** that the latest wear and the right site and pieces are loaded and saved; that the search finds the best assemblies, against trying every subset of small stocks; the order of faults, and which ones an unfit mooring or a refusal names; the swing and required strength that are shown; roles and input ranges; and callers who race, retry or outlast a crash.
+**Only tested:** that the latest wear and the right site and pieces are loaded and saved; that the search finds the best assemblies, against trying every subset of small stocks; the order of faults, and which ones an unfit mooring or a refusal names; the swing and required strength that are shown; that a new token signs its owner in and ends the last; roles and input ranges; and callers who race, retry or outlast a crash.

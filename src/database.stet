@@ -80,5 +80,15 @@ pub Migrations is db.Schema {
         """,
     ),
     db.step("add_deployed_at", "alter table mooring add column deployed_at timestamptz"),
+
+    // The first admin signs in by ADMIN_TOKEN alone, so no token may be stored for that account.
+    db.step(
+      "first_admin_has_no_token",
+      """
+        update account set role = 'admin', token_hash = null where id = 1;
+        alter table account add constraint first_admin_has_no_token
+          check (id <> 1 or token_hash is null)
+        """,
+    ).ignorable(),
   ]
 }

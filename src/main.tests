@@ -63,6 +63,34 @@ test "the first admin's token is a setting, which no call replaces" {
   })
 }
 
+test "the database itself refuses a token for the first admin" {
+  with_server(() => {
+    with db.Pool = db.new_pool(), db.Db = test_db.of_scene() {
+      expect db.transaction(
+        tx => tx.execute("update account set token_hash = sha256('a token') where id = 1")
+      ) fails error.Error { cause: :constraint("first_admin_has_no_token"), .. }
+    }
+  })
+}
+
+test "when an account's token is replaced twice at once, just one new token works" {
+  with_server(() => {
+    ann = add_account("ann", "engineer")
+    tokens = tasks.map_index(2, _ => admin().post("/accounts/2/token", "").text_at("token"))
+    statuses = tokens.map(token => with_token("ann", token).get("/voyages").status())
+    expect statuses.sorted() == [200, 401] and ann.get("/voyages").status() == 401
+  })
+}
+
+test "changing ADMIN_TOKEN and restarting ends the first admin's last token" {
+  with_server(() => {
+    kill()
+    Keys.put("ADMIN_TOKEN", "the admin's next token".bytes)
+    start([])
+    expect role_of("the admin's next token") == :admin and role_of(admin_token) is none
+  })
+}
+
 test "a second admin replaces their own token" {
   with_server(() => {
     ada = add_account("ada", "admin")
