@@ -1,12 +1,7 @@
 # Notes
 
 ## Open questions about the spec
-- **How does wear weaken a piece?** Wear is taken as the percentage of thickness lost at the thinnest place, and strength falls with the cross-section: 10% of wear leaves 81% of the rating. That is stricter than a linear rule.
-- **What weight is suspended?** Everything but the anchor, at its weight on deck, since a hard pull lifts the whole line off the bottom. There is no credit for buoyancy or for chain that rests on the seabed.
-- **What is a "short" assembly?** The one with the fewest pieces comes first. One with more pieces is offered only if its line is shorter.
-- **Which anchor holds?** The spec asks only that it be strong enough. The engineer also gives each site a least anchor weight, which may be 0.
-- **Does every connector fit every piece?** It's assumed so, since the spec records no sizes.
-- **May two voyages reserve one piece?** Yes, since the spec forbids it only on the same voyage. The first to deploy it gets it, and the other's mooring becomes unfit.
+None.
 
 ## Rules that must always hold
 1. No mooring is offered, reserved or deployed unless every piece, including the anchor and each connector, has the required strength at its latest measured wear.
@@ -19,6 +14,12 @@
 8. A token that the service hands out signs its owner in, and the one that it replaces no longer does.
 
 ## Other rules
+- Wear is the percentage of thickness lost at the thinnest place, and strength falls with the cross-section: 10% of wear leaves 81% of the rating.
+- The suspended weight is everything but the anchor, at its weight on deck, since a hard pull lifts the whole line off the bottom. There is no credit for buoyancy or for chain that rests on the seabed.
+- The shortest assembly is the one with the fewest pieces, and it comes first. One with more pieces is offered only if its line is shorter.
+- An anchor holds if it's strong enough and has the least anchor weight that the engineer gave the site, which may be 0.
+- Every connector fits every piece, so no sizes are recorded.
+- Two voyages may reserve one piece. The first to deploy it gets it, and the other's mooring becomes unfit.
 - Pieces are used whole, and are never cut. An anchor's own length doesn't count toward the reach.
 - The search takes the lightest anchor that will do, and puts chain below rope. Of equally short lines it takes the lightest.
 - Of equally weak pieces, the one nearest the anchor is named.
