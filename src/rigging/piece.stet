@@ -29,12 +29,17 @@ pub spec fn Piece.bears(self, millinewtons: Int) -> Bool {
   @rated_strength_kn.units * thousandths_left * thousandths_left >= millinewtons * 100
 }
 
-// Decisions use this, so that rounding never changes one.
+// In hundredths of a millinewton. Two pieces are compared by this, since rounding could tie them.
+pub fn Piece.exact_strength(self) -> Int {
+  left = 1000 - @wear_percent.units
+  @rated_strength_kn.units * left * left
+}
+
+// A site requires whole millinewtons, so this rounding never changes whether a piece will do.
 pub fn Piece.strength_millinewtons(self) -> Int {
   claim @bears(result) and not @bears(result + 1)
 
-  left = 1000 - @wear_percent.units
-  @rated_strength_kn.units * left * left / 100
+  @exact_strength() / 100
 }
 
 // The strength that's shown, which is rounded down.

@@ -3,6 +3,7 @@
 import ./assembly { Fault }
 import ./piece { Piece }
 import ./site { Site, square }
+import ./units { Kilonewtons, Metres }
 
 pub spec fn is_safe(site: Site, pieces: [Piece]) -> Bool {
   is_rigged(pieces)
@@ -56,7 +57,7 @@ spec fn reaches(site: Site, pieces: [Piece]) -> Bool {
   line_length(pieces) >= site.high_tide_depth_m.units + site.reach_margin_m.units
 }
 
-spec fn keeps_to_circle(site: Site, pieces: [Piece]) -> Bool {
+pub spec fn keeps_to_circle(site: Site, pieces: [Piece]) -> Bool {
   square(line_length(pieces))
     <= square(site.swing_radius_m.units) + square(site.low_tide_depth_m.units)
 }
@@ -72,6 +73,45 @@ pub spec fn line_length(pieces: [Piece]) -> Int {
 
 pub spec fn line_weight(pieces: [Piece]) -> Int {
   pieces.sum(piece => if piece.kind == :anchor { 0 } else { piece.weight_kg.units })
+}
+
+// ## The figures that are shown
+
+// Whether `shown` is the most that the piece bears, in hundredths of a kilonewton.
+pub spec fn is_strength_rounded_down(piece: Piece, shown: Kilonewtons) -> Bool {
+  piece.bears(shown.units * 10_000) and not piece.bears((shown.units + 1) * 10_000)
+}
+
+// Whether no piece is weaker than `named`, and all those nearer the anchor are stronger.
+pub spec fn is_first_weakest(pieces: [Piece], named: Piece) -> Bool {
+  any at in 0..pieces.size {
+    pieces[at] == named
+      and (every piece in pieces { strength_left(piece) >= strength_left(named) })
+      and every below in 0..at { strength_left(pieces[below]) > strength_left(named) }
+  }
+}
+
+spec fn strength_left(piece: Piece) -> Int {
+  piece.rated_strength_kn.units * square(1000 - piece.wear_percent.units)
+}
+
+// Whether `shown` is the least hundredth of a kilonewton that covers the load with its margin.
+pub spec fn is_required_strength_rounded_up(site: Site, shown: Kilonewtons) -> Bool {
+  (shown.units - 1) * 100
+    < site.design_load_kn.units * site.safety_factor.units
+    <= shown.units * 100
+}
+
+// Whether `shown` is the radius of the smallest circle, in whole centimetres, that the buoy can't
+// leave on this line.
+pub spec fn is_swing_rounded_up(site: Site, line_cm: Int, shown: Metres) -> Bool {
+  shown >= 0
+    and stays_within(site, line_cm, shown.units)
+    and (shown == 0 or not stays_within(site, line_cm, shown.units - 1))
+}
+
+spec fn stays_within(site: Site, line_cm: Int, radius_cm: Int) -> Bool {
+  square(line_cm) <= square(radius_cm) + square(site.low_tide_depth_m.units)
 }
 
 // ## The harms that these rules prevent

@@ -3,7 +3,8 @@ import format { Flat }
 import json { Json }
 import ./assembly
 import ./piece { Piece }
-import ./site { Site }
+import ./rules
+import ./site { Site, square }
 import ./units { Kilograms, Kilonewtons, Metres }
 
 pub data RatedPiece is Json { piece: Flat<Piece>, strength_kn: Kilonewtons }
@@ -21,9 +22,23 @@ pub data Sheet is Json {
   suspended_weight_kg: Kilograms,
 }
 
+// Whether the sheet lists these pieces, with each figure exact or rounded as NOTES.md says.
+pub spec fn Sheet.describes(self, site: Site, pieces: [Piece]) -> Bool {
+  @pieces.map(rated => rated.piece.value) == pieces
+    and (every rated in @pieces {
+      rules.is_strength_rounded_down(rated.piece.value, rated.strength_kn)
+    })
+    and rules.is_first_weakest(pieces, @weakest.piece.value)
+    and rules.is_strength_rounded_down(@weakest.piece.value, @weakest.strength_kn)
+    and rules.is_required_strength_rounded_up(site, @required_strength_kn)
+    and @length_m.units == rules.line_length(pieces)
+    and rules.is_swing_rounded_up(site, rules.line_length(pieces), @swing_m)
+    and @suspended_weight_kg.units == rules.line_weight(pieces)
+}
+
 pub fn Sheet.new(site: Site, pieces: [Piece]) -> Sheet {
   require not pieces.is_empty()
-  claim result.pieces.map(rated => rated.piece.value) == pieces
+  claim result.describes(site, pieces)
   claim pieces.has(result.weakest.piece.value)
 
   // Whatever the weakest piece bears, they all do.
@@ -33,7 +48,24 @@ pub fn Sheet.new(site: Site, pieces: [Piece]) -> Sheet {
     }
   }
 
-  weakest = pieces.min_by(piece => piece.strength_millinewtons()) else panic("there are pieces")
+  // At no tide can the buoy stray farther than the swing that's shown.
+  claim every depth_cm: Int {
+    every drift_cm: Int {
+      if depth_cm >= site.low_tide_depth_m.units
+          and square(drift_cm) + square(depth_cm) <= square(rules.line_length(pieces)) {
+        drift_cm <= result.swing_m.units
+      }
+    }
+  }
+
+  // Rounding never makes a mooring look safer than it is.
+  claim if result.weakest.strength_kn >= result.required_strength_kn {
+    every piece in pieces { rules.is_strong_enough(site, piece) }
+  }
+
+  claim (result.swing_m <= site.swing_radius_m) == rules.keeps_to_circle(site, pieces)
+
+  weakest = pieces.min_by(piece => piece.exact_strength()) else panic("there are pieces")
   length_m = assembly.length(pieces)
   Sheet {
     pieces: pieces.map(piece => RatedPiece(piece)),

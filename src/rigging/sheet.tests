@@ -17,3 +17,10 @@ test "the weakest piece goes by what wear has left, and not by its rating" {
 test "of equally weak pieces, the one nearest the anchor is named" {
   expect Sheet(shoal(), chain_and_rope()).weakest.piece.value.id == 1
 }
+
+test "the weakest piece is named, even if it's weaker by less than a millinewton" {
+  var pieces = chain_and_rope()
+  pieces[1] = Piece { ..pieces[1], rated_strength_kn: 100.5, wear_percent: 19.9 }  // 64.4809005 kN
+  pieces[3] = Piece { ..pieces[3], rated_strength_kn: 100, wear_percent: 19.7 }    // 64.4809 kN
+  expect Sheet(shoal(), pieces).weakest.piece.value.id == 4
+}

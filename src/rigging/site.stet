@@ -1,6 +1,7 @@
 // What an engineer enters for a site, and the limits that follow for its mooring.
 import json { Json }
 import sql { Row }
+import ./rules
 import ./units { Force, Kilonewtons, Length, Metres, SafetyFactor, Weight }
 
 pub data Site is Json, Row {
@@ -20,6 +21,8 @@ pub fn Site.required_millinewtons(self) -> Int {
 
 // The required strength that's shown, which is rounded up.
 pub fn Site.required_strength(self) -> Kilonewtons {
+  claim rules.is_required_strength_rounded_up(self, result)
+
   Kilonewtons.units(@required_millinewtons().ceil_div(10_000))
 }
 
@@ -37,6 +40,8 @@ pub fn Site.max_length(self) -> Metres {
 
 // How far from its anchor the buoy can stray on a line of this length, rounded up.
 pub fn Site.swing(self, length: Metres) -> Metres {
+  claim if length >= 0 { rules.is_swing_rounded_up(self, length.units, result) }
+
   if length <= @low_tide_depth_m { return 0 }
   depth = @low_tide_depth_m.units
   Metres.units((length.units * length.units - depth * depth - 1).isqrt() + 1)
