@@ -30,6 +30,7 @@ None.
 - The crew may reserve any safe assembly, and not only one that the search offered. It may have rope below chain. A site may have several moorings on a voyage, such as a spare.
 - A search gives up after 100 million steps, or once it holds 500,000 partial assemblies, and then says that it wasn't exhaustive.
 - A deployed mooring can't be released, and its pieces can't be measured. Recovered gear is recorded as new pieces, with fresh wear.
+- Faults name the pieces from the anchor up, and then come `anchor_too_light`, `too_short`, `swings_too_far` and `too_heavy`. A list that's out of order has that fault alone, and otherwise so does one with a repeat.
 - A deployed mooring stays `deployed`, and shows the same faults, in the same order, as it would if its pieces were aboard at their last measured wear. So it never shows `not_aboard`.
 - In an undeployed mooring, a piece that has left the deck is named once, as `not_aboard`, even if it's also too weak.
 - A token that an older build handed out for account 1 gets 401, like any unknown token.

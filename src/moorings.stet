@@ -9,7 +9,7 @@ import server/row
 import server/verbs { Verbs }
 import ./access { Crew }
 import ./api { Paging, Saved }
-import ./rigging/assembly { Fault, SafeAssembly }
+import ./rigging/assembly { Fault, Problem, SafeAssembly }
 import ./rigging/piece { Piece, Place }
 import ./rigging/rules
 import ./rigging/sheet { Sheet }
@@ -89,13 +89,37 @@ fn reserve(crew: Crew, edit tx: Tx, voyage_id: Int, new: NewMooring) -> Saved {
 }
 
 fn approve(site: Site, pieces: [Piece]) -> SafeAssembly {
-  assembly.approve(site, pieces) catch fault {
-    problem = fault.problem
-    fail match fault.piece_id {
-      some(id) => error.conflict("piece {id} {problem.words}", code: "{problem}")
-      none => error.conflict("{problem.words}", code: "{problem}")
-    }
+  claim succeeds == rules.is_safe(site, pieces)
+  claim if succeeds { result.site == site and result.pieces == pieces }
+  claim if fails error.Error(refusal) {
+    refusal.status == 409
+      and rules.faults_on_deck(site, pieces).first() is some(first)
+      and refusal.code == first.problem.name
   }
+
+  assembly.approve(site, pieces) catch fault { fail refusal_for(fault) }
+}
+
+fn refusal_for(fault: Fault) -> error.Error {
+  claim result.status == 409 and result.code == fault.problem.name
+
+  (words, code) = (fault.problem.words, code_for(fault.problem))
+  match fault.piece_id {
+    some(id) => error.conflict("piece {id} {words}", code: code)
+    none => error.conflict("{words}", code: code)
+  }
+}
+
+// These are spelled out because a proof can't see the text of a case that's put in a message.
+table code_for(problem: Problem) -> error.Sentence {
+  :out_of_order     => "out_of_order"
+  :repeated         => "repeated"
+  :not_aboard       => "not_aboard"
+  :too_weak         => "too_weak"
+  :anchor_too_light => "anchor_too_light"
+  :too_short        => "too_short"
+  :swings_too_far   => "swings_too_far"
+  :too_heavy        => "too_heavy"
 }
 
 fn save_reserved(crew: Crew, edit tx: Tx, voyage_id: Int, site_id: Int, safe: SafeAssembly) -> Int {
@@ -143,6 +167,13 @@ data MooringView is Json {
 fn Mooring.view(self, site: Site, pieces: [Piece]) -> MooringView {
   claim (result.status == :ready) == (@deployed_at is none and rules.is_safe(site, pieces))
   claim (result.status == :deployed) == (@deployed_at is not none)
+  claim result.mooring.value == self and result.sheet.value.describes(site, pieces)
+  claim result.faults
+    == if @deployed_at is none {
+      rules.faults_on_deck(site, pieces)
+    } else {
+      rules.faults_in_the_sea(site, pieces)
+    }
 
   // A mooring in the sea shows every rule that it breaks, and no other.
   claim if @deployed_at is not none and rules.is_rigged(pieces) and rules.has_no_repeats(pieces) {

@@ -42,3 +42,41 @@ test "every piece has to be aboard, in its place, and listed once" {
   missing = each(0..6)
   expect problems_after(pieces => { _ = pieces.remove(missing) }) == [:out_of_order]
 }
+
+test "a list that's out of order or has a repeat has that fault alone" {
+  expect problems_after(pieces => {
+    pieces[2].place = :discarded
+    pieces[5] = pieces[1]
+  }) == [:repeated]
+
+  expect problems_after(pieces => {
+    pieces[2].place = :discarded
+    pieces[5] = pieces[0]
+  }) == [:out_of_order]
+}
+
+test "pieces are named from the anchor up, and then the faults of the whole" {
+  var pieces = chain_and_rope()
+  pieces[1].wear_percent = 50
+  pieces[2] = Piece { ..pieces[2], wear_percent: 50, place: :deployed }
+  pieces[5].wear_percent = 50
+
+  // No line suits this site, so one can be both too short and too long.
+  site = Site {
+    ..shoal(),
+    reach_margin_m: 10,
+    swing_radius_m: 5,
+    buoy_allowed_load_kg: 10,
+    min_anchor_weight_kg: 2000,
+  }
+
+  expect faults(site, pieces) == [
+    Fault { problem: :too_weak, piece_id: 2 },
+    Fault { problem: :not_aboard, piece_id: 3 },
+    Fault { problem: :too_weak, piece_id: 6 },
+    Fault { problem: :anchor_too_light },
+    Fault { problem: :too_short },
+    Fault { problem: :swings_too_far },
+    Fault { problem: :too_heavy },
+  ]
+}

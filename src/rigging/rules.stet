@@ -1,6 +1,6 @@
 // What makes a mooring safe, in exact arithmetic. Only claims use this, and it shares no function
 // with the code that it judges. Pieces are listed from anchor to buoy.
-import ./assembly { Fault }
+import ./assembly { Fault, Problem }
 import ./piece { Piece }
 import ./site { Site, square }
 import ./units { Kilonewtons, Metres }
@@ -73,6 +73,59 @@ pub spec fn line_length(pieces: [Piece]) -> Int {
 
 pub spec fn line_weight(pieces: [Piece]) -> Int {
   pieces.sum(piece => if piece.kind == :anchor { 0 } else { piece.weight_kg.units })
+}
+
+// ## The faults that are shown
+
+// Every fault of pieces that should be aboard, in the order that they're shown.
+pub spec fn faults_on_deck(site: Site, pieces: [Piece]) -> [Fault] {
+  if not is_rigged(pieces) { return [Fault { problem: :out_of_order }] }
+  if not has_no_repeats(pieces) { return [Fault { problem: :repeated }] }
+  piece_faults_on_deck(site, pieces) + faults_of_the_whole(site, pieces)
+}
+
+// The same for a deployed mooring, whose pieces have rightly left the deck.
+pub spec fn faults_in_the_sea(site: Site, pieces: [Piece]) -> [Fault] {
+  if not is_rigged(pieces) { return [Fault { problem: :out_of_order }] }
+  if not has_no_repeats(pieces) { return [Fault { problem: :repeated }] }
+  weak_pieces(site, pieces) + faults_of_the_whole(site, pieces)
+}
+
+// A piece that has left the deck is named once, even if it's also too weak.
+pub spec fn piece_faults_on_deck(site: Site, pieces: [Piece]) -> [Fault] {
+  pieces
+    .filter(piece => piece.place != :aboard or not is_strong_enough(site, piece))
+    .map(piece => Fault {
+      problem: if piece.place == :aboard { :too_weak } else { :not_aboard },
+      piece_id: piece.id,
+    })
+}
+
+pub spec fn weak_pieces(site: Site, pieces: [Piece]) -> [Fault] {
+  pieces
+    .filter(piece => not is_strong_enough(site, piece))
+    .map(piece => Fault { problem: :too_weak, piece_id: piece.id })
+}
+
+// Judging pieces as if they were aboard leaves just their weakness to be named.
+pub proof fn only_weakness_is_left(site: Site, pieces: [Piece], aboard: [Piece]) {
+  require aboard == pieces.map(piece => Piece { ..piece, place: :aboard })
+  claim piece_faults_on_deck(site, aboard) == weak_pieces(site, pieces)
+
+  if pieces.size > 0 {
+    only_weakness_is_left(site, pieces[..pieces.size - 1], aboard[..pieces.size - 1])
+  }
+}
+
+pub spec fn faults_of_the_whole(site: Site, pieces: [Piece]) -> [Fault] {
+  unless(has_heavy_anchor(site, pieces), :anchor_too_light)
+    + unless(reaches(site, pieces), :too_short)
+    + unless(keeps_to_circle(site, pieces), :swings_too_far)
+    + unless(can_be_carried(site, pieces), :too_heavy)
+}
+
+spec fn unless(holds: Bool, problem: Problem) -> [Fault] {
+  if holds { [] } else { [Fault { problem }] }
 }
 
 // ## The figures that are shown
