@@ -167,6 +167,28 @@ spec fn stays_within(site: Site, line_cm: Int, radius_cm: Int) -> Bool {
   square(line_cm) <= square(radius_cm) + square(site.low_tide_depth_m.units)
 }
 
+// ## What the search prefers
+
+// Whether the stock has no lighter anchor that would do.
+pub spec fn has_lightest_anchor(site: Site, stock: [Piece], pieces: [Piece]) -> Bool {
+  pieces.size > 0 and every other in stock {
+    if other.kind == :anchor
+        and other.place == :aboard
+        and is_strong_enough(site, other)
+        and other.weight_kg >= site.min_anchor_weight_kg {
+      other.weight_kg >= pieces[0].weight_kg
+    }
+  }
+}
+
+pub spec fn has_chain_below_rope(pieces: [Piece]) -> Bool {
+  every at in 0..pieces.size {
+    every below in 0..at {
+      not (pieces[below].kind == :rope and pieces[at].kind == :chain)
+    }
+  }
+}
+
 // ## The harms that these rules prevent
 
 pub proof fn nothing_parts(site: Site, pieces: [Piece], pull_millinewtons: Int) {

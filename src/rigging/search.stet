@@ -1,6 +1,7 @@
 // Finds short assemblies for a site. selection.stet proposes them, and assembly.stet decides.
 import ./assembly { SafeAssembly }
 import ./piece { Kind, Piece }
+import ./rules
 import ./selection { Bounds, Budget, OverBudget, Pool }
 import ./site { Site }
 
@@ -21,6 +22,14 @@ pub data Found {
 pub fn find(site: Site, stock: [Piece], max_steps: Int = default_max_steps) -> Found {
   claim every found in result.assemblies { found.site == site }
 
+  // No piece is made up or altered, so each has the wear that it has in the stock.
+  claim every found in result.assemblies {
+    every piece in found.pieces { stock.has(piece) }
+  }
+
+  claim every found in result.assemblies { rules.has_lightest_anchor(site, stock, found.pieces) }
+  claim every found in result.assemblies { rules.has_chain_below_rope(found.pieces) }
+
   usable = stock.filter(piece => assembly.piece_problem(site, piece) is none)
   var assemblies = List<SafeAssembly>()
   anchor = lightest_anchor(site, usable) else return Found { assemblies, is_exhaustive: true }
@@ -36,6 +45,10 @@ pub fn find(site: Site, stock: [Piece], max_steps: Int = default_max_steps) -> F
 
   var count = 1, max_count = min(lines.size(), connectors.size() - 1)
   while count <= max_count and goal.min_length <= goal.max_length {
+    invariant every found in assemblies {
+      every piece in found.pieces { stock.has(piece) }
+    }
+
     chosen = selection.shortest(lines, connectors, count, goal, edit budget) catch OverBudget(_) {
       return Found { assemblies, is_exhaustive: false }
     }
@@ -62,9 +75,21 @@ fn lightest_anchor(site: Site, usable: [Piece]) -> Piece? {
 
 // Puts the pieces in order. Chain goes below rope, which would chafe on the bottom.
 fn rig(anchor: Piece, others: [Piece]) -> List<Piece> {
+  claim result.first() == anchor
+  claim every piece in result { piece == anchor or others.has(piece) }
+  claim if anchor.kind == :anchor { rules.has_chain_below_rope(result) }
+
   connectors = of_kind(others, :connector)
   var rigged = List<Piece>()
-  for at, piece in [anchor] + of_kind(others, :chain) + of_kind(others, :rope) {
+  joined = [anchor] + of_kind(others, :chain) + of_kind(others, :rope)
+  prove if anchor.kind == :anchor { rules.has_chain_below_rope(joined) }
+  prove every piece in joined { piece == anchor or others.has(piece) }
+  for at, piece in joined {
+    invariant rigged.size == 2 * at and at <= connectors.size
+    invariant every i in 0..rigged.size {
+      rigged[i] == if i % 2 == 0 { joined[i / 2] } else { connectors[i / 2] }
+    }
+
     rigged.push(piece)
     rigged.push(connectors[at])
   }
