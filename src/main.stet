@@ -17,6 +17,26 @@ import ./sites
 import ./stock
 import ./voyages
 
+// Only these write to the database. Before you add one, decide which of the rules it has to keep.
+claim never uses Db.write except [
+  accounts.add_account,
+  accounts.replace_token,
+  voyages.add_voyage,
+  sites.add_site,
+  sites.replace_site,
+  stock.add_piece,
+  stock.record_wear,
+  stock.discard,
+  moorings.save_reserved,
+  moorings.save_deployed,
+  moorings.release,
+]
+
+// A mooring is saved or deployed only by the handlers that are proved to approve it first.
+claim never uses moorings.save_reserved except [moorings.reserve]
+claim never uses moorings.save_deployed except [moorings.deploy]
+claim never uses stock.mark_deployed except [moorings.save_deployed]
+
 fn add_routes(edit router: http.Router<Text>) {
   accounts.add_routes(edit router)
   voyages.add_routes(edit router)

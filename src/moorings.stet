@@ -36,6 +36,10 @@ fn find(crew: Crew, edit tx: Tx, id: Int) -> Mooring {
 }
 
 fn find_undeployed(crew: Crew, edit tx: Tx, id: Int) -> Mooring {
+  claim if succeeds {
+    find(_, _, id) returned result and result.deployed_at is none
+  }
+
   mooring = find(crew, edit tx, id)
   if mooring.deployed_at is not none {
     fail error.conflict("mooring {id} is already deployed", code: "already_deployed")
@@ -50,6 +54,11 @@ fn pieces_of(crew: Crew, edit tx: Tx, mooring: Mooring) -> List<Piece> {
     join {stock.pieces(crew)} measured on measured.id = reservation.piece_id
     where reservation.mooring_id = {mooring.id} order by reservation.position
     """)
+}
+
+// Whether these are the site and the pieces that were read for the mooring.
+spec fn were_loaded(mooring: Mooring, site: Site, pieces: [Piece]) -> Bool {
+  sites.find(_, _, mooring.site_id) returned site and pieces_of(_, _, mooring) returned pieces
 }
 
 // The pieces aboard that no mooring of this voyage has reserved.
@@ -68,6 +77,17 @@ pub fn free_pieces(crew: Crew, edit tx: Tx, voyage_id: Int) -> List<Piece> {
 data NewMooring is Json { site_id: Int, piece_ids: List<Int> }
 
 fn reserve(crew: Crew, edit tx: Tx, voyage_id: Int, new: NewMooring) -> Saved {
+  // What's saved is what was approved: the requested pieces, at the requested site.
+  claim before save_reserved(_, _, voyage, site_id, safe) {
+    voyage == voyage_id
+      and site_id == new.site_id
+      and safe.pieces.map(piece => piece.id) == new.piece_ids
+      and sites.find(_, _, site_id) returned safe.site
+      and stock.find_each(_, _, new.piece_ids) returned safe.pieces
+  }
+
+  claim if succeeds { save_reserved returned result.reply }
+
   voyages.check_exists(crew, edit tx, voyage_id)
   site = sites.find(crew, edit tx, new.site_id)
   safe = approve(site, stock.find_each(crew, edit tx, new.piece_ids))
@@ -123,6 +143,16 @@ table code_for(problem: Problem) -> error.Sentence {
 }
 
 fn save_reserved(crew: Crew, edit tx: Tx, voyage_id: Int, site_id: Int, safe: SafeAssembly) -> Int {
+  claim before Tx.insert_all<access.Reservations, sql.Everyone, Reservation>(_, _, items) {
+    items.size == safe.pieces.size and every position, item in items {
+      item.position == position
+        and item.piece_id == safe.pieces[position].id
+        and item.voyage_id == voyage_id
+    }
+  }
+
+  claim if succeeds { Tx.insert_all returned _ }
+
   mooring_id = row.required(tx.execute_one<Int>("""
     insert into {access.moorings(crew)} (voyage_id, site_id) values ({voyage_id}, {site_id})
     returning id
@@ -138,6 +168,10 @@ fn save_reserved(crew: Crew, edit tx: Tx, voyage_id: Int, site_id: Int, safe: Sa
 
 // The mooring's reservations are deleted with it.
 fn release(crew: Crew, edit tx: Tx, id: Int) {
+  claim before Tx.delete<access.Moorings, sql.Everyone, Mooring>(_, _, released) {
+    find_undeployed(_, _, id) returned released
+  }
+
   tx.delete(access.moorings(crew), find_undeployed(crew, edit tx, id))
 }
 
@@ -145,9 +179,24 @@ fn release(crew: Crew, edit tx: Tx, id: Int) {
 
 // Clears the mooring to go over the side. Wear or the site may have changed since it was reserved.
 fn deploy(crew: Crew, edit tx: Tx, id: Int) {
+  // What's deployed is what was approved: this mooring's own pieces, at its own site.
+  claim before save_deployed(_, _, deployed_id, safe) {
+    deployed_id == id and any find_undeployed(_, _, found_id) returned mooring {
+      found_id == id and were_loaded(mooring, safe.site, safe.pieces)
+    }
+  }
+
+  claim if succeeds { save_deployed returned _ }
+
   mooring = find_undeployed(crew, edit tx, id)
   site = sites.find(crew, edit tx, mooring.site_id)
   safe = approve(site, pieces_of(crew, edit tx, mooring))
+  save_deployed(crew, edit tx, id, safe)
+}
+
+fn save_deployed(crew: Crew, edit tx: Tx, id: Int, safe: SafeAssembly) {
+  claim if succeeds { stock.mark_deployed(_, _, safe) returned _ }
+
   stock.mark_deployed(crew, edit tx, safe)
   tx.must_change("update {access.moorings(crew)} set deployed_at = now() where id = {id}")
 }
@@ -194,6 +243,12 @@ fn Mooring.view(self, site: Site, pieces: [Piece]) -> MooringView {
 }
 
 fn load_view(crew: Crew, edit tx: Tx, mooring: Mooring) -> MooringView {
+  claim before Mooring.view(shown, site, pieces) {
+    shown == mooring and were_loaded(mooring, site, pieces)
+  }
+
+  claim if succeeds { Mooring.view returned result }
+
   site = sites.find(crew, edit tx, mooring.site_id)
   mooring.view(site, pieces_of(crew, edit tx, mooring))
 }

@@ -36,6 +36,8 @@ fn find(crew: Crew, edit tx: Tx, id: Int) -> Piece { error.found(tx.find<Piece>(
 
 // Returns the pieces in the order of `ids`.
 pub fn find_each(crew: Crew, edit tx: Tx, ids: [Int]) -> List<Piece> {
+  claim if succeeds { result.map(piece => piece.id) == ids }
+
   found = tx.all<Piece>("select * from {pieces(crew)} measured where id = any({ids})")
   by_id = Map.of(found, piece => (piece.id, piece))
   ids.map(id => by_id.get(id) else fail error.new(404, "there's no piece {id}"))
