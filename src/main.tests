@@ -2,6 +2,7 @@
 import error
 import json
 import keys { FakeKeys }
+import random
 import sql
 import tasks
 import server/db { Schema }
@@ -9,6 +10,8 @@ import server/scenarios {
   Reply, TestClient, anonymous, as_user, becomes_true, day, kill, start, wait,
 }
 import server/test_db
+import ./actions { Action, Actions }
+import ./model { Call, Deck, ShownMooring, ShownPiece, When }
 import ./rigging/assembly { Fault }
 
 with scenarios
@@ -608,5 +611,115 @@ test "a weak piece that another voyage deployed is named only as not aboard" {
     expect other.text_at("status") == "unfit"
     expect faults_of(other) == ["not_aboard 1", "not_aboard 2", "not_aboard 3", "not_aboard 4"]
     expect faults_in_the_sea() == ["too_weak 2"]
+  })
+}
+
+// ## The service beside a model
+
+// Sends the call, and returns its outcome in the model's words, with the id of anything it added.
+fn send(call: Call) -> (Text, Int) {
+  reply = match call {
+    :record(gear) => {
+      first_reading = `,"wear_percent":0,"measured_at":"2027-03-01T08:00:00Z"}`
+      admin().post("/pieces", json.encode(gear).replace("}", first_reading))
+    }
+    :measure(id, wear_percent, when) => measure(admin(), id, wear_percent, time_of(when))
+    :discard(id) => admin().post("/pieces/{id}/discard", "")
+    :revise(id, figures) => admin().put("/sites/{id}", json.encode(figures))
+    :reserve(voyage_id, site_id, piece_ids) => reserve(admin(), piece_ids, voyage_id, site_id)
+    :release(id) => admin().delete("/moorings/{id}")
+    :deploy(id) => deploy(admin(), id)
+  }
+
+  match reply.status() {
+    201 => ("201", reply.int_at("id"))
+    409 => ("409 {reply.text_at("code")}", 0)
+    else => ("{reply.status()}", 0)
+  }
+}
+
+table time_of(when: When) -> Str? {
+  :at_seven  => "2027-03-01T07:00:00Z"
+  :at_eight  => "2027-03-01T08:00:00Z"
+  :at_nine   => "2027-03-01T09:00:00Z"
+  :now       => none
+  :next_year => "2028-03-01T09:00:00Z"
+}
+
+// Makes the call of both the service and the model, and returns the outcome that they agree on.
+fn call_both(edit deck: Deck, call: Call) -> Text {
+  (outcome, new_id) = send(call)
+  expect deck.apply(call, new_id) == outcome
+  outcome
+}
+
+// Adds voyages 1 and 2, sites 1 and 2, and the gear as pieces 1 to 12.
+fn load_deck() -> Deck {
+  var deck = Deck {}
+  for id in 1..=2 {
+    deck.sites[id] = actions.site_figures[id - 1]
+    expect admin().post("/sites", json.encode(deck.sites[id])).int_at("id") == id
+    expect add_voyage(admin()) == id
+  }
+
+  for gear in actions.gear { expect call_both(edit deck, :record(gear)) == "201" }
+  deck
+}
+
+fn expect_to_show(deck: Deck) {
+  for place in ["aboard", "deployed", "discarded"] {
+    listed = json.decode<List<ShownPiece>>(admin().get("/pieces?place={place}").json_at("items"))
+    ids = deck.pieces.keys().filter(id => deck.pieces[id].place == place)
+    expect listed == ids.sorted().map(id => deck.piece(id))
+  }
+
+  for voyage_id in 1..=2 {
+    listed = admin().get("/voyages/{voyage_id}/moorings").json_at("items")
+    expect json.decode<List<ShownMooring>>(listed) == deck.moorings_of(voyage_id)
+  }
+}
+
+test "drawn calls get the model's replies, and leave what it shows" (drawn: Actions) {
+  set_time_limit(5m)
+  with_server(() => {
+    var deck = load_deck()
+    for action in drawn { _ = call_both(edit deck, action.call_for(deck)) }
+    expect_to_show(deck)
+  })
+}
+
+// Short runs seldom reach a deployed mooring whose site then changes, so this one is long.
+test "the service agrees with the model after each call of a long voyage" {
+  set_time_limit(5m)
+  with_server(() => {
+    var deck = load_deck(), rng = random.new(1), seen = List<Text>()
+    for _ in 0..800 {
+      action = actions.draw(edit rng)
+      _ = seen.push_unique("{action.verb()} {call_both(edit deck, action.call_for(deck))}")
+      expect_to_show(deck)
+      for mooring in deck.moorings_of(1) + deck.moorings_of(2) {
+        for fault in mooring.faults { _ = seen.push_unique("{mooring.status} {fault.problem}") }
+      }
+    }
+
+    // The run was varied enough to mean something.
+    for outcome in [
+      "reserve 201",
+      "reserve 409 already_reserved",
+      "reserve 409 not_aboard",
+      "reserve 409 too_weak",
+      "release 204",
+      "release 409 already_deployed",
+      "deploy 204",
+      "deploy 409 not_aboard",
+      "deploy 409 too_weak",
+      "unfit not_aboard",
+      "unfit too_short",
+      "unfit too_weak",
+      "deployed too_heavy",
+      "deployed too_weak",
+    ] {
+      expect seen.has(outcome)
+    }
   })
 }

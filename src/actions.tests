@@ -1,0 +1,124 @@
+// What the crew may do in a drawn run. There are few pieces and sites, so that calls often clash.
+import random
+import ./model { Call, Deck, Figures, Gear, Hundredths, When }
+
+fn new_gear(tag: Str, kind: Str, length_cm: Int, weight_kg: Int, rating_kn: Int) -> Gear {
+  Gear {
+    tag,
+    kind,
+    length_m: Hundredths.units(length_cm),
+    weight_kg: Hundredths(weight_kg),
+    rated_strength_kn: Hundredths(rating_kn),
+  }
+}
+
+pub const gear: List<Gear> = [
+  new_gear("A1", "anchor", 100, 1000, 120),
+  new_gear("A2", "anchor", 100, 1500, 100),
+  new_gear("A3", "anchor", 0, 2000, 150),
+  new_gear("S1", "connector", 20, 2, 100),
+  new_gear("S2", "connector", 20, 3, 150),
+  new_gear("S3", "connector", 30, 2, 120),
+  new_gear("S4", "connector", 15, 4, 100),
+  new_gear("S5", "connector", 25, 5, 120),
+  new_gear("C1", "chain", 3600, 350, 150),
+  new_gear("R1", "rope", 4200, 20, 100),
+  new_gear("C2", "chain", 2000, 200, 120),
+  new_gear("R2", "rope", 1500, 10, 120),
+]
+
+// The first needs 81 kN, and a line of 35 m to 50 m. Each of the others makes some assemblies
+// unfit.
+pub const site_figures: List<Figures> = [
+  Figures {},
+  Figures { reach_margin_m: 3, min_anchor_weight_kg: 1500 },
+  Figures { high_tide_depth_m: 36 },
+  Figures { design_load_kn: 30, safety_factor: 4 },
+  Figures { low_tide_depth_m: 25, swing_radius_m: 30 },
+  Figures { buoy_allowed_load_kg: 300 },
+]
+
+// Each of these counts round the things that there are to choose from.
+type Turn = Int where 0 <= it < 60
+type OneOrTwo = Int where 1 <= it <= 2
+
+// A 100 kN piece has exactly the strength that the first site needs at 10% of wear.
+const wears = [0, 10, 11, 5, 30]
+
+// How a rig is spoiled, if it is.
+type Slip = no_slip | repeated_connector | upside_down
+
+pub type Action =
+  | reserve(voyage_id: OneOrTwo, site_id: OneOrTwo, rig: Rig)
+  | deploy(mooring: Turn)
+  | release(mooring: Turn)
+  | measure(piece: Turn, wear: Turn, when: When)
+  | revise(site_id: OneOrTwo, figures: Turn)
+  | discard(piece: Turn)
+  | record(piece: Turn)
+
+data Rig { anchor: Turn, connector: Turn, line: Turn, slip: Slip }
+
+pub type Actions = List<Action> where it.size <= 24
+
+fn pick<T: Copy>(choices: [T], turn: Int) -> T { choices[turn % choices.size] }
+
+// The last piece that was recorded with this tag, whether or not it's still aboard.
+fn id_of(deck: Deck, tag: Str) -> Int {
+  deck.pieces.keys().last_where(id => deck.pieces[id].gear.tag == tag) else panic("it was loaded")
+}
+
+// It's usually an undeployed mooring. Otherwise it's the last one deployed, or there's no such id.
+fn mooring_id(deck: Deck, turn: Turn) -> Int {
+  ids = deck.moorings.keys()
+  last_deployed = ids.last_where(id => deck.moorings[id].is_deployed) else 9999
+  pick(ids.filter(id => not deck.moorings[id].is_deployed) + [last_deployed], turn)
+}
+
+fn Rig.tags(self) -> List<Text> {
+  lines: List<List<Text>> = [["C1"], ["R1"], ["C2", "R2"], ["R2", "C2"], ["C1", "R2"], ["C2"]]
+  var tags: List<Text> = ["A{@anchor % 3 + 1}", "S{@connector % 5 + 1}"]
+  for at, line in pick(lines, @line) { tags += [line, "S{(@connector + at + 1) % 5 + 1}"] }
+  match @slip {
+    :no_slip => {}
+    :repeated_connector => tags[3] = tags[1]
+    :upside_down => tags.reverse()
+  }
+
+  tags
+}
+
+pub fn Action.call_for(self, deck: Deck) -> Call {
+  match self {
+    :reserve(voyage_id, site_id, rig) =>
+      :reserve(voyage_id, site_id, rig.tags().map(tag => id_of(deck, tag)))
+    :deploy(turn) => :deploy(mooring_id(deck, turn))
+    :release(turn) => :release(mooring_id(deck, turn))
+    :measure(piece, wear, when) =>
+      :measure(id_of(deck, pick(gear, piece).tag), pick(wears, wear), when)
+    :revise(site_id, turn) => :revise(site_id, pick(site_figures, turn))
+    :discard(turn) => :discard(id_of(deck, pick(gear, turn).tag))
+    :record(turn) => {
+      missing = gear.filter(each => deck.pieces[id_of(deck, each.tag)].place != "aboard")
+      :record(pick(missing + [pick(gear, turn)], turn))
+    }
+  }
+}
+
+pub fn Action.verb(self) -> Text { "{self}".cut('(').0 }
+
+// Draws an action, in proportions that keep the deck stocked and the moorings changing.
+pub fn draw(edit rng: random.Rng) -> Action {
+  (a, b, c) = (rng.below(60), rng.below(60), rng.below(60))
+  slip = if rng.below(10) == 0 { pick(Slip.all, rng.below(3)) } else { Slip.no_slip }
+  rig = Rig { anchor: a, connector: b, line: c, slip }
+  match rng.below(40) {
+    0..=13 => :reserve(1 + rng.below(2), 1 + rng.below(2), rig)
+    14..=16 => :deploy(a)
+    17..=19 => :release(a)
+    20..=25 => :measure(a, if rng.below(2) == 0 { 0 } else { b }, pick(When.all, c))
+    26..=30 => :revise(1 + rng.below(2), if b < 30 { 0 } else { a })
+    31 => :discard(a)
+    else => :record(a)
+  }
+}

@@ -1,0 +1,219 @@
+// A plain model of the deck, written from README.md and NOTES.md. It uses none of the service's
+// code, so a slip there isn't repeated here. main.tests sets the two side by side.
+import format
+import json { Json }
+
+pub type Hundredths = Decimal(2)
+pub type Tenths = Decimal(1)
+
+// ## What's sent
+
+pub data Gear is Json {
+  tag: Text,
+  kind: Text,
+  length_m: Hundredths,
+  weight_kg: Hundredths,
+  rated_strength_kn: Hundredths,
+}
+
+pub data Figures is Json {
+  name: Text = "Shoal",
+  low_tide_depth_m: Int = 30,
+  high_tide_depth_m: Int = 33,
+  swing_radius_m: Int = 40,
+  design_load_kn: Int = 27,
+  buoy_allowed_load_kg: Int = 400,
+  min_anchor_weight_kg: Int = 1000,
+  safety_factor: Int = 3,
+  reach_margin_m: Int = 2,
+}
+
+// These are in order of time. A piece is first measured at eight, and it's now after nine.
+pub type When = at_seven | at_eight | at_nine | now | next_year
+
+pub type Call =
+  | record(Gear)
+  | measure(piece_id: Int, wear_percent: Int, when: When)
+  | discard(piece_id: Int)
+  | revise(site_id: Int, figures: Figures)
+  | reserve(voyage_id: Int, site_id: Int, piece_ids: List<Int>)
+  | release(mooring_id: Int)
+  | deploy(mooring_id: Int)
+
+// ## What's shown
+
+pub data ShownPiece is Json { id: Int, wear_percent: Tenths, place: Text, strength_kn: Hundredths }
+pub data ShownFault is Json { problem: Text, piece_id: Int? = none }
+
+pub data ShownSheet is Json {
+  pieces: List<ShownPiece>,
+  weakest: ShownPiece,
+  required_strength_kn: Hundredths,
+  length_m: Hundredths,
+  swing_m: Hundredths,
+  suspended_weight_kg: Hundredths,
+}
+
+pub data ShownMooring is Json {
+  id: Int,
+  site_id: Int,
+  status: Text,
+  faults: List<ShownFault>,
+  sheet: format.Flat<ShownSheet>,
+}
+
+// ## The deck
+
+data Reading { wear_percent: Int, when: When }
+pub data Item { gear: Gear, place: Text, readings: List<Reading> }
+pub data Held { voyage_id: Int, site_id: Int, piece_ids: List<Int>, is_deployed: Bool }
+
+pub data Deck {
+  pieces: Map<Int, Item> = Map(),
+  sites: Map<Int, Figures> = Map(),
+  moorings: Map<Int, Held> = Map(),
+}
+
+// Returns the reply's status, and a conflict's code. `new_id` is the id for anything that's added.
+pub fn Deck.apply(edit self, call: Call, new_id: Int) -> Text {
+  match call {
+    :record(gear) => {
+      if @pieces.any((_, item) => item.gear.tag == gear.tag and item.place == "aboard") {
+        return "409 tag_taken"
+      }
+
+      first = Reading { wear_percent: 0, when: :at_eight }
+      @pieces[new_id] = Item { gear, place: "aboard", readings: [first] }
+      "201"
+    }
+    :measure(id, wear_percent, when) => {
+      if @pieces[id].place != "aboard" { return "409 not_aboard" }
+      if when == :next_year { return "400" }
+      @pieces[id].readings.push(Reading { wear_percent, when })
+      "201"
+    }
+    :discard(id) => {
+      if @pieces[id].place != "aboard" { return "409 not_aboard" }
+      @pieces[id].place = "discarded"
+      "204"
+    }
+    :revise(id, figures) => {
+      @sites[id] = figures
+      "204"
+    }
+    :reserve(voyage_id, site_id, piece_ids) => {
+      held = Held { voyage_id, site_id, piece_ids, is_deployed: false }
+      if @faults(held).first() is some(fault) { return "409 {fault.problem}" }
+      if piece_ids.any(id => @is_reserved(voyage_id, id)) { return "409 already_reserved" }
+      @moorings[new_id] = held
+      "201"
+    }
+    :release(id) => {
+      held = @moorings.get(id) else return "404"
+      if held.is_deployed { return "409 already_deployed" }
+      @moorings.retain((other, _) => other != id)
+      "204"
+    }
+    :deploy(id) => {
+      held = @moorings.get(id) else return "404"
+      if held.is_deployed { return "409 already_deployed" }
+      if @faults(held).first() is some(fault) { return "409 {fault.problem}" }
+      for piece_id in held.piece_ids { @pieces[piece_id].place = "deployed" }
+      @moorings[id].is_deployed = true
+      "204"
+    }
+  }
+}
+
+fn Deck.is_reserved(self, voyage_id: Int, piece_id: Int) -> Bool {
+  @moorings.any((_, held) => held.voyage_id == voyage_id and held.piece_ids.has(piece_id))
+}
+
+fn Item.wear_percent(self) -> Int {
+  @readings.sorted_by(reading => Int(reading.when))[@readings.size - 1].wear_percent
+}
+
+fn Item.strength_millinewtons(self) -> Int {
+  @gear.rated_strength_kn.units * (100 - @wear_percent()).pow(2)
+}
+
+fn Item.is_weak(self, site: Figures) -> Bool {
+  @strength_millinewtons() < site.design_load_kn * site.safety_factor * 1_000_000
+}
+
+fn Figures.line_problems(self, length: Hundredths, weight: Hundredths) -> List<Text> {
+  var problems = List<Text>()
+  if length < Hundredths(@high_tide_depth_m + @reach_margin_m) { problems.push("too_short") }
+  if @swing(length) > Hundredths(@swing_radius_m) { problems.push("swings_too_far") }
+  if weight > Hundredths(@buoy_allowed_load_kg) { problems.push("too_heavy") }
+  problems
+}
+
+fn Figures.swing(self, length: Hundredths) -> Hundredths {
+  squared = max(length.units.pow(2) - (@low_tide_depth_m * 100).pow(2), 0)
+  Hundredths.units(F64(squared).sqrt().ceil().to_int() else panic("it's a small number"))
+}
+
+pub fn Deck.faults(self, held: Held) -> List<ShownFault> {
+  (site, ids) = (@sites[held.site_id], held.piece_ids)
+  kinds = ids.map(id => @pieces[id].gear.kind).join(" ").replace("rope", "chain")
+  if ids.size < 4 or kinds != "anchor connector" + " chain connector".repeat(ids.size / 2 - 1) {
+    return [ShownFault { problem: "out_of_order" }]
+  }
+
+  if Set.of(ids).size < ids.size { return [ShownFault { problem: "repeated" }] }
+
+  var faults = List<ShownFault>()
+  for id in ids {
+    if @pieces[id].place != "aboard" and not held.is_deployed {
+      faults.push(ShownFault { problem: "not_aboard", piece_id: id })
+    } else if @pieces[id].is_weak(site) {
+      faults.push(ShownFault { problem: "too_weak", piece_id: id })
+    }
+  }
+
+  if @pieces[ids[0]].gear.weight_kg < Hundredths(site.min_anchor_weight_kg) {
+    faults.push(ShownFault { problem: "anchor_too_light" })
+  }
+
+  sheet = @sheet(held.site_id, ids)
+  problems = site.line_problems(sheet.length_m, sheet.suspended_weight_kg)
+  faults + problems.map(problem => ShownFault { problem })
+}
+
+pub fn Deck.piece(self, id: Int) -> ShownPiece {
+  item = @pieces[id]
+  ShownPiece {
+    id,
+    wear_percent: Tenths(item.wear_percent()),
+    place: item.place,
+    strength_kn: Hundredths.units(item.strength_millinewtons() / 10_000),
+  }
+}
+
+pub fn Deck.sheet(self, site_id: Int, ids: [Int]) -> ShownSheet {
+  site = @sites[site_id]
+  length_m = ids[1..].sum(id => @pieces[id].gear.length_m)
+  ShownSheet {
+    pieces: ids.map(id => @piece(id)),
+    weakest: @piece(ids.sorted_by(id => @pieces[id].strength_millinewtons())[0]),
+    required_strength_kn: Hundredths(site.design_load_kn * site.safety_factor),
+    length_m,
+    swing_m: site.swing(length_m),
+    suspended_weight_kg: ids[1..].sum(id => @pieces[id].gear.weight_kg),
+  }
+}
+
+pub fn Deck.moorings_of(self, voyage_id: Int) -> List<ShownMooring> {
+  @moorings.keys().sorted().filter(id => @moorings[id].voyage_id == voyage_id).map(id => {
+    held = @moorings[id]
+    faults = @faults(held)
+    ShownMooring {
+      id,
+      site_id: held.site_id,
+      status: if held.is_deployed { "deployed" } else if faults == [] { "ready" } else { "unfit" },
+      faults,
+      sheet: format.Flat(@sheet(held.site_id, held.piece_ids)),
+    }
+  })
+}
