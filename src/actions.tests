@@ -50,6 +50,7 @@ type Slip = no_slip | repeated_connector | upside_down
 
 pub type Action =
   | reserve(voyage_id: OneOrTwo, site_id: OneOrTwo, rig: Rig)
+  | take_offer(voyage_id: OneOrTwo, site_id: OneOrTwo, offer: Turn)
   | deploy(mooring: Turn)
   | release(mooring: Turn)
   | measure(piece: Turn, wear: Turn, when: When)
@@ -88,10 +89,15 @@ fn Rig.tags(self) -> List<Text> {
   tags
 }
 
-pub fn Action.call_for(self, deck: Deck) -> Call {
+// `offers` gives the assemblies that are offered on a voyage for a site.
+pub fn Action.call_for(self, deck: Deck, offers: fn(Int, Int) -> List<List<Int>>) -> Call {
   match self {
     :reserve(voyage_id, site_id, rig) =>
       :reserve(voyage_id, site_id, rig.tags().map(tag => id_of(deck, tag)))
+    :take_offer(voyage_id, site_id, turn) => {
+      offered = offers(voyage_id, site_id)
+      :reserve(voyage_id, site_id, if offered.is_empty() { [] } else { pick(offered, turn) })
+    }
     :deploy(turn) => :deploy(mooring_id(deck, turn))
     :release(turn) => :release(mooring_id(deck, turn))
     :measure(piece, wear, when) =>
@@ -113,7 +119,8 @@ pub fn draw(edit rng: random.Rng) -> Action {
   slip = if rng.below(10) == 0 { pick(Slip.all, rng.below(3)) } else { Slip.no_slip }
   rig = Rig { anchor: a, connector: b, line: c, slip }
   match rng.below(40) {
-    0..=13 => :reserve(1 + rng.below(2), 1 + rng.below(2), rig)
+    0..=9 => :reserve(1 + rng.below(2), 1 + rng.below(2), rig)
+    10..=13 => :take_offer(1 + rng.below(2), 1 + rng.below(2), a)
     14..=16 => :deploy(a)
     17..=19 => :release(a)
     20..=25 => :measure(a, if rng.below(2) == 0 { 0 } else { b }, pick(When.all, c))

@@ -11,7 +11,7 @@ import server/scenarios {
 }
 import server/test_db
 import ./actions { Action, Actions }
-import ./model { Call, Deck, ShownMooring, ShownPiece, When }
+import ./model { Call, Deck, ShownMooring, ShownPiece, ShownSheet, Totals, When, Held }
 import ./rigging/assembly { Fault }
 
 with scenarios
@@ -676,14 +676,41 @@ fn expect_to_show(deck: Deck) {
   for voyage_id in 1..=2 {
     listed = admin().get("/voyages/{voyage_id}/moorings").json_at("items")
     expect json.decode<List<ShownMooring>>(listed) == deck.moorings_of(voyage_id)
+    for site_id in 1..=2 { _ = checked_offers(deck, voyage_id, site_id) }
   }
+}
+
+// Returns each offer's pieces. The model leaves open which of two equal pieces is taken.
+fn checked_offers(deck: Deck, voyage_id: Int, site_id: Int) -> List<List<Int>> {
+  reply = admin().get("/voyages/{voyage_id}/sites/{site_id}/assemblies")
+  sheets = json.decode<List<ShownSheet>>(reply.json_at("assemblies"))
+  expect reply.json_at("is_exhaustive") == "true"
+  expect deck.offers(voyage_id, site_id) == sheets.map(sheet => Totals {
+    pieces: sheet.pieces.size,
+    length_m: sheet.length_m,
+    weight_kg: sheet.suspended_weight_kg,
+  })
+
+  sheets.map(sheet => {
+    piece_ids = sheet.pieces.map(piece => piece.id)
+    expect piece_ids.all(id => deck.is_free(voyage_id, id))
+    expect deck.faults(Held { voyage_id, site_id, piece_ids, is_deployed: false }) == []
+    expect sheet == deck.sheet(site_id, piece_ids)
+    piece_ids
+  })
+}
+
+// Returns the outcome, as in "deploy 409 too_weak".
+fn act(edit deck: Deck, action: Action) -> Text {
+  call = action.call_for(deck, (voyage_id, site_id) => checked_offers(deck, voyage_id, site_id))
+  "{action.verb()} {call_both(edit deck, call)}"
 }
 
 test "drawn calls get the model's replies, and leave what it shows" (drawn: Actions) {
   set_time_limit(5m)
   with_server(() => {
     var deck = load_deck()
-    for action in drawn { _ = call_both(edit deck, action.call_for(deck)) }
+    for action in drawn { _ = act(edit deck, action) }
     expect_to_show(deck)
   })
 }
@@ -694,8 +721,7 @@ test "the service agrees with the model after each call of a long voyage" {
   with_server(() => {
     var deck = load_deck(), rng = random.new(1), seen = List<Text>()
     for _ in 0..800 {
-      action = actions.draw(edit rng)
-      _ = seen.push_unique("{action.verb()} {call_both(edit deck, action.call_for(deck))}")
+      _ = seen.push_unique(act(edit deck, actions.draw(edit rng)))
       expect_to_show(deck)
       for mooring in deck.moorings_of(1) + deck.moorings_of(2) {
         for fault in mooring.faults { _ = seen.push_unique("{mooring.status} {fault.problem}") }
@@ -704,6 +730,7 @@ test "the service agrees with the model after each call of a long voyage" {
 
     // The run was varied enough to mean something.
     for outcome in [
+      "take_offer 201",
       "reserve 201",
       "reserve 409 already_reserved",
       "reserve 409 not_aboard",

@@ -217,3 +217,54 @@ pub fn Deck.moorings_of(self, voyage_id: Int) -> List<ShownMooring> {
     }
   })
 }
+
+// ## Offers
+
+pub data Totals { pieces: Int, length_m: Hundredths, weight_kg: Hundredths }
+
+pub fn Deck.is_free(self, voyage_id: Int, piece_id: Int) -> Bool {
+  @pieces[piece_id].place == "aboard" and not @is_reserved(voyage_id, piece_id)
+}
+
+// The totals of what should be offered, found by trying every subset of the free pieces.
+pub fn Deck.offers(self, voyage_id: Int, site_id: Int) -> List<Totals> {
+  site = @sites[site_id]
+  usable = @pieces.filter_map((id, item) => {
+    if @is_free(voyage_id, id) and not item.is_weak(site) { item.gear } else { none }
+  })
+
+  min_anchor = Hundredths(site.min_anchor_weight_kg)
+  if not usable.any(gear => gear.kind == "anchor" and gear.weight_kg >= min_anchor) { return [] }
+
+  var safe = List<Totals>()
+  for joints in subsets(usable.filter(gear => gear.kind == "connector")) {
+    for lines in subsets(usable.filter(gear => gear.kind == "chain" or gear.kind == "rope")) {
+      if lines.pieces == 0 or joints.pieces != lines.pieces + 1 { continue }
+      (length_m, weight_kg) = (joints.length_m + lines.length_m, joints.weight_kg + lines.weight_kg)
+      if site.line_problems(length_m, weight_kg) != [] { continue }
+      safe.push(Totals { pieces: 1 + joints.pieces + lines.pieces, length_m, weight_kg })
+    }
+  }
+
+  safe.sort_by(totals => (totals.pieces, totals.length_m, totals.weight_kg))
+  var offered = List<Totals>()
+  for totals in safe {
+    is_shorter = offered.all(earlier => totals.length_m < earlier.length_m)
+    if is_shorter and totals.pieces <= safe[0].pieces + 4 { offered.push(totals) }
+  }
+
+  offered
+}
+
+fn subsets(pool: [Gear]) -> List<Totals> {
+  var all: List<Totals> = [Totals { pieces: 0, length_m: 0, weight_kg: 0 }]
+  for gear in pool {
+    all += all.map(without => Totals {
+      pieces: without.pieces + 1,
+      length_m: without.length_m + gear.length_m,
+      weight_kg: without.weight_kg + gear.weight_kg,
+    })
+  }
+
+  all
+}
