@@ -11,7 +11,9 @@ import server/scenarios {
 }
 import server/test_db
 import ./actions { Action, Actions }
-import ./model { Call, Deck, ShownMooring, ShownPiece, ShownSheet, Totals, When, Held }
+import ./model {
+  Call, Deck, Figures, Listings, ShownMooring, ShownPiece, ShownSheet, Totals, When, Held,
+}
 import ./rigging/assembly { Fault }
 
 with scenarios
@@ -666,16 +668,21 @@ fn load_deck() -> Deck {
   deck
 }
 
-fn expect_to_show(deck: Deck) {
-  for place in ["aboard", "deployed", "discarded"] {
-    listed = json.decode<List<ShownPiece>>(admin().get("/pieces?place={place}").json_at("items"))
-    ids = deck.pieces.keys().filter(id => deck.pieces[id].place == place)
-    expect listed == ids.sorted().map(id => deck.piece(id))
-  }
+fn read_listings() -> Listings {
+  pieces = ["aboard", "deployed", "discarded"].flat_map(place => {
+    json.decode<List<ShownPiece>>(admin().get("/pieces?place={place}").json_at("items"))
+  })
 
+  moorings = [1, 2].map(voyage_id => {
+    json.decode<List<ShownMooring>>(admin().get("/voyages/{voyage_id}/moorings").json_at("items"))
+  })
+
+  Listings { pieces, moorings }
+}
+
+fn expect_to_show(deck: Deck) {
+  expect read_listings() == deck.listings()
   for voyage_id in 1..=2 {
-    listed = admin().get("/voyages/{voyage_id}/moorings").json_at("items")
-    expect json.decode<List<ShownMooring>>(listed) == deck.moorings_of(voyage_id)
     for site_id in 1..=2 { _ = checked_offers(deck, voyage_id, site_id) }
   }
 }
@@ -748,5 +755,86 @@ test "the service agrees with the model after each call of a long voyage" {
     ] {
       expect seen.has(outcome)
     }
+  })
+}
+
+// ## Calls at once, and calls that are cut off
+
+// Reserves mooring 1 on voyage 1 and mooring 2 on voyage 2, which share piece 5.
+fn load_contested_deck() -> Deck {
+  var deck = load_deck()
+  expect call_both(edit deck, :reserve(1, 1, [1, 4, 9, 5])) == "201"
+  expect call_both(edit deck, :reserve(2, 2, [2, 5, 10, 6])) == "201"
+  deck
+}
+
+// On that deck, each of these changes the outcome of some of the others.
+const rivals: List<Call> = [
+  :deploy(1),
+  :deploy(2),
+  :release(1),
+  :measure(5, 30, :now),
+  :discard(5),
+  :record(actions.gear[4]),
+  :revise(1, Figures { high_tide_depth_m: 36 }),
+  :reserve(1, 1, [2, 5, 10, 6]),
+  :reserve(1, 1, [3, 6, 10, 7]),
+]
+
+data Answered { call: Call, outcome: Text, new_id: Int }
+
+fn send_at_once(calls: [Call]) -> List<Answered> {
+  tasks.map_index(calls.size, at => {
+    (outcome, new_id) = send(calls[at])
+    Answered { call: calls[at], outcome, new_id }
+  })
+}
+
+// Whether the model, taking the calls in some order, gives their outcomes and ends as is listed.
+fn has_serial_order(deck: Deck, calls: [Answered], listed: Listings) -> Bool {
+  if calls.is_empty() { return deck.listings() == listed }
+  for at, first in calls {
+    var next = copy deck
+    if next.apply(first.call, first.new_id) == first.outcome
+        and has_serial_order(next, calls[..at] + calls[at + 1..], listed) {
+      return true
+    }
+  }
+
+  false
+}
+
+test "any two calls at once end as they would one after the other" {
+  set_time_limit(5m)
+  calls = [rivals[each(0..rivals.size)], rivals[each(0..rivals.size)]]
+  with_server(() => {
+    deck = load_contested_deck()
+    answered = send_at_once(calls)
+    expect has_serial_order(deck, answered, read_listings())
+  })
+}
+
+test "five calls at once end as they would one after another, however they interleave" {
+  set_time_limit(5m)
+  with_server(() => {
+    deck = load_contested_deck()
+    answered = simulate(only: [], () => send_at_once(rivals[..5]))
+    expect has_serial_order(deck, answered, read_listings())
+  })
+}
+
+test "whatever goes wrong, a deployment is saved whole or not at all, and a retry completes it" {
+  set_time_limit(5m)
+  with_server(() => {
+    before = load_contested_deck()
+    var after = copy before
+    expect after.apply(:deploy(1), 0) == "204"
+
+    client = admin().with_header("idempotency-key", "k")
+    reply = simulate(() => deploy(client, 1))
+    listed = read_listings()
+    expect listed == after.listings()
+      or (listed == before.listings() and reply.end is not :status(204))
+    expect deploy(client, 1).status() == 204 and read_listings() == after.listings()
   })
 }

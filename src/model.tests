@@ -62,6 +62,9 @@ pub data ShownMooring is Json {
   sheet: format.Flat<ShownSheet>,
 }
 
+// The pieces by place and then id, and the moorings of voyages 1 and 2.
+pub data Listings { pieces: List<ShownPiece>, moorings: List<List<ShownMooring>> }
+
 // ## The deck
 
 data Reading { wear_percent: Int, when: When }
@@ -181,7 +184,7 @@ pub fn Deck.faults(self, held: Held) -> List<ShownFault> {
   faults + problems.map(problem => ShownFault { problem })
 }
 
-pub fn Deck.piece(self, id: Int) -> ShownPiece {
+fn Deck.piece(self, id: Int) -> ShownPiece {
   item = @pieces[id]
   ShownPiece {
     id,
@@ -216,6 +219,13 @@ pub fn Deck.moorings_of(self, voyage_id: Int) -> List<ShownMooring> {
       sheet: format.Flat(@sheet(held.site_id, held.piece_ids)),
     }
   })
+}
+
+pub fn Deck.listings(self) -> Listings {
+  Listings {
+    pieces: @pieces.keys().map(id => @piece(id)).sorted_by(piece => (piece.place[..], piece.id)),
+    moorings: [@moorings_of(1), @moorings_of(2)],
+  }
 }
 
 // ## Offers
