@@ -1,5 +1,6 @@
 // The tables.
 import server/db
+import server/db_rules
 import server/idempotency_sql
 
 pub type Migrations {}
@@ -90,5 +91,30 @@ pub Migrations is db.Schema {
           check (id <> 1 or token_hash is null)
         """,
     ).ignorable(),
+
+    // The proofs can't see which rows a statement reads or writes, so the database judges a mooring
+    // again from its own rows. Older builds keep these rules too.
+    db_rules.on_insert("reserved_mooring_is_safe", "mooring", new_mooring_is_safe).ignorable(),
+    db_rules.on_update("deployed_mooring_is_safe", "mooring", new_mooring_is_safe).ignorable(),
   ]
 }
+
+// Rules 1 to 3 of NOTES.md. Don't edit this, since it's a part of steps that have run.
+const new_mooring_is_safe: Literal = """
+  (select totals.weakest_kn >= site.design_load_kn * site.safety_factor
+      and totals.line_kg <= site.buoy_allowed_load_kg
+      and totals.line_m >= site.high_tide_depth_m + site.reach_margin_m
+      and totals.line_m * totals.line_m
+        <= site.swing_radius_m * site.swing_radius_m + site.low_tide_depth_m * site.low_tide_depth_m
+    from site, (
+      select
+        min(piece.rated_strength_kn * coalesce((
+          select (1 - wear_percent * 0.01) * (1 - wear_percent * 0.01)
+          from measurement where measurement.piece_id = piece.id
+          order by measurement.measured_at desc, measurement.id desc limit 1), 0)) as weakest_kn,
+        sum(piece.weight_kg) filter (where piece.kind <> 'anchor') as line_kg,
+        sum(piece.length_m) filter (where piece.kind <> 'anchor') as line_m
+      from reservation join piece on piece.id = reservation.piece_id
+      where reservation.mooring_id = new.id) totals
+    where site.id = new.site_id)
+  """

@@ -616,6 +616,87 @@ test "a weak piece that another voyage deployed is named only as not aboard" {
   })
 }
 
+// ## The database's own check
+
+// Sends the statements as one transaction, and returns why the database refused it.
+fn refusal_of(statements: [sql.Statement]) -> Text? {
+  with db.Pool = db.new_pool(), db.Db = test_db.of_scene() {
+    db.transaction(tx => for statement in statements { tx.execute(statement) }) catch e {
+      return "{e.reason}"
+    }
+  }
+
+  none
+}
+
+// Tries what a route with a bug might: to deploy mooring 1, and to copy it to a new voyage.
+fn expect_database_to_refuse_mooring() {
+  expect refusal_of(["update mooring set deployed_at = now() where id = 1"])
+    == "it broke the rule deployed_mooring_is_safe"
+
+  expect refusal_of([
+    "insert into voyage values (99, 'Autumn round')",
+    "insert into mooring (id, voyage_id, site_id) values (99, 99, 1)",
+    "insert into reservation select 99, position, 99, piece_id from reservation where mooring_id = 1",
+  ]) == "it broke the rule reserved_mooring_is_safe"
+}
+
+test "the database itself refuses a mooring that's just past a limit, and takes one that's on it" {
+  (figure, past_limit, on_limit) = each(
+    ("design_load_kn", "32.01", "32"),
+    ("buoy_allowed_load_kg", "406.99", "407"),
+    ("high_tide_depth_m", "23.81", "23.8"),
+    ("swing_radius_m", "22.23", "22.24"),
+  )
+
+  // With these, the limits of strength and of swing are whole hundredths.
+  others: List<(Str, Str)> = [("safety_factor", "4"), ("low_tide_depth_m", "16.68")]
+  with_server(() => {
+    rig_north_shoal()
+    revise_north_shoal(others + [(figure, past_limit)])
+    expect_database_to_refuse_mooring()
+
+    revise_north_shoal(others + [(figure, on_limit)])
+    expect reserve(admin(), [1, 2, 3, 4], add_voyage(admin())).status() == 201
+    expect deploy(admin(), 1).status() == 204
+  })
+}
+
+test "the database goes by the latest wear of every piece" {
+  piece_id = each(1..=4)
+  with_server(() => {
+    rig_north_shoal()
+    wait(3h)
+    for (wear_percent, hour) in [(0, 11), (60, 11), (0, 10)] {
+      expect measure(admin(), piece_id, wear_percent, "2027-03-01T{hour}:00:00Z").status() == 201
+    }
+
+    expect_database_to_refuse_mooring()
+  })
+}
+
+test "an unfit mooring from an older build doesn't stop the upgrade, and can be released" {
+  older_steps = database.Migrations.steps[..9]  // up to first_admin_has_no_token
+  inserts: List<Sql> = [
+    "insert into voyage (name) values ('Spring round')",
+    "insert into site values (1, 'Shoal', 30, 33, 40, 27, 400, 1000, 3, 2)",
+    """
+      insert into piece (tag, kind, length_m, weight_kg, rated_strength_kn) values
+      ('A1', 'anchor', 0, 1000, 100), ('S1', 'connector', 0.2, 2, 100),
+      ('C1', 'chain', 36, 350, 100), ('S2', 'connector', 0.2, 2, 100)
+      """,
+    "insert into measurement (piece_id, wear_percent, measured_at) select id, 50, now() from piece",
+    "insert into mooring (voyage_id, site_id) values (1, 1)",
+    "insert into reservation select 1, id - 1, 1, id from piece",
+  ]
+
+  test_db.run(main, older_steps, inserts: inserts, () => {
+    expect admin().get("/moorings/1").text_at("status") == "unfit"
+    expect_database_to_refuse_mooring()
+    expect admin().delete("/moorings/1").status() == 204
+  })
+}
+
 // ## The service beside a model
 
 // Sends the call, and returns its outcome in the model's words, with the id of anything it added.
