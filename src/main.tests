@@ -5,7 +5,9 @@ import keys { FakeKeys }
 import random
 import sql
 import tasks
+import server/access_test { Customer }
 import server/db { Schema }
+import server/request_search
 import server/scenarios {
   Reply, TestClient, anonymous, as_user, becomes_true, day, kill, start, wait,
 }
@@ -918,4 +920,52 @@ test "whatever goes wrong, a deployment is saved whole or not at all, and a retr
       or (listed == before.listings() and reply.end is not :status(204))
     expect deploy(client, 1).status() == 204 and read_listings() == after.listings()
   })
+}
+
+// ## Every route, including those that are added later
+
+// Each name gets its own people and gear, though they all share the deck.
+fn set_up_crew(name: Str) -> Customer {
+  (ada, eve) = (add_account("{name}-ada", "admin"), add_account("{name}-eve", "engineer"))
+  dan = add_account("{name}-dan", "deckhand")
+  (voyage_id, site_id) = (add_voyage(dan), eve.post("/sites", shoal).int_at("id"))
+  moorings = [1, 2, 3].map(n => {
+    piece_ids = [
+      add_piece(dan, "{name} A{n}", "anchor", "0", "1000"),
+      add_piece(dan, "{name} S{n}", "connector", "0.2", "2"),
+      add_piece(dan, "{name} C{n}", "chain", "36", "350"),
+      add_piece(dan, "{name} T{n}", "connector", "0.2", "2"),
+    ]
+
+    reserve(dan, piece_ids, voyage_id, site_id).int_at("id")
+  })
+
+  rope_id = add_piece(dan, "{name} R", "rope", "40", "20")
+  expect measure(dan, rope_id, 5).status() == 201
+  expect deploy(dan, moorings[0]).status() == 204
+  expect dan.delete("/moorings/{moorings[1]}").status() == 204
+  for list in ["/pieces/{rope_id}/measurements", "/voyages/{voyage_id}/moorings"] {
+    next = dan.get("{list}?limit=1").text_at("next")
+    expect dan.get("{list}?after={next}").int_at("items.size") == 1
+  }
+
+  Customer {
+    people: [ada, eve, dan],
+    refused: [(eve, "/accounts/*"), (dan, "/accounts/*"), (dan, "POST PUT DELETE /sites/*")],
+    never_changes: [
+      ([dan], "select site::text from site"),
+      ([eve, dan], "select account::text from account"),
+    ],
+    never_sees: [([ada, eve, dan], "select encode(token_hash, 'hex') from account")],
+  }
+}
+
+test "no route lets a role do more than it may" {
+  set_time_limit(5m)
+  access_test.run(with_server, set_up_crew, [:shared("/*")], read_rows: test_db.rows)
+}
+
+test "no request gets a 500, or breaks one of the database's rules" (seed: request_search.Seed) {
+  set_time_limit(5m)
+  request_search.run(with_server, seed, set_up_crew, requests: 150)
 }
