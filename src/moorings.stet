@@ -87,6 +87,7 @@ fn reserve(crew: Crew, edit tx: Tx, voyage_id: Int, new: NewMooring) -> Saved {
   }
 
   claim if succeeds { save_reserved returned result.reply }
+  claim every approve failed refusal { fails error.Error(sent) and sent == refusal }
 
   voyages.check_exists(crew, edit tx, voyage_id)
   site = sites.find(crew, edit tx, new.site_id)
@@ -187,6 +188,7 @@ fn deploy(crew: Crew, edit tx: Tx, id: Int) {
   }
 
   claim if succeeds { save_deployed returned _ }
+  claim every approve failed refusal { fails error.Error(sent) and sent == refusal }
 
   mooring = find_undeployed(crew, edit tx, id)
   site = sites.find(crew, edit tx, mooring.site_id)
