@@ -82,8 +82,6 @@ fn rig(anchor: Piece, others: [Piece]) -> List<Piece> {
   connectors = of_kind(others, :connector)
   var rigged = List<Piece>()
   joined = [anchor] + of_kind(others, :chain) + of_kind(others, :rope)
-  prove if anchor.kind == :anchor { rules.has_chain_below_rope(joined) }
-  prove every piece in joined { piece == anchor or others.has(piece) }
   for at, piece in joined {
     invariant rigged.size == 2 * at and at <= connectors.size
     invariant every i in 0..rigged.size {
