@@ -72,12 +72,27 @@ Lists have `items`, and a `next` to pass as `?after=`. A refusal has an `error`,
 ## What's proved, and what's only tested
 
 **Proved,** for any site and pieces (src/rigging/rules.stet states the rules):
-- An assembly is approved exactly when it meets the table above. Offering, reserving and deploying each take an approved assembly.
+- An assembly is approved exactly when it meets the table above. Otherwise it's refused with 409, and its first fault as the code.
 - In an approved assembly, every piece bears the design load, the buoy can carry the line, and at every tide the line reaches and keeps the buoy in its circle. That assumes a line that doesn't stretch, and an anchor that doesn't drag.
-- A mooring is called `ready` exactly when it's undeployed, and the pieces and site that were loaded for it meet the table.
-- A deployed mooring is called `deployed`. Its faults are just the strength, anchor, length and weight rules that its loaded pieces and site break, with `too_weak` for each weak piece. That assumes pieces that are in order and listed once, as they were when it was approved.
-- The list keeps the pieces' order, and none of them is weaker than the one that's named weakest.
+- A mooring is called `ready` exactly when it's undeployed and meets the table, and `deployed` exactly when it's deployed.
+- It shows exactly the faults that NOTES.md gives it, in that order. That includes pieces that have left the deck, a list that's out of order or has a repeat, and a mooring in the sea.
+- The list keeps the pieces' order, and names the weakest, or of equals the one nearest the anchor. Its length and weight are exact. Each strength is rounded down, and the required strength and the swing up, to the next hundredth. The buoy can't stray past the swing that's shown.
 
-**Checked at run time:** each assembly that the search proposes goes through that approval. A unique key in the database refuses a second reservation of a piece on a voyage, and a constraint refuses a stored token for the first admin.
+**Proved of the handlers:**
+- Reserving saves only an approved assembly: the requested pieces, in their order, judged at the requested site. Deploying takes only an undeployed mooring whose pieces and site have just been loaded and approved. Releasing takes only an undeployed one.
+- A mooring is shown with the pieces and site that were loaded for it.
+- An offer is for the requested site, and has only pieces that were loaded as the voyage's free ones, unaltered. Its anchor is the lightest that will do, and its chain is below its rope.
+- Only the functions that src/main.stet lists write to the database, and no other handler can call those that save or deploy a mooring.
 
-**Only tested:** that the latest wear and the right site and pieces are loaded and saved; that the search finds the best assemblies, against trying every subset of small stocks; the order of faults, and which ones an unfit mooring or a refusal names; the swing and required strength that are shown; that a new token signs its owner in and ends the last; roles and input ranges; and callers who race, retry or outlast a crash.
+**The proofs stop at the SQL.** They know what was loaded and what was passed on to be saved, but not which rows a statement reads or changes. Nor do they cover the JSON that's sent, or say that a valid request is accepted or that anything is offered.
+
+**Checked at run time:**
+- Each assembly that the search proposes goes through the approval, so that's what makes an offer safe.
+- Before the database commits a new or a deployed mooring, it judges it again from its own rows: every piece's strength at its latest wear, and the line's weight, reach and swing. It doesn't check the order, the anchor's weight or that the pieces are aboard.
+- A unique key refuses a second reservation of a piece on a voyage, and a constraint refuses a stored token for the first admin.
+
+**Only tested:**
+- That the statements load and save the right rows, such as the latest wear and a voyage's free pieces, and that valid requests are accepted. Drawn runs of recording, measuring, discarding, changing a site, reserving, releasing and deploying are set against a plain model (src/model.tests), on a deck of twelve pieces. Each outcome has to match, and so do the pieces, moorings and offers that are shown.
+- That the search finds the best assemblies, against trying every subset of small stocks.
+- That calls at once end as they would one after another, and that a reservation or a deployment outlasts a crash and a retry.
+- That a new token signs its owner in and ends the last, that no route lets a role do more than it may, and that a figure out of range is refused.
