@@ -639,7 +639,7 @@ fn expect_database_to_refuse_mooring() {
   expect refusal_of([
     "insert into voyage values (99, 'Autumn round')",
     "insert into mooring (id, voyage_id, site_id) values (99, 99, 1)",
-    "insert into reservation select 99, position, 99, piece_id from reservation where mooring_id = 1",
+    "insert into reservation select 99, position, 99, piece_id from reservation",
   ]) == "it broke the rule reserved_mooring_is_safe"
 }
 

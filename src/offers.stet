@@ -22,11 +22,14 @@ pub fn add_routes(edit router: http.Router<Text>) {
 
 data Offers is Json { assemblies: List<Sheet>, is_exhaustive: Bool }
 
-// Whether the sheet is that of a safe assembly for the site, made only of free pieces.
+// Whether the sheet is that of a safe assembly for the site, rigged from free pieces as
+// NOTES.md says.
 spec fn is_offer(site: Site, free: [Piece], sheet: Sheet) -> Bool {
   pieces = sheet.pieces.map(rated => rated.piece.value)
   rules.is_safe(site, pieces)
     and sheet.describes(site, pieces)
+    and rules.has_lightest_anchor(site, free, pieces)
+    and rules.has_chain_below_rope(pieces)
     and every piece in pieces { free.has(piece) }
 }
 
