@@ -107,6 +107,26 @@ test "a second admin replaces their own token" {
   })
 }
 
+// Sends the request with a slow body, and replaces account 2's token before that has all arrived.
+// Returns the reply and the new token.
+fn replace_token_during(client: TestClient, request: fn(TestClient) -> Reply) -> (Reply, Text) {
+  tasks.all(
+    () => request(client.with_slow_body(1s)),
+    () => {
+      wait(500ms)
+      admin().post("/accounts/2/token", "").text_at("token")
+    },
+  )
+}
+
+test "a leaked token can't take its account back, by a request that began before it was replaced" {
+  with_server(() => {
+    thief = add_account("ada", "admin")
+    (reply, token) = replace_token_during(thief, slow => slow.post("/accounts/2/token", "\{}"))
+    expect reply.status() == 401 and role_of(token) == :admin
+  })
+}
+
 test "a token that an older build gave the first admin is unknown, and other tokens are kept" {
   older_steps = database.Migrations.steps[..8]  // up to add_deployed_at
   inserts: List<Sql> = [
