@@ -9,3 +9,6 @@ limits src/main.stet
   only src/access may use server/tables
   only src/moorings may use src/access.moorings, src/access.reservations
   nobody may use db.unchecked
+
+  // The library's callers don't check the token again. Handlers take one from src/access instead.
+  nobody may use http.SignedIn.admit, http.Staff.admit, http.MaybeStaff.admit, verbs.HasRole.admit

@@ -942,6 +942,49 @@ test "whatever goes wrong, a deployment is saved whole or not at all, and a retr
   })
 }
 
+test "a request is refused if its token is replaced while it arrives" {
+  set_time_limit(2m)
+  requests: List<(Str, Str, Text)> = [
+    ("POST", "/accounts", `{"name":"mal","role":"admin"}`),
+    ("POST", "/accounts/3/token", `{}`),
+    ("POST", "/voyages", `{"name":"Autumn round"}`),
+    ("POST", "/sites", shoal),
+    ("PUT", "/sites/1", shoal),
+    ("POST", "/pieces", piece_body("R", "rope", "40", "20")),
+    ("POST", "/pieces/1/measurements", `{"wear_percent":5}`),
+    ("POST", "/moorings/1/deploy", `{}`),
+    ("POST", "/voyages/1/moorings", `{"site_id":1,"piece_ids":[5,6,7,8]}`),
+    ("DELETE", "/moorings/2", `{}`),
+    ("POST", "/pieces/5/discard", `{}`),
+    ("GET", "/pieces", `{}`),
+    ("GET", "/moorings/1", `{}`),
+    ("GET", "/voyages/1/sites/1/assemblies", `{}`),
+  ]
+
+  with_server(() => {
+    var ada = add_account("ada", "admin")
+    expect reserve(put_to_sea(), [1, 2, 3, 4]).status() == 201
+    for (method, path, body) in requests {
+      (reply, token) = replace_token_during(ada, slow => slow.call(method, path, body))
+      expect reply.status() == 401
+
+      ada = with_token("ada", token)
+      expect ada.call(method, path, body).status() is 200..=204
+    }
+  })
+}
+
+test "when two admins replace each other's tokens at once, only one of them does" {
+  with_server(() => {
+    admins = [add_account("ada", "admin"), add_account("bo", "admin")]
+    statuses = simulate(only: [], () => {
+      tasks.map_index(2, i => admins[i].post("/accounts/{3 - i}/token", "").status())
+    })
+
+    expect statuses.sorted() == [201, 401]
+  })
+}
+
 // ## Every route, including those that are added later
 
 // Each name gets its own people and gear, though they all share the deck.
