@@ -33,4 +33,5 @@ None.
 - Faults name the pieces from the anchor up, and then come `anchor_too_light`, `too_short`, `swings_too_far` and `too_heavy`. A list that's out of order has that fault alone, and otherwise so does one with a repeat.
 - A deployed mooring stays `deployed`, and shows the same faults, in the same order, as it would if its pieces were aboard at their last measured wear. So it never shows `not_aboard`.
 - In an undeployed mooring, a piece that has left the deck is named once, as `not_aboard`, even if it's also too weak.
+- A request gets 401 if its token is replaced while it's arriving. One that's already being carried out counts as having come first.
 - A token that an older build handed out for account 1 gets 401, like any unknown token.

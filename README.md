@@ -89,6 +89,7 @@ Lists have `items`, and a `next` to pass as `?after=`. A refusal has an `error`,
 **Checked at run time:**
 - Each assembly that the search proposes goes through the approval, so that's what makes an offer safe.
 - Before the database commits a new or a deployed mooring, it judges it again from its own rows: every piece's strength at its latest wear, and the line's weight, reach and swing. It doesn't check the order, the anchor's weight or that the pieces are aboard.
+- A caller's token is checked again once the request has arrived, and for a write that's in the same transaction.
 - A unique key refuses a second reservation of a piece on a voyage, and a constraint refuses a stored token for the first admin.
 
 **Only tested:**

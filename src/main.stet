@@ -37,7 +37,7 @@ claim never uses moorings.save_reserved except [moorings.reserve]
 claim never uses moorings.save_deployed except [moorings.deploy]
 claim never uses stock.mark_deployed except [moorings.save_deployed]
 
-fn add_routes(edit router: http.Router<Text>) {
+fn add_routes(edit router: http.Router<access.Token>) {
   accounts.add_routes(edit router)
   voyages.add_routes(edit router)
   stock.add_routes(edit router)

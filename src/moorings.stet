@@ -18,7 +18,7 @@ import ./sites
 import ./stock
 import ./voyages
 
-pub fn add_routes(edit router: http.Router<Text>) {
+pub fn add_routes(edit router: http.Router<access.Token>) {
   router.change_then("POST /voyages/:voyage_id/moorings", reserve, created_mooring)
   router.query("GET /voyages/:voyage_id/moorings", list_moorings)
   router.query("GET /moorings/:id", show_mooring)

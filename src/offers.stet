@@ -13,7 +13,7 @@ import ./rigging/site { Site }
 import ./sites
 import ./voyages
 
-pub fn add_routes(edit router: http.Router<Text>) {
+pub fn add_routes(edit router: http.Router<access.Token>) {
   // The search has its own limit on work, so it may run past a request's usual CPU time.
   router.with(http.Options { slow: :finish }, group => {
     group.read("GET /voyages/:voyage_id/sites/:site_id/assemblies", offer)

@@ -11,7 +11,7 @@ import ./access { Crew, Engineer }
 import ./api { Name, Paging, Saved }
 import ./rigging/site { Site }
 
-pub fn add_routes(edit router: http.Router<Text>) {
+pub fn add_routes(edit router: http.Router<access.Token>) {
   router.change_then("POST /sites", add_site, created_site)
   router.read("GET /sites", list_sites)
   router.query("GET /sites/:id", show_site)
@@ -36,7 +36,7 @@ fn add_site(engineer: Engineer, edit tx: Tx, new: NewSite) -> Saved {
 }
 
 fn created_site(engineer: Engineer, edit tx: Tx, id: Int) -> Created<SiteRow>? {
-  Created(show_site(engineer.caller, edit tx, id))
+  Created(show_site(engineer.crew, edit tx, id))
 }
 
 fn show_site(crew: Crew, edit tx: Tx, id: Int) -> SiteRow {
@@ -50,7 +50,7 @@ fn list_sites(crew: Crew, paging: Paging) -> Page<SiteRow> {
 }
 
 fn replace_site(engineer: Engineer, edit tx: Tx, id: Int, new: NewSite) {
-  before = show_site(engineer.caller, edit tx, id)
+  before = show_site(engineer.crew, edit tx, id)
   tx.save(access.sites_to_edit(engineer), before, SiteRow {
     id,
     name: new.name,

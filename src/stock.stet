@@ -13,7 +13,7 @@ import ./rigging/piece { Kind, Piece, Place }
 import ./rigging/sheet { RatedPiece }
 import ./rigging/units { Force, Length, Wear, Weight }
 
-pub fn add_routes(edit router: http.Router<Text>) {
+pub fn add_routes(edit router: http.Router<access.Token>) {
   router.change_then("POST /pieces", add_piece, created_piece)
   router.read("GET /pieces", list_pieces)
   router.query("GET /pieces/:id", show_piece)

@@ -10,7 +10,7 @@ import server/verbs { Verbs }
 import ./access { Crew, Voyages }
 import ./api { Name, Paging }
 
-pub fn add_routes(edit router: http.Router<Text>) {
+pub fn add_routes(edit router: http.Router<access.Token>) {
   router.change("POST /voyages", add_voyage)
   router.read("GET /voyages", list_voyages)
 }
