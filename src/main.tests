@@ -9,7 +9,7 @@ import server/access_test { Customer }
 import server/db { Schema }
 import server/request_search
 import server/scenarios {
-  Reply, TestClient, anonymous, as_user, becomes_true, day, kill, start, wait,
+  Reply, TestClient, anonymous, as_user, becomes_true, day, kill, move_clock, start, wait,
 }
 import server/test_db
 import ./actions { Action, Actions }
@@ -510,6 +510,16 @@ test "a mooring that has become unfit isn't deployed" {
     _ = measure(dan, 2, 11)
     expect deploy(dan, 1).text_at("code") == "too_weak"
     expect dan.get("/pieces").int_at("items.size") == 8
+  })
+}
+
+test "a shackle that's found worn after the clock is put back isn't deployed" {
+  with_server(() => {
+    dan = put_to_sea()
+    _ = reserve(dan, [1, 2, 3, 4])
+    move_clock(-1h)
+    expect measure(dan, 2, 50).status() == 201
+    expect deploy(dan, 1).status() == 409
   })
 }
 
