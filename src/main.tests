@@ -242,6 +242,35 @@ test "the latest measurement counts, whenever it was entered" {
   })
 }
 
+type Hour = Int where 0 <= it <= 23
+type LogStep = set_clock(Hour) | measure_now | measure_at(Hour)
+type LogSteps = List<LogStep> where it.size <= 12
+
+test "a reading that's taken now counts, whatever the clock has done" (steps: LogSteps) {
+  with_server(() => {
+    id = add_piece(admin(), "C1", "chain", "27.5", "300")
+    var clock_hour = 9
+    for at, step in steps {
+      wear_percent = at + 1
+      match step {
+        :set_clock(hour) => {
+          move_clock(1h * (hour - clock_hour))
+          clock_hour = hour
+        }
+        :measure_at(hour) => {
+          reply = measure(admin(), id, wear_percent, "2027-03-01T{hour.zero_pad(2)}:00:00Z")
+          expect reply.status() == if hour <= clock_hour { 201 } else { 400 }
+        }
+        :measure_now => {
+          expect measure(admin(), id, wear_percent).json_at("wear_percent") == "{wear_percent}.0"
+          history = admin().get("/pieces/{id}/measurements")
+          expect history.json_at("items.0.wear_percent") == "{wear_percent}.0"
+        }
+      }
+    }
+  })
+}
+
 test "a piece with an impossible figure is refused" {
   with_server(() => {
     for body in [
