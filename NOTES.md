@@ -25,6 +25,7 @@ None.
 - Of equally weak pieces, the one nearest the anchor is named.
 - Strength and swing are compared exactly. When they're shown, a piece's strength is rounded down, and the required strength and the swing are rounded up.
 - The latest measurement is the one with the latest `measured_at`, and on a tie the one entered last. It counts even if it shows less wear, so that a mistake can be corrected. A time in the future is refused.
+- A reading with no `measured_at` always becomes the latest. If the clock has been put back behind the piece's last reading, it's given that reading's time.
 - No two pieces aboard have the same tag. To correct any figure but wear, discard the piece and record it again.
 - A new measurement, a changed site or a discarded piece is always accepted, even if it makes a reserved mooring unfit. An unfit mooring keeps its pieces until it's released.
 - The crew may reserve any safe assembly, and not only one that the search offered. It may have rope below chain. A site may have several moorings on a voyage, such as a spare.

@@ -116,10 +116,18 @@ fn measure(crew: Crew, edit tx: Tx, id: Int, reading: Reading) -> Saved {
 
 fn record_wear(crew: Crew, edit tx: Tx, piece_id: Int, reading: Reading) {
   now = row.required(tx.one<Moment>("select now()"))
-  measured_at = reading.measured_at else now
 
-  // A date in the future would hide every real measurement until then.
-  error.check(measured_at <= now, "measured_at is in the future")
+  // A date in the future would hide real measurements until then.
+  if reading.measured_at is some(given) {
+    error.check(given <= now, "measured_at is in the future")
+  }
+
+  // A reading that's taken now is the latest, even if the clock has been put back since the last.
+  latest = tx.one<Moment>("""
+    select measured_at from {access.measurements(crew)} where piece_id = {piece_id}
+    order by measured_at desc limit 1
+    """)
+  measured_at = reading.measured_at else max(now, latest else now)
   tx.execute("""
     insert into {access.measurements(crew)} (piece_id, wear_percent, measured_at)
     values ({piece_id}, {reading.wear_percent}, {measured_at})
