@@ -109,3 +109,49 @@ test "the search finds what trying every subset finds" {
 
   expect not answers_by_size.has(0)  // The stocks were varied enough to give every size of answer.
 }
+
+// ## Stocks that are too large for the model
+
+// Adds ropes of one make, cut to between a fifth of `longest_m` and all of it.
+fn add_ropes(
+  edit stock: List<Piece>,
+  edit rng: random.Rng,
+  count: Int,
+  longest_m: Int,
+  grams_per_m: Int,
+) {
+  for _ in 0..count {
+    cm = longest_m * 20 + rng.below(longest_m * 80)
+    weight = Kilograms.units(cm * grams_per_m / 1000)
+    stock.push(new_piece(stock.size, :rope, Metres.units(cm), weight))
+  }
+}
+
+// An anchor, and then 100 connectors.
+fn hardware(edit rng: random.Rng) -> List<Piece> {
+  var stock: List<Piece> = [new_piece(0, :anchor, 0, 1000)]
+  for id in 1..=100 {
+    (length, weight) = (Metres.units(10 + rng.below(30)), Kilograms(2 + rng.below(7)))
+    stock.push(new_piece(id, :connector, length, weight))
+  }
+
+  stock
+}
+
+fn deep_water(depth: Metres, allowed_load: Kilograms) -> Site {
+  Site {
+    ..shoal(),
+    low_tide_depth_m: depth,
+    high_tide_depth_m: depth,
+    swing_radius_m: 3000,
+    buoy_allowed_load_kg: allowed_load,
+  }
+}
+
+test "a line is found though the long ropes alone are too heavy" {
+  var rng = random.new(1), stock = hardware(edit rng)
+  add_ropes(edit stock, edit rng, count: 70, longest_m: 100, grams_per_m: 300)
+  add_ropes(edit stock, edit rng, count: 70, longest_m: 500, grams_per_m: 1500)
+  found = find(deep_water(4100, 2050), stock)
+  expect not found.assemblies.is_empty() and found.is_exhaustive
+}
