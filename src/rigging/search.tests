@@ -155,3 +155,24 @@ test "a line is found though the long ropes alone are too heavy" {
   found = find(deep_water(4100, 2050), stock)
   expect not found.assemblies.is_empty() and found.is_exhaustive
 }
+
+// Each site is made to suit the ropes that weigh least for their length, with little to spare.
+test "a large stock that's known to make a mooring gets an offer with no more pieces" {
+  var rng = random.new(1)
+  for _ in 0..20 {
+    var stock = hardware(edit rng)
+    connectors = of_kind(stock, :connector)
+    for grams_per_m in [300, 1500, 4000] {
+      longest_m = [100, 220, 500][rng.below(3)]
+      add_ropes(edit stock, edit rng, 20 + rng.below(50), longest_m, grams_per_m)
+    }
+
+    count = 10 + rng.below(50)
+    ropes =
+      of_kind(stock, :rope).sorted_by(rope => rope.weight_kg.units * 1000 / rope.length_m.units)
+    known = rig(stock[0], connectors[..count + 1] + ropes[..count])
+    site = deep_water(assembly.length(known) - 10, assembly.suspended_weight(known))
+    expect assembly.faults(site, known) == []
+    expect find(site, stock).assemblies.first() is some(first) and first.pieces.size <= known.size
+  }
+}
