@@ -65,7 +65,7 @@ Account 1 is the first admin, whose only token is the `ADMIN_TOKEN` setting. To 
 | `DELETE /moorings/:id` | | Releases its pieces |
 | `POST /moorings/:id/deploy` | | Judges it again, and takes its pieces off the deck. Call it before they go over the side |
 
-The first assembly has the fewest pieces, and the shortest line that so few can make. The others have one or two more lengths, and a shorter line. If `is_exhaustive` is false, the search gave up and may have missed some. That takes a few hundred pieces and a site that's hard to suit.
+The first assembly has the fewest pieces, and the shortest line that so few can make. The others have one or two more lengths, and a shorter line. If `is_exhaustive` is false, the search gave up, so it may have missed some or all of them. That has been seen with thousands of pieces, or with hundreds and a site that needs one exact length.
 
 Lists have `items`, and a `next` to pass as `?after=`. A refusal has an `error`, and an unsafe mooring gets 409 with its first fault as the `code`. Send an `Idempotency-Key` header to make a write safe to retry.
 
@@ -94,6 +94,6 @@ Lists have `items`, and a `next` to pass as `?after=`. A refusal has an `error`,
 
 **Only tested:**
 - That the statements load and save the right rows, such as the latest wear and a voyage's free pieces, and that valid requests are accepted. Drawn runs of recording, measuring, discarding, changing a site, reserving, releasing and deploying are set against a plain model (src/model.tests), on a deck of twelve pieces. Each outcome has to match, and so do the pieces, moorings and offers that are shown.
-- That the search finds the best assemblies, against trying every subset of small stocks.
+- That the search finds the best assemblies, against trying every subset of small stocks, and that it finds one in large stocks that are known to have one.
 - That calls at once end as they would one after another, and that a reservation or a deployment outlasts a crash and a retry.
 - That a new token signs its owner in and ends the last, that no route lets a role do more than it may, and that a figure out of range is refused.

@@ -2,6 +2,7 @@
 //
 // That's a knapsack problem. For each number of pieces and each total length, only the lightest
 // selection matters, so the work grows with the range of lengths and not with the combinations.
+import ./net_weight { Floor }
 import ./piece { Piece }
 import ./units { Kilograms, Metres }
 
@@ -49,6 +50,17 @@ fn Pool.leaves(self, goal: Bounds, count: Int, from: Int) -> Bounds {
   }
 }
 
+fn Pool.floor(self, count: Int, length: Metres, edit budget: Budget) -> Floor {
+  budget.spend(@size() * net_weight.sorts)
+  Floor(@longest_first, count, length)
+}
+
+// It's false only if no `count` of the pieces are within `goal`.
+fn Pool.may_meet(self, goal: Bounds, count: Int, edit budget: Budget) -> Bool {
+  if @longest[count] < goal.min_length or @lightest[count] > goal.max_weight { return false }
+  @floor(count, goal.min_length, edit budget).allows(count, 0, goal.min_length, goal.max_weight)
+}
+
 // A list of ids that shares its tail with the selection that it grew from.
 type Picks = empty | pick(Int, Frozen<Picks>)
 data Selection { weight: Kilograms, picks: Picks }
@@ -72,6 +84,8 @@ pub fn shortest(
   goal: Bounds,
   edit budget: Budget,
 ) -> List<Int>? {
+  if not lines.may_meet(connectors.leaves(goal, count + 1, 0), count, edit budget) { return none }
+
   nothing = Map.of_pairs([(Metres(0), Selection { weight: 0, picks: :empty })])
   joints = connectors.extend(nothing, count + 1, lines.leaves(goal, count, 0), edit budget)
   whole = lines.extend(joints, count, goal, edit budget)
@@ -86,7 +100,8 @@ fn Pool.extend(
   goal: Bounds,
   edit budget: Budget,
 ) -> ByLength {
-  if start.is_empty() { return start }
+  longest_start = start.keys().max() else return start
+  floor = @floor(count, goal.min_length - longest_start, edit budget)
 
   budget.spend(@size())
   var by_count = List.filled(count + 1, ByLength())
@@ -98,6 +113,15 @@ fn Pool.extend(
     // Fuller selections come first, so that none gets this piece twice.
     for taken in reverse max(count - (@size() - at), 0)..min(at + 1, count) {
       budget.spend(1 + by_count[taken].size)
+      by_count[taken].retain((length, selection) => {
+        floor.allows(
+          count - taken,
+          at,
+          goal.min_length - length,
+          goal.max_weight - selection.weight,
+        )
+      })
+
       bounds = @leaves(goal, count - taken - 1, at + 1)
       add_piece(piece, edit by_count[taken], edit by_count[taken + 1], bounds)
     }
