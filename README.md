@@ -80,7 +80,7 @@ Lists have `items`, and a `next` to pass as `?after=`. A refusal has an `error`,
 
 **Proved of the handlers:**
 - Reserving saves only an approved assembly: the requested pieces, in their order, judged at the requested site. Deploying takes only an undeployed mooring whose pieces and site have just been loaded and approved. Releasing takes only an undeployed one.
-- A mooring is shown with the pieces and site that were loaded for it.
+- A mooring is shown with the pieces and site that were loaded for it: as it's reserved, by itself and in its voyage's list.
 - An offer is for the requested site, and has only pieces that were loaded as the voyage's free ones, unaltered. Its anchor is the lightest that will do, and its chain is below its rope.
 - Only the functions that src/main.stet lists write to the database, and no other handler can call those that save or deploy a mooring.
 

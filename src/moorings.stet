@@ -31,9 +31,11 @@ data Mooring is Json, Row { id: Int, voyage_id: Int, site_id: Int, deployed_at: 
 // A piece's place in a mooring. The anchor's position is 0.
 data Reservation is Row { mooring_id: Int, position: Int, voyage_id: Int, piece_id: Int }
 
-fn find(crew: Crew, edit tx: Tx, id: Int) -> Mooring {
-  error.found(tx.find<Mooring>(access.moorings(crew), id))
+fn try_find(crew: Crew, edit tx: Tx, id: Int) -> Mooring? {
+  tx.find<Mooring>(access.moorings(crew), id)
 }
+
+fn find(crew: Crew, edit tx: Tx, id: Int) -> Mooring { error.found(try_find(crew, edit tx, id)) }
 
 fn find_undeployed(crew: Crew, edit tx: Tx, id: Int) -> Mooring {
   claim if succeeds {
@@ -173,6 +175,10 @@ fn release(crew: Crew, edit tx: Tx, id: Int) {
     find_undeployed(_, _, id) returned released
   }
 
+  claim if succeeds {
+    find_undeployed(_, _, id) returned _ and Tx.delete returned _
+  }
+
   tx.delete(access.moorings(crew), find_undeployed(crew, edit tx, id))
 }
 
@@ -256,16 +262,30 @@ fn load_view(crew: Crew, edit tx: Tx, mooring: Mooring) -> MooringView {
 }
 
 fn show_mooring(crew: Crew, edit tx: Tx, id: Int) -> MooringView {
+  claim if succeeds {
+    any load_view(_, _, shown) returned view { view == result and find(_, _, id) returned shown }
+  }
+
   mooring = find(crew, edit tx, id)
   load_view(crew, edit tx, mooring)
 }
 
 fn created_mooring(crew: Crew, edit tx: Tx, id: Int) -> Created<MooringView>? {
-  mooring = try tx.find<Mooring>(access.moorings(crew), id)
+  claim if succeeds and result is some(created) {
+    any load_view(_, _, shown) returned view {
+      view == created.value and try_find(_, _, id) returned some(shown)
+    }
+  }
+
+  mooring = try try_find(crew, edit tx, id)
   Created(load_view(crew, edit tx, mooring))
 }
 
 fn list_moorings(crew: Crew, edit tx: Tx, voyage_id: Int, paging: Paging) -> Page<MooringView> {
+  claim if succeeds {
+    every view in result.items { load_view returned view }
+  }
+
   voyages.check_exists(crew, edit tx, voyage_id)
   moorings = access.moorings(crew).where("voyage_id = {voyage_id}")
   page = tx.page<Mooring>(moorings, "id", paging.page())

@@ -43,7 +43,15 @@ fn show_site(crew: Crew, edit tx: Tx, id: Int) -> SiteRow {
   tx.find<SiteRow>(access.sites(crew), id) else fail error.new(404, "there's no site {id}")
 }
 
-pub fn find(crew: Crew, edit tx: Tx, id: Int) -> Site { show_site(crew, edit tx, id).figures.value }
+pub fn find(crew: Crew, edit tx: Tx, id: Int) -> Site {
+  claim if succeeds {
+    any show_site(_, _, found_id) returned found {
+      found_id == id and found.figures.value == result
+    }
+  }
+
+  show_site(crew, edit tx, id).figures.value
+}
 
 fn list_sites(crew: Crew, paging: Paging) -> Page<SiteRow> {
   db.page<SiteRow>(access.sites(crew), "id", paging.page())

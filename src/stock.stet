@@ -37,6 +37,11 @@ fn find(crew: Crew, edit tx: Tx, id: Int) -> Piece { error.found(tx.find<Piece>(
 // Returns the pieces in the order of `ids`.
 pub fn find_each(crew: Crew, edit tx: Tx, ids: [Int]) -> List<Piece> {
   claim if succeeds { result.map(piece => piece.id) == ids }
+  claim if succeeds {
+    any Tx.all<Piece> returned rows {
+      every piece in result { rows.has(piece) }
+    }
+  }
 
   found = tx.all<Piece>("select * from {pieces(crew)} measured where id = any({ids})")
   by_id = Map.of(found, piece => (piece.id, piece))
