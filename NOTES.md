@@ -1,7 +1,10 @@
 # Notes
 
 ## Open questions about the spec
-None.
+- **Should a backdated reading count if it shows more wear?** Today it doesn't. A piece that's recorded at noon with no `measured_at` ignores a worse reading that's dated that morning, and so does one whose last reading was dated by a fast clock. Counting it is safer, but then entering an old logbook could bring back a mistake.
+- **Are `C1`, `c1` and `C1 ` the same tag?** Today they differ, and a tag may be just a space. So one shackle that's entered under two spellings can be reserved twice. The alternative is to refuse tags that differ only in case or spaces.
+- **Should the swing allow for stretch and drag?** Today a line may take the buoy right to the edge of its circle, so the engineer has to take any allowance off `swing_radius_m`. The alternative is a margin for it, as there is for reach.
+- **Should the database's own check cover the order, the anchor's weight and that the pieces are aboard?** Today only the handlers do, so SQL that's run by hand can deploy a mooring that breaks those. Adding them means a migration whenever one of them changes.
 
 ## Rules that must always hold
 1. No mooring is offered, reserved or deployed unless every piece, including the anchor and each connector, has the required strength at its latest measured wear.

@@ -4,7 +4,7 @@ An HTTP service on Postgres for a buoy crew. It assembles a mooring from the use
 
 ## Running it
 
-Build it with `stet build`, and give it a database on Postgres 14 or later. It creates its own tables.
+Build it with `stet build`, and give it a database on Postgres 14 or later. It creates its own tables and triggers, so its role has to be allowed to.
 
     export ADMIN_TOKEN=$(openssl rand -hex 16)
     DATABASE_URL=postgres://user:password@localhost/moorings tmp/main
@@ -67,7 +67,7 @@ Account 1 is the first admin, whose only token is the `ADMIN_TOKEN` setting. To 
 
 The first assembly has the fewest pieces, and the shortest line that so few can make. The others have one or two more lengths, and a shorter line. If `is_exhaustive` is false, the search gave up, so it may have missed some or all of them. That has been seen with thousands of pieces, or with hundreds and a site that needs one exact length.
 
-Lists have `items`, and a `next` to pass as `?after=`. A refusal has an `error`, and an unsafe mooring gets 409 with its first fault as the `code`. Send an `Idempotency-Key` header to make a write safe to retry.
+Lists have `items`, and a `next` to pass as `?after=`. A refusal has an `error`, and an unsafe mooring gets 409 with its first fault as the `code`. Send an `Idempotency-Key` header to make a write safe to retry. A request for a token ignores it, and makes a new token each time.
 
 ## What's proved, and what's only tested
 
