@@ -1,6 +1,6 @@
 // These tests run the real server beside an empty database, on a simulated network and clock.
 import error
-import json
+import json { Json }
 import keys { FakeKeys }
 import random
 import sql
@@ -674,6 +674,41 @@ test "a weak piece that another voyage deployed is named only as not aboard" {
     expect other.text_at("status") == "unfit"
     expect faults_of(other) == ["not_aboard 1", "not_aboard 2", "not_aboard 3", "not_aboard 4"]
     expect faults_in_the_sea() == ["too_weak 2"]
+  })
+}
+
+// ## Tags
+
+fn record(tag: Str, kind: Str = "connector") -> Reply {
+  admin().post(
+    "/pieces",
+    """
+      \{"tag":{json.quote(tag)},"kind":"{kind}","length_m":0.15,"weight_kg":3.5,
+      "rated_strength_kn":200,"wear_percent":0}
+      """,
+  )
+}
+
+data Tagged is Json { tag: Text }
+
+fn tags_aboard() -> List<Text> {
+  json.decode<List<Tagged>>(admin().get("/pieces").json_at("items")).map(piece => piece.tag)
+}
+
+fn is_taken(reply: Reply) -> Bool {
+  reply.status() == 409 and reply.text_at("code") == "tag_taken"
+}
+
+test "a shackle can't come aboard again under another spelling of its tag" {
+  with_server(() => {
+    expect record("S1").status() == 201
+    for tag in ["s1 ", "s1", "S1 ", " S1", "S 1", "S1\t", "S1\u{a0}"] {
+      expect is_taken(record(tag))
+    }
+
+    expect is_taken(record("s1", "chain"))
+    expect tags_aboard() == ["S1"]
+    expect admin().get("/pieces/1/measurements").int_at("items.size") == 1
   })
 }
 
