@@ -56,7 +56,7 @@ pub type Action =
   | measure(piece: Turn, wear: Turn, when: When)
   | revise(site_id: OneOrTwo, figures: Turn)
   | discard(piece: Turn)
-  | record(piece: Turn)
+  | record(piece: Turn, spelling: Turn)
 
 data Rig { anchor: Turn, connector: Turn, line: Turn, slip: Slip }
 
@@ -66,7 +66,15 @@ fn pick<T: Copy>(choices: [T], turn: Int) -> T { choices[turn % choices.size] }
 
 // The last piece that was recorded with this tag, whether or not it's still aboard.
 fn id_of(deck: Deck, tag: Str) -> Int {
-  deck.pieces.keys().last_where(id => deck.pieces[id].gear.tag == tag) else panic("it was loaded")
+  deck.pieces.keys().last_where(id => model.is_same_tag(deck.pieces[id].gear.tag, tag))
+    else panic("it was loaded")
+}
+
+// The same gear, as another hand might type its tag.
+fn respelled(piece: Gear, turn: Turn) -> Gear {
+  (tag, small) = (piece.tag, piece.tag.lower_ascii())
+  spellings: List<Text> = [tag, small, "{tag} ", "{tag[..1]}\u{a0}{tag[1..]}", "\t{small}\r\n"]
+  Gear { ..piece, tag: pick(spellings, turn) }
 }
 
 // It's usually an undeployed mooring. Otherwise it's the last one deployed, or there's no such id.
@@ -104,9 +112,9 @@ pub fn Action.call_for(self, deck: Deck, offers: fn(Int, Int) -> List<List<Int>>
       :measure(id_of(deck, pick(gear, piece).tag), pick(wears, wear), when)
     :revise(site_id, turn) => :revise(site_id, pick(site_figures, turn))
     :discard(turn) => :discard(id_of(deck, pick(gear, turn).tag))
-    :record(turn) => {
+    :record(turn, spelling) => {
       missing = gear.filter(each => deck.pieces[id_of(deck, each.tag)].place != "aboard")
-      :record(pick(missing + [pick(gear, turn)], turn))
+      :record(respelled(pick(missing + [pick(gear, turn)], turn), spelling))
     }
   }
 }
@@ -126,6 +134,6 @@ pub fn draw(edit rng: random.Rng) -> Action {
     20..=25 => :measure(a, if rng.below(2) == 0 { 0 } else { b }, pick(When.all, c))
     26..=30 => :revise(1 + rng.below(2), if b < 30 { 0 } else { a })
     31 => :discard(a)
-    else => :record(a)
+    else => :record(a, b)
   }
 }

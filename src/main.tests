@@ -14,7 +14,7 @@ import server/scenarios {
 import server/test_db
 import ./actions { Action, Actions }
 import ./model {
-  Call, Deck, Figures, Listings, ShownMooring, ShownPiece, ShownSheet, Totals, When, Held,
+  Call, Deck, Figures, Gear, Listings, ShownMooring, ShownPiece, ShownSheet, Totals, When, Held,
 }
 import ./rigging/assembly { Fault }
 
@@ -712,6 +712,67 @@ test "a shackle can't come aboard again under another spelling of its tag" {
   })
 }
 
+// There are few characters, so that two tags are often the same or nearly so.
+table Keystroke   | text: Str {
+  big_s           | "S"
+  small_s         | "s"
+  space           | " "
+  no_break_space  | "\u{a0}"
+  tab             | "\t"
+  carriage_return | "\r"
+  line_feed       | "\n"
+  big_slashed_o   | "Ø"
+  small_slashed_o | "ø"
+  hyphen          | "-"
+}
+
+type Spelling = [Keystroke; 3]
+
+// `discard` counts round the pieces that have been recorded.
+type TagStep = record(Spelling) | discard(u8)
+type TagSteps = List<TagStep> where it.size <= 24
+
+fn record_both(edit deck: Deck, tag: Str) {
+  _ = call_both(edit deck, :record(Gear { ..actions.gear[3], tag }))
+}
+
+test "a drawn tag is refused exactly when a piece aboard has it, and is kept as typed" (
+  steps: TagSteps,
+) {
+  set_time_limit(2m)
+  with_server(() => {
+    var deck = Deck {}
+    for step in steps {
+      ids = deck.pieces.keys()
+      match step {
+        :record(spelling) => record_both(edit deck, spelling.map(key => key.text).join(""))
+        :discard(turn) => if ids != [] {
+          _ = call_both(edit deck, :discard(ids[Int(turn) % ids.size]))
+        }
+      }
+    }
+
+    aboard = deck.pieces.values().filter(item => item.place == "aboard")
+    expect tags_aboard() == aboard.map(item => item.gear.tag)
+  })
+}
+
+test "every character counts in a tag, apart from the five blanks and the case of A to Z" {
+  set_time_limit(2m)
+
+  // Unicode gives these as spaces, or as other forms of I, S and K.
+  lookalikes = "\u{2003}\u{200b}\u{202f}\u{3000}\u{130}\u{131}\u{17f}\u{212a}\u{ff33}".char_list()
+  with_server(() => {
+    var deck = Deck {}
+    record_both(edit deck, "S1")
+    for character in List.filled_by(255, at => Char(u8(at + 1))) + lookalikes {
+      record_both(edit deck, "S{character}1")
+    }
+
+    expect deck.pieces.size == 1 + 255 - 5 - 26 + lookalikes.size
+  })
+}
+
 // ## The database's own check
 
 // Sends the statements as one transaction, and returns why the database refused it.
@@ -800,7 +861,7 @@ fn send(call: Call) -> (Text, Int) {
   reply = match call {
     :record(gear) => {
       first_reading = `,"wear_percent":0,"measured_at":"2027-03-01T08:00:00Z"}`
-      admin().post("/pieces", json.encode(gear).replace("}", first_reading))
+      admin().post("/pieces", json.encode(gear).trim_suffix("}") + first_reading)
     }
     :measure(id, wear_percent, when) => measure(admin(), id, wear_percent, time_of(when))
     :discard(id) => admin().post("/pieces/{id}/discard", "")
@@ -914,6 +975,8 @@ test "the service agrees with the model after each call of a long voyage" {
 
     // The run was varied enough to mean something.
     for outcome in [
+      "record 201",
+      "record 409 tag_taken",
       "take_offer 201",
       "reserve 201",
       "reserve 409 already_reserved",

@@ -81,10 +81,7 @@ pub data Deck {
 pub fn Deck.apply(edit self, call: Call, new_id: Int) -> Text {
   match call {
     :record(gear) => {
-      if @pieces.any((_, item) => item.gear.tag == gear.tag and item.place == "aboard") {
-        return "409 tag_taken"
-      }
-
+      if @holder_of(gear.tag) is not none { return "409 tag_taken" }
       first = Reading { wear_percent: 0, when: :at_eight }
       @pieces[new_id] = Item { gear, place: "aboard", readings: [first] }
       "201"
@@ -126,6 +123,20 @@ pub fn Deck.apply(edit self, call: Call, new_id: Int) -> Text {
       "204"
     }
   }
+}
+
+// The characters that tell one tag from another.
+fn marks(tag: Str) -> List<Char> {
+  tag.char_list().filter(c => not " \u{a0}\t\r\n".char_list().has(c)).map(c => c.lower_ascii())
+}
+
+pub fn is_same_tag(a: Str, b: Str) -> Bool { marks(a) == marks(b) }
+
+// The lowest id of a piece aboard that has this tag.
+pub fn Deck.holder_of(self, tag: Str) -> Int? {
+  @pieces.keys()
+    .filter(id => @pieces[id].place == "aboard" and is_same_tag(@pieces[id].gear.tag, tag))
+    .min()
 }
 
 fn Deck.is_reserved(self, voyage_id: Int, piece_id: Int) -> Bool {
