@@ -2,7 +2,6 @@
 
 ## Open questions about the spec
 - **Should a backdated reading count if it shows more wear?** Today it doesn't. A piece that's recorded at noon with no `measured_at` ignores a worse reading that's dated that morning, and so does one whose last reading was dated by a fast clock. Counting it is safer, but then entering an old logbook could bring back a mistake.
-- **Are `C1`, `c1` and `C1 ` the same tag?** Today they differ, and a tag may be just a space. So one shackle that's entered under two spellings can be reserved twice. The alternative is to refuse tags that differ only in case or spaces.
 - **Should the swing allow for stretch and drag?** Today a line may take the buoy right to the edge of its circle, so the engineer has to take any allowance off `swing_radius_m`. The alternative is a margin for it, as there is for reach.
 - **Should the database's own check cover the order, the anchor's weight and that the pieces are aboard?** Today only the handlers do, so SQL that's run by hand can deploy a mooring that breaks those. Adding them means a migration whenever one of them changes.
 
@@ -15,6 +14,8 @@
 6. The list runs from anchor to buoy, and no piece on it is weaker than the one that it names as the weakest.
 7. A mooring in the sea shows every rule that it breaks at its site's current figures.
 8. A token that the service hands out signs its owner in, and the one that it replaces no longer does.
+9. No piece is accepted while a piece aboard has the same tag, whatever its blanks or the case of its letters A to Z.
+10. An upgrade keeps every piece, measurement and mooring that's already recorded as it was.
 
 ## Other rules
 - Wear is the percentage of thickness lost at the thinnest place, and strength falls with the cross-section: 10% of wear leaves 81% of the rating.
@@ -29,7 +30,7 @@
 - Strength and swing are compared exactly. When they're shown, a piece's strength is rounded down, and the required strength and the swing are rounded up.
 - The latest measurement is the one with the latest `measured_at`, and on a tie the one entered last. It counts even if it shows less wear, so that a mistake can be corrected. A time in the future is refused.
 - A reading with no `measured_at` always becomes the latest. If the clock has been put back behind the piece's last reading, it's given that reading's time.
-- No two pieces aboard have the same tag. To correct any figure but wear, discard the piece and record it again.
+- To correct any figure but wear, discard the piece and record it again.
 - A new measurement, a changed site or a discarded piece is always accepted, even if it makes a reserved mooring unfit. An unfit mooring keeps its pieces until it's released.
 - The crew may reserve any safe assembly, and not only one that the search offered. It may have rope below chain. A site may have several moorings on a voyage, such as a spare.
 - A search gives up after 100 million steps, or once it holds 500,000 partial assemblies, and then says that it wasn't exhaustive.

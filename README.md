@@ -41,6 +41,16 @@ A mooring is an anchor and then lengths of chain or rope, with a connector at ev
 
 Wear is the percentage of thickness lost, to one decimal place. Other figures have up to two. NOTES.md has the assumptions behind these rules, which an engineer should read first.
 
+## Tags
+
+A piece's tag has up to 100 characters, and is kept and shown exactly as it was typed. Two tags are the same if they differ only in blanks, anywhere in them, or in the case of the letters A to Z. A blank is a space, a no-break space, a tab, a carriage return or a line feed. So `s1` and `S 1` are both `S1`.
+
+Every other character counts as it is: `S-1` and `S01` aren't `S1`, and `Ø1` isn't `ø1`. **The service can't catch other misspellings,** and takes each for a separate piece.
+
+A new piece gets 409 `tag_taken` if a piece aboard has the same tag. A tag is free again once no piece aboard has it.
+
+An older build may have let *twins* aboard, which are pieces with the same tag, or a piece with a blank tag. The service can't know whether twins are one piece or two, so it leaves them and their moorings as they are. **Discard any twin that was entered by mistake.** Until then, each can be reserved, and a measurement of one doesn't count for the other.
+
 ## Routes
 
 Callers send a bearer token, and are a `deckhand`, an `engineer` or an `admin`. Each role can do what those before it can, and everyone shares one deck.

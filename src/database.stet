@@ -1,4 +1,5 @@
 // The tables.
+import sql
 import server/db
 import server/db_rules
 import server/idempotency_sql
@@ -96,8 +97,24 @@ pub Migrations is db.Schema {
     // again from its own rows. Older builds keep these rules too.
     db_rules.on_insert("reserved_mooring_is_safe", "mooring", new_mooring_is_safe).ignorable(),
     db_rules.on_update("deployed_mooring_is_safe", "mooring", new_mooring_is_safe).ignorable(),
+
+    // This can't be unique, since an older build may have left twins aboard.
+    db.step(
+      "index_piece_by_tag_key",
+      "create index concurrently if not exists piece_by_tag_key on piece ({tag_key}, place, id)",
+    ),
   ]
 }
+
+// The column `tag` without its blanks, and with a to z in capitals. Two tags are the same if their
+// keys are. `upper` won't do, because the letters that it changes depend on the database's locale.
+// Don't edit this, since it's a part of a step that has run.
+pub const tag_key: Sql = """
+  translate(
+    replace(tag, '\u{a0}', ''),
+    'abcdefghijklmnopqrstuvwxyz' || ' ' || chr(9) || chr(13) || chr(10),
+    'ABCDEFGHIJKLMNOPQRSTUVWXYZ')
+  """
 
 // Rules 1 to 3 of NOTES.md. Don't edit this, since it's a part of steps that have run.
 const new_mooring_is_safe: Literal = """

@@ -712,6 +712,98 @@ test "a shackle can't come aboard again under another spelling of its tag" {
   })
 }
 
+test "tags that differ in any other way belong to different pieces" {
+  with_server(() => {
+    for tag in ["S1", "S-1", "S01", "S11", "Ø1", "ø1"] { expect record(tag).status() == 201 }
+  })
+}
+
+test "a tag is shown as it was typed, and is free in every spelling once its piece is discarded" {
+  with_server(() => {
+    first = record(" Ab 7")
+    expect first.status() == 201 and first.text_at("tag") == " Ab 7"
+    expect is_taken(record("AB7"))
+    expect admin().post("/pieces/1/discard", "").status() == 204
+    expect record("AB7").status() == 201
+    expect admin().get("/pieces/1").text_at("tag") == " Ab 7"
+  })
+}
+
+test "a reserved piece holds its tag until it's deployed" {
+  with_server(() => {
+    rig_north_shoal()
+    expect is_taken(record("c1"))
+    expect deploy(admin(), 1).status() == 204
+    expect record("c1").status() == 201
+  })
+}
+
+test "when five hands record one tag at once, just one is accepted" {
+  set_time_limit(2m)
+  tags = each(["K9", "k9", "K9 ", " k9", "K 9"], ["K9", "K9", "K9", "K9", "K9"])
+  with_server(() => {
+    replies = simulate(only: [], () => tasks.map_index(5, at => record(tags[at])))
+    accepted = replies.filter(reply => reply.status() == 201).map(reply => reply.text_at("tag"))
+    expect accepted.size == 1 and replies.count(is_taken) == 4
+    expect tags_aboard() == accepted
+  })
+}
+
+// The deck as an older build left it. It has README.md's first mooring, whose S1 is piece 2, then
+// a twin of that as piece 5, and a blank tag as piece 6.
+fn with_twins_aboard(scene: fn()) {
+  older_steps = database.Migrations.steps[..11]  // up to deployed_mooring_is_safe
+  inserts: List<Sql> = [
+    "insert into voyage (name) values ('Spring round')",
+    "insert into site values (1, 'North Shoal', 18, 22, 25, 30, 500, 1500, 3, 4)",
+    """
+      insert into piece (tag, kind, length_m, weight_kg, rated_strength_kn) values
+      ('A1', 'anchor', 0, 2000, 300), ('S1', 'connector', 0.15, 3.5, 200),
+      ('C1', 'chain', 27.5, 400, 250), ('S2', 'connector', 0.15, 3.5, 200),
+      ('s1 ', 'connector', 0.15, 3.5, 200), (' ', 'connector', 0.15, 3.5, 200)
+      """,
+    """
+      insert into measurement (piece_id, wear_percent, measured_at)
+      select id, (array[5, 20, 12.5, 0, 0, 0])[id], now() from piece
+      """,
+    """
+      with added as (insert into mooring (voyage_id, site_id) values (1, 1))
+      insert into reservation select 1, id - 1, 1, id from piece where id <= 4
+      """,
+  ]
+
+  test_db.run(main, older_steps, inserts: inserts, scene)
+}
+
+test "twins from an older build stay aboard, and hold their tag until the last has gone" {
+  with_twins_aboard(() => {
+    expect tags_aboard() == ["A1", "S1", "C1", "S2", "s1 ", " "]
+    expect admin().get("/moorings/1").text_at("status") == "ready"
+    expect test_db.rows("select wear_percent::text from measurement order by piece_id")
+      == [["5.0"], ["20.0"], ["12.5"], ["0.0"], ["0.0"], ["0.0"]]
+    expect measure(admin(), 5, 10).status() == 201
+
+    expect is_taken(record("S 1"))
+    expect deploy(admin(), 1).status() == 204
+    expect is_taken(record("S 1"))
+    expect admin().post("/pieces/5/discard", "").status() == 204
+    expect record("S 1").status() == 201
+  })
+}
+
+test "a twin or a blank tag from an older build is used like any other piece" {
+  (id, is_deployed) = (each(5, 6), each(true, false))
+  with_twins_aboard(() => {
+    expect measure(admin(), id, 10).status() == 201
+    expect reserve(admin(), [1, id, 3, 4], add_voyage(admin())).text_at("status") == "ready"
+    gone = if is_deployed { deploy(admin(), 2) } else { admin().post("/pieces/{id}/discard", "") }
+    expect gone.status() == 204
+
+    original = admin().get("/pieces/2")
+    expect original.text_at("place") == "aboard" and original.json_at("wear_percent") == "20.0"
+  })
+}
+
 // There are few characters, so that two tags are often the same or nearly so.
 table Keystroke   | text: Str {
   big_s           | "S"

@@ -8,6 +8,7 @@ import server/row
 import server/verbs { Verbs }
 import ./access { Crew }
 import ./api { Name, Paging, Saved }
+import ./database { tag_key }
 import ./rigging/assembly { SafeAssembly }
 import ./rigging/piece { Kind, Piece, Place }
 import ./rigging/sheet { RatedPiece }
@@ -61,12 +62,18 @@ data NewPiece is Json {
 fn add_piece(crew: Crew, edit tx: Tx, new: NewPiece) -> Saved {
   error.check(new.weight_kg > 0, "a piece needs a weight")
   error.check(new.length_m > 0 or new.kind is :anchor | :connector, "chain or rope needs a length")
-  id = tx.execute_one<Int>("""
+  if find_holder(crew, edit tx, new.tag) is some(holder) {
+    fail error.conflict("piece {holder} is aboard with that tag", code: "tag_taken")
+  }
+
+  // If a request at the same moment takes the tag, this transaction is run again, and finds that
+  // piece. `on conflict` has that happen in place of an error from the key `tag_once_aboard`.
+  added = tx.execute_one<Int>("""
     insert into {access.pieces(crew)} (tag, kind, length_m, weight_kg, rated_strength_kn)
     values ({new.tag}, {new.kind}, {new.length_m}, {new.weight_kg}, {new.rated_strength_kn})
     on conflict do nothing returning id
     """)
-    else fail error.conflict("a piece aboard has that tag", code: "tag_taken")
+  id = row.required(added)
 
   record_wear(crew, edit tx, id, Reading {
     wear_percent: new.wear_percent,
@@ -74,6 +81,15 @@ fn add_piece(crew: Crew, edit tx: Tx, new: NewPiece) -> Saved {
   })
 
   api.saved(id)
+}
+
+// The piece aboard that has this tag, in any spelling. Of twins, it's the one with the lowest id.
+fn find_holder(crew: Crew, edit tx: Tx, tag: Str) -> Int? {
+  tx.one<Int>("""
+    select id from {access.pieces(crew)}
+    where place = {Place.aboard} and {tag_key} = (select {tag_key} from (select {tag} as tag) typed)
+    order by id limit 1
+    """)
 }
 
 fn show_piece(crew: Crew, edit tx: Tx, id: Int) -> RatedPiece {
