@@ -9,7 +9,8 @@ import server/access_test { Customer }
 import server/db { Schema }
 import server/request_search
 import server/scenarios {
-  Reply, TestClient, anonymous, as_user, becomes_true, day, kill, move_clock, start, wait,
+  Reply, TestClient, anonymous, as_user, becomes_true, checkpoint, day, kill, move_clock, start,
+  wait,
 }
 import server/test_db
 import ./actions { Action, Actions }
@@ -695,18 +696,20 @@ fn tags_aboard() -> List<Text> {
   json.decode<List<Tagged>>(admin().get("/pieces").json_at("items")).map(piece => piece.tag)
 }
 
-fn is_taken(reply: Reply) -> Bool {
-  reply.status() == 409 and reply.text_at("code") == "tag_taken"
+fn is_taken_by(reply: Reply, id: Int, tag: Str) -> Bool {
+  reply.status() == 409
+    and reply.text_at("code") == "tag_taken"
+    and reply.text_at("error") == "piece {id} is aboard with the tag \"{tag}\""
 }
 
 test "a shackle can't come aboard again under another spelling of its tag" {
   with_server(() => {
     expect record("S1").status() == 201
     for tag in ["s1 ", "s1", "S1 ", " S1", "S 1", "S1\t", "S1\u{a0}"] {
-      expect is_taken(record(tag))
+      expect is_taken_by(record(tag), 1, "S1")
     }
 
-    expect is_taken(record("s1", "chain"))
+    expect is_taken_by(record("s1", "chain"), 1, "S1")
     expect tags_aboard() == ["S1"]
     expect admin().get("/pieces/1/measurements").int_at("items.size") == 1
   })
@@ -722,17 +725,29 @@ test "a tag is shown as it was typed, and is free in every spelling once its pie
   with_server(() => {
     first = record(" Ab 7")
     expect first.status() == 201 and first.text_at("tag") == " Ab 7"
-    expect is_taken(record("AB7"))
+    expect is_taken_by(record("AB7"), 1, " Ab 7")
     expect admin().post("/pieces/1/discard", "").status() == 204
     expect record("AB7").status() == 201
     expect admin().get("/pieces/1").text_at("tag") == " Ab 7"
   })
 }
 
+test "a refusal gives the recorded tag exactly, and keeps it out of the log" {
+  tag: Text = "Shackle" + each(" \{id} \{tag}", " \"\\'%_\t\r\n", "\u{1f6df}".repeat(93))
+  with_server(() => {
+    since = checkpoint()
+    expect record(tag).status() == 201
+    expect is_taken_by(record(tag.upper_ascii()), 1, tag)
+    wait(10s)
+    expect since.was_logged("POST /pieces")
+    expect not since.was_logged("Shackle") and not since.was_logged("SHACKLE")
+  })
+}
+
 test "a reserved piece holds its tag until it's deployed" {
   with_server(() => {
     rig_north_shoal()
-    expect is_taken(record("c1"))
+    expect is_taken_by(record("c1"), 3, "C1")
     expect deploy(admin(), 1).status() == 204
     expect record("c1").status() == 201
   })
@@ -743,9 +758,10 @@ test "when five hands record one tag at once, just one is accepted" {
   tags = each(["K9", "k9", "K9 ", " k9", "K 9"], ["K9", "K9", "K9", "K9", "K9"])
   with_server(() => {
     replies = simulate(only: [], () => tasks.map_index(5, at => record(tags[at])))
-    accepted = replies.filter(reply => reply.status() == 201).map(reply => reply.text_at("tag"))
-    expect accepted.size == 1 and replies.count(is_taken) == 4
-    expect tags_aboard() == accepted
+    accepted = replies.filter(reply => reply.status() == 201)
+    expect accepted.size == 1
+    (id, tag) = (accepted[0].int_at("id"), accepted[0].text_at("tag"))
+    expect replies.count(reply => is_taken_by(reply, id, tag)) == 4 and tags_aboard() == [tag]
   })
 }
 
@@ -783,9 +799,9 @@ test "twins from an older build stay aboard, and hold their tag until the last h
       == [["5.0"], ["20.0"], ["12.5"], ["0.0"], ["0.0"], ["0.0"]]
     expect measure(admin(), 5, 10).status() == 201
 
-    expect is_taken(record("S 1"))
+    expect is_taken_by(record("S 1"), 2, "S1")
     expect deploy(admin(), 1).status() == 204
-    expect is_taken(record("S 1"))
+    expect is_taken_by(record("S 1"), 5, "s1 ")
     expect admin().post("/pieces/5/discard", "").status() == 204
     expect record("S 1").status() == 201
   })

@@ -15,7 +15,10 @@ import ./rigging/sheet { RatedPiece }
 import ./rigging/units { Force, Length, Wear, Weight }
 
 pub fn add_routes(edit router: http.Router<access.Token>) {
-  router.change_then("POST /pieces", add_piece, created_piece)
+  router.with_errors(show_taken_tag, group => {
+    group.change_then("POST /pieces", add_piece, created_piece)
+  })
+
   router.read("GET /pieces", list_pieces)
   router.query("GET /pieces/:id", show_piece)
   router.change_then("POST /pieces/:id/measurements", measure, created_piece)
@@ -62,9 +65,7 @@ data NewPiece is Json {
 fn add_piece(crew: Crew, edit tx: Tx, new: NewPiece) -> Saved {
   error.check(new.weight_kg > 0, "a piece needs a weight")
   error.check(new.length_m > 0 or new.kind is :anchor | :connector, "chain or rope needs a length")
-  if find_holder(crew, edit tx, new.tag) is some(holder) {
-    fail error.conflict("piece {holder} is aboard with that tag", code: "tag_taken")
-  }
+  if find_holder(crew, edit tx, new.tag) is some(holder) { fail tag_taken(holder) }
 
   // If a request at the same moment takes the tag, this transaction is run again, and finds that
   // piece. `on conflict` has that happen in place of an error from the key `tag_once_aboard`.
@@ -83,13 +84,37 @@ fn add_piece(crew: Crew, edit tx: Tx, new: NewPiece) -> Saved {
   api.saved(id)
 }
 
+data TagHolder is Row { id: Int, tag: Text }
+
 // The piece aboard that has this tag, in any spelling. Of twins, it's the one with the lowest id.
-fn find_holder(crew: Crew, edit tx: Tx, tag: Str) -> Int? {
-  tx.one<Int>("""
-    select id from {access.pieces(crew)}
+fn find_holder(crew: Crew, edit tx: Tx, tag: Str) -> TagHolder? {
+  tx.one<TagHolder>("""
+    select id, tag from {access.pieces(crew)}
     where place = {Place.aboard} and {tag_key} = (select {tag_key} from (select {tag} as tag) typed)
     order by id limit 1
     """)
+}
+
+// An error's own message is logged, so it can't have text that the crew typed. The tag goes beside
+// it, and `show_taken_tag` puts that in the reply.
+fn tag_taken(holder: TagHolder) -> error.Error {
+  error.with_sentence(
+    error.conflict("piece {holder.id} is aboard with that tag", code: "tag_taken"),
+    `piece {id} is aboard with the tag "{tag}"`,
+    // The tag is filled in last, as it may have braces.
+    [("id", "{holder.id}"), ("tag", holder.tag)],
+  )
+}
+
+fn show_taken_tag(_: http.Request, refusal: error.Error) -> http.Response {
+  if refusal.client_code() == "tag_taken" and refusal.sentence() is some((sentence, values)) {
+    var message = sentence
+    for (name, value) in values { message = message.replace("\{{name}}", value) }
+    body = json.object().put("error", message).put("code", refusal.client_code()).finish()
+    return http.json(refusal.status, body)
+  }
+
+  fail refusal
 }
 
 fn show_piece(crew: Crew, edit tx: Tx, id: Int) -> RatedPiece {
