@@ -43,7 +43,7 @@ Wear is the percentage of thickness lost, to one decimal place. Other figures ha
 
 ## Tags
 
-A piece's tag has up to 100 characters, and is kept and shown exactly as it was typed. Two tags are the same if they differ only in blanks, anywhere in them, or in the case of the letters A to Z. A blank is a space, a no-break space, a tab, a carriage return or a line feed. So `s1` and `S 1` are both `S1`.
+A piece's tag has up to 100 characters, and is kept and shown exactly as it was typed. Two tags are the same if they differ only in blanks, anywhere in them, or in the case of the letters A to Z. A blank is a space, a no-break space, a tab, a carriage return or a line feed. So `s1` and `S 1` are both `S1`. A tag of only blanks gets 400.
 
 Every other character counts as it is: `S-1` and `S01` aren't `S1`, and `Ø1` isn't `ø1`. **The service can't catch other misspellings,** and takes each for a separate piece.
 

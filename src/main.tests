@@ -721,6 +721,18 @@ test "tags that differ in any other way belong to different pieces" {
   })
 }
 
+test "a tag is refused if it's only blanks, or has over 100 characters with its blanks" {
+  with_server(() => {
+    tags: List<Text> = [" ", "\t\u{a0}", "\r\n", "", "S1" + " ".repeat(99)]
+    for tag in tags {
+      refusal = record(tag)
+      expect refusal.status() == 400 and refusal.text_at("field") == "tag"
+    }
+
+    expect tags_aboard() == []
+  })
+}
+
 test "a tag is shown as it was typed, and is free in every spelling once its piece is discarded" {
   with_server(() => {
     first = record(" Ab 7")
@@ -798,6 +810,7 @@ test "twins from an older build stay aboard, and hold their tag until the last h
     expect test_db.rows("select wear_percent::text from measurement order by piece_id")
       == [["5.0"], ["20.0"], ["12.5"], ["0.0"], ["0.0"], ["0.0"]]
     expect measure(admin(), 5, 10).status() == 201
+    expect record(" ").status() == 400
 
     expect is_taken_by(record("S 1"), 2, "S1")
     expect deploy(admin(), 1).status() == 204
@@ -875,9 +888,10 @@ test "every character counts in a tag, apart from the five blanks and the case o
     record_both(edit deck, "S1")
     for character in List.filled_by(255, at => Char(u8(at + 1))) + lookalikes {
       record_both(edit deck, "S{character}1")
+      record_both(edit deck, "{character}")
     }
 
-    expect deck.pieces.size == 1 + 255 - 5 - 26 + lookalikes.size
+    expect deck.pieces.size == 1 + 2 * (255 - 5 - 26 + lookalikes.size)
   })
 }
 

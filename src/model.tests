@@ -81,6 +81,7 @@ pub data Deck {
 pub fn Deck.apply(edit self, call: Call, new_id: Int) -> Text {
   match call {
     :record(gear) => {
+      if marks(gear.tag) == [] { return "400" }
       if @holder_of(gear.tag) is not none { return "409 tag_taken" }
       first = Reading { wear_percent: 0, when: :at_eight }
       @pieces[new_id] = Item { gear, place: "aboard", readings: [first] }

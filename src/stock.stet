@@ -52,8 +52,12 @@ pub fn find_each(crew: Crew, edit tx: Tx, ids: [Int]) -> List<Piece> {
   ids.map(id => by_id.get(id) else fail error.new(404, "there's no piece {id}"))
 }
 
+// These are the blanks that `tag_key` leaves out. An older build's tags may be all blanks.
+type NewTag = Name
+  where not it.chars.all(c => c is ' ' | '\u{a0}' | '\t' | '\r' | '\n'), "can't be blank"
+
 data NewPiece is Json {
-  tag: Name,
+  tag: NewTag,
   kind: Kind,
   length_m: Length,
   weight_kg: Weight,
