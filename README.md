@@ -89,6 +89,7 @@ Lists have `items`, and a `next` to pass as `?after=`. A refusal has an `error`,
 - The list keeps the pieces' order, and names the weakest, or of equals the one nearest the anchor. Its length and weight are exact. Each strength is rounded down, and the required strength and the swing up, to the next hundredth. The buoy can't stray past the swing that's shown.
 
 **Proved of the handlers:**
+- A new piece is saved only after its tag has been looked up, and no piece was found. If one was, the request fails with 409 `tag_taken`. The lookup itself, and so which tags are the same, is only tested.
 - Reserving saves only an approved assembly: the requested pieces, in their order, judged at the requested site. Deploying takes only an undeployed mooring whose pieces and site have just been loaded and approved. Releasing takes only an undeployed one.
 - A mooring is shown with the pieces and site that were loaded for it: as it's reserved, by itself and in its voyage's list.
 - An offer is for the requested site, and has only pieces that were loaded as the voyage's free ones, unaltered. Its anchor is the lightest that will do, and its chain is below its rope.
@@ -104,6 +105,7 @@ Lists have `items`, and a `next` to pass as `?after=`. A refusal has an `error`,
 
 **Only tested:**
 - That the statements load and save the right rows, such as the latest wear and a voyage's free pieces, and that valid requests are accepted. Drawn runs of recording, measuring, discarding, changing a site, reserving, releasing and deploying are set against a plain model (src/model.tests), on a deck of twelve pieces. Each outcome has to match, and so do the pieces, moorings and offers that are shown.
+- That a tag is taken exactly when a piece aboard has the same one, with drawn spellings and with each of the first 255 characters, against the model. Also that the refusal names that piece, that a blank tag is refused, that just one of several requests at once gets a tag, and that an older build's twins outlast the upgrade.
 - That the search finds the best assemblies, against trying every subset of small stocks, and that it finds one in large stocks that are known to have one.
 - That calls at once end as they would one after another, and that a reservation or a deployment outlasts a crash and a retry.
 - That a new token signs its owner in and ends the last, that no route lets a role do more than it may, and that a figure out of range is refused.

@@ -67,6 +67,13 @@ data NewPiece is Json {
 }
 
 fn add_piece(crew: Crew, edit tx: Tx, new: NewPiece) -> Saved {
+  // Nothing is saved until the tag has been looked up, and found to be free.
+  claim before Tx.execute_one<Int> { find_holder(_, _, new.tag) returned none }
+  claim before record_wear { find_holder(_, _, new.tag) returned none }
+  claim every find_holder returned holder {
+    holder is none or (fails error.Error(sent) and sent.status == 409 and sent.code == "tag_taken")
+  }
+
   error.check(new.weight_kg > 0, "a piece needs a weight")
   error.check(new.length_m > 0 or new.kind is :anchor | :connector, "chain or rope needs a length")
   if find_holder(crew, edit tx, new.tag) is some(holder) { fail tag_taken(holder) }
@@ -102,6 +109,8 @@ fn find_holder(crew: Crew, edit tx: Tx, tag: Str) -> TagHolder? {
 // An error's own message is logged, so it can't have text that the crew typed. The tag goes beside
 // it, and `show_taken_tag` puts that in the reply.
 fn tag_taken(holder: TagHolder) -> error.Error {
+  claim result.status == 409 and result.code == "tag_taken"
+
   error.with_sentence(
     error.conflict("piece {holder.id} is aboard with that tag", code: "tag_taken"),
     `piece {id} is aboard with the tag "{tag}"`,
