@@ -35,11 +35,15 @@ def ok(path, body=None, method=None):
     return reply
 
 
-def add_piece(kind, length_cm, weight_kg, strength_kn):
-    return ok("/pieces", {
-        "tag": f"P{next(tags)}", "kind": kind, "length_m": length_cm / 100,
+def piece_body(tag, kind, length_cm, weight_kg, strength_kn):
+    return {
+        "tag": tag, "kind": kind, "length_m": length_cm / 100,
         "weight_kg": weight_kg, "rated_strength_kn": strength_kn, "wear_percent": 0,
-    })["id"]
+    }
+
+
+def add_piece(kind, length_cm, weight_kg, strength_kn):
+    return ok("/pieces", piece_body(f"P{next(tags)}", kind, length_cm, weight_kg, strength_kn))["id"]
 
 
 def site_body(depth_m, radius_m, load_kn):
@@ -104,6 +108,18 @@ def hopeless(depth_m, load_kn):
     assert search(add_site(depth_m, 0, load_kn)) == {"assemblies": [], "is_exhaustive": False}
 
 
+def contested_tags():
+    """Eight callers send a tag of the greatest length, each in their own spelling, and one gets it."""
+    for turn in range(50):
+        stem = f"K{turn}".ljust(99, "\N{ANCHOR}")
+        bodies = [piece_body(f"{stem[:at]} {stem[at:]}", "connector", 15, 3, 200) for at in range(8)]
+        with ThreadPoolExecutor(8) as callers:
+            replies = list(callers.map(lambda body: call("/pieces", body), bodies))
+        [piece] = [reply for status, reply in replies if status == 201]
+        error = f'piece {piece["id"]} is aboard with the tag "{piece["tag"]}"'
+        assert replies.count((409, {"error": error, "code": "tag_taken"})) == 7, replies
+
+
 def wait_for_server():
     for _ in range(300):
         try:
@@ -123,6 +139,7 @@ try:
     deep_water()
     hopeless(900.01, 1000)
     hopeless(99_999.99, 1_000_000)
+    contested_tags()
 finally:
     server.terminate()
     server.wait()
