@@ -1,9 +1,7 @@
 # Notes
 
 ## Open questions about the spec
-- **Should a backdated reading count if it shows more wear?** Today it doesn't. A piece that's recorded at noon with no `measured_at` ignores a worse reading that's dated that morning, and so does one whose last reading was dated by a fast clock. Counting it is safer, but then entering an old logbook could bring back a mistake.
-- **Should the swing allow for stretch and drag?** Today a line may take the buoy right to the edge of its circle, so the engineer has to take any allowance off `swing_radius_m`. The alternative is a margin for it, as there is for reach.
-- **Should the database's own check cover the order, the anchor's weight and that the pieces are aboard?** Today only the handlers do, so SQL that's run by hand can deploy a mooring that breaks those. Adding them means a migration whenever one of them changes.
+None.
 
 ## Rules that must always hold
 1. No mooring is offered, reserved or deployed unless every piece, including the anchor and each connector, has the required strength at its latest measured wear.
@@ -20,6 +18,7 @@
 ## Other rules
 - Wear is the percentage of thickness lost at the thinnest place, and strength falls with the cross-section: 10% of wear leaves 81% of the rating.
 - The suspended weight is everything but the anchor, at its weight on deck, since a hard pull lifts the whole line off the bottom. There is no credit for buoyancy or for chain that rests on the seabed.
+- The swing has no allowance for stretch or drag. The engineer takes any off `swing_radius_m`.
 - The shortest assembly is the one with the fewest pieces, and it comes first. One with more pieces is offered only if its line is shorter.
 - An anchor holds if it's strong enough and has the least anchor weight that the engineer gave the site, which may be 0.
 - Every connector fits every piece, so no sizes are recorded.
@@ -29,6 +28,7 @@
 - Of equally weak pieces, the one nearest the anchor is named.
 - Strength and swing are compared exactly. When they're shown, a piece's strength is rounded down, and the required strength and the swing are rounded up.
 - The latest measurement is the one with the latest `measured_at`, and on a tie the one entered last. It counts even if it shows less wear, so that a mistake can be corrected. A time in the future is refused.
+- A backdated reading doesn't count over a later one, even if it shows more wear. It's kept in the piece's history.
 - A reading with no `measured_at` always becomes the latest. If the clock has been put back behind the piece's last reading, it's given that reading's time.
 - To correct any figure but wear, discard the piece and record it again.
 - A new measurement, a changed site or a discarded piece is always accepted, even if it makes a reserved mooring unfit. An unfit mooring keeps its pieces until it's released.
@@ -38,5 +38,6 @@
 - Faults name the pieces from the anchor up, and then come `anchor_too_light`, `too_short`, `swings_too_far` and `too_heavy`. A list that's out of order has that fault alone, and otherwise so does one with a repeat.
 - A deployed mooring stays `deployed`, and shows the same faults, in the same order, as it would if its pieces were aboard at their last measured wear. So it never shows `not_aboard`.
 - In an undeployed mooring, a piece that has left the deck is named once, as `not_aboard`, even if it's also too weak.
+- Changing the data by hand isn't a supported way to work. The database's own check of a mooring covers strength, weight, reach and swing, and only the routes check the order, the anchor's weight and that the pieces are aboard.
 - A request gets 401 if its token is replaced while it's arriving. One that's already being carried out counts as having come first.
 - A token that an older build handed out for account 1 gets 401, like any unknown token.

@@ -41,6 +41,9 @@ A mooring is an anchor and then lengths of chain or rope, with a connector at ev
 
 Wear is the percentage of thickness lost, to one decimal place. Other figures have up to two. NOTES.md has the assumptions behind these rules, which an engineer should read first.
 
+- **The swing has no allowance for stretch or drag.** The engineer takes any off `swing_radius_m`.
+- **A backdated reading doesn't count over a later one,** even if it shows more wear, though it's kept in the piece's history. To make a reading count, send it with no `measured_at`.
+
 ## Tags
 
 A piece's tag has up to 100 characters, and is kept and shown exactly as it was typed. Two tags are the same if they differ only in blanks, anywhere in them, or in the case of the letters A to Z. A blank is a space, a no-break space, a tab, a carriage return or a line feed. So `s1` and `S 1` are both `S1`. A tag of only blanks gets 400.
