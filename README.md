@@ -52,7 +52,7 @@ Every other character counts as it is: `S-1` and `S01` aren't `S1`, and `Ø1` is
 
 A new piece gets 409 `tag_taken` if a piece aboard has the same tag. The error names that piece, as in `piece 2 is aboard with the tag "S1"`, so that you can measure it instead. If several match, it names the lowest id. A tag is free again once no piece aboard has it.
 
-An older build may have let *twins* aboard, which are pieces with the same tag, or a piece with a blank tag. The service can't know whether twins are one piece or two, so it leaves them and their moorings as they are. **Discard any twin that was entered by mistake.** Until then, each can be reserved, and a measurement of one doesn't count for the other.
+*Twins* are pieces aboard with the same tag. An older build accepts those, and blank tags, so stop every copy of it when you upgrade. What it recorded can be used as before. The service can't know whether twins are one piece or two, so it leaves them and their moorings as they are. **Discard any twin that was entered by mistake.** Until then, each can be reserved, and a measurement of one doesn't count for the other.
 
 ## Routes
 
