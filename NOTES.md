@@ -14,6 +14,9 @@ None.
 8. A token that the service hands out signs its owner in, and the one that it replaces no longer does.
 9. No piece is accepted while a piece aboard has the same tag, whatever its blanks or the case of its letters A to Z.
 10. An upgrade keeps every piece, measurement and mooring that's already recorded as it was.
+11. A cut never makes or loses gear, or hides wear: the parts' lengths and weights add up exactly to the original's, each starts at its strength, and the original is never used again.
+12. No reserved piece is ever cut.
+13. If nothing else changes, making a proposed cut and reserving its list with the first part gives a `ready` mooring, with the figures that were shown.
 
 ## Other rules
 - Wear is the percentage of thickness lost at the thinnest place, and strength falls with the cross-section: 10% of wear leaves 81% of the rating.
@@ -23,7 +26,12 @@ None.
 - An anchor holds if it's strong enough and has the least anchor weight that the engineer gave the site, which may be 0.
 - Every connector fits every piece, so no sizes are recorded.
 - Two voyages may reserve one piece. The first to deploy it gets it, and the other's mooring becomes unfit.
-- Pieces are used whole, and are never cut. An anchor's own length doesn't count toward the reach.
+- A mooring is made of whole pieces, so a cut has to be recorded before its part can be reserved. A cut uses up no length.
+- An anchor's own length doesn't count toward the reach.
+- A part's readings are copies of the original's, with ids of their own.
+- A part can't reuse its original's tag if that's only blanks, or if a twin aboard has it too.
+- A proposal cuts only a piece that no mooring holds, but its whole pieces may be reserved on other voyages, as in any offer.
+- Of proposals that are equally good, the one that cuts the piece with the lowest id is given.
 - The search takes the lightest anchor that will do, and puts chain below rope. Of equally short lines it takes the lightest.
 - Of equally weak pieces, the one nearest the anchor is named.
 - Strength and swing are compared exactly. When they're shown, a piece's strength is rounded down, and the required strength and the swing are rounded up.
@@ -33,7 +41,7 @@ None.
 - To correct any figure but wear, discard the piece and record it again.
 - A new measurement, a changed site or a discarded piece is always accepted, even if it makes a reserved mooring unfit. An unfit mooring keeps its pieces until it's released.
 - The crew may reserve any safe assembly, and not only one that the search offered. It may have rope below chain. A site may have several moorings on a voyage, such as a spare.
-- A search gives up after 100 million steps, or once it holds 500,000 partial assemblies, and then says that it wasn't exhaustive.
+- A search gives up after 100 million steps, or once it holds 500,000 partial assemblies, and then says that it wasn't exhaustive. The search for a cut has a limit of its own, which is no larger, and proposes nothing if it gives up.
 - A deployed mooring can't be released, and its pieces can't be measured. Recovered gear is recorded as new pieces, with fresh wear.
 - Faults name the pieces from the anchor up, and then come `anchor_too_light`, `too_short`, `swings_too_far` and `too_heavy`. A list that's out of order has that fault alone, and otherwise so does one with a repeat.
 - A deployed mooring stays `deployed`, and shows the same faults, in the same order, as it would if its pieces were aboard at their last measured wear. So it never shows `not_aboard`.
