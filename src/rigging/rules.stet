@@ -189,6 +189,28 @@ pub spec fn has_chain_below_rope(pieces: [Piece]) -> Bool {
   }
 }
 
+// ## Cuts
+
+// Whether a cut at `length` leaves both parts some length, and at least 0.01 kg.
+pub spec fn leaves_two_parts(piece: Piece, length: Metres) -> Bool {
+  0 < length < piece.length_m
+    and piece.weight_kg.units * (piece.length_m.units - length.units) >= piece.length_m.units
+}
+
+// Whether `part` is `length` of the piece, with its share of the weight rounded up.
+pub spec fn is_first_part(piece: Piece, length: Metres, part: Piece) -> Bool {
+  is_same_gear(piece, part)
+    and part.length_m == length
+    and (part.weight_kg.units - 1) * piece.length_m.units
+      < piece.weight_kg.units * length.units
+      <= part.weight_kg.units * piece.length_m.units
+}
+
+// Whether they differ only in length and weight, and so have one kind, rating and wear.
+pub spec fn is_same_gear(piece: Piece, part: Piece) -> Bool {
+  Piece { ..part, length_m: piece.length_m, weight_kg: piece.weight_kg } == piece
+}
+
 // ## The harms that these rules prevent
 
 pub proof fn nothing_parts(site: Site, pieces: [Piece], pull_millinewtons: Int) {
