@@ -103,6 +103,23 @@ pub Migrations is db.Schema {
       "index_piece_by_tag_key",
       "create index concurrently if not exists piece_by_tag_key on piece ({tag_key}, place, id)",
     ),
+
+    // An older build can't read a piece whose place is `cut`.
+    db.step("add_cut_from", "alter table piece add column cut_from bigint references piece"),
+    db.step(
+      "index_piece_by_original",
+      """
+        create index concurrently if not exists piece_by_original on piece (cut_from)
+        where cut_from is not null
+        """,
+    ),
+    db.step(
+      "index_reservation_by_piece",
+      """
+        create index concurrently if not exists reservation_by_piece
+        on reservation (piece_id, mooring_id)
+        """,
+    ),
   ]
 }
 

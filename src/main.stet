@@ -10,6 +10,7 @@ import server/db { Db, Tx }
 import server/http
 import ./access { Role }
 import ./accounts
+import ./cuts
 import ./database
 import ./moorings
 import ./offers
@@ -27,6 +28,7 @@ claim never uses Db.write except [
   stock.add_piece,
   stock.record_wear,
   stock.discard,
+  stock.save_cut,
   moorings.save_reserved,
   moorings.save_deployed,
   moorings.release,
@@ -37,10 +39,14 @@ claim never uses moorings.save_reserved except [moorings.reserve]
 claim never uses moorings.save_deployed except [moorings.deploy]
 claim never uses stock.mark_deployed except [moorings.save_deployed]
 
+// A cut is saved only by the handler that checks it first.
+claim never uses stock.save_cut except [cuts.record_cut]
+
 fn add_routes(edit router: http.Router<access.Token>) {
   accounts.add_routes(edit router)
   voyages.add_routes(edit router)
   stock.add_routes(edit router)
+  cuts.add_routes(edit router)
   sites.add_routes(edit router)
   moorings.add_routes(edit router)
   offers.add_routes(edit router)

@@ -895,6 +895,208 @@ test "every character counts in a tag, apart from the five blanks and the case o
   })
 }
 
+// ## Cuts
+
+// Chain and rope are rated at 250 kN.
+fn add_line(tag: Str, kind: Str, length_m: Str, weight_kg: Str, wear_percent: Str = "0") -> Int {
+  body = piece_body(tag, kind, length_m, weight_kg, wear_percent)
+  admin().post("/pieces", body.replace(`_kn":100`, `_kn":250`)).int_at("id")
+}
+
+// Adds voyage 1, North Shoal as site 1, and A1, S1, S2 and S3 as pieces 1 to 4.
+fn load_hardware() {
+  expect add_voyage(admin()) == 1 and admin().post("/sites", north_shoal).int_at("id") == 1
+  anchor = piece_body("A1", "anchor", "0", "2000", "5").replace(`_kn":100`, `_kn":300`)
+  expect admin().post("/pieces", anchor).status() == 201
+  for tag in ["S1", "S2", "S3"] { expect record(tag).status() == 201 }
+}
+
+// That, and C1 as piece 5, which is too long for North Shoal.
+fn load_long_chain() {
+  load_hardware()
+  expect add_line("C1", "chain", "55", "800", "12.5") == 5
+}
+
+// A site that takes C1 whole.
+fn add_deeper_site() -> Int {
+  depths = north_shoal.replace(":18", ":40").replace(":22", ":45")
+  admin().post("/sites", depths.replace(":25", ":50").replace(":500", ":1000")).int_at("id")
+}
+
+fn cut_body(length_m: Str, tag: Str, rest_tag: Str) -> Text {
+  """
+    \{"length_m":{length_m},"tag":{json.quote(tag)},"rest_tag":{json.quote(rest_tag)}}
+    """
+}
+
+fn cut(id: Int, length_m: Str, tag: Str = "X1", rest_tag: Str = "X2") -> Reply {
+  admin().post("/pieces/{id}/cut", cut_body(length_m, tag, rest_tag))
+}
+
+fn fields_at(reply: Reply, path: Str, names: [Str]) -> Text {
+  names.map(name => reply.json_at("{path}.{name}")).join(" ")
+}
+
+fn is_conflict(reply: Reply, code: Str) -> Bool {
+  reply.status() == 409 and reply.text_at("code") == code
+}
+
+fn is_bad_field(reply: Reply, field: Str) -> Bool {
+  reply.status() == 400 and reply.text_at("field") == field
+}
+
+test "a deckhand cuts a chain into two pieces, and either may keep its tag" {
+  (tag, rest_tag) = each(("C1a", "C1"), ("c 1", "C1b"))
+  with_server(() => {
+    load_long_chain()
+    expect admin().get("/pieces/5").json_at("cut_from") == "null"
+
+    made = add_account("dan", "deckhand").post("/pieces/5/cut", cut_body("25.7", tag, rest_tag))
+    expect made.status() == 201 and ids_at(made, "parts") == [6, 7]
+    names = ["kind", "length_m", "weight_kg", "strength_kn", "place", "cut_from"]
+    expect fields_at(made, "parts.0", names) == `"chain" 25.70 373.82 191.40 "aboard" 5`
+    expect fields_at(made, "parts.1", names) == `"chain" 29.30 426.18 191.40 "aboard" 5`
+    expect tags_aboard() == ["A1", "S1", "S2", "S3", tag, rest_tag]
+
+    expect fields_at(cut(7, "10"), "parts.1", names) == `"chain" 19.30 280.72 191.40 "aboard" 7`
+  })
+}
+
+data Logged is Json { wear_percent: model.Tenths, measured_at: Moment }
+
+fn history_of(id: Int) -> List<Logged> {
+  json.decode<List<Logged>>(admin().get("/pieces/{id}/measurements").json_at("items"))
+}
+
+test "both parts of a cut have the original's readings, and the original is never used again" {
+  with_server(() => {
+    load_hardware()
+    expect add_line("C1", "chain", "55", "800", `5,"measured_at":"2026-03-01T00:00:00Z"`) == 5
+    for body in [
+      `{"wear_percent":20,"measured_at":"2026-09-01T00:00:00Z"}`,
+      `{"wear_percent":12.5,"measured_at":"2026-09-01T00:00:00Z"}`,
+      `{"wear_percent":30,"measured_at":"2026-06-01T00:00:00Z"}`,
+    ] {
+      expect admin().post("/pieces/5/measurements", body).status() == 201
+    }
+
+    history = history_of(5)
+    expect history.map(reading => reading.wear_percent) == [12.5, 20, 30, 5]
+    made = cut(5, "20")
+    expect ids_at(made, "parts") == [6, 7] and history_of(6) == history and history_of(7) == history
+    for path in ["parts.0", "parts.1"] {
+      expect fields_at(made, path, ["wear_percent", "strength_kn"]) == "12.5 191.40"
+    }
+
+    expect measure(admin(), 6, 45).json_at("strength_kn") == "75.62"
+    expect admin().get("/pieces/7").json_at("strength_kn") == "191.40"
+
+    listed = ["aboard", "deployed", "discarded", "cut"].map(place => {
+      ids_at(admin().get("/pieces?place={place}"), "items")
+    })
+
+    expect listed == [[1, 2, 3, 4, 6, 7], [], [], [5]]
+    expect admin().get("/pieces/5").json_at("length_m") == "55.00" and history_of(5) == history
+    expect is_conflict(measure(admin(), 5, 10), "not_aboard")
+    expect is_conflict(admin().post("/pieces/5/discard", ""), "not_aboard")
+    expect is_conflict(cut(5, "10", "Y1", "Y2"), "not_aboard")
+    expect is_conflict(reserve(admin(), [1, 2, 5, 3]), "not_aboard")
+  })
+}
+
+test "a cut that's refused changes nothing" {
+  with_server(() => {
+    load_long_chain()
+    rope = add_line("R1", "rope", "100", "10")
+    before = test_db.rows("select piece::text from piece order by id")
+
+    for id in [1, 2] { expect is_conflict(cut(id, "0.1"), "not_cuttable") }
+    for length_m in ["0", "55", "60", "-1", "20.001"] {
+      expect is_bad_field(cut(5, length_m), "length_m")
+    }
+
+    expect is_bad_field(cut(rope, "99.91"), "length_m")
+    expect is_bad_field(cut(5, "20", "X1", "x 1"), "rest_tag")
+    expect is_bad_field(cut(5, "20", "X1", " "), "rest_tag")
+    expect is_bad_field(cut(5, "20", " ", "X1"), "tag")
+    expect is_taken_by(cut(5, "20", "X1", "s2"), 3, "S2")
+    expect test_db.rows("select piece::text from piece order by id") == before
+
+    expect fields_at(cut(rope, "99.9"), "parts.1", ["length_m", "weight_kg"]) == "0.10 0.01"
+  })
+}
+
+test "of several reasons to refuse a cut, the first is given" {
+  with_server(() => {
+    load_long_chain()
+    site_id = add_deeper_site()
+    for voyage_id in [add_voyage(admin()), 1] {
+      expect reserve(admin(), [1, 2, 5, 3], voyage_id, site_id).status() == 201
+    }
+
+    expect admin().post("/pieces/3/discard", "").status() == 204  // Both moorings are now unfit.
+
+    expect is_bad_field(cut(99, "0", " ", "S1"), "tag")
+    expect cut(99, "0", "S1", "S1").status() == 404
+    expect is_conflict(cut(3, "0", "S1", "S1"), "not_aboard")
+    expect is_conflict(cut(2, "0", "S1", "S1"), "not_cuttable")
+    for id in [1, 2] {
+      refusal = cut(5, "0", "S1", "S1")
+      expect is_conflict(refusal, "already_reserved")
+      expect refusal.text_at("error") == "piece 5 is reserved for mooring {id}"
+      expect admin().delete("/moorings/{id}").status() == 204
+    }
+
+    expect is_bad_field(cut(5, "0", "S1", "S1"), "length_m")
+    expect is_bad_field(cut(5, "20", "S1", "S1"), "rest_tag")
+    expect is_taken_by(cut(5, "20", "S3", "S1"), 4, "S3")
+  })
+}
+
+test "an older build's chain can be cut, but not under a tag that its twin has" {
+  with_twins_aboard(() => {
+    expect refusal_of(["update piece set tag = 'c 1' where id = 6"]) is none
+    expect admin().delete("/moorings/1").status() == 204
+    expect is_taken_by(cut(3, "10", "X1", "C1"), 6, "c 1")
+    expect fields_at(cut(3, "10"), "parts.0", ["wear_percent", "cut_from"]) == "12.5 3"
+  })
+}
+
+// Each hand has their own tags and key.
+fn cut_as_hand(hand: Int) -> Reply {
+  client = admin().with_header("idempotency-key", "k{hand}")
+  client.post("/pieces/5/cut", cut_body("20", "X{hand}", "Y{hand}"))
+}
+
+test "when five hands cut one chain at once, just one does, and a retry cuts nothing" {
+  set_time_limit(2m)
+  with_server(() => {
+    load_long_chain()
+    replies = simulate(only: [], () => tasks.map_index(5, hand => cut_as_hand(hand)))
+    expect replies.count(reply => is_conflict(reply, "not_aboard")) == 4
+    winner = replies.find_where(reply => reply.status() == 201) else panic("no cut was made")
+    expect ids_at(cut_as_hand(winner), "parts") == ids_at(replies[winner], "parts")
+    expect test_db.rows("select place, length_m::text from piece where id >= 5 order by id")
+      == [["cut", "55.00"], ["aboard", "20.00"], ["aboard", "35.00"]]
+  })
+}
+
+test "of a cut and a reservation of one chain at once, exactly one is accepted" {
+  set_time_limit(2m)
+  first = each(0, 1)
+  with_server(() => {
+    load_long_chain()
+    (voyage_id, site_id) = (add_voyage(admin()), add_deeper_site())
+    replies = simulate(only: [], () => tasks.map_index(2, at => {
+      if at == first { cut(5, "20") } else { reserve(admin(), [1, 2, 5, 3], voyage_id, site_id) }
+    }))
+
+    (cutting, reserving) = (replies[first], replies[1 - first])
+    expect (cutting.status() == 201 and is_conflict(reserving, "not_aboard"))
+      or (reserving.status() == 201 and is_conflict(cutting, "already_reserved"))
+  })
+}
+
 // ## The database's own check
 
 // Sends the statements as one transaction, and returns why the database refused it.
@@ -1211,6 +1413,7 @@ test "a request is refused if its token is replaced while it arrives" {
     ("PUT", "/sites/1", shoal),
     ("POST", "/pieces", piece_body("R", "rope", "40", "20")),
     ("POST", "/pieces/1/measurements", `{"wear_percent":5}`),
+    ("POST", "/pieces/9/cut", cut_body("10", "X1", "X2")),
     ("POST", "/moorings/1/deploy", `{}`),
     ("POST", "/voyages/1/moorings", `{"site_id":1,"piece_ids":[5,6,7,8]}`),
     ("DELETE", "/moorings/2", `{}`),
@@ -1264,6 +1467,8 @@ fn set_up_crew(name: Str) -> Customer {
 
   rope_id = add_piece(dan, "{name} R", "rope", "40", "20")
   expect measure(dan, rope_id, 5).status() == 201
+  coil_id = add_piece(dan, "{name} coil", "rope", "200", "100")
+  expect dan.post("/pieces/{coil_id}/cut", cut_body("80", "{name} X", "{name} Y")).status() == 201
   expect deploy(dan, moorings[0]).status() == 204
   expect dan.delete("/moorings/{moorings[1]}").status() == 204
   for list in ["/pieces/{rope_id}/measurements", "/voyages/{voyage_id}/moorings"] {

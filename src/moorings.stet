@@ -74,6 +74,14 @@ pub fn free_pieces(crew: Crew, edit tx: Tx, voyage_id: Int) -> List<Piece> {
     """)
 }
 
+// The lowest id of a mooring that holds the piece, on any voyage.
+pub fn holder_of(crew: Crew, edit tx: Tx, piece_id: Int) -> Int? {
+  tx.one<Int>("""
+    select mooring_id from {access.reservations(crew)} where piece_id = {piece_id}
+    order by mooring_id limit 1
+    """)
+}
+
 // ## Reserving
 
 data NewMooring is Json { site_id: Int, piece_ids: List<Int> }

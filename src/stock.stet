@@ -10,6 +10,7 @@ import ./access { Crew }
 import ./api { Name, Paging, Saved }
 import ./database { tag_key }
 import ./rigging/assembly { SafeAssembly }
+import ./rigging/cut { Parts }
 import ./rigging/piece { Kind, Piece, Place }
 import ./rigging/sheet { RatedPiece }
 import ./rigging/units { Force, Length, Wear, Weight }
@@ -53,7 +54,7 @@ pub fn find_each(crew: Crew, edit tx: Tx, ids: [Int]) -> List<Piece> {
 }
 
 // These are the blanks that `tag_key` leaves out. An older build's tags may be all blanks.
-type NewTag = Name
+pub type NewTag = Name
   where not it.chars.all(c => c is ' ' | '\u{a0}' | '\t' | '\r' | '\n'), "can't be blank"
 
 data NewPiece is Json {
@@ -119,7 +120,7 @@ fn tag_taken(holder: TagHolder) -> error.Error {
   )
 }
 
-fn show_taken_tag(_: http.Request, refusal: error.Error) -> http.Response {
+pub fn show_taken_tag(_: http.Request, refusal: error.Error) -> http.Response {
   if refusal.client_code() == "tag_taken" and refusal.sentence() is some((sentence, values)) {
     var message = sentence
     for (name, value) in values { message = message.replace("\{{name}}", value) }
@@ -146,7 +147,7 @@ fn list_pieces(crew: Crew, filter: Filter, paging: Paging) -> Page<RatedPiece> {
 }
 
 fn discard(crew: Crew, edit tx: Tx, id: Int) {
-  check_aboard(crew, edit tx, id)
+  _ = find_aboard(crew, edit tx, id)
   tx.must_change("update {access.pieces(crew)} set place = {Place.discarded} where id = {id}")
 }
 
@@ -155,10 +156,59 @@ pub fn mark_deployed(crew: Crew, edit tx: Tx, safe: SafeAssembly) {
   tx.execute("update {access.pieces(crew)} set place = {Place.deployed} where id = any({ids})")
 }
 
-fn check_aboard(crew: Crew, edit tx: Tx, id: Int) {
-  if find(crew, edit tx, id).place != :aboard {
+pub fn find_aboard(crew: Crew, edit tx: Tx, id: Int) -> Piece {
+  piece = find(crew, edit tx, id)
+  if piece.place != :aboard {
     fail error.conflict("piece {id} is no longer aboard", code: "not_aboard")
   }
+
+  piece
+}
+
+// ## Cuts
+
+// Replaces the piece with its parts. If a tag is refused, that's rolled back.
+pub fn save_cut(crew: Crew, edit tx: Tx, id: Int, parts: Parts, tag: Str, rest_tag: Str) {
+  if is_same_tag(edit tx, tag, rest_tag) {
+    fail error.with_field(error.bad_request("can't be the same as tag"), "rest_tag")
+  }
+
+  // The original leaves the deck first, so that either part may have its tag.
+  tx.must_change("update {access.pieces(crew)} set place = {Place.cut} where id = {id}")
+  if find_holder(crew, edit tx, tag) is some(holder) { fail tag_taken(holder) }
+  if find_holder(crew, edit tx, rest_tag) is some(holder) { fail tag_taken(holder) }
+
+  add_part(crew, edit tx, id, parts.first, tag)
+  add_part(crew, edit tx, id, parts.rest, rest_tag)
+}
+
+fn is_same_tag(edit tx: Tx, tag: Str, other: Str) -> Bool {
+  row.required(tx.one<Bool>("""
+    select count(distinct {tag_key}) = 1 from (values ({tag}), ({other})) typed (tag)
+    """))
+}
+
+fn add_part(crew: Crew, edit tx: Tx, original_id: Int, part: Piece, tag: Str) {
+  // `on conflict` is for a request that takes the tag at the same moment, as in `add_piece`.
+  id = row.required(tx.execute_one<Int>("""
+    insert into {access.pieces(crew)} (tag, kind, length_m, weight_kg, rated_strength_kn, cut_from)
+    values (
+      {tag}, {part.kind}, {part.length_m}, {part.weight_kg}, {part.rated_strength_kn},
+      {original_id})
+    on conflict do nothing returning id
+    """))
+
+  // Ids settle which of two readings at one time is the later, so the copies get theirs in order.
+  tx.execute("""
+    insert into {access.measurements(crew)} (piece_id, wear_percent, measured_at)
+    select {id}, wear_percent, measured_at from {access.measurements(crew)}
+    where piece_id = {original_id} order by id
+    """)
+}
+
+// The first part, and then the rest.
+pub fn parts_of(crew: Crew, edit tx: Tx, id: Int) -> List<Piece> {
+  tx.all<Piece>("select * from {pieces(crew)} measured where cut_from = {id} order by id")
 }
 
 // ## Measurements
@@ -168,7 +218,7 @@ data Measurement is Json, Row { id: Int, wear_percent: Wear, measured_at: Moment
 
 // A reading is a fact, so it's kept even if it makes a reserved mooring unfit.
 fn measure(crew: Crew, edit tx: Tx, id: Int, reading: Reading) -> Saved {
-  check_aboard(crew, edit tx, id)
+  _ = find_aboard(crew, edit tx, id)
   record_wear(crew, edit tx, id, reading)
   api.saved(id)
 }

@@ -7,11 +7,11 @@ pub type Kind = anchor | connector | chain | rope
 pub Kind is Json
 pub Kind is Row
 
-pub type Place = aboard | deployed | discarded
+pub type Place = aboard | deployed | discarded | cut
 pub Place is Json
 pub Place is Row
 
-pub data Piece is Json, Row {
+pub data Piece is Row {
   id: Int,
   tag: Text,
   kind: Kind,
@@ -20,7 +20,10 @@ pub data Piece is Json, Row {
   rated_strength_kn: Force,  // when it was new
   wear_percent: Wear,        // at its latest measurement
   place: Place,
+  cut_from: Int?,
 }
+
+pub Piece is Json { writes_null = true }
 
 // Whether the piece bears `millinewtons`, with no rounding. Strength goes with the cross-section,
 // and so with the square of the thickness that's left.

@@ -14,6 +14,7 @@ pub fn new_piece(id: Int, kind: Kind, length_m: Length, weight_kg: Weight) -> Pi
     rated_strength_kn: 100,
     wear_percent: 0,
     place: :aboard,
+    cut_from: none,
   }
 }
 
