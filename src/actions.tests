@@ -45,6 +45,8 @@ type OneOrTwo = Int where 1 <= it <= 2
 // A 100 kN piece has exactly the strength that the first site needs at 10% of wear.
 const wears = [0, 10, 11, 5, 30]
 
+const cut_lengths: List<Hundredths> = [0.01, 1.37, 14.99, 19.5, 35.03, 36]
+
 // How a rig is spoiled, if it is.
 type Slip = no_slip | repeated_connector | upside_down
 
@@ -56,6 +58,8 @@ pub type Action =
   | measure(piece: Turn, wear: Turn, when: When)
   | revise(site_id: OneOrTwo, figures: Turn)
   | discard(piece: Turn)
+  | cut(piece: Turn, length: Turn, tags: Turn)
+  | discard_part(part: Turn)
   | record(piece: Turn, spelling: Turn)
 
 data Rig { anchor: Turn, connector: Turn, line: Turn, slip: Slip }
@@ -112,6 +116,17 @@ pub fn Action.call_for(self, deck: Deck, offers: fn(Int, Int) -> List<List<Int>>
       :measure(id_of(deck, pick(gear, piece).tag), pick(wears, wear), when)
     :revise(site_id, turn) => :revise(site_id, pick(site_figures, turn))
     :discard(turn) => :discard(id_of(deck, pick(gear, turn).tag))
+    :discard_part(turn) => {
+      parts = deck.pieces.keys().filter(id => deck.pieces[id].cut_from is not none)
+      aboard = parts.filter(id => deck.pieces[id].place == "aboard")
+      :discard(pick(if aboard.is_empty() { [1] + parts } else { aboard }, turn))
+    }
+    :cut(turn, length, tags) => {
+      // One part has the original's tag and the other has X, so the deck stays small.
+      tag = pick(["C1", "R1", "C2", "R2", "S1"], turn)
+      (first, rest) = pick([(tag, "X"), (tag, "x "), ("X", tag), (tag, tag)], tags)
+      :cut(id_of(deck, tag), pick(cut_lengths, length), first, rest)
+    }
     :record(turn, spelling) => {
       missing = gear.filter(each => deck.pieces[id_of(deck, each.tag)].place != "aboard")
       :record(respelled(pick(missing + [pick(gear, turn)], turn), spelling))
@@ -126,7 +141,7 @@ pub fn draw(edit rng: random.Rng) -> Action {
   (a, b, c) = (rng.below(60), rng.below(60), rng.below(60))
   slip = if rng.below(10) == 0 { pick(Slip.all, rng.below(3)) } else { Slip.no_slip }
   rig = Rig { anchor: a, connector: b, line: c, slip }
-  match rng.below(40) {
+  match rng.below(48) {
     0..=9 => :reserve(1 + rng.below(2), 1 + rng.below(2), rig)
     10..=13 => :take_offer(1 + rng.below(2), 1 + rng.below(2), a)
     14..=16 => :deploy(a)
@@ -134,6 +149,8 @@ pub fn draw(edit rng: random.Rng) -> Action {
     20..=25 => :measure(a, if rng.below(2) == 0 { 0 } else { b }, pick(When.all, c))
     26..=30 => :revise(1 + rng.below(2), if b < 30 { 0 } else { a })
     31 => :discard(a)
+    32..=36 => :cut(a, b, c)
+    37..=38 => :discard_part(a)
     else => :record(a, b)
   }
 }

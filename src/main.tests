@@ -1063,9 +1063,9 @@ test "an older build's chain can be cut, but not under a tag that its twin has" 
 }
 
 // Each hand has their own tags and key.
-fn cut_as_hand(hand: Int) -> Reply {
+fn cut_as_hand(hand: Int, piece_id: Int = 5) -> Reply {
   client = admin().with_header("idempotency-key", "k{hand}")
-  client.post("/pieces/5/cut", cut_body("20", "X{hand}", "Y{hand}"))
+  client.post("/pieces/{piece_id}/cut", cut_body("20", "X{hand}", "Y{hand}"))
 }
 
 test "when five hands cut one chain at once, just one does, and a retry cuts nothing" {
@@ -1180,8 +1180,8 @@ test "an unfit mooring from an older build doesn't stop the upgrade, and can be 
 
 // ## The service beside a model
 
-// Sends the call, and returns its outcome in the model's words, with the id of anything it added.
-fn send(call: Call) -> (Text, Int) {
+// Sends the call, and returns its outcome in the model's words, with the ids of anything it added.
+fn send(call: Call) -> (Text, List<Int>) {
   reply = match call {
     :record(gear) => {
       first_reading = `,"wear_percent":0,"measured_at":"2027-03-01T08:00:00Z"}`
@@ -1189,16 +1189,19 @@ fn send(call: Call) -> (Text, Int) {
     }
     :measure(id, wear_percent, when) => measure(admin(), id, wear_percent, time_of(when))
     :discard(id) => admin().post("/pieces/{id}/discard", "")
+    :cut(id, length_m, tag, rest_tag) => cut(id, "{length_m}", tag, rest_tag)
     :revise(id, figures) => admin().put("/sites/{id}", json.encode(figures))
     :reserve(voyage_id, site_id, piece_ids) => reserve(admin(), piece_ids, voyage_id, site_id)
     :release(id) => admin().delete("/moorings/{id}")
     :deploy(id) => deploy(admin(), id)
   }
 
+  // A refused call has ids too, since the model may accept it while it tries another order.
   match reply.status() {
-    201 => ("201", reply.int_at("id"))
-    409 => ("409 {reply.text_at("code")}", 0)
-    else => ("{reply.status()}", 0)
+    201 if call is :cut(_, _, _, _) => ("201", ids_at(reply, "parts"))
+    201 => ("201", [reply.int_at("id")])
+    409 => ("409 {reply.text_at("code")}", [0, 0])
+    else => ("{reply.status()}", [0, 0])
   }
 }
 
@@ -1212,8 +1215,8 @@ table time_of(when: When) -> Str? {
 
 // Makes the call of both the service and the model, and returns the outcome that they agree on.
 fn call_both(edit deck: Deck, call: Call) -> Text {
-  (outcome, new_id) = send(call)
-  expect deck.apply(call, new_id) == outcome
+  (outcome, new_ids) = send(call)
+  expect deck.apply(call, new_ids) == outcome
   outcome
 }
 
@@ -1231,7 +1234,7 @@ fn load_deck() -> Deck {
 }
 
 fn read_listings() -> Listings {
-  pieces = ["aboard", "deployed", "discarded"].flat_map(place => {
+  pieces = ["aboard", "cut", "deployed", "discarded"].flat_map(place => {
     json.decode<List<ShownPiece>>(admin().get("/pieces?place={place}").json_at("items"))
   })
 
@@ -1301,6 +1304,12 @@ test "the service agrees with the model after each call of a long voyage" {
     for outcome in [
       "record 201",
       "record 409 tag_taken",
+      "cut 201",
+      "cut 400",
+      "cut 409 already_reserved",
+      "cut 409 not_aboard",
+      "cut 409 not_cuttable",
+      "cut 409 tag_taken",
       "take_offer 201",
       "reserve 201",
       "reserve 409 already_reserved",
@@ -1345,12 +1354,12 @@ const rivals: List<Call> = [
   :reserve(1, 1, [3, 6, 10, 7]),
 ]
 
-data Answered { call: Call, outcome: Text, new_id: Int }
+data Answered { call: Call, outcome: Text, new_ids: List<Int> }
 
 fn send_at_once(calls: [Call]) -> List<Answered> {
   tasks.map_index(calls.size, at => {
-    (outcome, new_id) = send(calls[at])
-    Answered { call: calls[at], outcome, new_id }
+    (outcome, new_ids) = send(calls[at])
+    Answered { call: calls[at], outcome, new_ids }
   })
 }
 
@@ -1359,7 +1368,7 @@ fn has_serial_order(deck: Deck, calls: [Answered], listed: Listings) -> Bool {
   if calls.is_empty() { return deck.listings() == listed }
   for at, first in calls {
     var next = copy deck
-    if next.apply(first.call, first.new_id) == first.outcome
+    if next.apply(first.call, first.new_ids) == first.outcome
         and has_serial_order(next, calls[..at] + calls[at + 1..], listed) {
       return true
     }
@@ -1371,6 +1380,28 @@ fn has_serial_order(deck: Deck, calls: [Answered], listed: Listings) -> Bool {
 test "any two calls at once end as they would one after the other" {
   set_time_limit(5m)
   calls = [rivals[each(0..rivals.size)], rivals[each(0..rivals.size)]]
+  with_server(() => {
+    deck = load_contested_deck()
+    answered = send_at_once(calls)
+    expect has_serial_order(deck, answered, read_listings())
+  })
+}
+
+// Each of these wants chain 11, or one of the tags of its parts.
+const rivals_for_a_cut: List<Call> = [
+  :cut(11, 5, "X", "Y"),
+  :cut(12, 5, "y", "Z"),
+  :record(Gear { ..actions.gear[3], tag: "X" }),
+  :record(Gear { ..actions.gear[3], tag: "y " }),
+  :measure(11, 30, :now),
+  :discard(11),
+  :reserve(1, 1, [3, 6, 11, 7, 12, 8]),
+]
+
+test "a cut and another call at once end as they would one after the other" {
+  set_time_limit(5m)
+  pair = [rivals_for_a_cut[0], rivals_for_a_cut[each(0..rivals_for_a_cut.size)]]
+  calls = each(pair, [pair[1], pair[0]])
   with_server(() => {
     deck = load_contested_deck()
     answered = send_at_once(calls)
@@ -1392,7 +1423,7 @@ test "whatever goes wrong, a deployment is saved whole or not at all, and a retr
   with_server(() => {
     before = load_contested_deck()
     var after = copy before
-    expect after.apply(:deploy(1), 0) == "204"
+    expect after.apply(:deploy(1), []) == "204"
 
     client = admin().with_header("idempotency-key", "k")
     reply = simulate(() => deploy(client, 1))
@@ -1400,6 +1431,21 @@ test "whatever goes wrong, a deployment is saved whole or not at all, and a retr
     expect listed == after.listings()
       or (listed == before.listings() and reply.end is not :status(204))
     expect deploy(client, 1).status() == 204 and read_listings() == after.listings()
+  })
+}
+
+test "whatever goes wrong, a cut is saved whole or not at all, and a retry completes it" {
+  set_time_limit(5m)
+  with_server(() => {
+    before = load_deck()
+    _ = simulate(() => cut_as_hand(1, piece_id: 9))
+    listed = read_listings()
+
+    var after = copy before
+    parts = ids_at(cut_as_hand(1, piece_id: 9), "parts")
+    expect after.apply(:cut(9, 20, "X1", "Y1"), parts) == "201"
+    expect listed == before.listings() or listed == after.listings()
+    expect read_listings() == after.listings()
   })
 }
 

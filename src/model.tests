@@ -35,6 +35,7 @@ pub type Call =
   | record(Gear)
   | measure(piece_id: Int, wear_percent: Int, when: When)
   | discard(piece_id: Int)
+  | cut(piece_id: Int, length_m: Hundredths, tag: Text, rest_tag: Text)
   | revise(site_id: Int, figures: Figures)
   | reserve(voyage_id: Int, site_id: Int, piece_ids: List<Int>)
   | release(mooring_id: Int)
@@ -42,7 +43,15 @@ pub type Call =
 
 // ## What's shown
 
-pub data ShownPiece is Json { id: Int, wear_percent: Tenths, place: Text, strength_kn: Hundredths }
+pub data ShownPiece is Json {
+  id: Int,
+  gear: format.Flat<Gear>,
+  wear_percent: Tenths,
+  place: Text,
+  cut_from: Int?,
+  strength_kn: Hundredths,
+}
+
 pub data ShownFault is Json { problem: Text, piece_id: Int? = none }
 
 pub data ShownSheet is Json {
@@ -68,7 +77,7 @@ pub data Listings { pieces: List<ShownPiece>, moorings: List<List<ShownMooring>>
 // ## The deck
 
 data Reading { wear_percent: Int, when: When }
-pub data Item { gear: Gear, place: Text, readings: List<Reading> }
+pub data Item { gear: Gear, place: Text, readings: List<Reading>, cut_from: Int? = none }
 pub data Held { voyage_id: Int, site_id: Int, piece_ids: List<Int>, is_deployed: Bool }
 
 pub data Deck {
@@ -77,14 +86,14 @@ pub data Deck {
   moorings: Map<Int, Held> = Map(),
 }
 
-// Returns the reply's status, and a conflict's code. `new_id` is the id for anything that's added.
-pub fn Deck.apply(edit self, call: Call, new_id: Int) -> Text {
+// Returns the reply's status, and a conflict's code. `new_ids` are for anything that's added.
+pub fn Deck.apply(edit self, call: Call, new_ids: [Int]) -> Text {
   match call {
     :record(gear) => {
       if marks(gear.tag) == [] { return "400" }
       if @holder_of(gear.tag) is not none { return "409 tag_taken" }
       first = Reading { wear_percent: 0, when: :at_eight }
-      @pieces[new_id] = Item { gear, place: "aboard", readings: [first] }
+      @pieces[new_ids[0]] = Item { gear, place: "aboard", readings: [first] }
       "201"
     }
     :measure(id, wear_percent, when) => {
@@ -98,6 +107,26 @@ pub fn Deck.apply(edit self, call: Call, new_id: Int) -> Text {
       @pieces[id].place = "discarded"
       "204"
     }
+    :cut(id, length_m, tag, rest_tag) => {
+      if marks(tag) == [] or marks(rest_tag) == [] { return "400" }
+      if @cut_refusal(id, length_m) is some(refusal) { return refusal }
+      if is_same_tag(tag, rest_tag) { return "400" }
+      if [tag, rest_tag].any(new => (@holder_of(new) else id) != id) { return "409 tag_taken" }
+
+      original = @pieces[id]
+      first = Gear { ..original.gear.first_part(length_m), tag }
+      rest = Gear {
+        ..original.gear,
+        tag: rest_tag,
+        length_m: original.gear.length_m - first.length_m,
+        weight_kg: original.gear.weight_kg - first.weight_kg,
+      }
+
+      @pieces[new_ids[0]] = Item { ..original, gear: first, cut_from: id }
+      @pieces[new_ids[1]] = Item { ..original, gear: rest, cut_from: id }
+      @pieces[id].place = "cut"
+      "201"
+    }
     :revise(id, figures) => {
       @sites[id] = figures
       "204"
@@ -106,7 +135,7 @@ pub fn Deck.apply(edit self, call: Call, new_id: Int) -> Text {
       held = Held { voyage_id, site_id, piece_ids, is_deployed: false }
       if @faults(held).first() is some(fault) { return "409 {fault.problem}" }
       if piece_ids.any(id => @is_reserved(voyage_id, id)) { return "409 already_reserved" }
-      @moorings[new_id] = held
+      @moorings[new_ids[0]] = held
       "201"
     }
     :release(id) => {
@@ -124,6 +153,21 @@ pub fn Deck.apply(edit self, call: Call, new_id: Int) -> Text {
       "204"
     }
   }
+}
+
+// Why the piece can't be cut at this length, whatever the tags.
+pub fn Deck.cut_refusal(self, id: Int, length_m: Hundredths) -> Text? {
+  gear = @pieces[id].gear
+  if @pieces[id].place != "aboard" { return "409 not_aboard" }
+  if gear.kind == "anchor" or gear.kind == "connector" { return "409 not_cuttable" }
+  if @moorings.any((_, held) => held.piece_ids.has(id)) { return "409 already_reserved" }
+  if length_m == 0 or length_m >= gear.length_m { return "400" }
+  if gear.first_part(length_m).weight_kg == gear.weight_kg { "400" } else { none }
+}
+
+fn Gear.first_part(self, length_m: Hundredths) -> Gear {
+  weight_kg = @weight_kg.mul_div_decimal(length_m, @length_m, :up) else panic("it has a length")
+  Gear { ..self, length_m, weight_kg }
 }
 
 // The characters that tell one tag from another.
@@ -200,8 +244,10 @@ fn Deck.piece(self, id: Int) -> ShownPiece {
   item = @pieces[id]
   ShownPiece {
     id,
+    gear: format.Flat(item.gear),
     wear_percent: Tenths(item.wear_percent()),
     place: item.place,
+    cut_from: item.cut_from,
     strength_kn: Hundredths.units(item.strength_millinewtons() / 10_000),
   }
 }
