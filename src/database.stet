@@ -120,6 +120,7 @@ pub Migrations is db.Schema {
         on reservation (piece_id, mooring_id)
         """,
     ),
+    db_rules.on_update("cut_is_sound", "piece", cut_is_sound).ignorable(),
   ]
 }
 
@@ -151,4 +152,23 @@ const new_mooring_is_safe: Literal = """
       from reservation join piece on piece.id = reservation.piece_id
       where reservation.mooring_id = new.id) totals
     where site.id = new.site_id)
+  """
+
+// Rules 11 and 12. Don't edit this, since it's a part of a step that has run.
+const cut_is_sound: Literal = """
+  old.place <> 'cut' and (new.place <> 'cut' or (
+    not exists (select 1 from reservation where reservation.piece_id = new.id)
+    and (
+      select count(*) = 2
+        and sum(part.length_m) = old.length_m
+        and sum(part.weight_kg) = old.weight_kg
+        and bool_and(part.kind = old.kind and part.rated_strength_kn = old.rated_strength_kn)
+        and bool_and(
+          array(
+            select (wear_percent, measured_at) from measurement
+            where measurement.piece_id = part.id order by measured_at, measurement.id)
+          = array(
+            select (wear_percent, measured_at) from measurement
+            where measurement.piece_id = new.id order by measured_at, measurement.id))
+      from piece part where part.cut_from = new.id)))
   """

@@ -1156,6 +1156,46 @@ test "the database goes by the latest wear of every piece" {
   })
 }
 
+// Cuts README.md's chain as a route with a bug might, with one more statement for the bug.
+fn refusal_of_cut(slip: sql.Statement) -> Text? {
+  refusal_of([
+    "update piece set place = 'cut' where id = 3",
+    """
+      insert into piece (id, tag, kind, length_m, weight_kg, rated_strength_kn, cut_from)
+      values (5, 'X1', 'chain', 11, 160, 250, 3), (6, 'X2', 'chain', 16.5, 240, 250, 3)
+      """,
+    """
+      insert into measurement (piece_id, wear_percent, measured_at)
+      select part, wear_percent, measured_at from measurement, generate_series(5, 6) part
+      where piece_id = 3
+      """,
+    slip,
+  ])
+}
+
+test "the database itself refuses to cut a reserved piece, or to change gear or wear by a cut" {
+  broken = "it broke the rule cut_is_sound"
+  with_server(() => {
+    rig_north_shoal()
+    expect refusal_of_cut("select 1") == broken
+    expect admin().delete("/moorings/1").status() == 204
+
+    slips: List<sql.Statement> = [
+      "update piece set length_m = 11.01 where id = 5",
+      "update piece set weight_kg = 239.99 where id = 6",
+      "update piece set rated_strength_kn = 251 where id = 5",
+      "update piece set kind = 'rope' where id = 6",
+      "update measurement set wear_percent = 0 where piece_id = 6",
+      "delete from measurement where piece_id = 5",
+      "update piece set cut_from = null",
+    ]
+    for slip in slips { expect refusal_of_cut(slip) == broken }
+
+    expect refusal_of_cut("select 1") is none
+    expect refusal_of(["update piece set place = 'aboard' where id = 3"]) == broken
+  })
+}
+
 test "an unfit mooring from an older build doesn't stop the upgrade, and can be released" {
   older_steps = database.Migrations.steps[..9]  // up to first_admin_has_no_token
   inserts: List<Sql> = [
