@@ -8,7 +8,7 @@ import ./units { Kilograms, Metres }
 
 // In grams for each metre.
 type Credit = Int where 0 <= it <= max_credit
-const max_credit = 1_000_000
+pub const max_credit = 1_000_000
 
 // In hundredths of a gram.
 fn net_weight(length: Metres, weight: Kilograms, credit: Credit) -> Int {
