@@ -1,15 +1,21 @@
 // Finds short assemblies for a site. selection.stet proposes them, and assembly.stet decides.
 import ./assembly { SafeAssembly }
+import ./cut
+import ./cut_selection
 import ./piece { Kind, Piece }
 import ./rules
 import ./selection { Bounds, Budget, OverBudget, Pool }
 import ./site { Site }
+import ./units { Metres }
 
 // An alternative may have this many more lengths of chain or rope than the first assembly.
 const max_extra_lines = 2
 
 // This takes up to about ten seconds. 40 million were too few for 5,000 pieces in deep water.
 const default_max_steps = 100_000_000
+
+// The search for a cut comes after that one, in the same request.
+const default_max_cut_steps = 50_000_000
 
 pub data Found {
   // The first has the fewest pieces, and each of the others has more pieces and a shorter line.
@@ -37,12 +43,7 @@ pub fn find(site: Site, stock: [Piece], max_steps: Int = default_max_steps) -> F
   connectors = Pool(of_kind(usable, :connector))
 
   var budget = Budget { steps_left: max_steps }
-  var goal = Bounds {
-    min_length: site.min_length(),
-    max_length: site.max_length(),
-    max_weight: site.buoy_allowed_load_kg,
-  }
-
+  var goal = bounds_for(site)
   var count = 1, max_count = min(lines.size(), connectors.size() - 1)
   while count <= max_count and goal.min_length <= goal.max_length {
     invariant every found in assemblies {
@@ -64,6 +65,44 @@ pub fn find(site: Site, stock: [Piece], max_steps: Int = default_max_steps) -> F
   }
 
   Found { assemblies, is_exhaustive: true }
+}
+
+// An assembly that has `part_length` of one piece, which is listed with that part's figures.
+pub data Proposal { assembly: SafeAssembly, piece_id: Int, part_length: Metres }
+
+// Finds the best assembly with one cut that has fewer pieces than `rival`. The pieces in `held_ids`
+// can only be used whole. Fails with OverBudget if it gives up.
+pub fn find_with_cut(
+  site: Site,
+  stock: [Piece],
+  held_ids: Set<Int>,
+  rival: read SafeAssembly?,
+  max_steps: Int = default_max_cut_steps,
+) -> Proposal? {
+  usable = stock.filter(piece => assembly.piece_problem(site, piece) is none)
+  anchor = try lightest_anchor(site, usable)
+  cuttable = usable.filter(piece => piece.kind is :chain | :rope and not held_ids.has(piece.id))
+
+  // An assembly of n lengths has 2n + 2 pieces.
+  max_count = if rival is some(whole) { whole.pieces.size / 2 - 2 } else { usable.size }
+  var budget = Budget { steps_left: max_steps }
+  choice = try cut_selection.best(usable, cuttable, max_count, bounds_for(site), edit budget)
+
+  parts = cut.split(choice.piece, choice.part_length) else panic("a cut would be refused")
+  rigged = rig(anchor, usable.filter(piece => choice.whole_ids.has(piece.id)) + [parts.first])
+  Proposal {
+    assembly: assembly.approve(site, rigged) catch _ { panic("a selection is unsafe") },
+    piece_id: choice.piece.id,
+    part_length: choice.part_length,
+  }
+}
+
+fn bounds_for(site: Site) -> Bounds {
+  Bounds {
+    min_length: site.min_length(),
+    max_length: site.max_length(),
+    max_weight: site.buoy_allowed_load_kg,
+  }
 }
 
 // Heavier anchors are kept for the sites that need them.

@@ -176,3 +176,131 @@ test "a large stock that's known to make a mooring gets an offer with no more pi
     expect find(site, stock).assemblies.first() is some(first) and first.pieces.size <= known.size
   }
 }
+
+// ## Cuts
+
+test "a search for a cut that gives up says so" {
+  stock = chain_and_rope() + [new_piece(7, :chain, 60, 300)]
+  expect find_with_cut(shoal(), stock, Set(), none)?.part_length == 34.6
+  expect find_with_cut(shoal(), stock, Set(), none, max_steps: 3) fails OverBudget {}
+}
+
+// These are in the order that they count.
+data CutRank { pieces: Int, length_cm: Int, original_length: Metres, weight: Kilograms, id: Int }
+
+// Tries cutting each piece of each subset. A longer part makes a line longer and no lighter, so
+// it's enough to try the shortest that reaches.
+fn cut_model(site: Site, stock: [Piece], held_ids: Set<Int>, max_pieces: Int) -> CutRank? {
+  var ranks = List<CutRank>()
+  for bits in 1..(1 << stock.size) by 2 {  // The anchor is piece 0.
+    if bits.count_ones() % 2 == 1 or bits.count_ones() > max_pieces { continue }
+    subset = stock.filter(piece => ((bits >> piece.id) & 1) == 1)
+    if not subset.any(piece => piece.kind == :chain) { continue }
+
+    for piece in subset {
+      if piece.kind is :anchor | :connector or held_ids.has(piece.id) { continue }
+      others = subset.filter(other => other.id != piece.id)
+      others_m = others[1..].sum(other => other.length_m)
+      length_m = max(site.high_tide_depth_m + site.reach_margin_m - others_m, 1)
+      if length_m >= piece.length_m { continue }
+      weight_kg =
+        piece.weight_kg.mul_div_decimal(length_m, piece.length_m, :up) else panic("it fits")
+      if weight_kg == 0 or weight_kg == piece.weight_kg { continue }
+      totals = model_totals(site, others + [Piece { ..piece, length_m, weight_kg }]) else continue
+      ranks.push(totals.cutting(piece))
+    }
+  }
+
+  ranks.min_by(rank => (rank.pieces, rank.length_cm, rank.original_length, rank.weight, rank.id))
+}
+
+fn Totals.cutting(self, piece: Piece) -> CutRank {
+  CutRank {
+    pieces: @pieces,
+    length_cm: @length_cm,
+    original_length: piece.length_m,
+    weight: @weight,
+    id: piece.id,
+  }
+}
+
+test "the search for a cut finds what trying every subset finds" {
+  set_time_limit(5m)
+  var rng = random.new(2), seen = Set<Text>()
+  for _ in 0..3_000 {
+    var stock = small_stock(edit rng)
+    for edit piece in stock[6..] {
+      // A piece that weighs next to nothing can't be cut near its end.
+      if rng.below(10) == 0 { piece.weight_kg = Kilograms.units(rng.below(10)) }
+    }
+
+    // Two pieces are alike, though they may not be of one kind.
+    (model_at, at) = (6 + rng.below(6), 6 + rng.below(6))
+    stock[at] = Piece { ..stock[model_at], id: at, kind: stock[at].kind }
+
+    var site = Site {
+      ..shoal(),
+      reach_margin_m: Metres.units(rng.below(3) * rng.below(10) * 110),
+      swing_radius_m: Metres(15 + rng.below(40)),
+      buoy_allowed_load_kg: Kilograms(30 + rng.below(400)),
+    }
+
+    held_ids = Set.of(stock.map(piece => piece.id).filter(_ => rng.below(5) == 0))
+    wholes = if rng.below(2) == 0 { find(site, stock).assemblies } else { [] }
+    max_pieces = (wholes.first()?.pieces.size else 99) - 1
+
+    // Each time round, the buoy can carry just less than the last line.
+    for _ in 0..3 {
+      best = cut_model(site, stock, held_ids, max_pieces)
+      found = find_with_cut(site, stock, held_ids, wholes.first())
+      expect (found is none) == (best is none)
+      proposal = found else break
+      (pieces, original) = (proposal.assembly.pieces, stock[proposal.piece_id])
+      totals = model_totals(site, pieces) else panic("it isn't safe")
+      expect totals.cutting(original) == best and pieces[2].kind == :chain
+
+      overshoots = totals.length_cm > site.min_length().units
+      seen.extend(["{original.kind} {overshoots}", "{pieces.size} pieces"])
+      site.buoy_allowed_load_kg = max(totals.weight - 0.01, 0)
+    }
+  }
+
+  // The stocks were varied enough to cut each kind, past the least length or not, in 1 to 4
+  // lengths.
+  expect seen.size == 8
+}
+
+// 200 pieces. Most of the chain is in whole shots, and some decks have little rope or none.
+fn ordinary_deck(edit rng: random.Rng) -> List<Piece> {
+  var stock = hardware(edit rng)[..20 + rng.below(60)].map(piece => piece)
+  add_ropes(edit stock, edit rng, [0, 3, 50][rng.below(3)], [50, 220][rng.below(2)], 800)
+  spread = [1, 1_000, 15_000][rng.below(3)]
+  while stock.size < 200 {
+    cm = if rng.below(3) == 0 { 300 + rng.below(2400) } else { 2750 }
+    weight = Kilograms.units(cm * (9_000 + rng.below(spread)) / 1000)
+    stock.push(new_piece(stock.size, :chain, Metres.units(cm), weight))
+  }
+
+  stock
+}
+
+test "an ordinary deck is searched in full with a fifth of the steps, however tight the load" {
+  set_time_limit(2m)
+  var rng = random.new(1), proposals = 0
+  for _ in 0..100 {
+    stock = ordinary_deck(edit rng)
+    depth_m = 10 + rng.below(191)
+    var site = Site {
+      ..deep_water(Metres(depth_m), Kilograms(depth_m * (1 + rng.below(15)))),
+      swing_radius_m: Metres(30 + rng.below(30)),
+    }
+
+    for _ in 0..2 {
+      found = find_with_cut(site, stock, Set(), none, default_max_cut_steps / 5) else break
+      site.buoy_allowed_load_kg = assembly.suspended_weight(found.assembly.pieces) - 0.01
+      proposals += 1
+    }
+  }
+
+  expect proposals > 50
+}

@@ -13,9 +13,9 @@ pub data Budget { steps_left: Int }
 pub data OverBudget {}
 
 // Limits its memory.
-const max_selections = 500_000
+pub const max_selections = 500_000
 
-fn Budget.spend(edit self, steps: Int) {
+pub fn Budget.spend(edit self, steps: Int) {
   if steps > @steps_left { fail OverBudget {} }
   @steps_left -= steps
 }
@@ -62,13 +62,13 @@ fn Pool.may_meet(self, goal: Bounds, count: Int, edit budget: Budget) -> Bool {
 }
 
 // A list of ids that shares its tail with the selection that it grew from.
-type Picks = empty | pick(Int, Frozen<Picks>)
-data Selection { weight: Kilograms, picks: Picks }
+pub type Picks = empty | pick(Int, Frozen<Picks>)
+pub data Selection { weight: Kilograms, picks: Picks }
 
 // The lightest selection of each total length.
-type ByLength = Map<Metres, Selection>
+pub type ByLength = Map<Metres, Selection>
 
-fn Picks.ids(self) -> List<Int> {
+pub fn Picks.ids(self) -> List<Int> {
   match self {
     :empty => []
     :pick(id, earlier) => earlier.value.ids() + [id]
