@@ -1097,6 +1097,97 @@ test "of a cut and a reservation of one chain at once, exactly one is accepted" 
   })
 }
 
+// ## Proposed cuts
+
+fn search_north_shoal() -> Reply {
+  reply = admin().get("/voyages/1/sites/1/assemblies")
+  expect reply.json_at("is_exhaustive") == "true"
+  reply
+}
+
+// The proposal's tags, its cut, and its line's length and weight.
+fn proposal_in(reply: Reply) -> Text {
+  if reply.json_at("with_cut") == "null" { return "null" }
+  tags = json.decode<List<Tagged>>(reply.json_at("with_cut.pieces")).map(piece => piece.tag)
+  figures = ["cut.piece_id", "cut.length_m", "length_m", "suspended_weight_kg"]
+  "{tags.join(" ")}: {fields_at(reply, "with_cut", figures)}"
+}
+
+const long_chain_proposal: Str = "A1 S1 C1 S2: 5 25.70 26.00 380.82"
+
+test "a proposed cut is made, and its mooring is reserved with the same figures and deployed" {
+  with_server(() => {
+    load_long_chain()
+    deck_before = admin().get("/pieces").body
+    found = search_north_shoal()
+    expect found.json_at("assemblies") == "[]" and proposal_in(found) == long_chain_proposal
+    expect fields_at(found, "with_cut.pieces.2", ["id", "length_m", "weight_kg"])
+      == "5 25.70 373.82"
+    expect fields_at(found, "with_cut", ["swing_m", "weakest.id", "weakest.strength_kn"])
+      == "18.77 5 191.40"
+    expect admin().get("/pieces").body == deck_before
+    expect is_conflict(reserve(admin(), ids_at(found, "with_cut.pieces")), "swings_too_far")
+
+    expect ids_at(cut(5, "25.7", "C1a", "C1"), "parts") == [6, 7]
+    mooring = reserve(admin(), [1, 2, 6, 3])
+    expect mooring.text_at("status") == "ready" and mooring.int_at("weakest.cut_from") == 5
+    for name in ["length_m", "suspended_weight_kg", "swing_m", "weakest.strength_kn"] {
+      expect mooring.json_at(name) == found.json_at("with_cut.{name}")
+    }
+
+    expect deploy(admin(), mooring.int_at("id")).status() == 204
+  })
+}
+
+test "no cut is proposed of a chain that another voyage holds" {
+  with_server(() => {
+    load_long_chain()
+    expect reserve(admin(), [1, 2, 5, 3], add_voyage(admin()), add_deeper_site()).status() == 201
+    expect proposal_in(search_north_shoal()) == "null"
+    expect is_conflict(cut(5, "25.7"), "already_reserved")
+    expect admin().delete("/moorings/1").status() == 204
+    expect proposal_in(search_north_shoal()) == long_chain_proposal
+  })
+}
+
+test "a proposal cuts the shortest chain that the buoy can carry" {
+  with_server(() => {
+    load_long_chain()
+    _ = add_line("C2", "chain", "40", "900")
+    _ = add_line("C3", "chain", "45", "675")
+    _ = add_line("R1", "rope", "35", "28")
+    expect proposal_in(search_north_shoal()) == "A1 S1 C3 S2: 7 25.70 26.00 392.50"
+    revise_north_shoal([("buoy_allowed_load_kg", "392.49")])
+    expect proposal_in(search_north_shoal()) == long_chain_proposal
+    revise_north_shoal([("buoy_allowed_load_kg", "380.81")])
+    expect proposal_in(search_north_shoal()) == "null"
+  })
+}
+
+test "a cut is proposed only if it takes fewer pieces than the first offer" {
+  with_server(() => {
+    load_long_chain()
+    for tag in ["C2", "C3"] { _ = add_line(tag, "chain", "13", "190") }
+    found = search_north_shoal()
+    expect found.int_at("assemblies.size") == 1
+    expect fields_at(found, "assemblies.0", ["pieces.size", "length_m"]) == "6 26.45"
+    expect proposal_in(found) == long_chain_proposal
+
+    _ = add_line("C4", "chain", "27.5", "400")
+    expect offered(admin())[0].size == 4 and proposal_in(search_north_shoal()) == "null"
+  })
+}
+
+test "a proposal uses at least a metre of the piece that it cuts" {
+  with_server(() => {
+    load_long_chain()
+    expect admin().post("/pieces/5/discard", "").status() == 204
+    _ = add_line("C4", "chain", "25", "360")
+    _ = add_line("R2", "rope", "50", "40")
+    expect proposal_in(search_north_shoal()) == "A1 S1 C4 S2 R2 S3: 7 1.00 26.45 371.30"
+  })
+}
+
 // ## The database's own check
 
 // Sends the statements as one transaction, and returns why the database refused it.

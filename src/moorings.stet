@@ -74,6 +74,15 @@ pub fn free_pieces(crew: Crew, edit tx: Tx, voyage_id: Int) -> List<Piece> {
     """)
 }
 
+// The ids of the pieces aboard that a mooring holds, on any voyage.
+pub fn held_ids(crew: Crew, edit tx: Tx) -> List<Int> {
+  tx.all<Int>("""
+    select id from {access.pieces(crew)}
+    where place = {Place.aboard} and exists (
+      select 1 from {access.reservations(crew)} where reservation.piece_id = piece.id)
+    """)
+}
+
 // The lowest id of a mooring that holds the piece, on any voyage.
 pub fn holder_of(crew: Crew, edit tx: Tx, piece_id: Int) -> Int? {
   tx.one<Int>("""

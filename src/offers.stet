@@ -1,4 +1,5 @@
 // Offers the assemblies that can be made for a site, from what a voyage hasn't yet reserved.
+import format { Flat }
 import json { Json }
 import server/db
 import server/http
@@ -8,8 +9,10 @@ import ./moorings
 import ./rigging/piece { Piece }
 import ./rigging/rules
 import ./rigging/search
+import ./rigging/selection { OverBudget }
 import ./rigging/sheet { Sheet }
 import ./rigging/site { Site }
+import ./rigging/units { Metres }
 import ./sites
 import ./voyages
 
@@ -20,7 +23,10 @@ pub fn add_routes(edit router: http.Router<access.Token>) {
   })
 }
 
-data Offers is Json { assemblies: List<Sheet>, is_exhaustive: Bool }
+data ProposedCut { piece_id: Int, length_m: Metres }
+data WithCut { sheet: Flat<Sheet>, cut: ProposedCut }
+data Offers { assemblies: List<Sheet>, with_cut: WithCut?, is_exhaustive: Bool }
+Offers is Json { writes_null = true }
 
 // Whether the sheet is that of a safe assembly for the site, rigged from free pieces as
 // NOTES.md says.
@@ -33,29 +39,47 @@ spec fn is_offer(site: Site, free: [Piece], sheet: Sheet) -> Bool {
     and every piece in pieces { free.has(piece) }
 }
 
-fn find_offers(site: Site, free: [Piece]) -> Offers {
+fn find_offers(site: Site, free: [Piece], held_ids: [Int]) -> Offers {
   claim every sheet in result.assemblies { is_offer(site, free, sheet) }
 
   found = search.find(site, free)
-  Offers {
-    assemblies: found.assemblies.map(safe => Sheet(safe.site, safe.pieces)),
-    is_exhaustive: found.is_exhaustive,
+  assemblies = found.assemblies.map(safe => Sheet(safe.site, safe.pieces))
+  proposal = search.find_with_cut(
+    site,
+    free,
+    Set.of(held_ids),
+    found.assemblies.first(),
+  ) catch OverBudget(_) {
+    return Offers { assemblies, with_cut: none, is_exhaustive: false }
   }
+
+  with_cut = proposal.map(best => WithCut {
+    sheet: Flat(Sheet(best.assembly.site, best.assembly.pieces)),
+    cut: ProposedCut { piece_id: best.piece_id, length_m: best.part_length },
+  })
+
+  Offers { assemblies, with_cut, is_exhaustive: found.is_exhaustive }
 }
 
 fn offer(crew: Crew, request: http.Request, voyage_id: Int, site_id: Int) -> Offers {
   // The reply is made from this site, and from this voyage's free pieces.
-  claim before find_offers(site, free) {
-    sites.find(_, _, site_id) returned site and moorings.free_pieces(_, _, voyage_id) returned free
+  claim before find_offers(site, free, held_ids) {
+    sites.find(_, _, site_id) returned site
+      and moorings.free_pieces(_, _, voyage_id) returned free
+      and moorings.held_ids returned held_ids
   }
 
   claim if succeeds { find_offers returned result }
 
-  (site, free) = db.snapshot(tx => {
+  (site, free, held_ids) = db.snapshot(tx => {
     voyages.check_exists(crew, edit tx, voyage_id)
-    (sites.find(crew, edit tx, site_id), moorings.free_pieces(crew, edit tx, voyage_id))
+    (
+      sites.find(crew, edit tx, site_id),
+      moorings.free_pieces(crew, edit tx, voyage_id),
+      moorings.held_ids(crew, edit tx),
+    )
   })
 
   // A search can take seconds, so it holds neither a connection nor the core.
-  request.compute(() => find_offers(site, free))
+  request.compute(() => find_offers(site, free, held_ids))
 }

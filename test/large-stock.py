@@ -105,7 +105,7 @@ def hopeless(depth_m, load_kn):
     for _ in range(200):
         add_piece("connector", 2 * rng.randint(5, 20), 1, load_kn)
         add_piece("rope", 2 * rng.randint(1, int(depth_m) * 5), rng.randint(5, 400), load_kn)
-    assert search(add_site(depth_m, 0, load_kn)) == {"assemblies": [], "is_exhaustive": False}
+    assert search(add_site(depth_m, 0, load_kn)) == {"assemblies": [], "with_cut": None, "is_exhaustive": False}
 
 
 def contested_tags():
