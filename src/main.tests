@@ -16,6 +16,7 @@ import server/test_db
 import ./actions { Action, Actions }
 import ./model {
   Call, Deck, Figures, Gear, Listings, ShownMooring, ShownPiece, ShownSheet, Totals, When, Held,
+  CutTotals, ShownProposal,
 }
 import ./rigging/assembly { Fault }
 
@@ -1388,19 +1389,36 @@ fn checked_offers(deck: Deck, voyage_id: Int, site_id: Int) -> List<List<Int>> {
   reply = admin().get("/voyages/{voyage_id}/sites/{site_id}/assemblies")
   sheets = json.decode<List<ShownSheet>>(reply.json_at("assemblies"))
   expect reply.json_at("is_exhaustive") == "true"
-  expect deck.offers(voyage_id, site_id) == sheets.map(sheet => Totals {
+  expect deck.offers(voyage_id, site_id) == sheets.map(totals_of)
+
+  proposal = json.decode<ShownProposal?>(reply.json_at("with_cut"))
+  expect deck.proposal(voyage_id, site_id) == proposal.map(shown => CutTotals {
+    line: totals_of(shown.sheet.value),
+    piece_id: shown.cut.piece_id,
+  })
+
+  if proposal is some(shown) {
+    _ = checked_sheet(deck.as_if_cut(shown.cut), voyage_id, site_id, shown.sheet.value)
+    expect shown.sheet.value.pieces[2].gear.value.kind == "chain"
+  }
+
+  sheets.map(sheet => checked_sheet(deck, voyage_id, site_id, sheet))
+}
+
+fn totals_of(sheet: ShownSheet) -> Totals {
+  Totals {
     pieces: sheet.pieces.size,
     length_m: sheet.length_m,
     weight_kg: sheet.suspended_weight_kg,
-  })
+  }
+}
 
-  sheets.map(sheet => {
-    piece_ids = sheet.pieces.map(piece => piece.id)
-    expect piece_ids.all(id => deck.is_free(voyage_id, id))
-    expect deck.faults(Held { voyage_id, site_id, piece_ids, is_deployed: false }) == []
-    expect sheet == deck.sheet(site_id, piece_ids)
-    piece_ids
-  })
+fn checked_sheet(deck: Deck, voyage_id: Int, site_id: Int, sheet: ShownSheet) -> List<Int> {
+  piece_ids = sheet.pieces.map(piece => piece.id)
+  expect piece_ids.all(id => deck.is_free(voyage_id, id))
+  expect deck.faults(Held { voyage_id, site_id, piece_ids, is_deployed: false }) == []
+  expect sheet == deck.sheet(site_id, piece_ids)
+  piece_ids
 }
 
 // Returns the outcome, as in "deploy 409 too_weak".
@@ -1459,6 +1477,57 @@ test "the service agrees with the model after each call of a long voyage" {
     ] {
       expect seen.has(outcome)
     }
+  })
+}
+
+// Makes the proposed cut, if there's one, and reserves its list. Returns whether there was.
+fn follow_proposal(edit deck: Deck, voyage_id: Int, site_id: Int) -> Bool {
+  reply = admin().get("/voyages/{voyage_id}/sites/{site_id}/assemblies")
+  proposal = json.decode<ShownProposal?>(reply.json_at("with_cut")) else return false
+  (shown, original_id) = (proposal.sheet.value, proposal.cut.piece_id)
+  tag = copy deck.pieces[original_id].gear.tag
+  expect call_both(edit deck, :cut(original_id, proposal.cut.length_m, tag, "rest")) == "201"
+
+  [first_id, rest_id] = deck.pieces.keys().last_items(2) else panic("it has two parts")
+  as_made = shown.pieces.map(piece => {
+    if piece.id == original_id {
+      ShownPiece { ..piece, id: first_id, cut_from: original_id }
+    } else {
+      piece
+    }
+  })
+
+  mooring = reserve(admin(), as_made.map(piece => piece.id), voyage_id, site_id)
+  weakest = as_made[shown.pieces.find(shown.weakest) else panic("it's listed")]
+  expect mooring.text_at("status") == "ready"
+  expect json.decode<ShownSheet>(mooring.body) == ShownSheet { ..shown, pieces: as_made, weakest }
+
+  expect admin().delete("/moorings/{mooring.int_at("id")}").status() == 204
+  expect call_both(edit deck, :discard(rest_id)) == "204"
+  true
+}
+
+test "every proposal of a long voyage gives a ready mooring, with the figures that were shown" {
+  set_time_limit(5m)
+  with_server(() => {
+    var deck = load_deck(), rng = random.new(2), followed = 0
+
+    // Whole pieces seldom suit these, whose lines have to be within 0.5 m of 24 m and of 60 m.
+    for figures in [
+      Figures { low_tide_depth_m: 20, high_tide_depth_m: 22, swing_radius_m: 14 },
+      Figures { low_tide_depth_m: 55, high_tide_depth_m: 58, swing_radius_m: 25 },
+    ] {
+      deck.sites[admin().post("/sites", json.encode(figures)).int_at("id")] = figures
+    }
+
+    for _ in 0..600 {
+      _ = act(edit deck, actions.draw(edit rng))
+      (voyage_id, site_id) = (1 + rng.below(2), 3 + rng.below(2))
+      _ = checked_offers(deck, voyage_id, site_id)
+      if follow_proposal(edit deck, voyage_id, site_id) { followed += 1 }
+    }
+
+    expect followed >= 15
   })
 }
 

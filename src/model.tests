@@ -336,3 +336,67 @@ fn subsets(pool: [Gear]) -> List<Totals> {
 
   all
 }
+
+// ## Proposed cuts
+
+pub data ShownCut is Json { piece_id: Int, length_m: Hundredths }
+pub data ShownProposal is Json { sheet: format.Flat<ShownSheet>, cut: ShownCut }
+
+pub data CutTotals { line: Totals, piece_id: Int }
+
+// What should be proposed, found by trying each piece with every subset of the others.
+pub fn Deck.proposal(self, voyage_id: Int, site_id: Int) -> CutTotals? {
+  site = @sites[site_id]
+  ids = @pieces.keys()
+    .sorted()
+    .filter(id => @is_free(voyage_id, id) and not @pieces[id].is_weak(site))
+  min_anchor = Hundredths(site.min_anchor_weight_kg)
+  if not @gear_of(ids, "anchor").any(gear => gear.weight_kg >= min_anchor) { return none }
+
+  to_beat = @offers(voyage_id, site_id).first()?.pieces else 99
+  var safe = List<CutTotals>()
+  for id in ids.filter(id => @cut_refusal(id, 1) is none) {
+    (gear, others) = (@pieces[id].gear, ids.filter(other => other != id))
+    for chains in subsets(@gear_of(others, "chain")) {
+      if chains.pieces == 0 and gear.kind != "chain" { continue }
+      for ropes in subsets(@gear_of(others, "rope")) {
+        for joints in subsets(@gear_of(others, "connector")) {
+          if joints.pieces != chains.pieces + ropes.pieces + 2 { continue }
+          whole_m = [chains, ropes, joints].sum(totals => totals.length_m)
+          part_m = max(Hundredths(site.high_tide_depth_m + site.reach_margin_m) - whole_m, 1)
+          if @cut_refusal(id, part_m) is not none { continue }
+          whole_kg = [chains, ropes, joints].sum(totals => totals.weight_kg)
+          line = Totals {
+            pieces: 2 * joints.pieces,
+            length_m: whole_m + part_m,
+            weight_kg: whole_kg + gear.first_part(part_m).weight_kg,
+          }
+
+          if line.pieces < to_beat and site.line_problems(line.length_m, line.weight_kg) == [] {
+            safe.push(CutTotals { line, piece_id: id })
+          }
+        }
+      }
+    }
+  }
+
+  safe.min_by(each => {
+    (
+      each.line.pieces,
+      each.line.length_m,
+      @pieces[each.piece_id].gear.length_m,
+      each.line.weight_kg,
+    )
+  })
+}
+
+fn Deck.gear_of(self, ids: [Int], kind: Str) -> List<Gear> {
+  ids.map(id => @pieces[id].gear).filter(gear => gear.kind == kind)
+}
+
+// The deck as a proposal shows it, where the piece has the figures of its first part.
+pub fn Deck.as_if_cut(self, cut: ShownCut) -> Deck {
+  var deck = copy self
+  deck.pieces[cut.piece_id].gear = @pieces[cut.piece_id].gear.first_part(cut.length_m)
+  deck
+}
