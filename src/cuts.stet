@@ -8,6 +8,7 @@ import ./access { Crew }
 import ./api { Saved }
 import ./moorings
 import ./rigging/cut
+import ./rigging/rules
 import ./rigging/sheet { RatedPiece }
 import ./rigging/units { Length }
 import ./stock { NewTag }
@@ -21,6 +22,23 @@ pub fn add_routes(edit router: http.Router<access.Token>) {
 data NewCut is Json { length_m: Length, tag: NewTag, rest_tag: NewTag }
 
 fn record_cut(crew: Crew, edit tx: Tx, id: Int, new: NewCut) -> Saved {
+  // What's saved is the requested cut, of chain or rope that's aboard and that no mooring holds.
+  claim before stock.save_cut(_, _, cut_id, parts, tag, rest_tag) {
+    cut_id == id
+      and tag == new.tag
+      and rest_tag == new.rest_tag
+      and moorings.holder_of(_, _, id) returned none
+      and any stock.find_aboard(_, _, found_id) returned original {
+        found_id == id
+          and original.place == :aboard
+          and original.kind is :chain | :rope
+          and rules.is_first_part(original, new.length_m, parts.first)
+          and rules.adds_up(original, parts.first, parts.rest)
+      }
+  }
+
+  claim if succeeds { stock.save_cut returned _ }
+
   piece = stock.find_aboard(crew, edit tx, id)
   if piece.kind is :anchor | :connector {
     fail error.conflict("piece {id} isn't chain or rope", code: "not_cuttable")

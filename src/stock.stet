@@ -157,6 +157,8 @@ pub fn mark_deployed(crew: Crew, edit tx: Tx, safe: SafeAssembly) {
 }
 
 pub fn find_aboard(crew: Crew, edit tx: Tx, id: Int) -> Piece {
+  claim if succeeds { find(_, _, id) returned result and result.place == :aboard }
+
   piece = find(crew, edit tx, id)
   if piece.place != :aboard {
     fail error.conflict("piece {id} is no longer aboard", code: "not_aboard")
@@ -169,6 +171,16 @@ pub fn find_aboard(crew: Crew, edit tx: Tx, id: Int) -> Piece {
 
 // Replaces the piece with its parts. If a tag is refused, that's rolled back.
 pub fn save_cut(crew: Crew, edit tx: Tx, id: Int, parts: Parts, tag: Str, rest_tag: Str) {
+  // No part is saved until its tag has been found to be free, and to differ from the other's.
+  claim before add_part(_, _, _, _, new_tag) {
+    find_holder(_, _, new_tag) returned none and is_same_tag(_, tag, rest_tag) returned false
+  }
+
+  claim if succeeds {
+    add_part(_, _, id, parts.first, tag) returned _
+      and add_part(_, _, id, parts.rest, rest_tag) returned _
+  }
+
   if is_same_tag(edit tx, tag, rest_tag) {
     fail error.with_field(error.bad_request("can't be the same as tag"), "rest_tag")
   }

@@ -12,13 +12,7 @@ pub fn split(piece: Piece, length: Metres) -> Parts? {
   claim if result is some(parts) { rules.is_first_part(piece, length, parts.first) }
 
   // No gear is made or lost, and no wear is hidden.
-  claim if result is some(parts) {
-    parts.first.length_m + parts.rest.length_m == piece.length_m
-      and parts.first.weight_kg + parts.rest.weight_kg == piece.weight_kg
-      and every part in [parts.first, parts.rest] {
-        part.length_m > 0 and part.weight_kg > 0 and rules.is_same_gear(piece, part)
-      }
-  }
+  claim if result is some(parts) { rules.adds_up(piece, parts.first, parts.rest) }
 
   if length <= 0 or length > longest_part(piece) { return none }
   weight = share(piece, length)

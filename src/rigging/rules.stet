@@ -206,8 +206,31 @@ pub spec fn is_first_part(piece: Piece, length: Metres, part: Piece) -> Bool {
       <= part.weight_kg.units * piece.length_m.units
 }
 
+// Whether the parts are, between them, exactly the piece.
+pub spec fn adds_up(piece: Piece, first: Piece, rest: Piece) -> Bool {
+  first.length_m + rest.length_m == piece.length_m
+    and first.weight_kg + rest.weight_kg == piece.weight_kg
+    and every part in [first, rest] {
+      part.length_m > 0 and part.weight_kg > 0 and is_same_gear(piece, part)
+    }
+}
+
+// Whether the pieces are from the stock as it is, but for one that's `length` of piece `id`. That
+// has to be a cut that would be accepted, of at least a metre.
+pub spec fn has_one_cut(stock: [Piece], pieces: [Piece], id: Int, length: Metres) -> Bool {
+  length >= 1 and any original in stock {
+    original.id == id
+      and original.kind is :chain | :rope
+      and leaves_two_parts(original, length)
+      and (any piece in pieces { piece.id == id })
+      and every piece in pieces {
+        if piece.id == id { is_first_part(original, length, piece) } else { stock.has(piece) }
+      }
+  }
+}
+
 // Whether they differ only in length and weight, and so have one kind, rating and wear.
-pub spec fn is_same_gear(piece: Piece, part: Piece) -> Bool {
+spec fn is_same_gear(piece: Piece, part: Piece) -> Bool {
   Piece { ..part, length_m: piece.length_m, weight_kg: piece.weight_kg } == piece
 }
 
@@ -235,4 +258,26 @@ pub proof fn buoy_is_not_overloaded(site: Site, pieces: [Piece], on_bottom: Int)
   require is_safe(site, pieces), 1 <= on_bottom <= pieces.size
 
   claim pieces[on_bottom..].sum(piece => piece.weight_kg.units) <= site.buoy_allowed_load_kg.units
+}
+
+// A part that was proposed under its original's id is just as safe once it's a piece of its own.
+pub proof fn saving_a_part_keeps_it_safe(
+  site: Site,
+  proposed: [Piece],
+  saved: [Piece],
+  original_id: Int,
+  part_id: Int,
+  tag: Text,
+) {
+  require is_safe(site, proposed), every piece in proposed { piece.id != part_id }
+  require saved == proposed.map(piece => {
+    if piece.id == original_id {
+      Piece { ..piece, id: part_id, tag, cut_from: original_id }
+    } else {
+      piece
+    }
+  })
+
+  claim is_safe(site, saved)
+  claim line_length(saved) == line_length(proposed) and line_weight(saved) == line_weight(proposed)
 }

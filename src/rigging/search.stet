@@ -1,7 +1,8 @@
 // Finds short assemblies for a site. selection.stet proposes them, and assembly.stet decides.
 import ./assembly { SafeAssembly }
 import ./cut
-import ./cut_selection
+import ./cut_floor { shortest_part }
+import ./cut_selection { Choice }
 import ./piece { Kind, Piece }
 import ./rules
 import ./selection { Bounds, Budget, OverBudget, Pool }
@@ -79,6 +80,15 @@ pub fn find_with_cut(
   rival: read SafeAssembly?,
   max_steps: Int = default_max_cut_steps,
 ) -> Proposal? {
+  claim if succeeds and result is some(found) {
+    found.assembly.site == site
+      and not held_ids.has(found.piece_id)
+      and rules.has_one_cut(stock, found.assembly.pieces, found.piece_id, found.part_length)
+      and found.assembly.pieces[2].kind == :chain
+      and rules.has_lightest_anchor(site, stock, found.assembly.pieces)
+      and rules.has_chain_below_rope(found.assembly.pieces)
+  }
+
   usable = stock.filter(piece => assembly.piece_problem(site, piece) is none)
   anchor = try lightest_anchor(site, usable)
   cuttable = usable.filter(piece => piece.kind is :chain | :rope and not held_ids.has(piece.id))
@@ -88,13 +98,29 @@ pub fn find_with_cut(
   var budget = Budget { steps_left: max_steps }
   choice = try cut_selection.best(usable, cuttable, max_count, bounds_for(site), edit budget)
 
-  parts = cut.split(choice.piece, choice.part_length) else panic("a cut would be refused")
-  rigged = rig(anchor, usable.filter(piece => choice.whole_ids.has(piece.id)) + [parts.first])
+  if not cuttable.has(choice.piece) { panic("a piece can't be cut") }
   Proposal {
-    assembly: assembly.approve(site, rigged) catch _ { panic("a selection is unsafe") },
+    assembly: approve_choice(site, stock, anchor, choice),
     piece_id: choice.piece.id,
     part_length: choice.part_length,
   }
+}
+
+// The selection isn't proved, so this checks what it chose.
+fn approve_choice(site: Site, stock: [Piece], anchor: Piece, choice: Choice) -> SafeAssembly {
+  proved require anchor.kind == :anchor and stock.has(anchor)
+  proved require choice.piece.kind is :chain | :rope and stock.has(choice.piece)
+  claim result.site == site and result.pieces[0] == anchor and result.pieces[2].kind == :chain
+  claim rules.has_one_cut(stock, result.pieces, choice.piece.id, choice.part_length)
+  claim rules.has_chain_below_rope(result.pieces)
+
+  part = (cut.split(choice.piece, choice.part_length) else panic("a cut would be refused")).first
+  rigged = rig(anchor, stock.filter(piece => choice.whole_ids.has(piece.id)) + [part])
+  if part.length_m < shortest_part or not rigged.has(part) or rigged[2].kind != :chain {
+    panic("a selection breaks a rule for proposals")
+  }
+
+  assembly.approve(site, rigged) catch _ { panic("a selection is unsafe") }
 }
 
 fn bounds_for(site: Site) -> Bounds {
