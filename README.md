@@ -44,6 +44,38 @@ Wear is the percentage of thickness lost, to one decimal place. Other figures ha
 - **The swing has no allowance for stretch or drag.** The engineer takes any off `swing_radius_m`.
 - **A backdated reading doesn't count over a later one,** even if it shows more wear, though it's kept in the piece's history. To make a reading count, send it with no `measured_at`.
 
+## Cutting to length
+
+Where one cut would make a mooring, or save pieces, the search proposes it as `with_cut`. Searching cuts nothing. To go on from the example above, with a chain that's too long for the site:
+
+    api /pieces --json '{"tag": "A2", "kind": "anchor", "length_m": 0, "weight_kg": 2000, "rated_strength_kn": 300, "wear_percent": 5}'
+    api /pieces --json '{"tag": "S3", "kind": "connector", "length_m": 0.15, "weight_kg": 3.5, "rated_strength_kn": 200, "wear_percent": 0}'
+    api /pieces --json '{"tag": "C2", "kind": "chain", "length_m": 55, "weight_kg": 800, "rated_strength_kn": 250, "wear_percent": 12.5}'
+    api /pieces --json '{"tag": "S4", "kind": "connector", "length_m": 0.15, "weight_kg": 3.5, "rated_strength_kn": 200, "wear_percent": 0}'
+
+    api /voyages/1/sites/1/assemblies    # with_cut lists pieces 5, 6, 7 and 8, and "cut": {"piece_id": 7, "length_m": 25.70}
+    api /pieces/7/cut --json '{"length_m": 25.7, "tag": "C2a", "rest_tag": "C2"}'    # The parts are pieces 9 and 10.
+    api /voyages/1/moorings --json '{"site_id": 1, "piece_ids": [5, 6, 9, 8]}'
+
+The proposal lists the piece under its present id and tag, with the length and weight of the part that's used. **Reserve the first part's id in its place.**
+
+A proposal has exactly one cut, of a piece that no mooring holds, and uses at least 1 m of it. It has chain next to the anchor, and fewer pieces than the first of `assemblies`. The best has the fewest pieces, then the shortest line, then cuts the shortest piece, and then has the lightest line. If there's none, `with_cut` is null.
+
+A cut's reply has two new pieces as `parts`. The first has `length_m`, `tag` and its share of the weight, rounded up, and the rest has `rest_tag` and what remains. Both have the original's kind, rating and readings, and its id as `cut_from`, which is null for other pieces. Either may reuse its tag. The original keeps its figures and readings, and its place becomes `cut`.
+
+A refused cut changes nothing. After the checks of the request and the id, it gets the first of these that applies:
+
+| Refusal | Why |
+|-|-|
+| 409 `not_aboard` | The piece has left the deck |
+| 409 `not_cuttable` | It's an anchor or a connector |
+| 409 `already_reserved` | A mooring on any voyage holds it, even an unfit one. The error names the lowest such id |
+| 400, with `field` `length_m` | A part would have no length or no weight |
+| 400, with `field` `rest_tag` | The two tags are the same |
+| 409 `tag_taken` | Another piece aboard has `tag`, or else `rest_tag` |
+
+A build from before cuts can't read a piece whose place is `cut`, so stop every copy of it before the first cut.
+
 ## Tags
 
 A piece's tag has up to 100 characters, and is kept and shown exactly as it was typed. Two tags are the same if they differ only in blanks, anywhere in them, or in the case of the letters A to Z. A blank is a space, a no-break space, a tab, a carriage return or a line feed. So `s1` and `S 1` are both `S1`. A tag of only blanks gets 400.
@@ -68,17 +100,18 @@ Account 1 is the first admin, whose only token is the `ADMIN_TOKEN` setting. To 
 | `GET /sites`, `GET /sites/:id` | | Shows them |
 | `POST /voyages`, `GET /voyages` | | Adds and lists voyages |
 | `POST /pieces` | | Records an `anchor`, `connector`, `chain` or `rope`, with its first measurement |
-| `GET /pieces`, `GET /pieces/:id` | | Shows pieces at their latest wear. `?place=` is `aboard` (the default), `deployed` or `discarded` |
+| `GET /pieces`, `GET /pieces/:id` | | Shows pieces at their latest wear. `?place=` is `aboard` (the default), `deployed`, `discarded` or `cut` |
 | `POST /pieces/:id/measurements` | | Records a `wear_percent`. Here and for a new piece, `measured_at` can give an earlier time than now |
 | `GET /pieces/:id/measurements` | | Lists them, latest first |
 | `POST /pieces/:id/discard` | | Takes a piece out of the stock |
-| `GET /voyages/:id/sites/:id/assemblies` | | Finds up to three assemblies from the voyage's free pieces |
+| `POST /pieces/:id/cut` | | Cuts chain or rope at `length_m`, into parts with `tag` and `rest_tag` |
+| `GET /voyages/:id/sites/:id/assemblies` | | Finds up to three assemblies from the voyage's free pieces, and the best with one cut |
 | `POST /voyages/:id/moorings` | | Reserves `piece_ids`, from anchor to buoy, for `site_id` |
 | `GET /voyages/:id/moorings`, `GET /moorings/:id` | | Shows moorings as `ready`, `unfit` or `deployed`, with their `faults` |
 | `DELETE /moorings/:id` | | Releases its pieces |
 | `POST /moorings/:id/deploy` | | Judges it again, and takes its pieces off the deck. Call it before they go over the side |
 
-The first assembly has the fewest pieces, and the shortest line that so few can make. The others have one or two more lengths, and a shorter line. If `is_exhaustive` is false, the search gave up, so it may have missed some or all of them. That has been seen with thousands of pieces, or with hundreds and a site that needs one exact length.
+The first assembly has the fewest pieces, and the shortest line that so few can make. The others have one or two more lengths, and a shorter line. If `is_exhaustive` is false, that search or the one for a cut gave up, so it may have missed some or all of them. That has been seen with thousands of pieces, or with hundreds and a site that needs one exact length.
 
 Lists have `items`, and a `next` to pass as `?after=`. A refusal has an `error`, and an unsafe mooring gets 409 with its first fault as the `code`. Send an `Idempotency-Key` header to make a write safe to retry. A request for a token ignores it, and makes a new token each time.
 
@@ -90,25 +123,32 @@ Lists have `items`, and a `next` to pass as `?after=`. A refusal has an `error`,
 - A mooring is called `ready` exactly when it's undeployed and meets the table, and `deployed` exactly when it's deployed.
 - It shows exactly the faults that NOTES.md gives it, in that order. That includes pieces that have left the deck, a list that's out of order or has a repeat, and a mooring in the sea.
 - The list keeps the pieces' order, and names the weakest, or of equals the one nearest the anchor. Its length and weight are exact. Each strength is rounded down, and the required strength and the swing up, to the next hundredth. The buoy can't stray past the swing that's shown.
+- A length can be split exactly when both parts would have some length and weight. The first has its share of the weight, rounded up. The parts' lengths and weights add up exactly to the original's, and both have its kind, rating and wear.
+- A safe assembly stays safe, with the same length and weight, when a proposed part gets an id and a tag of its own.
 
 **Proved of the handlers:**
 - A new piece is saved only after its tag has been looked up, and no piece was found. If one was, the request fails with 409 `tag_taken`. The lookup itself, and so which tags are the same, is only tested.
 - Reserving saves only an approved assembly: the requested pieces, in their order, judged at the requested site. Deploying takes only an undeployed mooring whose pieces and site have just been loaded and approved. Releasing takes only an undeployed one.
 - A mooring is shown with the pieces and site that were loaded for it: as it's reserved, by itself and in its voyage's list.
 - An offer is for the requested site, and has only pieces that were loaded as the voyage's free ones, unaltered. Its anchor is the lightest that will do, and its chain is below its rope.
-- Only the functions that src/main.stet lists write to the database, and no other handler can call those that save or deploy a mooring.
+- A cut is saved only for chain or rope that was loaded as aboard, after no mooring was found to hold it, and with the parts of the requested split. Each part is saved only after its tag was found to be free, and to differ from the other's.
+- A proposal is for the requested site. Its pieces were loaded as the voyage's free ones, and are unaltered but for the one that's cut, which has its first part's figures. Its anchor is the lightest that will do, and its chain is below its rope.
+- Only the functions that src/main.stet lists write to the database, and no other handler can call those that save a cut, or save or deploy a mooring.
 
 **The proofs stop at the SQL.** They know what was loaded and what was passed on to be saved, but not which rows a statement reads or changes. Nor do they cover the JSON that's sent, or say that a valid request is accepted or that anything is offered.
 
 **Checked at run time:**
-- Each assembly that the search proposes goes through the approval, so that's what makes an offer safe.
+- Each assembly that the search proposes goes through the approval, so that's what makes an offer safe. A proposal is also checked to have chain at the anchor, and to use at least 1 m of a piece that can be split there and wasn't loaded as held.
+- Before the database commits a cut, it checks from its own rows that no mooring holds the piece, and that there are two parts, which add up to it and have its kind, rating and readings. It refuses any later change to the original's row.
 - Before the database commits a new or a deployed mooring, it judges it again from its own rows: every piece's strength at its latest wear, and the line's weight, reach and swing. It doesn't check the order, the anchor's weight or that the pieces are aboard.
 - A caller's token is checked again once the request has arrived, and for a write that's in the same transaction.
 - A unique key refuses a second reservation of a piece on a voyage, and a constraint refuses a stored token for the first admin.
 
 **Only tested:**
-- That the statements load and save the right rows, such as the latest wear and a voyage's free pieces, and that valid requests are accepted. Drawn runs of recording, measuring, discarding, changing a site, reserving, releasing and deploying are set against a plain model (src/model.tests), on a deck of twelve pieces. Each outcome has to match, and so do the pieces, moorings and offers that are shown.
+- That the statements load and save the right rows, such as the latest wear and a voyage's free pieces, and that valid requests are accepted. Drawn runs of recording, measuring, discarding, cutting, changing a site, reserving, releasing and deploying are set against a plain model (src/model.tests), on a deck of about twelve pieces. Each outcome has to match, and so do the pieces, moorings, offers and proposals that are shown.
 - That a tag is taken exactly when a piece aboard has the same one, with drawn spellings and with each of the first 255 characters, against the model. Also that the refusal names that piece, that a blank tag is refused, that just one of several requests at once gets a tag, and that an older build's twins outlast the upgrade.
 - That the search finds the best assemblies, against trying every subset of small stocks, and that it finds one in large stocks that are known to have one.
-- That calls at once end as they would one after another, and that a reservation or a deployment outlasts a crash and a retry.
+- That a proposal is the best, and has fewer pieces than the first offer, against trying every subset of small stocks. Also that making its cut and reserving its list gives a `ready` mooring with the same figures, and that ordinary decks of 200 pieces are searched in full within a second.
+- The order of a cut's refusals, and that the routes refuse the original afterward.
+- That calls at once end as they would one after another, and that a reservation, a deployment or a cut outlasts a crash and a retry.
 - That a new token signs its owner in and ends the last, that no route lets a role do more than it may, and that a figure out of range is refused.
