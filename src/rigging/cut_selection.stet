@@ -2,7 +2,6 @@
 //
 // The whole pieces are a knapsack problem, as in selection.stet, and the part makes up the length.
 // That's solved for each piece that could be cut, unless cut_floor.stet rules it out.
-import arrays
 import ./cut
 import ./cut_floor { Floor, Measure, Spares, shortest_part }
 import ./piece { Kind, Piece }
@@ -94,7 +93,11 @@ fn best_with(
   measures: Measures,
   edit budget: Budget,
 ) -> Choice? {
-  beside_part = arrays.map(measures, measure => measure.limit(goal) - measure.least_of_part(piece))
+  var beside_part: Room = [0; 4]
+  for i, measure in measures {
+    beside_part[i] = measure.limit(goal) - measure.least_of_part(piece)
+  }
+
   others = spares.lines.filter(line => line.id != piece.id)
   lines = Stage(others, count - 1, piece.kind == :rope, measures, beside_part, edit budget)
   joints = Stage(spares.connectors, count + 1, false, measures, try lines.rooms[0][0], edit budget)
