@@ -1,7 +1,8 @@
 # Notes
 
 ## Open questions about the spec
-None.
+- **Should a piece be restored while a piece aboard has its tag?** The ticket names no such refusal, but discarding frees a tag, and rule 9 outranks the ticket. So today it gets 409 `tag_taken` until the other piece is discarded. Otherwise a shackle that was recorded again would be aboard twice, and could be reserved twice. The cost is that a different piece with that tag blocks the restore too, as does an older build's twin.
+- **Should a piece be restored if its tag was recorded again, and that piece has since left the deck?** Today it is, since tags are reused and the service can't know that two ids are the same gear. If they are, the old id comes back without the newer one's readings, even if that was deployed or cut. The alternative is to refuse any piece whose tag has been used since.
 
 ## Rules that must always hold
 1. No mooring is offered, reserved or deployed unless every piece, including the anchor and each connector, has the required strength at its latest measured wear.
@@ -12,11 +13,13 @@ None.
 6. The list runs from anchor to buoy, and no piece on it is weaker than the one that it names as the weakest.
 7. A mooring in the sea shows every rule that it breaks at its site's current figures.
 8. A token that the service hands out signs its owner in, and the one that it replaces no longer does.
-9. No piece is accepted while a piece aboard has the same tag, whatever its blanks or the case of its letters A to Z.
+9. No piece is accepted or restored while a piece aboard has the same tag, whatever its blanks or the case of its letters A to Z.
 10. An upgrade keeps every piece, measurement and mooring that's already recorded as it was.
 11. A cut never makes or loses gear, or hides wear: the parts' lengths and weights add up exactly to the original's, each starts at its strength, and the original is never used again.
 12. No reserved piece is ever cut.
 13. If nothing else changes, making a proposed cut and reserving its list with the first part gives a `ready` mooring, with the figures that were shown.
+14. A restored piece comes back exactly as it was when it was discarded, with its whole history of wear.
+15. Restoring changes no other piece, and never brings back one that was deployed or cut.
 
 ## Other rules
 - Wear is the percentage of thickness lost at the thinnest place, and strength falls with the cross-section: 10% of wear leaves 81% of the rating.
@@ -39,6 +42,8 @@ None.
 - A backdated reading doesn't count over a later one, even if it shows more wear. It's kept in the piece's history.
 - A reading with no `measured_at` always becomes the latest. If the clock has been put back behind the piece's last reading, it's given that reading's time.
 - To correct any figure but wear, discard the piece and record it again.
+- A restore gets `not_discarded` before `tag_taken`.
+- An older build's piece with a blank tag can be restored, unless a piece aboard has a blank tag too.
 - A new measurement, a changed site or a discarded piece is always accepted, even if it makes a reserved mooring unfit. An unfit mooring keeps its pieces until it's released.
 - The crew may reserve any safe assembly, and not only one that the search offered. It may have rope below chain. A site may have several moorings on a voyage, such as a spare.
 - A search gives up after 100 million steps, or once it holds 500,000 partial assemblies, and then says that it wasn't exhaustive. The search for a cut has 50 million steps of its own, and the same limit on what it holds. It proposes nothing if it gives up.
