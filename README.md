@@ -76,6 +76,14 @@ A refused cut changes nothing. After the checks of the request and the id, it ge
 
 A build from before cuts can't read a piece whose place is `cut`, so stop every copy of it before the first cut.
 
+## Taking back a discard
+
+`POST /pieces/:id/restore` puts a discarded piece back aboard, however long ago it was discarded. It has the id, tag, figures, `cut_from` and readings that it had, and a mooring that still holds it needn't be reserved again.
+
+A piece that's aboard, deployed or cut gets 409 `not_discarded`. If a piece aboard now has its tag, it gets 409 `tag_taken`, which names that piece. A refusal changes nothing.
+
+If the same gear was recorded again, either keep the new id, or discard that and restore the old one. **The old id has only its own readings,** so measure it again. The service can't tell that two ids are the same gear, so don't restore one whose gear has since been deployed or cut under another.
+
 ## Tags
 
 A piece's tag has up to 100 characters, and is kept and shown exactly as it was typed. Two tags are the same if they differ only in blanks, anywhere in them, or in the case of the letters A to Z. A blank is a space, a no-break space, a tab, a carriage return or a line feed. So `s1` and `S 1` are both `S1`. A tag of only blanks gets 400.
@@ -104,6 +112,7 @@ Account 1 is the first admin, whose only token is the `ADMIN_TOKEN` setting. To 
 | `POST /pieces/:id/measurements` | | Records a `wear_percent`. Here and for a new piece, `measured_at` can give an earlier time than now |
 | `GET /pieces/:id/measurements` | | Lists them, latest first |
 | `POST /pieces/:id/discard` | | Takes a piece out of the stock |
+| `POST /pieces/:id/restore` | | Puts a discarded piece back aboard |
 | `POST /pieces/:id/cut` | | Cuts chain or rope at `length_m`, into parts with `tag` and `rest_tag` |
 | `GET /voyages/:id/sites/:id/assemblies` | | Finds up to three assemblies from the voyage's free pieces, and the best with one cut |
 | `POST /voyages/:id/moorings` | | Reserves `piece_ids`, from anchor to buoy, for `site_id` |

@@ -28,6 +28,7 @@ claim never uses Db.write except [
   stock.add_piece,
   stock.record_wear,
   stock.discard,
+  stock.restore,
   stock.save_cut,
   moorings.save_reserved,
   moorings.save_deployed,

@@ -585,9 +585,9 @@ const north_shoal: Str = """
   "min_anchor_weight_kg":1500}
   """
 
-// Reserves README.md's first mooring. Pieces 1 to 4 bear 270.75, 128, 191.40 and 200 kN, and the
-// line is 27.8 m and 407 kg.
-fn rig_north_shoal() {
+// Adds README.md's first voyage, site and pieces. Pieces 1 to 4 bear 270.75, 128, 191.40 and
+// 200 kN.
+fn load_north_shoal() {
   expect add_voyage(admin()) == 1 and admin().post("/sites", north_shoal).int_at("id") == 1
   for (tag, kind, length_m, weight_kg, rating_kn, wear_percent) in [
     ("A1", "anchor", "0", "2000", 300, "5"),
@@ -598,7 +598,11 @@ fn rig_north_shoal() {
     body = piece_body(tag, kind, length_m, weight_kg, wear_percent)
     expect admin().post("/pieces", body.replace(`_kn":100`, "_kn\":{rating_kn}")).status() == 201
   }
+}
 
+// That, and README.md's first mooring, whose line is 27.8 m and 407 kg.
+fn rig_north_shoal() {
+  load_north_shoal()
   expect reserve(admin(), [1, 2, 3, 4]).int_at("id") == 1
 }
 
@@ -1189,6 +1193,167 @@ test "a proposal uses at least a metre of the piece that it cuts" {
   })
 }
 
+// ## Taking back a discard
+
+fn discard(id: Int) {
+  expect admin().post("/pieces/{id}/discard", "").status() == 204
+}
+
+fn restore(client: TestClient, id: Int) -> Reply { client.post("/pieces/{id}/restore", "") }
+
+fn place_of(id: Int) -> Text { admin().get("/pieces/{id}").text_at("place") }
+
+// Every column of every piece, reading, mooring and reservation.
+fn stored_deck() -> List<List<Text?>> {
+  test_db.rows("""
+    select piece::text from piece union all select measurement::text from measurement
+    union all select mooring::text from mooring union all select reservation::text from reservation
+    order by 1
+    """)
+}
+
+test "a deckhand restores a discarded piece, which is shown and offered as before" {
+  with_server(() => {
+    load_north_shoal()
+    shown = admin().get("/pieces/3").body
+    discard(3)
+    expect offered(admin()) == []
+
+    expect restore(add_account("dan", "deckhand"), 3).status() == 204
+    expect admin().get("/pieces/3").body == shown and tags_aboard() == ["A1", "S1", "C1", "S2"]
+    expect admin().get("/pieces?place=discarded").int_at("items.size") == 0
+    expect offered(admin()) == [[1, 2, 3, 4]]
+    expect fields_at(search_north_shoal(), "assemblies.0", ["length_m", "suspended_weight_kg"])
+      == "27.80 407.00"
+  })
+}
+
+test "a piece that's restored years later has the readings that it had, and is used again" {
+  with_server(() => {
+    load_north_shoal()
+    expect measure(admin(), 3, 20).status() == 201
+    (readings, stored) = (admin().get("/pieces/3/measurements").body, stored_deck())
+    discard(3)
+    move_clock(day * 1000)
+
+    expect restore(admin(), 3).status() == 204 and stored_deck() == stored
+    shown = admin().get("/pieces/3")
+    expect shown.json_at("wear_percent") == "20.0" and shown.json_at("strength_kn") == "160.00"
+    expect history_of(3).map(reading => reading.wear_percent) == [20, 12.5]
+    expect admin().get("/pieces/3/measurements").body == readings
+
+    expect measure(admin(), 3, 25).status() == 201 and cut(3, "26").status() == 201
+  })
+}
+
+test "a mooring is ready again once its piece is restored, and a deployed piece isn't restored" {
+  with_server(() => {
+    rig_north_shoal()
+    discard(2)
+    unfit = admin().get("/moorings/1")
+    expect unfit.text_at("status") == "unfit" and faults_of(unfit) == ["not_aboard 2"]
+
+    expect restore(admin(), 2).status() == 204
+    ready = admin().get("/moorings/1")
+    expect ready.text_at("status") == "ready" and faults_of(ready) == []
+    expect deploy(admin(), 1).status() == 204
+    expect is_conflict(restore(admin(), 2), "not_discarded") and place_of(2) == "deployed"
+  })
+}
+
+test "a piece that was too weak for its mooring still is when it's restored" {
+  with_server(() => {
+    rig_north_shoal()
+    expect measure(admin(), 2, 40).status() == 201
+    discard(2)
+    expect restore(admin(), 2).status() == 204
+
+    shown = admin().get("/moorings/1")
+    expect shown.text_at("status") == "unfit" and faults_of(shown) == ["too_weak 2"]
+    expect shown.json_at("pieces.1.strength_kn") == "72.00"
+    expect shown.json_at("required_strength_kn") == "90.00"
+  })
+}
+
+test "a part of a cut is restored, and the original isn't" {
+  with_server(() => {
+    load_north_shoal()
+    expect ids_at(cut(3, "26", "C1a", "C1b"), "parts") == [5, 6]
+    expect is_conflict(restore(admin(), 3), "not_discarded") and place_of(3) == "cut"
+
+    discard(6)
+    expect restore(admin(), 6).status() == 204
+    names = ["id", "place", "length_m", "weight_kg", "cut_from"]
+    expect fields_at(admin().get("/pieces"), "items.4", names) == `6 "aboard" 1.50 21.81 3`
+  })
+}
+
+test "a restore that's refused changes nothing" {
+  with_server(() => {
+    load_north_shoal()
+    discard(4)
+    stored = stored_deck()
+    expect is_conflict(restore(admin(), 1), "not_discarded")
+    expect restore(admin(), 999).status() == 404 and restore(anonymous(), 4).status() == 401
+    expect stored_deck() == stored
+  })
+}
+
+// Each hand has their own key.
+fn restore_as_hand(hand: Int, piece_id: Int) -> Reply {
+  restore(admin().with_header("idempotency-key", "k{hand}"), piece_id)
+}
+
+test "when five hands restore one piece at once, just one does, and a retry restores nothing" {
+  set_time_limit(2m)
+  with_server(() => {
+    load_north_shoal()
+    discard(4)
+    replies = simulate(only: [], () => tasks.map_index(5, hand => restore_as_hand(hand, 4)))
+    expect replies.count(reply => is_conflict(reply, "not_discarded")) == 4
+    winner = replies.find_where(reply => reply.status() == 204) else panic("it wasn't restored")
+
+    discard(4)
+    expect restore_as_hand(winner, 4).status() == 204 and place_of(4) == "discarded"
+  })
+}
+
+test "a shackle that was recorded again isn't restored while its new id is aboard" {
+  tag = each("S1", "s 1")
+  with_server(() => {
+    rig_north_shoal()
+    discard(2)
+    expect record(tag).int_at("id") == 5
+    stored = stored_deck()
+    expect is_taken_by(restore_as_hand(1, 2), 5, tag) and stored_deck() == stored
+
+    discard(5)
+    expect restore_as_hand(1, 2).status() == 204 and tags_aboard() == ["A1", "S1", "C1", "S2"]
+    expect is_taken_by(restore(admin(), 5), 2, "S1")
+  })
+}
+
+test "what an older build discarded is restored, even with a blank tag, but not beside its twin" {
+  older_steps = database.Migrations.steps[..11]  // up to deployed_mooring_is_safe
+  inserts: List<Sql> = [
+    """
+      insert into piece (tag, kind, length_m, weight_kg, rated_strength_kn, place)
+      select tag, 'connector', 0.15, 3.5, 200, 'discarded'
+      from unnest(array['S1', 's1 ', ' ', '  ']) tag
+      """,
+    "insert into measurement (piece_id, wear_percent, measured_at) select id, 20, now() from piece",
+  ]
+
+  test_db.run(main, older_steps, inserts: inserts, () => {
+    for (id, tag) in [(1, "S1"), (3, " ")] {
+      shown = admin().get("/pieces/{id}").body
+      expect restore(admin(), id).status() == 204
+      expect admin().get("/pieces/{id}").body == shown.replace("discarded", "aboard")
+      expect is_taken_by(restore(admin(), id + 1), id, tag)
+    }
+  })
+}
+
 // ## The database's own check
 
 // Sends the statements as one transaction, and returns why the database refused it.
@@ -1664,6 +1829,7 @@ test "a request is refused if its token is replaced while it arrives" {
     ("POST", "/voyages/1/moorings", `{"site_id":1,"piece_ids":[5,6,7,8]}`),
     ("DELETE", "/moorings/2", `{}`),
     ("POST", "/pieces/5/discard", `{}`),
+    ("POST", "/pieces/5/restore", `{}`),
     ("GET", "/pieces", `{}`),
     ("GET", "/moorings/1", `{}`),
     ("GET", "/voyages/1/sites/1/assemblies", `{}`),
@@ -1713,6 +1879,8 @@ fn set_up_crew(name: Str) -> Customer {
 
   rope_id = add_piece(dan, "{name} R", "rope", "40", "20")
   expect measure(dan, rope_id, 5).status() == 201
+  expect dan.post("/pieces/{rope_id}/discard", "").status() == 204
+  expect restore(dan, rope_id).status() == 204
   coil_id = add_piece(dan, "{name} coil", "rope", "200", "100")
   expect dan.post("/pieces/{coil_id}/cut", cut_body("80", "{name} X", "{name} Y")).status() == 201
   expect deploy(dan, moorings[0]).status() == 204

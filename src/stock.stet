@@ -18,6 +18,7 @@ import ./rigging/units { Force, Length, Wear, Weight }
 pub fn add_routes(edit router: http.Router<access.Token>) {
   router.with_errors(show_taken_tag, group => {
     group.change_then("POST /pieces", add_piece, created_piece)
+    group.change("POST /pieces/:id/restore", restore)
   })
 
   router.read("GET /pieces", list_pieces)
@@ -149,6 +150,18 @@ fn list_pieces(crew: Crew, filter: Filter, paging: Paging) -> Page<RatedPiece> {
 fn discard(crew: Crew, edit tx: Tx, id: Int) {
   _ = find_aboard(crew, edit tx, id)
   tx.must_change("update {access.pieces(crew)} set place = {Place.discarded} where id = {id}")
+}
+
+fn restore(crew: Crew, edit tx: Tx, id: Int) {
+  piece = find(crew, edit tx, id)
+  if piece.place != :discarded {
+    fail error.conflict("piece {id} isn't discarded", code: "not_discarded")
+  }
+
+  // Discarding freed the tag, so the same gear may be aboard again under another id.
+  if find_holder(crew, edit tx, piece.tag) is some(holder) { fail tag_taken(holder) }
+
+  tx.must_change("update {access.pieces(crew)} set place = {Place.aboard} where id = {id}")
 }
 
 pub fn mark_deployed(crew: Crew, edit tx: Tx, safe: SafeAssembly) {
