@@ -60,6 +60,7 @@ pub type Action =
   | discard(piece: Turn)
   | cut(piece: Turn, length: Turn, tags: Turn)
   | discard_part(part: Turn)
+  | restore(piece: Turn)
   | record(piece: Turn, spelling: Turn)
 
 data Rig { anchor: Turn, connector: Turn, line: Turn, slip: Slip }
@@ -68,8 +69,9 @@ pub type Actions = List<Action> where it.size <= 24
 
 fn pick<T: Copy>(choices: [T], turn: Int) -> T { choices[turn % choices.size] }
 
-// The last piece that was recorded with this tag, whether or not it's still aboard.
+// The piece aboard with this tag, or else the last that was recorded with it.
 fn id_of(deck: Deck, tag: Str) -> Int {
+  if deck.holder_of(tag) is some(holder) { return holder }
   deck.pieces.keys().last_where(id => model.is_same_tag(deck.pieces[id].gear.tag, tag))
     else panic("it was loaded")
 }
@@ -121,6 +123,12 @@ pub fn Action.call_for(self, deck: Deck, offers: fn(Int, Int) -> List<List<Int>>
       aboard = parts.filter(id => deck.pieces[id].place == "aboard")
       :discard(pick(if aboard.is_empty() { [1] + parts } else { aboard }, turn))
     }
+    :restore(turn) => {
+      ids = deck.pieces.keys()
+      place = pick(["discarded", "discarded", "aboard", "deployed", "cut"], turn)
+      there = ids.filter(id => deck.pieces[id].place == place)
+      :restore(pick(if there.is_empty() { ids[..] } else { there.last_items(3) }, turn))
+    }
     :cut(turn, length, tags) => {
       // One part has the original's tag and the other has X, so the deck stays small.
       tag = pick(["C1", "R1", "C2", "R2", "S1"], turn)
@@ -141,7 +149,7 @@ pub fn draw(edit rng: random.Rng) -> Action {
   (a, b, c) = (rng.below(60), rng.below(60), rng.below(60))
   slip = if rng.below(10) == 0 { pick(Slip.all, rng.below(3)) } else { Slip.no_slip }
   rig = Rig { anchor: a, connector: b, line: c, slip }
-  match rng.below(48) {
+  match rng.below(54) {
     0..=9 => :reserve(1 + rng.below(2), 1 + rng.below(2), rig)
     10..=13 => :take_offer(1 + rng.below(2), 1 + rng.below(2), a)
     14..=16 => :deploy(a)
@@ -151,6 +159,7 @@ pub fn draw(edit rng: random.Rng) -> Action {
     31 => :discard(a)
     32..=36 => :cut(a, b, c)
     37..=38 => :discard_part(a)
+    39..=44 => :restore(a)
     else => :record(a, b)
   }
 }

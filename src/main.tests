@@ -854,8 +854,8 @@ table Keystroke   | text: Str {
 
 type Spelling = [Keystroke; 3]
 
-// `discard` counts round the pieces that have been recorded.
-type TagStep = record(Spelling) | discard(u8)
+// `discard` and `restore` count round the pieces that have been recorded.
+type TagStep = record(Spelling) | discard(u8) | restore(u8)
 type TagSteps = List<TagStep> where it.size <= 24
 
 fn record_both(edit deck: Deck, tag: Str) {
@@ -874,6 +874,9 @@ test "a drawn tag is refused exactly when a piece aboard has it, and is kept as 
         :record(spelling) => record_both(edit deck, spelling.map(key => key.text).join(""))
         :discard(turn) => if ids != [] {
           _ = call_both(edit deck, :discard(ids[Int(turn) % ids.size]))
+        }
+        :restore(turn) => if ids != [] {
+          _ = call_both(edit deck, :restore(ids[Int(turn) % ids.size]))
         }
       }
     }
@@ -1486,6 +1489,7 @@ fn send(call: Call) -> (Text, List<Int>) {
     }
     :measure(id, wear_percent, when) => measure(admin(), id, wear_percent, time_of(when))
     :discard(id) => admin().post("/pieces/{id}/discard", "")
+    :restore(id) => restore(admin(), id)
     :cut(id, length_m, tag, rest_tag) => cut(id, "{length_m}", tag, rest_tag)
     :revise(id, figures) => admin().put("/sites/{id}", json.encode(figures))
     :reserve(voyage_id, site_id, piece_ids) => reserve(admin(), piece_ids, voyage_id, site_id)
@@ -1601,12 +1605,29 @@ test "drawn calls get the model's replies, and leave what it shows" (drawn: Acti
   })
 }
 
+test "after drawn calls, discarding any piece and restoring it leaves every row as it was" (
+  drawn: Actions,
+) {
+  set_time_limit(5m)
+  with_server(() => {
+    var deck = load_deck()
+    for action in drawn { _ = act(edit deck, action) }
+
+    stored = stored_deck()
+    for id, item in deck.pieces {
+      if item.place != "aboard" { continue }
+      discard(id)
+      expect restore(admin(), id).status() == 204 and stored_deck() == stored
+    }
+  })
+}
+
 // Short runs seldom reach a deployed mooring whose site then changes, so this one is long.
 test "the service agrees with the model after each call of a long voyage" {
   set_time_limit(5m)
   with_server(() => {
     var deck = load_deck(), rng = random.new(1), seen = List<Text>()
-    for _ in 0..800 {
+    for _ in 0..1000 {
       _ = seen.push_unique(act(edit deck, actions.draw(edit rng)))
       expect_to_show(deck)
       for mooring in deck.moorings_of(1) + deck.moorings_of(2) {
@@ -1624,6 +1645,9 @@ test "the service agrees with the model after each call of a long voyage" {
       "cut 409 not_aboard",
       "cut 409 not_cuttable",
       "cut 409 tag_taken",
+      "restore 204",
+      "restore 409 not_discarded",
+      "restore 409 tag_taken",
       "take_offer 201",
       "reserve 201",
       "reserve 409 already_reserved",
@@ -1650,8 +1674,8 @@ fn follow_proposal(edit deck: Deck, voyage_id: Int, site_id: Int) -> Bool {
   reply = admin().get("/voyages/{voyage_id}/sites/{site_id}/assemblies")
   proposal = json.decode<ShownProposal?>(reply.json_at("with_cut")) else return false
   (shown, original_id) = (proposal.sheet.value, proposal.cut.piece_id)
-  tag = copy deck.pieces[original_id].gear.tag
-  expect call_both(edit deck, :cut(original_id, proposal.cut.length_m, tag, "rest")) == "201"
+  (tag, rest_tag) = (copy deck.pieces[original_id].gear.tag, "rest of {original_id}")
+  expect call_both(edit deck, :cut(original_id, proposal.cut.length_m, tag, rest_tag)) == "201"
 
   [first_id, rest_id] = deck.pieces.keys().last_items(2) else panic("it has two parts")
   as_made = shown.pieces.map(piece => {

@@ -35,6 +35,7 @@ pub type Call =
   | record(Gear)
   | measure(piece_id: Int, wear_percent: Int, when: When)
   | discard(piece_id: Int)
+  | restore(piece_id: Int)
   | cut(piece_id: Int, length_m: Hundredths, tag: Text, rest_tag: Text)
   | revise(site_id: Int, figures: Figures)
   | reserve(voyage_id: Int, site_id: Int, piece_ids: List<Int>)
@@ -105,6 +106,12 @@ pub fn Deck.apply(edit self, call: Call, new_ids: [Int]) -> Text {
     :discard(id) => {
       if @pieces[id].place != "aboard" { return "409 not_aboard" }
       @pieces[id].place = "discarded"
+      "204"
+    }
+    :restore(id) => {
+      if @pieces[id].place != "discarded" { return "409 not_discarded" }
+      if @holder_of(@pieces[id].gear.tag) is not none { return "409 tag_taken" }
+      @pieces[id].place = "aboard"
       "204"
     }
     :cut(id, length_m, tag, rest_tag) => {
