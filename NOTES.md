@@ -43,6 +43,7 @@
 - A reading with no `measured_at` always becomes the latest. If the clock has been put back behind the piece's last reading, it's given that reading's time.
 - To correct any figure but wear, discard the piece and record it again.
 - A restore gets `not_discarded` before `tag_taken`.
+- If a restore loses its tag to a request at the same moment, its `tag_taken` may not name the other piece. A retry does.
 - An older build's piece with a blank tag can be restored, unless a piece aboard has a blank tag too.
 - A new measurement, a changed site or a discarded piece is always accepted, even if it makes a reserved mooring unfit. An unfit mooring keeps its pieces until it's released.
 - The crew may reserve any safe assembly, and not only one that the search offered. It may have rope below chain. A site may have several moorings on a voyage, such as a spare.

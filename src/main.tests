@@ -1336,6 +1336,30 @@ test "a shackle that was recorded again isn't restored while its new id is aboar
   })
 }
 
+test "a restore gets tag_taken if its tag is taken between its lookup and its write" {
+  with_server(() => {
+    load_north_shoal()
+    discard(2)
+    (_, reply) = tasks.all(
+      () => {
+        with db.Pool = db.new_pool(), db.Db = test_db.of_scene() {
+          db.transaction_no_retry(tx => {
+            _ = tx.execute_and_count("insert into piece values (5, 'S1', 'connector', 0, 1, 200)")
+            wait(1s)
+          })
+        }
+      },
+      () => {
+        wait(500ms)
+        restore(admin(), 2)
+      },
+    )
+
+    expect is_conflict(reply, "tag_taken") and place_of(2) == "discarded"
+    expect is_taken_by(restore(admin(), 2), 5, "S1")
+  })
+}
+
 test "what an older build discarded is restored, even with a blank tag, but not beside its twin" {
   older_steps = database.Migrations.steps[..11]  // up to deployed_mooring_is_safe
   inserts: List<Sql> = [
@@ -1798,6 +1822,37 @@ test "a cut and another call at once end as they would one after the other" {
   })
 }
 
+// Each of these wants piece 5, or its tag. Pieces 13 and 14 were discarded with that tag too.
+const rivals_for_a_restore: List<Call> = [
+  :restore(5),
+  :restore(13),
+  :restore(14),
+  :record(actions.gear[4]),
+  :record(Gear { ..actions.gear[4], tag: "s 2" }),
+  :cut(11, 5, "X", "S2"),
+  :cut(11, 5, "s 2", "X"),
+  :measure(5, 30, :now),
+  :discard(5),
+  :deploy(1),
+]
+
+test "a restore and another call at once end as they would one after the other" {
+  set_time_limit(5m)
+  pair = [rivals_for_a_restore[0], rivals_for_a_restore[each(0..rivals_for_a_restore.size)]]
+  calls = each(pair, [pair[1], pair[0]])
+  with_server(() => {
+    var deck = load_contested_deck()
+    for (id, tag) in [(5, "S2"), (13, "s 2")] {
+      expect call_both(edit deck, :discard(id)) == "204"
+      record_both(edit deck, tag)
+    }
+
+    expect call_both(edit deck, :discard(14)) == "204"
+    answered = send_at_once(calls)
+    expect has_serial_order(deck, answered, read_listings())
+  })
+}
+
 test "five calls at once end as they would one after another, however they interleave" {
   set_time_limit(5m)
   with_server(() => {
@@ -1835,6 +1890,18 @@ test "whatever goes wrong, a cut is saved whole or not at all, and a retry compl
     expect after.apply(:cut(9, 20, "X1", "Y1"), parts) == "201"
     expect listed == before.listings() or listed == after.listings()
     expect read_listings() == after.listings()
+  })
+}
+
+test "whatever goes wrong, a restore that's answered is saved, and a retry completes it" {
+  set_time_limit(5m)
+  with_server(() => {
+    rig_north_shoal()
+    stored = stored_deck()
+    discard(2)
+    reply = simulate(() => restore_as_hand(1, 2))
+    expect place_of(2) == "aboard" or reply.end is not :status(204)
+    expect restore_as_hand(1, 2).status() == 204 and stored_deck() == stored
   })
 }
 

@@ -161,7 +161,13 @@ fn restore(crew: Crew, edit tx: Tx, id: Int) {
   // Discarding freed the tag, so the same gear may be aboard again under another id.
   if find_holder(crew, edit tx, piece.tag) is some(holder) { fail tag_taken(holder) }
 
-  tx.must_change("update {access.pieces(crew)} set place = {Place.aboard} where id = {id}")
+  // An update has no `on conflict`. So if a request at the same moment takes this very spelling,
+  // the key may refuse it, over a piece that this transaction can't see to name.
+  _ = tx.try_execute(
+    "update {access.pieces(crew)} set place = {Place.aboard} where id = {id}"
+  ) catch error.Error { cause: :duplicate("tag_once_aboard"), .. } {
+    fail error.conflict("another piece has just come aboard with that tag", code: "tag_taken")
+  }
 }
 
 pub fn mark_deployed(crew: Crew, edit tx: Tx, safe: SafeAssembly) {
