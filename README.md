@@ -80,7 +80,7 @@ A build from before cuts can't read a piece whose place is `cut`, so stop every 
 
 `POST /pieces/:id/restore` puts a discarded piece back aboard, however long ago it was discarded. It has the id, tag, figures, `cut_from` and readings that it had, and a mooring that still holds it needn't be reserved again.
 
-A piece that's aboard, deployed or cut gets 409 `not_discarded`. If a piece aboard now has its tag, it gets 409 `tag_taken`, which names that piece. A refusal changes nothing.
+A piece that's aboard, deployed or cut gets 409 `not_discarded`. If a piece aboard now has its tag, it gets 409 `tag_taken`, which names that piece unless it came aboard at the same moment. A refusal changes nothing.
 
 If the same gear was recorded again, either keep the new id, or discard that and restore the old one. **The old id has only its own readings,** so measure it again. The service can't tell that two ids are the same gear, so don't restore one whose gear has since been deployed or cut under another.
 
@@ -90,9 +90,9 @@ A piece's tag has up to 100 characters, and is kept and shown exactly as it was 
 
 Every other character counts as it is: `S-1` and `S01` aren't `S1`, and `Ø1` isn't `ø1`. **The service can't catch other misspellings,** and takes each for a separate piece.
 
-A new piece gets 409 `tag_taken` if a piece aboard has the same tag. The error names that piece, as in `piece 2 is aboard with the tag "S1"`, so that you can measure it instead. If several match, it names the lowest id. A tag is free again once no piece aboard has it.
+A piece that's being recorded or restored gets 409 `tag_taken` if a piece aboard has the same tag. The error names that piece, as in `piece 2 is aboard with the tag "S1"`, so that you can measure it instead. If several match, it names the lowest id. A tag is free again once no piece aboard has it.
 
-*Twins* are pieces aboard with the same tag. An older build accepts those, and blank tags, so stop every copy of it when you upgrade. What it recorded can be used as before. The service can't know whether twins are one piece or two, so it leaves them and their moorings as they are. **Discard any twin that was entered by mistake.** Until then, each can be reserved, and a measurement of one doesn't count for the other.
+*Twins* are pieces aboard with the same tag. An older build accepts those, and blank tags, so stop every copy of it when you upgrade. What it recorded can be used as before. The service can't know whether twins are one piece or two, so it leaves them and their moorings as they are. **Discard any twin that was entered by mistake.** Until then, each can be reserved, and a measurement of one doesn't count for the other. A discarded twin can't be restored while the other is aboard.
 
 ## Routes
 
@@ -137,6 +137,7 @@ Lists have `items`, and a `next` to pass as `?after=`. A refusal has an `error`,
 
 **Proved of the handlers:**
 - A new piece is saved only after its tag has been looked up, and no piece was found. If one was, the request fails with 409 `tag_taken`. The lookup itself, and so which tags are the same, is only tested.
+- A restore saves nothing, and fails, unless the piece was loaded as discarded and its tag was found to be free.
 - Reserving saves only an approved assembly: the requested pieces, in their order, judged at the requested site. Deploying takes only an undeployed mooring whose pieces and site have just been loaded and approved. Releasing takes only an undeployed one.
 - A mooring is shown with the pieces and site that were loaded for it: as it's reserved, by itself and in its voyage's list.
 - An offer is for the requested site, and has only pieces that were loaded as the voyage's free ones, unaltered. Its anchor is the lightest that will do, and its chain is below its rope.
@@ -154,10 +155,11 @@ Lists have `items`, and a `next` to pass as `?after=`. A refusal has an `error`,
 - A unique key refuses a second reservation of a piece on a voyage, and a constraint refuses a stored token for the first admin.
 
 **Only tested:**
-- That the statements load and save the right rows, such as the latest wear and a voyage's free pieces, and that valid requests are accepted. Drawn runs of recording, measuring, discarding, cutting, changing a site, reserving, releasing and deploying are set against a plain model (src/model.tests), on a deck of about twelve pieces. Each outcome has to match, and so do the pieces, moorings, offers and proposals that are shown.
+- That the statements load and save the right rows, such as the latest wear and a voyage's free pieces, and that valid requests are accepted. Drawn runs of recording, measuring, discarding, restoring, cutting, changing a site, reserving, releasing and deploying are set against a plain model (src/model.tests), on a deck of about twelve pieces. Each outcome has to match, and so do the pieces, moorings, offers and proposals that are shown.
 - That a tag is taken exactly when a piece aboard has the same one, with drawn spellings and with each of the first 255 characters, against the model. Also that the refusal names that piece, that a blank tag is refused, that just one of several requests at once gets a tag, and that an older build's twins outlast the upgrade.
 - That the search finds the best assemblies, against trying every subset of small stocks, and that it finds one in large stocks that are known to have one.
 - That a proposal is the best, and has fewer pieces than the first offer, against trying every subset of small stocks. Also that making its cut and reserving its list gives a `ready` mooring with the same figures, and that ordinary decks of 200 pieces are searched in full within a second.
 - The order of a cut's refusals, and that the routes refuse the original afterward.
-- That calls at once end as they would one after another, and that a reservation, a deployment or a cut outlasts a crash and a retry.
+- That a discard and then a restore leave every piece, reading and mooring as it was, and that a piece which an older build discarded can be restored.
+- That calls at once end as they would one after another, and that a reservation, a deployment, a cut or a restore outlasts a crash and a retry.
 - That a new token signs its owner in and ends the last, that no route lets a role do more than it may, and that a figure out of range is refused.

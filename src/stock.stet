@@ -153,6 +153,16 @@ fn discard(crew: Crew, edit tx: Tx, id: Int) {
 }
 
 fn restore(crew: Crew, edit tx: Tx, id: Int) {
+  // Nothing is saved until the piece has been found to be discarded, and its tag to be free.
+  claim never uses db.Db.write except [Tx.try_execute]
+  claim before Tx.try_execute {
+    any find(_, _, found_id) returned found {
+      found_id == id and found.place == :discarded and find_holder(_, _, found.tag) returned none
+    }
+  }
+
+  claim if succeeds { Tx.try_execute returned _ }
+
   piece = find(crew, edit tx, id)
   if piece.place != :discarded {
     fail error.conflict("piece {id} isn't discarded", code: "not_discarded")
