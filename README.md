@@ -126,29 +126,30 @@ Lists have `items`, and a `next` to pass as `?after=`. A refusal has an `error`,
 
 ## What's proved, and what's only tested
 
-**Proved,** for any site and pieces (src/rigging/rules.stet states the rules):
-- An assembly is approved exactly when it meets the table above. Otherwise it's refused with 409, and its first fault as the code.
-- In an approved assembly, every piece bears the design load, the buoy can carry the line, and at every tide the line reaches and keeps the buoy in its circle. That assumes a line that doesn't stretch, and an anchor that doesn't drag.
-- A mooring is called `ready` exactly when it's undeployed and meets the table, and `deployed` exactly when it's deployed.
-- It shows exactly the faults that NOTES.md gives it, in that order. That includes pieces that have left the deck, a list that's out of order or has a repeat, and a mooring in the sea.
-- The list keeps the pieces' order, and names the weakest, or of equals the one nearest the anchor. Its length and weight are exact. Each strength is rounded down, and the required strength and the swing up, to the next hundredth. The buoy can't stray past the swing that's shown.
-- A length can be split exactly when both parts would have some length and weight. The first has its share of the weight, rounded up. The parts' lengths and weights add up exactly to the original's, and both have its kind, rating and wear.
-- A safe assembly stays safe, with the same length and weight, when a proposed part gets an id and a tag of its own.
+**Proved of the calculations,** for whatever site and pieces they're given (src/rigging/rules.stet states the rules). These assume a line that doesn't stretch, and an anchor that doesn't drag.
+- An assembly is *approved* exactly when it meets the table in "What makes a mooring safe". Otherwise it's refused with 409, and its first fault as the code.
+- In an approved assembly, every piece bears the design load, the buoy can carry the line, and at every tide the line reaches the bottom and keeps the buoy in its circle.
+- A mooring is called `ready` exactly when it's undeployed and meets that table, and `deployed` exactly when it's deployed.
+- A mooring, aboard or in the sea, shows exactly the faults that NOTES.md gives it, in that order.
+- An assembly is shown with its pieces in order, and names the weakest. Of equally weak pieces, it names the one nearest the anchor.
+- The line's length and weight are shown exactly. Strengths are rounded down to a hundredth, and the required strength and the swing are rounded up. The buoy can't stray past the swing that's shown.
+- Chain or rope can be split exactly when both parts would have some length and weight. The first has its share of the weight, rounded up. The parts' lengths and weights add up exactly to the original's, and both have its kind, rating and wear.
+- Giving a proposal's cut part its own id and tag leaves the assembly safe, with the same length and weight.
 
-**Proved of the handlers:**
-- A new piece is saved only after its tag has been looked up, and no piece was found. If one was, the request fails with 409 `tag_taken`. The lookup itself, and so which tags are the same, is only tested.
-- A restore saves nothing, and fails, unless the piece was loaded as discarded and its tag was found to be free.
-- Reserving saves only an approved assembly: the requested pieces, in their order, judged at the requested site. Deploying takes only an undeployed mooring whose pieces and site have just been loaded and approved. Releasing takes only an undeployed one.
-- A mooring is shown with the pieces and site that were loaded for it: as it's reserved, by itself and in its voyage's list.
-- An offer is for the requested site, and has only pieces that were loaded as the voyage's free ones, unaltered. Its anchor is the lightest that will do, and its chain is below its rope.
-- A cut is saved only for chain or rope that was loaded as aboard, after no mooring was found to hold it, and with the parts of the requested split. Each part is saved only after its tag was found to be free, and to differ from the other's.
-- A proposal is for the requested site. Its pieces were loaded as the voyage's free ones, and are unaltered but for the one that's cut, which has its first part's figures. Its anchor is the lightest that will do, and its chain is below its rope.
-- Only the functions that src/main.stet lists write to the database, and no other handler can call those that save a cut, or save or deploy a mooring.
+**Proved of the routes,** going by what they load from the database:
+- A piece is recorded, restored or made by a cut only if a lookup found its tag free. Recording a piece whose tag was found gets 409 `tag_taken`.
+- Only a discarded piece is restored.
+- Only an approved assembly is reserved: the requested pieces, in their order, judged at the requested site.
+- A mooring is deployed only if it has just been approved again. A deployed mooring is never released, or deployed again.
+- A mooring is shown with its own pieces, and judged at its own site.
+- Only chain or rope that's aboard, and that no mooring holds, is cut. It's cut at the requested length, and only if the parts' tags were found to differ.
+- Offers and proposals are for the requested site, with the lightest anchor that will do, and chain below rope. Their whole pieces are the voyage's free ones, unaltered. A proposal shows the piece to cut with its first part's figures.
+- Only the functions that src/main.stet lists write to the database. Only the routes for cutting, reserving and deploying can call the functions that save those.
 
-**The proofs stop at the SQL.** They know what was loaded and what was passed on to be saved, but not which rows a statement reads or changes. Nor do they cover the JSON that's sent, or say that a valid request is accepted or that anything is offered.
+**Loading and saving aren't proved.** So it's only tested that a piece, a reading or a site is saved as it was entered, that the wear which is judged is the latest, and that deploying takes every piece off the deck. The same goes for each lookup: of an id, a tag in any spelling, a mooring's pieces, a voyage's moorings or its free pieces. Nor do the proofs cover the JSON that's sent, or say that a valid request is accepted or that anything is offered.
 
 **Checked at run time:**
-- Each assembly that the search proposes goes through the approval, so that's what makes an offer safe. A proposal is also checked to have chain at the anchor, and to use at least 1 m of a piece that can be split there and wasn't loaded as held.
+- The search isn't proved to choose safely. Each assembly that it finds goes through the approval before it's offered. A proposal is also checked to have chain at the anchor, and to use at least 1 m of a free piece that can be split there and that no mooring holds.
 - Before the database commits a cut, it checks from its own rows that no mooring holds the piece, and that there are two parts, which add up to it and have its kind, rating and readings. It refuses any later change to the original's row.
 - Before the database commits a new or a deployed mooring, it judges it again from its own rows: every piece's strength at its latest wear, and the line's weight, reach and swing. It doesn't check the order, the anchor's weight or that the pieces are aboard.
 - A caller's token is checked again once the request has arrived, and for a write that's in the same transaction.
@@ -158,7 +159,7 @@ Lists have `items`, and a `next` to pass as `?after=`. A refusal has an `error`,
 - That the statements load and save the right rows, such as the latest wear and a voyage's free pieces, and that valid requests are accepted. Drawn runs of recording, measuring, discarding, restoring, cutting, changing a site, reserving, releasing and deploying are set against a plain model (src/model.tests), on a deck of about twelve pieces. Each outcome has to match, and so do the pieces, moorings, offers and proposals that are shown.
 - That a tag is taken exactly when a piece aboard has the same one, with drawn spellings and with each of the first 255 characters, against the model. Also that the refusal names that piece, that a blank tag is refused, that just one of several requests at once gets a tag, and that an older build's twins outlast the upgrade.
 - That the search finds the best assemblies, against trying every subset of small stocks, and that it finds one in large stocks that are known to have one.
-- That a proposal is the best, and has fewer pieces than the first offer, against trying every subset of small stocks. Also that making its cut and reserving its list gives a `ready` mooring with the same figures, and that ordinary decks of 200 pieces are searched in full within a second.
+- That a proposal is the best, and has fewer pieces than the first offer, against trying every subset of small stocks. Also that making its cut and reserving its list gives a `ready` mooring with the same figures, and that an ordinary deck of 200 pieces is searched in full within a second, for sites up to 200 m deep.
 - The order of a cut's refusals, and that the routes refuse the original afterward.
 - That a discard and then a restore leave every piece, reading and mooring as it was, and that a piece which an older build discarded can be restored.
 - That calls at once end as they would one after another, and that a reservation, a deployment, a cut or a restore outlasts a crash and a retry.
