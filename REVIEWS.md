@@ -24,3 +24,23 @@ The owner has already accepted these three, which still behave as README.md says
 - A reading of 50% that's dated a minute before S1 was recorded gets 201, and its mooring stays `ready`.
 - An offer may swing right to the edge of its circle, with nothing left for stretch or drag.
 - One shackle can be aboard twice: as an older build's twin, whose mooring stays `ready` when the other is found worn, or under a misspelling. Some misspellings can't be seen: `S1` with a zero-width space or a byte-order mark gets 201 beside `S1`. The twin was set up by SQL.
+
+## 2027-01-08, second review, at 43b4e53
+
+**No bug found.** This one looked where the review above didn't, and its four questions are still open.
+
+### What was tried
+All of it was on the built server, with Postgres.
+- **Decks too large to try every subset:** 74,486 searches of decks that began with 24 to 66 pieces matched a separate program that rules nothing out early, in every offer and proposal. They had lines of up to 18 lengths, many ties, weights from 0.01 kg up, pieces held on another voyage, and buoys on the limit and 0.01 kg under it. 1,720 of the proposals were cut and reserved, and each was `ready` with the figures shown.
+- **Lopsided decks:** 26,805 searches of about 60 to 200 pieces, such as all offcuts, nearly equal shots, a few long drums, or one chain among ropes. None gave up. The slowest took 6.4 s, and none down to 200 m took a second.
+- **Real upgrades:** From five older commits, each built and given data, with the old server stopped and with it still running, and three new ones starting at once. Rows, tokens and idempotency keys were all kept. Also 120 kills at random moments of a first start or an upgrade, and a `pg_dump` and `pg_restore`.
+- **A failing database:** 1,404 connections were cut, 180 of them just after a commit, while six callers recorded, cut, reserved, released, discarded, restored and deployed 200 moorings. Callers got 503 or 500 and retried with their keys, and nothing was lost or doubled.
+- **Size:** 128 callers at once, a mooring of 9,000 pieces, a page of 100 moorings of 300 pieces each, and a cut of a chain with 200,000 readings, which took 9.5 s.
+- **Input:** README.md's examples as they're written, NUL and thousands of combining marks in tags, dates back to the year 0, misspelled fields, another list's `after`, and retries after a token was replaced.
+
+### For the owner to decide
+Each of these was seen, and could fairly be wanted, but could hurt a crew. Each starts with README.md's first example, with its four pieces reserved and not deployed.
+
+1. **An `Idempotency-Key` lasts a day, so a later retry can hide a worse reading.** Measure S1 at 22% with a key and no `measured_at`, and then at 50%, which makes the mooring `unfit`. Retrying the first request after 23 hours changes nothing. After 25 hours it's saved again as the latest reading, so S1 shows 121.68 kN where it has 50, and the mooring is `ready` and deploys. The hours were passed by aging the stored key with SQL. A day is the server library's limit, but README.md says that a key makes a write safe to retry, and gives none. Can a crew's device hold a request that long? If so, should keys last longer, or should it be told to send `measured_at`?
+2. **Wear that's sent with a discard or a restore is dropped without a word.** Send `{"wear_percent": 50}` with S1's discard, and again with its restore. Both get 204, no reading is added, and the mooring is `ready` with S1 at 128 kN. The ticket gives a restore no body, but routes that have one refuse a field that they don't know. Should these refuse a body too?
+3. **A deployment can't be taken back, though it's recorded while the gear is still on deck.** README.md says to call it before the pieces go over the side. If S1 is then found worn at the rail, a reading of 50% gets 409 `not_aboard`, releasing gets `already_deployed`, and restoring gets `not_discarded`. The mooring stays `deployed` with no faults, and the gear has to be recorded again without its readings. Should there be a way to call one off?
