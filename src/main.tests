@@ -1381,6 +1381,93 @@ test "what an older build discarded is restored, even with a blank tag, but not 
   })
 }
 
+// ## Restoring a piece whose tag was used again
+
+fn is_reused_by(reply: Reply, id: Int) -> Bool {
+  is_conflict(reply, "tag_reused") and reply.text_at("error") == "piece {id} has since had that tag"
+}
+
+test "a shackle that was found worn under a new id isn't restored under its old one" {
+  with_server(() => {
+    rig_north_shoal()
+    discard(2)
+    expect record("S1").int_at("id") == 5 and measure(admin(), 5, 50).status() == 201
+    expect is_taken_by(restore(admin(), 2), 5, "S1")
+
+    discard(5)
+    stored = stored_deck()
+    expect is_reused_by(restore(admin(), 2), 5) and stored_deck() == stored
+    shown = admin().get("/moorings/1")
+    expect shown.text_at("status") == "unfit" and faults_of(shown) == ["not_aboard 2"]
+    expect is_conflict(deploy(admin(), 1), "not_aboard")
+
+    expect restore(admin(), 5).status() == 204
+    expect admin().get("/pieces/5").json_at("strength_kn") == "50.00"
+  })
+}
+
+test "a shackle that was deployed under a new id isn't restored under its old one" {
+  with_server(() => {
+    load_north_shoal()
+    discard(2)
+    expect record("s 1").int_at("id") == 5
+    expect reserve(admin(), [1, 5, 3, 4]).status() == 201 and deploy(admin(), 1).status() == 204
+    expect is_reused_by(restore(admin(), 2), 5)
+    expect is_conflict(restore(admin(), 5), "not_discarded")
+  })
+}
+
+test "a chain that was cut under a new id isn't restored beside its parts" {
+  with_server(() => {
+    load_north_shoal()
+    discard(3)
+    expect add_line("C1", "chain", "27.5", "400") == 5
+      and cut(5, "10", "C1a", "C1b").status() == 201
+    expect is_reused_by(restore(admin(), 3), 5)
+    expect test_db.rows(
+      "select sum(length_m)::text from piece where kind = 'chain' and place = 'aboard'"
+    ) == [["27.50"]]
+  })
+}
+
+// Piece 3 was cut, and its rest, piece 6, kept its tag. Pieces 4, 7 and 8 were each S2 in turn. All
+// but piece 3 are discarded.
+fn expect_only_the_last_of_each_tag_to_be_restored() {
+  expect restore(admin(), 6).status() == 204
+  for id in [4, 7] { expect is_reused_by(restore(admin(), id), 8) }
+  expect restore(admin(), 8).status() == 204
+}
+
+test "only the last piece that had a tag is restored, and a refusal names it" {
+  with_server(() => {
+    load_north_shoal()
+    expect ids_at(cut(3, "20", "C1a", "C1"), "parts") == [5, 6]
+    for id in [6, 4] { discard(id) }
+    for _ in 0..2 { discard(record("S2").int_at("id")) }
+    expect_only_the_last_of_each_tag_to_be_restored()
+  })
+}
+
+test "a tag that was used again before an upgrade still stops a restore" {
+  older_steps = database.Migrations.steps[..16]  // up to cut_is_sound
+  inserts: List<Sql> = [
+    """
+      insert into piece (tag, kind, length_m, weight_kg, rated_strength_kn, place, cut_from) values
+      ('A1', 'anchor', 0, 2000, 300, 'aboard', null),
+      ('S1', 'connector', 0.15, 3.5, 200, 'aboard', null),
+      ('C1', 'chain', 27.5, 400, 250, 'cut', null),
+      ('S2', 'connector', 0.15, 3.5, 200, 'discarded', null),
+      ('C1a', 'chain', 20, 290.91, 250, 'aboard', 3),
+      ('C1', 'chain', 7.5, 109.09, 250, 'discarded', 3),
+      ('S2', 'connector', 0.15, 3.5, 200, 'discarded', null),
+      ('S2', 'connector', 0.15, 3.5, 200, 'discarded', null)
+      """,
+    "insert into measurement (piece_id, wear_percent, measured_at) select id, 0, now() from piece",
+  ]
+
+  test_db.run(main, older_steps, inserts: inserts, expect_only_the_last_of_each_tag_to_be_restored)
+}
+
 // ## The database's own check
 
 // Sends the statements as one transaction, and returns why the database refused it.
