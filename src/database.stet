@@ -121,6 +121,7 @@ pub Migrations is db.Schema {
         """,
     ),
     db_rules.on_update("cut_is_sound", "piece", cut_is_sound).ignorable(),
+    db_rules.on_update("restored_is_last_with_tag", "piece", restored_is_last_with_tag).ignorable(),
   ]
 }
 
@@ -171,4 +172,20 @@ const cut_is_sound: Literal = """
             select (wear_percent, measured_at) from measurement
             where measurement.piece_id = new.id order by measured_at, measurement.id))
       from piece part where part.cut_from = new.id)))
+  """
+
+// Rule 16. A Literal can't take in `tag_key`, so this spells that out, and its index still serves.
+// Don't edit this, since it's a part of a step that has run.
+const restored_is_last_with_tag: Literal = """
+  old.place = 'aboard' or new.place <> 'aboard' or not exists (
+    select 1 from piece later
+    where later.id > new.id
+      and translate(
+        replace(later.tag, '\u{a0}', ''),
+        'abcdefghijklmnopqrstuvwxyz' || ' ' || chr(9) || chr(13) || chr(10),
+        'ABCDEFGHIJKLMNOPQRSTUVWXYZ')
+      = translate(
+        replace(new.tag, '\u{a0}', ''),
+        'abcdefghijklmnopqrstuvwxyz' || ' ' || chr(9) || chr(13) || chr(10),
+        'ABCDEFGHIJKLMNOPQRSTUVWXYZ'))
   """

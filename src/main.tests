@@ -1567,6 +1567,19 @@ test "the database itself refuses to cut a reserved piece, or to change gear or 
   })
 }
 
+test "the database itself refuses to bring a piece back once a later one has had its tag" {
+  place = each("aboard", "discarded", "deployed")
+  with_server(() => {
+    load_north_shoal()
+    discard(2)
+    expect record("s 1").int_at("id") == 5
+    expect refusal_of(["update piece set place = {place} where id = 5"]) is none
+    expect refusal_of(["update piece set place = 'aboard' where id = 2"])
+      == "it broke the rule restored_is_last_with_tag"
+    expect refusal_of(["update piece set place = 'aboard' where id = 5"]) is none
+  })
+}
+
 test "an unfit mooring from an older build doesn't stop the upgrade, and can be released" {
   older_steps = database.Migrations.steps[..9]  // up to first_admin_has_no_token
   inserts: List<Sql> = [
@@ -1758,6 +1771,7 @@ test "the service agrees with the model after each call of a long voyage" {
       "cut 409 tag_taken",
       "restore 204",
       "restore 409 not_discarded",
+      "restore 409 tag_reused",
       "restore 409 tag_taken",
       "take_offer 201",
       "reserve 201",

@@ -111,6 +111,7 @@ pub fn Deck.apply(edit self, call: Call, new_ids: [Int]) -> Text {
     :restore(id) => {
       if @pieces[id].place != "discarded" { return "409 not_discarded" }
       if @holder_of(@pieces[id].gear.tag) is not none { return "409 tag_taken" }
+      if @last_with(@pieces[id].gear.tag) != id { return "409 tag_reused" }
       @pieces[id].place = "aboard"
       "204"
     }
@@ -189,6 +190,11 @@ pub fn Deck.holder_of(self, tag: Str) -> Int? {
   @pieces.keys()
     .filter(id => @pieces[id].place == "aboard" and is_same_tag(@pieces[id].gear.tag, tag))
     .min()
+}
+
+// The highest id of a piece that has this tag, wherever it is.
+pub fn Deck.last_with(self, tag: Str) -> Int? {
+  @pieces.keys().filter(id => is_same_tag(@pieces[id].gear.tag, tag)).max()
 }
 
 fn Deck.is_reserved(self, voyage_id: Int, piece_id: Int) -> Bool {
