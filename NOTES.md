@@ -1,8 +1,7 @@
 # Notes
 
 ## Open questions about the spec
-- **Should a piece be restored while a piece aboard has its tag?** The ticket names no such refusal, but discarding frees a tag, and rule 9 outranks the ticket. So today it gets 409 `tag_taken` until the other piece is discarded. Otherwise a shackle that was recorded again would be aboard twice, and could be reserved twice. The cost is that a different piece with that tag blocks the restore too, as does an older build's twin.
-- **Should a piece be restored if its tag was recorded again, and that piece has since left the deck?** Today it is, since tags are reused and the service can't know that two ids are the same gear. If they are, the old id comes back without the newer one's readings, even if that was deployed or cut. The alternative is to refuse any piece whose tag has been used since.
+None.
 
 ## Rules that must always hold
 1. No mooring is offered, reserved or deployed unless every piece, including the anchor and each connector, has the required strength at its latest measured wear.
@@ -43,9 +42,8 @@
 - A backdated reading doesn't count over a later one, even if it shows more wear. It's kept in the piece's history.
 - A reading with no `measured_at` always becomes the latest. If the clock has been put back behind the piece's last reading, it's given that reading's time.
 - To correct any figure but wear, discard the piece and record it again.
-- A restore gets `not_discarded` before `tag_taken`.
 - If a restore loses its tag to a request at the same moment, its `tag_taken` may not name the other piece. A retry does.
-- An older build's piece with a blank tag can be restored, unless a piece aboard has a blank tag too.
+- An older build's piece with a blank tag can be restored, unless a piece aboard or a later piece has a blank tag too.
 - A new measurement, a changed site or a discarded piece is always accepted, even if it makes a reserved mooring unfit. An unfit mooring keeps its pieces until it's released.
 - The crew may reserve any safe assembly, and not only one that the search offered. It may have rope below chain. A site may have several moorings on a voyage, such as a spare.
 - A search gives up after 100 million steps, or once it holds 500,000 partial assemblies, and then says that it wasn't exhaustive. The search for a cut has 50 million steps of its own, and the same limit on what it holds. It proposes nothing if it gives up.

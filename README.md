@@ -80,9 +80,15 @@ A build from before cuts can't read a piece whose place is `cut`, so stop every 
 
 `POST /pieces/:id/restore` puts a discarded piece back aboard, however long ago it was discarded. It has the id, tag, figures, `cut_from` and readings that it had, and a mooring that still holds it needn't be reserved again.
 
-A piece that's aboard, deployed or cut gets 409 `not_discarded`. If a piece aboard now has its tag, it gets 409 `tag_taken`, which names that piece unless it came aboard at the same moment. A refusal changes nothing.
+A refused restore changes nothing, and gets the first of these that applies:
 
-If the same gear was recorded again, either keep the new id, or discard that and restore the old one. **The old id has only its own readings,** so measure it again. The service can't tell that two ids are the same gear, so don't restore one whose gear has since been deployed or cut under another.
+| Refusal | Why |
+|-|-|
+| 409 `not_discarded` | The piece is aboard, deployed or cut |
+| 409 `tag_taken` | A piece aboard has its tag. The error names that piece, unless it came aboard at the same moment |
+| 409 `tag_reused` | A piece with a higher id has its tag, wherever that piece is now. The error names the highest such id |
+
+So once gear has been recorded again, keep to its new id. If the tag went to different gear, record the discarded piece afresh. **The service can't recognize gear under another tag, or under a lower id,** so don't restore a piece whose gear was measured, deployed or cut under one of those.
 
 ## Tags
 
@@ -92,7 +98,7 @@ Every other character counts as it is: `S-1` and `S01` aren't `S1`, and `Ø1` is
 
 A piece that's being recorded or restored gets 409 `tag_taken` if a piece aboard has the same tag. The error names that piece, as in `piece 2 is aboard with the tag "S1"`, so that you can measure it instead. If several match, it names the lowest id. A tag is free again once no piece aboard has it.
 
-*Twins* are pieces aboard with the same tag. An older build accepts those, and blank tags, so stop every copy of it when you upgrade. What it recorded can be used as before. The service can't know whether twins are one piece or two, so it leaves them and their moorings as they are. **Discard any twin that was entered by mistake.** Until then, each can be reserved, and a measurement of one doesn't count for the other. A discarded twin can't be restored while the other is aboard.
+*Twins* are pieces aboard with the same tag. An older build accepts those, and blank tags, so stop every copy of it when you upgrade. What it recorded can be used as before. The service can't know whether twins are one piece or two, so it leaves them and their moorings as they are. **Discard any twin that was entered by mistake.** Until then, each can be reserved, and a measurement of one doesn't count for the other. A discarded twin can't be restored while the other is aboard, and the one with the lower id never can.
 
 ## Routes
 
@@ -138,7 +144,7 @@ Lists have `items`, and a `next` to pass as `?after=`. A refusal has an `error`,
 
 **Proved of the routes,** going by what they load from the database:
 - A piece is recorded, restored or made by a cut only if a lookup found its tag free. Recording a piece whose tag was found gets 409 `tag_taken`.
-- Only a discarded piece is restored.
+- Only a discarded piece is restored, and only if a lookup found no later piece with its tag.
 - Only an approved assembly is reserved: the requested pieces, in their order, judged at the requested site.
 - A mooring is deployed only if it has just been approved again. A deployed mooring is never released, or deployed again.
 - A mooring is shown with its own pieces, and judged at its own site.
@@ -151,6 +157,7 @@ Lists have `items`, and a `next` to pass as `?after=`. A refusal has an `error`,
 **Checked at run time:**
 - The search isn't proved to choose safely. Each assembly that it finds goes through the approval before it's offered. A proposal is also checked to have chain at the anchor, and to use at least 1 m of a free piece that can be split there and that no mooring holds.
 - Before the database commits a cut, it checks from its own rows that no mooring holds the piece, and that there are two parts, which add up to it and have its kind, rating and readings. It refuses any later change to the original's row.
+- Before the database commits a restore, it checks from its own rows that no piece with a higher id has the same tag.
 - Before the database commits a new or a deployed mooring, it judges it again from its own rows: every piece's strength at its latest wear, and the line's weight, reach and swing. It doesn't check the order, the anchor's weight or that the pieces are aboard.
 - A caller's token is checked again once the request has arrived, and for a write that's in the same transaction.
 - A unique key refuses a second reservation of a piece on a voyage, and a constraint refuses a stored token for the first admin.
@@ -161,6 +168,6 @@ Lists have `items`, and a `next` to pass as `?after=`. A refusal has an `error`,
 - That the search finds the best assemblies, against trying every subset of small stocks, and that it finds one in large stocks that are known to have one.
 - That a proposal is the best, and has fewer pieces than the first offer, against trying every subset of small stocks. Also that making its cut and reserving its list gives a `ready` mooring with the same figures, and that an ordinary deck of 200 pieces is searched in full within a second, for sites up to 200 m deep.
 - The order of a cut's refusals, and that the routes refuse the original afterward.
-- That a discard and then a restore leave every piece, reading and mooring as it was, and that a piece which an older build discarded can be restored.
+- That a discard and then a restore leave every piece, reading and mooring as it was, and that a piece which an older build discarded can be restored. Also the order of a restore's refusals, and the id that each names.
 - That calls at once end as they would one after another, and that a reservation, a deployment, a cut or a restore outlasts a crash and a retry.
 - That a new token signs its owner in and ends the last, that no route lets a role do more than it may, and that a figure out of range is refused.

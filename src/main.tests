@@ -1331,8 +1331,8 @@ test "a shackle that was recorded again isn't restored while its new id is aboar
     expect is_taken_by(restore_as_hand(1, 2), 5, tag) and stored_deck() == stored
 
     discard(5)
-    expect restore_as_hand(1, 2).status() == 204 and tags_aboard() == ["A1", "S1", "C1", "S2"]
-    expect is_taken_by(restore(admin(), 5), 2, "S1")
+    expect is_reused_by(restore_as_hand(1, 2), 5)
+    expect restore_as_hand(1, 5).status() == 204 and tags_aboard() == ["A1", "C1", "S2", tag]
   })
 }
 
@@ -1372,11 +1372,12 @@ test "what an older build discarded is restored, even with a blank tag, but not 
   ]
 
   test_db.run(main, older_steps, inserts: inserts, () => {
-    for (id, tag) in [(1, "S1"), (3, " ")] {
+    for (id, tag) in [(2, "s1 "), (4, "  ")] {
+      expect is_reused_by(restore(admin(), id - 1), id)
       shown = admin().get("/pieces/{id}").body
       expect restore(admin(), id).status() == 204
       expect admin().get("/pieces/{id}").body == shown.replace("discarded", "aboard")
-      expect is_taken_by(restore(admin(), id + 1), id, tag)
+      expect is_taken_by(restore(admin(), id - 1), id, tag)
     }
   })
 }
@@ -1427,6 +1428,14 @@ test "a chain that was cut under a new id isn't restored beside its parts" {
     expect test_db.rows(
       "select sum(length_m)::text from piece where kind = 'chain' and place = 'aboard'"
     ) == [["27.50"]]
+  })
+}
+
+test "an older build's twin is restored once the lower id has left the deck, and not before" {
+  with_twins_aboard(() => {
+    discard(5)
+    expect is_taken_by(restore(admin(), 5), 2, "S1")
+    expect deploy(admin(), 1).status() == 204 and restore(admin(), 5).status() == 204
   })
 }
 
@@ -1923,18 +1932,18 @@ test "a cut and another call at once end as they would one after the other" {
   })
 }
 
-// Each of these wants piece 5, or its tag. Pieces 13 and 14 were discarded with that tag too.
+// Each of these wants piece 14, or its tag. Pieces 5 and 13 were discarded with that tag before it.
 const rivals_for_a_restore: List<Call> = [
-  :restore(5),
-  :restore(13),
   :restore(14),
+  :restore(13),
+  :restore(5),
   :record(actions.gear[4]),
   :record(Gear { ..actions.gear[4], tag: "s 2" }),
   :cut(11, 5, "X", "S2"),
   :cut(11, 5, "s 2", "X"),
-  :measure(5, 30, :now),
-  :discard(5),
-  :deploy(1),
+  :measure(14, 30, :now),
+  :discard(14),
+  :deploy(3),
 ]
 
 test "a restore and another call at once end as they would one after the other" {
@@ -1943,11 +1952,12 @@ test "a restore and another call at once end as they would one after the other" 
   calls = each(pair, [pair[1], pair[0]])
   with_server(() => {
     var deck = load_contested_deck()
-    for (id, tag) in [(5, "S2"), (13, "s 2")] {
+    for (id, tag) in [(5, "s 2"), (13, "S2")] {
       expect call_both(edit deck, :discard(id)) == "204"
       record_both(edit deck, tag)
     }
 
+    expect call_both(edit deck, :reserve(1, 1, [3, 14, 10, 7])) == "201"
     expect call_both(edit deck, :discard(14)) == "204"
     answered = send_at_once(calls)
     expect has_serial_order(deck, answered, read_listings())

@@ -108,6 +108,15 @@ fn find_holder(crew: Crew, edit tx: Tx, tag: Str) -> TagHolder? {
     """)
 }
 
+// The highest id above `id` of a piece that has this tag, in any spelling, wherever that piece is.
+fn find_successor(crew: Crew, edit tx: Tx, id: Int, tag: Str) -> Int? {
+  tx.one<Int>("""
+    select id from {access.pieces(crew)}
+    where id > {id} and {tag_key} = (select {tag_key} from (select {tag} as tag) typed)
+    order by id desc limit 1
+    """)
+}
+
 // An error's own message is logged, so it can't have text that the crew typed. The tag goes beside
 // it, and `show_taken_tag` puts that in the reply.
 fn tag_taken(holder: TagHolder) -> error.Error {
@@ -153,11 +162,15 @@ fn discard(crew: Crew, edit tx: Tx, id: Int) {
 }
 
 fn restore(crew: Crew, edit tx: Tx, id: Int) {
-  // Nothing is saved until the piece has been found to be discarded, and its tag to be free.
+  // Nothing is saved until the piece has been found to be discarded, with a tag that's free and
+  // that no later piece has had.
   claim never uses db.Db.write except [Tx.try_execute]
   claim before Tx.try_execute {
     any find(_, _, found_id) returned found {
-      found_id == id and found.place == :discarded and find_holder(_, _, found.tag) returned none
+      found_id == id
+        and found.place == :discarded
+        and find_holder(_, _, found.tag) returned none
+        and find_successor(_, _, id, found.tag) returned none
     }
   }
 
@@ -170,6 +183,11 @@ fn restore(crew: Crew, edit tx: Tx, id: Int) {
 
   // Discarding freed the tag, so the same gear may be aboard again under another id.
   if find_holder(crew, edit tx, piece.tag) is some(holder) { fail tag_taken(holder) }
+
+  // Or it may have been worn out, deployed or cut under one, which this id wouldn't show.
+  if find_successor(crew, edit tx, id, piece.tag) is some(successor_id) {
+    fail error.conflict("piece {successor_id} has since had that tag", code: "tag_reused")
+  }
 
   // An update has no `on conflict`. So if a request at the same moment takes this very spelling,
   // the key may refuse it, over a piece that this transaction can't see to name.

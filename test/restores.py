@@ -8,7 +8,7 @@ JUST_TAKEN = "another piece has just come aboard with that tag"
 
 
 def contest(spellings):
-    """Of four restores and two new pieces with one tag, one gets it and the rest get tag_taken."""
+    """Of four restores and two new pieces with one tag, one gets it, and it's never an earlier id."""
     bodies = [piece_body(tag, "connector", 15, 3, 200) for tag in spellings]
     discarded = []
     for body in bodies * 2:
@@ -23,8 +23,11 @@ def contest(spellings):
     named = (409, {"error": f'piece {winner["id"]} is aboard with the tag "{winner["tag"]}"', "code": "tag_taken"})
     for reply in recordings:
         assert reply in [(201, winner), named], reply
+    reused = (409, {"error": f'piece {discarded[-1]["id"]} has since had that tag', "code": "tag_reused"})
     for piece, reply in zip(discarded, restores):
-        if piece == winner:
+        if piece != discarded[-1]:
+            assert reply in [named, reused], reply
+        elif piece == winner:
             assert reply == (204, None), reply
         elif piece["tag"] == winner["tag"]:
             assert reply in [named, (409, {"error": JUST_TAKEN, "code": "tag_taken"})], reply
