@@ -1196,6 +1196,41 @@ test "a proposal uses at least a metre of the piece that it cuts" {
   })
 }
 
+// ## Chain at the anchor
+
+test "a rope isn't offered at the anchor, or in place of a cut, though the crew may put it there" {
+  with_server(() => {
+    load_north_shoal()
+    discard(3)
+    expect add_line("C2", "chain", "55", "800", "12.5") == 5
+    expect add_line("R1", "rope", "27", "20") == 6
+    expect offered(admin()) == []
+    expect proposal_in(search_north_shoal()) == "A1 S1 C2 S2: 5 25.70 26.00 380.82"
+
+    discard(5)
+    expect offered(admin()) == [] and proposal_in(search_north_shoal()) == "null"
+    mooring = reserve(admin(), [1, 2, 6, 4])
+    expect mooring.text_at("status") == "ready" and mooring.json_at("length_m") == "27.30"
+    expect mooring.json_at("suspended_weight_kg") == "27.00" and deploy(admin(), 1).status() == 204
+  })
+}
+
+test "the offers are the best that have chain at the anchor, though rope alone would be shorter" {
+  with_server(() => {
+    load_north_shoal()
+    expect add_line("R1", "rope", "27", "20") == 5
+    expect offered(admin()) == [[1, 2, 3, 4]] and proposal_in(search_north_shoal()) == "null"
+
+    expect record("S3").int_at("id") == 6 and add_line("C3", "chain", "6", "90") == 7
+    expect add_line("R2", "rope", "20", "15") == 8 and add_line("R3", "rope", "5.6", "4") == 9
+    expect offered(admin()) == [[1, 2, 3, 4], [1, 2, 7, 4, 8, 6]]
+    (found, figures) = (search_north_shoal(), ["length_m", "suspended_weight_kg"])
+    expect fields_at(found, "assemblies.0", figures) == "27.80 407.00"
+    expect fields_at(found, "assemblies.1", figures) == "26.45 115.50"
+    expect proposal_in(found) == "null"
+  })
+}
+
 // ## Taking back a discard
 
 fn discard(id: Int) {
