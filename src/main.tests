@@ -1736,7 +1736,6 @@ fn checked_offers(deck: Deck, voyage_id: Int, site_id: Int) -> List<List<Int>> {
 
   if proposal is some(shown) {
     _ = checked_sheet(deck.as_if_cut(shown.cut), voyage_id, site_id, shown.sheet.value)
-    expect shown.sheet.value.pieces[2].gear.value.kind == "chain"
   }
 
   sheets.map(sheet => checked_sheet(deck, voyage_id, site_id, sheet))
@@ -1753,6 +1752,7 @@ fn totals_of(sheet: ShownSheet) -> Totals {
 fn checked_sheet(deck: Deck, voyage_id: Int, site_id: Int, sheet: ShownSheet) -> List<Int> {
   piece_ids = sheet.pieces.map(piece => piece.id)
   expect piece_ids.all(id => deck.is_free(voyage_id, id))
+  expect sheet.pieces[2].gear.value.kind == "chain"
   expect deck.faults(Held { voyage_id, site_id, piece_ids, is_deployed: false }) == []
   expect sheet == deck.sheet(site_id, piece_ids)
   piece_ids

@@ -319,11 +319,14 @@ pub fn Deck.offers(self, voyage_id: Int, site_id: Int) -> List<Totals> {
 
   var safe = List<Totals>()
   for joints in subsets(usable.filter(gear => gear.kind == "connector")) {
-    for lines in subsets(usable.filter(gear => gear.kind == "chain" or gear.kind == "rope")) {
-      if lines.pieces == 0 or joints.pieces != lines.pieces + 1 { continue }
-      (length_m, weight_kg) = (joints.length_m + lines.length_m, joints.weight_kg + lines.weight_kg)
-      if site.line_problems(length_m, weight_kg) != [] { continue }
-      safe.push(Totals { pieces: 1 + joints.pieces + lines.pieces, length_m, weight_kg })
+    for chains in subsets(usable.filter(gear => gear.kind == "chain")) {
+      for ropes in subsets(usable.filter(gear => gear.kind == "rope")) {
+        if chains.pieces == 0 or joints.pieces != chains.pieces + ropes.pieces + 1 { continue }
+        length_m = [chains, ropes, joints].sum(totals => totals.length_m)
+        weight_kg = [chains, ropes, joints].sum(totals => totals.weight_kg)
+        if site.line_problems(length_m, weight_kg) != [] { continue }
+        safe.push(Totals { pieces: 2 * joints.pieces, length_m, weight_kg })
+      }
     }
   }
 

@@ -35,18 +35,19 @@ spec fn is_offer(site: Site, free: [Piece], sheet: Sheet) -> Bool {
   rules.is_safe(site, pieces)
     and sheet.describes(site, pieces)
     and rules.has_lightest_anchor(site, free, pieces)
+    and rules.has_chain_at_anchor(pieces)
     and rules.has_chain_below_rope(pieces)
     and every piece in pieces { free.has(piece) }
 }
 
-// The same for an offer with one cut, of a piece that no mooring holds, and chain at the anchor.
+// The same for an offer with one cut, of a piece that no mooring holds.
 spec fn is_proposal(site: Site, free: [Piece], held_ids: [Int], shown: WithCut) -> Bool {
   pieces = shown.sheet.value.pieces.map(rated => rated.piece.value)
   rules.is_safe(site, pieces)
     and shown.sheet.value.describes(site, pieces)
     and rules.has_lightest_anchor(site, free, pieces)
+    and rules.has_chain_at_anchor(pieces)
     and rules.has_chain_below_rope(pieces)
-    and pieces[2].kind == :chain
     and rules.has_one_cut(free, pieces, shown.cut.piece_id, shown.cut.length_m)
     and not held_ids.has(shown.cut.piece_id)
 }

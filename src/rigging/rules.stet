@@ -181,6 +181,11 @@ pub spec fn has_lightest_anchor(site: Site, stock: [Piece], pieces: [Piece]) -> 
   }
 }
 
+// Rope there would chafe through on the bottom.
+pub spec fn has_chain_at_anchor(pieces: [Piece]) -> Bool {
+  pieces.size > 2 and pieces[2].kind == :chain
+}
+
 pub spec fn has_chain_below_rope(pieces: [Piece]) -> Bool {
   every at in 0..pieces.size {
     every below in 0..at {

@@ -35,6 +35,7 @@ pub fn find(site: Site, stock: [Piece], max_steps: Int = default_max_steps) -> F
   }
 
   claim every found in result.assemblies { rules.has_lightest_anchor(site, stock, found.pieces) }
+  claim every found in result.assemblies { rules.has_chain_at_anchor(found.pieces) }
   claim every found in result.assemblies { rules.has_chain_below_rope(found.pieces) }
 
   usable = stock.filter(piece => assembly.piece_problem(site, piece) is none)
@@ -84,7 +85,7 @@ pub fn find_with_cut(
     found.assembly.site == site
       and not held_ids.has(found.piece_id)
       and rules.has_one_cut(stock, found.assembly.pieces, found.piece_id, found.part_length)
-      and found.assembly.pieces[2].kind == :chain
+      and rules.has_chain_at_anchor(found.assembly.pieces)
       and rules.has_lightest_anchor(site, stock, found.assembly.pieces)
       and rules.has_chain_below_rope(found.assembly.pieces)
   }
@@ -110,7 +111,9 @@ pub fn find_with_cut(
 fn approve_choice(site: Site, stock: [Piece], anchor: Piece, choice: Choice) -> SafeAssembly {
   proved require anchor.kind == :anchor and stock.has(anchor)
   proved require choice.piece.kind is :chain | :rope and stock.has(choice.piece)
-  claim result.site == site and result.pieces[0] == anchor and result.pieces[2].kind == :chain
+  claim result.site == site
+    and result.pieces[0] == anchor
+    and rules.has_chain_at_anchor(result.pieces)
   claim rules.has_one_cut(stock, result.pieces, choice.piece.id, choice.part_length)
   claim rules.has_chain_below_rope(result.pieces)
 

@@ -45,6 +45,7 @@ fn model_totals(site: Site, subset: [Piece]) -> Totals? {
   })
 
   will_do = is_strong
+    and above.any(piece => piece.kind == :chain)
     and connectors >= 2
     and above.size == 2 * connectors - 1
     and anchor.weight_kg >= site.min_anchor_weight_kg
@@ -102,6 +103,7 @@ test "the search finds what trying every subset finds" {
 
     found = find(site, stock)
     expect found.is_exhaustive
+    expect found.assemblies.all(each => each.pieces[2].kind == :chain)
     expect found.assemblies.filter_map(each => model_totals(site, each.pieces))
       == model(site, stock)
     answers_by_size[found.assemblies.size] += 1
