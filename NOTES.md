@@ -46,7 +46,7 @@ None.
 - If a restore loses its tag to a request at the same moment, its `tag_taken` may not name the other piece. A retry does.
 - An older build's piece with a blank tag can be restored, unless a piece aboard or a later piece has a blank tag too.
 - A new measurement, a changed site or a discarded piece is always accepted, even if it makes a reserved mooring unfit. An unfit mooring keeps its pieces until it's released.
-- The crew may reserve any safe assembly, and not only one that the search offered. It may have rope below chain. A site may have several moorings on a voyage, such as a spare.
+- The crew may reserve any safe assembly, and not only one that the search offered. It may have rope below chain, or no chain. A site may have several moorings on a voyage, such as a spare.
 - A search gives up after 100 million steps, or once it holds 500,000 partial assemblies, and then says that it wasn't exhaustive. The search for a cut has 50 million steps of its own, and the same limit on what it holds. It proposes nothing if it gives up.
 - A deployed mooring can't be released, and its pieces can't be measured. Recovered gear is recorded as new pieces, with fresh wear.
 - Faults name the pieces from the anchor up, and then come `anchor_too_light`, `too_short`, `swings_too_far` and `too_heavy`. A list that's out of order has that fault alone, and otherwise so does one with a repeat.

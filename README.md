@@ -59,7 +59,7 @@ Where one cut would make a mooring, or save pieces, the search proposes it as `w
 
 The proposal lists the piece under its present id and tag, with the length and weight of the part that's used. **Reserve the first part's id in its place.**
 
-A proposal has exactly one cut, of a piece that no mooring holds, and uses at least 1 m of it. It has chain next to the anchor, and fewer pieces than the first of `assemblies`. The best has the fewest pieces, then the shortest line, then cuts the shortest piece, and then has the lightest line. If there's none, `with_cut` is null.
+A proposal has exactly one cut, of a piece that no mooring holds, and uses at least 1 m of it. It has chain next to the anchor, and fewer pieces than the first of `assemblies`, if there is one. The best has the fewest pieces, then the shortest line, then cuts the shortest piece, and then has the lightest line. If there's none, `with_cut` is null.
 
 A cut's reply has two new pieces as `parts`. The first has `length_m`, `tag` and its share of the weight, rounded up, and the rest has `rest_tag` and what remains. Both have the original's kind, rating and readings, and its id as `cut_from`, which is null for other pieces. Either may reuse its tag. The original keeps its figures and readings, and its place becomes `cut`.
 
@@ -126,7 +126,9 @@ Account 1 is the first admin, whose only token is the `ADMIN_TOKEN` setting. To 
 | `DELETE /moorings/:id` | | Releases its pieces |
 | `POST /moorings/:id/deploy` | | Judges it again, and takes its pieces off the deck. Call it before they go over the side |
 
-The first assembly has the fewest pieces, and the shortest line that so few can make. The others have one or two more lengths, and a shorter line. If `is_exhaustive` is false, that search or the one for a cut gave up, so it may have missed some or all of them. That has been seen with thousands of pieces, or with hundreds and a site that needs one exact length.
+Each of `assemblies` has chain next to the anchor, since rope would chafe through there. If only rope would serve, nothing is offered. **The crew may still reserve and deploy a list with rope at the anchor,** and that isn't a fault.
+
+Of those with chain, the first assembly has the fewest pieces, and the shortest line that so few can make. The others have one or two more lengths, and a shorter line. If `is_exhaustive` is false, that search or the one for a cut gave up, so it may have missed some or all of them. That has been seen with thousands of pieces, or with hundreds and a site that needs one exact length.
 
 Lists have `items`, and a `next` to pass as `?after=`. A refusal has an `error`, and an unsafe mooring gets 409 with its first fault as the `code`. Send an `Idempotency-Key` header to make a write safe to retry. A request for a token ignores it, and makes a new token each time.
 
@@ -149,13 +151,13 @@ Lists have `items`, and a `next` to pass as `?after=`. A refusal has an `error`,
 - A mooring is deployed only if it has just been approved again. A deployed mooring is never released, or deployed again.
 - A mooring is shown with its own pieces, and judged at its own site.
 - Only chain or rope that's aboard, and that no mooring holds, is cut. It's cut at the requested length, and only if the parts' tags were found to differ.
-- Offers and proposals are for the requested site, with the lightest anchor that will do, and chain below rope. Their whole pieces are the voyage's free ones, unaltered. A proposal shows the piece to cut with its first part's figures.
+- Offers and proposals are for the requested site, with the lightest anchor that will do, chain next to it, and chain below rope. Their whole pieces are the voyage's free ones, unaltered. A proposal shows the piece to cut with its first part's figures.
 - Only the functions that src/main.stet lists write to the database. Only the routes for cutting, reserving and deploying can call the functions that save those.
 
 **Loading and saving aren't proved.** So it's only tested that a piece, a reading or a site is saved as it was entered, that the wear which is judged is the latest, and that deploying takes every piece off the deck. The same goes for each lookup: of an id, a tag in any spelling, a mooring's pieces, a voyage's moorings or its free pieces. Nor do the proofs cover the JSON that's sent, or say that a valid request is accepted or that anything is offered.
 
 **Checked at run time:**
-- The search isn't proved to choose safely. Each assembly that it finds goes through the approval before it's offered. A proposal is also checked to have chain at the anchor, and to use at least 1 m of a free piece that can be split there and that no mooring holds.
+- The search isn't proved to choose safely. Each assembly that it finds goes through the approval, and is checked to have chain at the anchor, before it's offered. A proposal is also checked to use at least 1 m of a free piece that can be split there and that no mooring holds.
 - Before the database commits a cut, it checks from its own rows that no mooring holds the piece, and that there are two parts, which add up to it and have its kind, rating and readings. It refuses any later change to the original's row.
 - Before the database commits a restore, it checks from its own rows that no piece with a higher id has the same tag.
 - Before the database commits a new or a deployed mooring, it judges it again from its own rows: every piece's strength at its latest wear, and the line's weight, reach and swing. It doesn't check the order, the anchor's weight or that the pieces are aboard.
@@ -165,7 +167,7 @@ Lists have `items`, and a `next` to pass as `?after=`. A refusal has an `error`,
 **Only tested:**
 - That the statements load and save the right rows, such as the latest wear and a voyage's free pieces, and that valid requests are accepted. Drawn runs of recording, measuring, discarding, restoring, cutting, changing a site, reserving, releasing and deploying are set against a plain model (src/model.tests), on a deck of about twelve pieces. Each outcome has to match, and so do the pieces, moorings, offers and proposals that are shown.
 - That a tag is taken exactly when a piece aboard has the same one, with drawn spellings and with each of the first 255 characters, against the model. Also that the refusal names that piece, that a blank tag is refused, that just one of several requests at once gets a tag, and that an older build's twins outlast the upgrade.
-- That the search finds the best assemblies, against trying every subset of small stocks, and that it finds one in large stocks that are known to have one.
+- That the search finds the best assemblies with chain at the anchor, against trying every subset of small stocks, and that it finds one in large stocks that are known to have one.
 - That a proposal is the best, and has fewer pieces than the first offer, against trying every subset of small stocks. Also that making its cut and reserving its list gives a `ready` mooring with the same figures, and that an ordinary deck of 200 pieces is searched in full within a second, for sites up to 200 m deep.
 - The order of a cut's refusals, and that the routes refuse the original afterward.
 - That a discard and then a restore leave every piece, reading and mooring as it was, and that a piece which an older build discarded can be restored. Also the order of a restore's refusals, and the id that each names.

@@ -45,9 +45,10 @@ def deep_water():
 def hopeless(depth_m, load_kn):
     """Even lengths never add up to an odd one, which the search can't see, so it gives up."""
     add_piece("anchor", 0, 1000, load_kn)
+    add_piece("chain", 200, 0.01, load_kn)
     for _ in range(200):
         add_piece("connector", 2 * rng.randint(5, 20), 1, load_kn)
-        add_piece("rope", 2 * rng.randint(1, int(depth_m) * 5), rng.randint(5, 400), load_kn)
+        add_piece("rope", 2 * rng.randint(1, int(depth_m) * 5), 0.01, load_kn)  # too light to cut
     assert search(add_site(depth_m, 0, load_kn)) == {"assemblies": [], "with_cut": None, "is_exhaustive": False}
 
 

@@ -16,13 +16,20 @@ fn net_weight(length: Metres, weight: Kilograms, credit: Credit) -> Int {
 }
 
 // No n pieces from position `at` on have less net weight than `n * par - under_par[at]`.
-pub type Floor { credit: Credit, par: Int, under_par: List<Int> }
+pub type Floor {
+  credit: Credit,
+  par: Int,
+  under_par: List<Int>,
+
+  // If one of them has to be chain, they have `over_par[at]` more. It's none past the last chain.
+  over_par: List<Int?>,
+}
 
 // Making a Floor sorts the pieces about this many times.
 pub const sorts = 21
 
 // Any credit and any par would give a true floor. These give about the highest, for `count` pieces
-// that have to reach `length`.
+// that have to reach `length`, and to include chain if there is any.
 pub fn Floor.new(pieces: [Piece], count: Int, length: Metres) -> Floor {
   require 1 <= count <= pieces.size
 
@@ -30,18 +37,27 @@ pub fn Floor.new(pieces: [Piece], count: Int, length: Metres) -> Floor {
   nets = pieces.map(piece => net_weight(piece.length_m, piece.weight_kg, credit))
   par = nets.sorted()[count - 1]
   var under_par = List.filled(nets.size + 1, 0)
-  for at, net in reverse nets { under_par[at] = under_par[at + 1] + max(par - net, 0) }
-  Floor { credit, par, under_par }
+  var over_par = List<Int?>.filled(nets.size + 1, none)
+  for at, net in reverse nets {
+    under_par[at] = under_par[at + 1] + max(par - net, 0)
+    over_par[at] = over_par[at + 1]
+    over = max(net - par, 0)
+    if pieces[at].kind == :chain { over_par[at] = min(over, over_par[at] else over) }
+  }
+
+  Floor { credit, par, under_par, over_par }
 }
 
-// The least credit at which the `count` pieces with the least net weight reach `length`.
+// The least credit at which the `count` pieces with the least net weight reach `length`. If
+// none of those is chain, the best chain takes the place of the last.
 fn least_credit(pieces: [Piece], count: Int, length: Metres) -> Credit {
   var low: Credit = 0, high: Credit = max_credit
-  var ranked = pieces.map(piece => (piece.length_m, piece.weight_kg))
+  var ranked = pieces.map(piece => (piece.length_m, piece.weight_kg, piece.kind))
   while low < high {
     middle = (low + high) / 2
-    ranked.sort_by_int(((metres, weight)) => net_weight(metres, weight, middle))
-    reach = ranked[..count].sum(((metres, _)) => metres)
+    ranked.sort_by_int(((metres, weight, _)) => net_weight(metres, weight, middle))
+    last = max(count - 1, ranked.find_where(((_, _, kind)) => kind == :chain) else 0)
+    reach = ranked[..count - 1].sum(((metres, _, _)) => metres) + ranked[last].0
     if reach >= length { high = middle } else { low = middle + 1 }
   }
 
@@ -57,4 +73,16 @@ pub fn Floor.allows(
   max_weight: Kilograms,
 ) -> Bool {
   count * @par - @under_par[from] <= net_weight(min_length, max_weight, @credit)
+}
+
+// The same, if one of them has to be chain.
+pub fn Floor.allows_with_chain(
+  self,
+  count: Int,
+  from: Int,
+  min_length: Metres,
+  max_weight: Kilograms,
+) -> Bool {
+  over = @over_par[from] else return false
+  count * @par - @under_par[from] + over <= net_weight(min_length, max_weight, @credit)
 }

@@ -1,16 +1,21 @@
 import ./samples { new_piece }
 import ./units { Length, Weight }
 
-data Rope { length_m: Length, weight_kg: Weight, is_chosen: Bool }
+data Line { length_m: Length, weight_kg: Weight, is_chain: Bool, is_chosen: Bool }
 
-test "a floor never rules out what some of its pieces add up to" (ropes: List<Rope>, aim: Length) {
-  pieces = ropes.map(rope => new_piece(1, :rope, rope.length_m, rope.weight_kg))
+test "a floor never rules out what some of its pieces add up to" (lines: List<Line>, aim: Length) {
+  pieces = lines.map(
+    line => new_piece(1, if line.is_chain { :chain } else { :rope }, line.length_m, line.weight_kg)
+  )
   for count in 1..=min(pieces.size, 8) {
     floor = Floor(pieces, count, aim)
-    for from in 0..=ropes.size {
-      chosen = ropes[from..].filter(rope => rope.is_chosen)
-      (length, weight) = (chosen.sum(rope => rope.length_m), chosen.sum(rope => rope.weight_kg))
+    for from in 0..=lines.size {
+      chosen = lines[from..].filter(line => line.is_chosen)
+      (length, weight) = (chosen.sum(line => line.length_m), chosen.sum(line => line.weight_kg))
       expect floor.allows(chosen.size, from, length, weight)
+      if chosen.any(line => line.is_chain) {
+        expect floor.allows_with_chain(chosen.size, from, length, weight)
+      }
     }
   }
 }

@@ -58,6 +58,7 @@ pub fn find(site: Site, stock: [Piece], max_steps: Int = default_max_steps) -> F
 
     if chosen is some(ids) {
       rigged = rig(anchor, usable.filter(piece => ids.has(piece.id)))
+      if rigged[2].kind != :chain { panic("a selection has no chain") }
       assemblies.push(assembly.approve(site, rigged) catch _ { panic("a selection is unsafe") })
       goal.max_length = assembly.length(rigged) - 0.01
       max_count = min(max_count, count + max_extra_lines)

@@ -12,10 +12,15 @@ test "chain goes below rope, on the lightest anchor that will do" {
 }
 
 test "the fewest pieces come first, and more are offered only for a shorter line" {
-  longer = find(shoal(), chain_and_rope() + [new_piece(7, :rope, 45, 20)])
+  longer = find(shoal(), chain_and_rope() + [new_piece(7, :chain, 45, 300)])
   expect longer.ids() == [[1, 2, 7, 4], [1, 2, 3, 4, 5, 6]]
-  as_long = find(shoal(), chain_and_rope() + [new_piece(7, :rope, 39.6, 20)])
+  as_long = find(shoal(), chain_and_rope() + [new_piece(7, :chain, 39.6, 300)])
   expect as_long.ids() == [[1, 2, 7, 4]]
+}
+
+test "chain is found among lighter ropes of its own length" {
+  ropes = List.filled_by(5, at => new_piece(7 + at, :rope, 20, 10))
+  expect find(shoal(), chain_and_rope() + ropes).ids() == [[1, 2, 3, 4, 5, 6]]
 }
 
 test "nothing is offered if a piece that's needed is worn out" {
@@ -154,11 +159,13 @@ test "a line is found though the long ropes alone are too heavy" {
   var rng = random.new(1), stock = hardware(edit rng)
   add_ropes(edit stock, edit rng, count: 70, longest_m: 100, grams_per_m: 300)
   add_ropes(edit stock, edit rng, count: 70, longest_m: 500, grams_per_m: 1500)
+  stock.push(new_piece(stock.size, :chain, 2, 20))
   found = find(deep_water(4100, 2050), stock)
   expect not found.assemblies.is_empty() and found.is_exhaustive
 }
 
-// Each site is made to suit the ropes that weigh least for their length, with little to spare.
+// Each site is made to suit one chain and the ropes that weigh least for their length, with little
+// to spare.
 test "a large stock that's known to make a mooring gets an offer with no more pieces" {
   var rng = random.new(1)
   for _ in 0..20 {
@@ -172,7 +179,9 @@ test "a large stock that's known to make a mooring gets an offer with no more pi
     count = 10 + rng.below(50)
     ropes =
       of_kind(stock, :rope).sorted_by(rope => rope.weight_kg.units * 1000 / rope.length_m.units)
-    known = rig(stock[0], connectors[..count + 1] + ropes[..count])
+    chain = new_piece(stock.size, :chain, 27.5, 400)
+    stock.push(chain)
+    known = rig(stock[0], connectors[..count + 2] + ropes[..count] + [chain])
     site = deep_water(assembly.length(known) - 10, assembly.suspended_weight(known))
     expect assembly.faults(site, known) == []
     expect find(site, stock).assemblies.first() is some(first) and first.pieces.size <= known.size

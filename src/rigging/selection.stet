@@ -2,6 +2,9 @@
 //
 // That's a knapsack problem. For each number of pieces and each total length, only the lightest
 // selection matters, so the work grows with the range of lengths and not with the combinations.
+//
+// A line needs chain for the anchor. So selections that have none yet are kept apart, where they
+// can't displace a heavier one that has some.
 import ./net_weight { Floor }
 import ./piece { Piece }
 import ./units { Kilograms, Metres }
@@ -25,7 +28,10 @@ pub type Pool {
   longest_first: List<Piece>,
   longest: List<Metres>,      // `longest[n]` is the length of the n longest pieces.
   lightest: List<Kilograms>,  // `lightest[n]` is the weight of the n lightest.
+  chain: List<Extremes?>,     // `chain[at]` is for the chain from position `at` on, if there's any.
 }
+
+data Extremes { longest: Metres, shortest: Metres, lightest: Kilograms }
 
 pub fn Pool.new(pieces: [Piece]) -> Pool {
   longest_first = pieces.sorted_by(piece => (-piece.length_m, piece.weight_kg))
@@ -35,7 +41,21 @@ pub fn Pool.new(pieces: [Piece]) -> Pool {
     lightest.push(lightest[at] + weight)
   }
 
-  Pool { longest_first, longest, lightest }
+  var chain = List<Extremes?>.filled(pieces.size + 1, none)
+  for at, piece in reverse longest_first {
+    later = chain[at + 1]
+    chain[at] = if piece.kind != :chain {
+      later
+    } else {
+      Extremes {
+        longest: piece.length_m,
+        shortest: later?.shortest else piece.length_m,
+        lightest: min(later?.lightest else piece.weight_kg, piece.weight_kg),
+      }
+    }
+  }
+
+  Pool { longest_first, longest, lightest, chain }
 }
 
 pub fn Pool.size(self) -> Int { @longest_first.size }
@@ -50,15 +70,33 @@ fn Pool.leaves(self, goal: Bounds, count: Int, from: Int) -> Bounds {
   }
 }
 
+// The same, if one of them has to be chain. It's none if none can be.
+fn Pool.leaves_with_chain(self, goal: Bounds, count: Int, from: Int) -> Bounds? {
+  if count == 0 { return none }
+  chain = try @chain[from]
+
+  // For each figure, the best chain takes the place of the last of the best, unless it's among
+  // them.
+  left = @leaves(goal, count, from)
+  Bounds {
+    min_length: left.min_length + max(@longest_first[from + count - 1].length_m - chain.longest, 0),
+    max_length: left.max_length - max(chain.shortest - @longest_first[@size() - count].length_m, 0),
+    max_weight: left.max_weight
+      - max(chain.lightest - (@lightest[count] - @lightest[count - 1]), 0),
+  }
+}
+
 fn Pool.floor(self, count: Int, length: Metres, edit budget: Budget) -> Floor {
   budget.spend(@size() * net_weight.sorts)
   Floor(@longest_first, count, length)
 }
 
-// It's false only if no `count` of the pieces are within `goal`.
+// It's false only if no `count` of the pieces that include chain are within `goal`.
 fn Pool.may_meet(self, goal: Bounds, count: Int, edit budget: Budget) -> Bool {
-  if @longest[count] < goal.min_length or @lightest[count] > goal.max_weight { return false }
-  @floor(count, goal.min_length, edit budget).allows(count, 0, goal.min_length, goal.max_weight)
+  left = @leaves_with_chain(goal, count, 0) else return false
+  if left.min_length > 0 or left.max_length < 0 or left.max_weight < 0 { return false }
+  floor = @floor(count, goal.min_length, edit budget)
+  floor.allows_with_chain(count, 0, goal.min_length, goal.max_weight)
 }
 
 // A list of ids that shares its tail with the selection that it grew from.
@@ -75,8 +113,8 @@ pub fn Picks.ids(self) -> List<Int> {
   }
 }
 
-// Returns the ids of `count` lines and one more connector that are within `goal`, if there are any.
-// They're the shortest that are, and of those the lightest.
+// Returns the ids of `count` lines, of which at least one is chain, and one more connector that are
+// within `goal`, if there are any. They're the shortest that are, and of those the lightest.
 pub fn shortest(
   lines: Pool,
   connectors: Pool,
@@ -87,8 +125,9 @@ pub fn shortest(
   if not lines.may_meet(connectors.leaves(goal, count + 1, 0), count, edit budget) { return none }
 
   nothing = Map.of_pairs([(Metres(0), Selection { weight: 0, picks: :empty })])
-  joints = connectors.extend(nothing, count + 1, lines.leaves(goal, count, 0), edit budget)
-  whole = lines.extend(joints, count, goal, edit budget)
+  for_joints = try lines.leaves_with_chain(goal, count, 0)
+  joints = connectors.extend(nothing, count + 1, needs_chain: false, for_joints, edit budget)
+  whole = lines.extend(joints, count, needs_chain: true, goal, edit budget)
   whole[try whole.keys().min()].picks.ids()
 }
 
@@ -97,6 +136,7 @@ fn Pool.extend(
   self,
   take start: ByLength,
   count: Int,
+  needs_chain: Bool,
   goal: Bounds,
   edit budget: Budget,
 ) -> ByLength {
@@ -104,29 +144,51 @@ fn Pool.extend(
   floor = @floor(count, goal.min_length - longest_start, edit budget)
 
   budget.spend(@size())
-  var by_count = List.filled(count + 1, ByLength())
-  by_count[0] = start
+  var by_count = List.filled(count + 1, ByLength()), chainless = List.filled(count, ByLength())
+  if needs_chain { chainless[0] = start } else { by_count[0] = start }
+  var last_chain_length: Metres? = none
   for at, piece in @longest_first {
-    // Of the pieces that have one length, only the lightest `count` can be needed.
-    if at >= count and @longest_first[at - count].length_m == piece.length_m { continue }
+    // Of the pieces that have one length, only the lightest `count` and the lightest chain can be
+    // needed.
+    if piece.kind == :chain and last_chain_length != piece.length_m {
+      last_chain_length = piece.length_m
+    } else if at >= count and @longest_first[at - count].length_m == piece.length_m {
+      continue
+    }
 
     // Fuller selections come first, so that none gets this piece twice.
     for taken in reverse max(count - (@size() - at), 0)..min(at + 1, count) {
+      to_come = count - taken
       budget.spend(1 + by_count[taken].size)
-      by_count[taken].retain((length, selection) => {
-        floor.allows(
-          count - taken,
+      by_count[taken].retain((length, kept) => {
+        floor.allows(to_come, at, goal.min_length - length, goal.max_weight - kept.weight)
+      })
+
+      bounds = @leaves(goal, to_come - 1, at + 1)
+      add_piece(piece, edit by_count[taken], edit by_count[taken + 1], bounds)
+
+      // The last place in a selection with no chain is kept for chain.
+      if to_come == 1 and piece.kind != :chain { continue }
+      budget.spend(chainless[taken].size)
+      chainless[taken].retain((length, kept) => {
+        floor.allows_with_chain(
+          to_come,
           at,
           goal.min_length - length,
-          goal.max_weight - selection.weight,
+          goal.max_weight - kept.weight,
         )
       })
 
-      bounds = @leaves(goal, count - taken - 1, at + 1)
-      add_piece(piece, edit by_count[taken], edit by_count[taken + 1], bounds)
+      if piece.kind == :chain {
+        add_piece(piece, edit chainless[taken], edit by_count[taken + 1], bounds)
+      } else if @leaves_with_chain(goal, to_come - 1, at + 1) is some(before_chain) {
+        add_piece(piece, edit chainless[taken], edit chainless[taken + 1], before_chain)
+      }
     }
 
-    if by_count.sum(selections => selections.size) > max_selections { fail OverBudget {} }
+    held =
+      by_count.sum(selections => selections.size) + chainless.sum(selections => selections.size)
+    if held > max_selections { fail OverBudget {} }
   }
 
   by_count.remove(count)
