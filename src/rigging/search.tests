@@ -188,6 +188,19 @@ test "a large stock that's known to make a mooring gets an offer with no more pi
   }
 }
 
+test "5,000 pieces are searched in full for deep water, though the chain is shorter than most rope" {
+  set_time_limit(2m)
+  var rng = random.new(1), stock = hardware(edit rng)
+  add_ropes(edit stock, edit rng, count: 2450, longest_m: 600, grams_per_m: 800)
+  while stock.size < 5000 {
+    (length, weight) = (Metres.units(200 + rng.below(2600)), Kilograms(50 + rng.below(550)))
+    stock.push(new_piece(stock.size, :chain, length, weight))
+  }
+
+  found = find(deep_water(Metres(each(1000, 2500, 4000)), 100_000), stock)
+  expect not found.assemblies.is_empty() and found.is_exhaustive
+}
+
 // ## Cuts
 
 test "a search for a cut that gives up says so" {

@@ -126,26 +126,28 @@ pub fn shortest(
 
   nothing = Map.of_pairs([(Metres(0), Selection { weight: 0, picks: :empty })])
   for_joints = try lines.leaves_with_chain(goal, count, 0)
-  joints = connectors.extend(nothing, count + 1, needs_chain: false, for_joints, edit budget)
-  whole = lines.extend(joints, count, needs_chain: true, goal, edit budget)
+  joints = connectors.extend(nothing, count + 1, ends_line: false, for_joints, edit budget)
+  whole = lines.extend(joints, count, ends_line: true, goal, edit budget)
   whole[try whole.keys().min()].picks.ids()
 }
 
-// Adds exactly `count` of the pool's pieces to the selections, in each way that ends within `goal`.
+// Adds exactly `count` of the pool's pieces to the selections, in each way that ends within
+// `wanted`. If they end the line, one of them has to be chain, and only the shortest way is kept.
 fn Pool.extend(
   self,
   take start: ByLength,
   count: Int,
-  needs_chain: Bool,
-  goal: Bounds,
+  ends_line: Bool,
+  wanted: Bounds,
   edit budget: Budget,
 ) -> ByLength {
+  var goal = wanted
   longest_start = start.keys().max() else return start
   floor = @floor(count, goal.min_length - longest_start, edit budget)
 
   budget.spend(@size())
   var by_count = List.filled(count + 1, ByLength()), chainless = List.filled(count, ByLength())
-  if needs_chain { chainless[0] = start } else { by_count[0] = start }
+  if ends_line { chainless[0] = start } else { by_count[0] = start }
   var last_chain_length: Metres? = none
   for at, piece in @longest_first {
     // Of the pieces that have one length, only the lightest `count` and the lightest chain can be
@@ -186,6 +188,13 @@ fn Pool.extend(
       }
     }
 
+    // Once there's a whole line, only what could beat it is of any use.
+    if ends_line and by_count[count].keys().min() is some(best) {
+      by_count[count].retain((length, _) => length == best)
+      goal.max_length = best
+      if best == goal.min_length { goal.max_weight = by_count[count][best].weight - 0.01 }
+    }
+
     held =
       by_count.sum(selections => selections.size) + chainless.sum(selections => selections.size)
     if held > max_selections { fail OverBudget {} }
@@ -195,8 +204,9 @@ fn Pool.extend(
 }
 
 fn add_piece(piece: Piece, edit without: ByLength, edit grown: ByLength, bounds: Bounds) {
-  // Later pieces are no longer, so a selection that's too short with this one is no more use.
-  without.retain((length, _) => length + piece.length_m >= bounds.min_length)
+  // Later pieces are no longer, so a selection that's too short with this one is no more use. Nor
+  // is one that's too long without it.
+  without.retain((length, _) => bounds.min_length - piece.length_m <= length <= bounds.max_length)
 
   for shorter, selection in without {
     (length, weight) = (shorter + piece.length_m, selection.weight + piece.weight_kg)
