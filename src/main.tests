@@ -1512,6 +1512,42 @@ test "a tag that was used again before an upgrade still stops a restore" {
   test_db.run(main, older_steps, inserts: inserts, expect_only_the_last_of_each_tag_to_be_restored)
 }
 
+// ## Writes that take no figures
+
+const half_worn: Str = `{"wear_percent": 50}`
+
+test "wear that's sent with a discard, a restore, a deployment or a release is refused" {
+  with_server(() => {
+    rig_north_shoal()
+    stored = stored_deck()
+    expect admin().post("/pieces/2/discard", half_worn).status() == 400
+    expect admin().post("/moorings/1/deploy", half_worn).status() == 400
+    expect admin().call("DELETE", "/moorings/1", half_worn).status() == 400
+    expect admin().post("/pieces/2/discard", "worn").status() == 400
+    expect stored_deck() == stored and admin().get("/moorings/1").text_at("status") == "ready"
+
+    expect admin().post("/pieces/2/discard", `{}`).status() == 204
+    expect admin().post("/pieces/2/restore", half_worn).status() == 400
+    expect place_of(2) == "discarded" and history_of(2).size == 1
+
+    expect admin().post("/pieces/999/discard", half_worn).status() == 400
+    expect anonymous().post("/pieces/2/discard", half_worn).status() == 401
+    expect restore(admin(), 2).status() == 204
+  })
+}
+
+test "a role that's sent with a request for a token is refused, and the last token still works" {
+  with_server(() => {
+    dan = add_account("dan", "deckhand")
+    for id in [2, 1, 999] {
+      expect admin().post("/accounts/{id}/token", `{"role": "admin"}`).status() == 400
+    }
+
+    expect dan.post("/accounts/2/token", `{"role": "admin"}`).status() == 403
+    expect dan.get("/voyages").status() == 200
+  })
+}
+
 // ## The database's own check
 
 // Sends the statements as one transaction, and returns why the database refused it.
