@@ -21,6 +21,7 @@ None.
 15. Restoring changes no other piece, and never brings back one that was deployed or cut.
 16. A piece is never restored once a later piece has had its tag.
 17. Nothing that the search offers or proposes has rope next to the anchor.
+18. A write is never accepted with its figures silently dropped.
 
 ## Other rules
 - Wear is the percentage of thickness lost at the thinnest place, and strength falls with the cross-section: 10% of wear leaves 81% of the rating.

@@ -2087,9 +2087,10 @@ test "whatever goes wrong, a restore that's answered is saved, and a retry compl
   })
 }
 
-test "a request is refused if its token is replaced while it arrives" {
-  set_time_limit(2m)
-  requests: List<(Str, Str, Text)> = [
+// These succeed in turn, once account 2 is added, the crew has put to sea and mooring 1 is
+// reserved.
+fn sample_requests() -> List<(Literal, Literal, Text)> {
+  [
     ("POST", "/accounts", `{"name":"mal","role":"admin"}`),
     ("POST", "/accounts/3/token", `{}`),
     ("POST", "/voyages", `{"name":"Autumn round"}`),
@@ -2107,11 +2108,14 @@ test "a request is refused if its token is replaced while it arrives" {
     ("GET", "/moorings/1", `{}`),
     ("GET", "/voyages/1/sites/1/assemblies", `{}`),
   ]
+}
 
+test "a request is refused if its token is replaced while it arrives" {
+  set_time_limit(2m)
   with_server(() => {
     var ada = add_account("ada", "admin")
     expect reserve(put_to_sea(), [1, 2, 3, 4]).status() == 201
-    for (method, path, body) in requests {
+    for (method, path, body) in sample_requests() {
       (reply, token) = replace_token_during(ada, slow => slow.call(method, path, body))
       expect reply.status() == 401
 
@@ -2133,6 +2137,40 @@ test "when two admins replace each other's tokens at once, only one of them does
 }
 
 // ## Every route, including those that are added later
+
+fn is_path_of(pattern: Str, path: Str) -> Bool {
+  pattern.split('/').map(part => if part.starts_with(":") { "#" } else { part }).join("/")
+    == path.split('/').map(part => if part.to_int() is none { part } else { "#" }).join("/")
+}
+
+// The body with a figure that no route takes, in each place where one could hide.
+fn with_stray_figures(body: Str) -> List<Text> {
+  (stray, fields) = (`"depth_m":7`, body.trim_prefix("\{").trim_suffix("}"))
+  beside = if fields == "" { "" } else { ",{fields}" }
+  ["\{{stray}{beside}}", "{body}\{{stray}}", "[\{{stray}}]", "7", "depth_m=7"]
+}
+
+test "no write is accepted with a figure that it would drop" {
+  set_time_limit(2m)
+  with_server(() => {
+    ada = add_account("ada", "admin")
+    expect reserve(put_to_sea(), [1, 2, 3, 4]).status() == 201
+    writes = sample_requests().filter(((method, _, _)) => method != "GET")
+    for (method, pattern) in scenarios.served_routes() {
+      expect method == "GET"
+        or writes.any(write => write.0 == method and is_path_of(pattern, write.1))
+    }
+
+    for (method, path, body) in writes {
+      stored = stored_deck()
+      for spoiled in with_stray_figures(body) {
+        expect ada.call(method, path, spoiled).status() == 400
+      }
+
+      expect stored_deck() == stored and ada.call(method, path, body).status() is 200..=204
+    }
+  })
+}
 
 // Each name gets its own people and gear, though they all share the deck.
 fn set_up_crew(name: Str) -> Customer {
