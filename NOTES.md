@@ -1,7 +1,7 @@
 # Notes
 
 ## Open questions about the spec
-None.
+- **Should a write refuse a query string?** Rule 18 is kept for bodies, which is where every write takes its figures. A query that a route doesn't know is ignored, so `POST /pieces/2/discard?wear_percent=50` gets 204 and saves no reading. Refusing it would also refuse a caller or a proxy that adds a harmless parameter.
 
 ## Rules that must always hold
 1. No mooring is offered, reserved or deployed unless every piece, including the anchor and each connector, has the required strength at its latest measured wear.

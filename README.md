@@ -130,6 +130,8 @@ Each of `assemblies` has chain next to the anchor, since rope would chafe throug
 
 Of those with chain, the first assembly has the fewest pieces, and the shortest line that so few can make. The others have one or two more lengths, and a shorter line. If `is_exhaustive` is false, that search or the one for a cut gave up, so it may have missed some or all of them. That has been seen with thousands of pieces, or with hundreds and a site that needs one exact length.
 
+Discarding, restoring, deploying, releasing and asking for a token take an empty body, or `{}`. Any other body gets 400, and changes nothing. That comes after checking the caller, and before finding the id.
+
 Lists have `items`, and a `next` to pass as `?after=`. A refusal has an `error`, and an unsafe mooring gets 409 with its first fault as the `code`. Send an `Idempotency-Key` header to make a write safe to retry. A request for a token ignores it, and makes a new token each time.
 
 ## What's proved, and what's only tested
@@ -172,4 +174,5 @@ Lists have `items`, and a `next` to pass as `?after=`. A refusal has an `error`,
 - The order of a cut's refusals, and that the routes refuse the original afterward.
 - That a discard and then a restore leave every piece, reading and mooring as it was, and that a piece which an older build discarded can be restored. Also the order of a restore's refusals, and the id that each names.
 - That calls at once end as they would one after another, and that a reservation, a deployment, a cut or a restore outlasts a crash and a retry.
+- That every write refuses a body with a figure that it doesn't take. The test fails if a write is added without a sample request.
 - That a new token signs its owner in and ends the last, that no route lets a role do more than it may, and that a figure out of range is refused.

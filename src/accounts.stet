@@ -28,7 +28,8 @@ fn add_account(admin: Admin, edit tx: Tx, new: NewAccount) -> Created<Added> {
 }
 
 // The account's last token stops working. `must_change` fails with 404 if no row matches.
-fn replace_token(admin: Admin, edit tx: Tx, id: Int) -> http.Response {
+fn replace_token(admin: Admin, edit tx: Tx, id: Int, body: http.Body) -> http.Response {
+  api.check_no_figures(body)
   if id == access.first_admin_id {
     fail error.conflict(
       "the first admin's token is a setting, so change ADMIN_TOKEN and restart",

@@ -1523,7 +1523,8 @@ test "wear that's sent with a discard, a restore, a deployment or a release is r
     expect admin().post("/pieces/2/discard", half_worn).status() == 400
     expect admin().post("/moorings/1/deploy", half_worn).status() == 400
     expect admin().call("DELETE", "/moorings/1", half_worn).status() == 400
-    expect admin().post("/pieces/2/discard", "worn").status() == 400
+    refusal = admin().post("/pieces/2/discard", "worn")
+    expect refusal.status() == 400 and refusal.text_at("error").contains("takes no figures")
     expect stored_deck() == stored and admin().get("/moorings/1").text_at("status") == "ready"
 
     expect admin().post("/pieces/2/discard", `{}`).status() == 204
@@ -1533,6 +1534,22 @@ test "wear that's sent with a discard, a restore, a deployment or a release is r
     expect admin().post("/pieces/999/discard", half_worn).status() == 400
     expect anonymous().post("/pieces/2/discard", half_worn).status() == 401
     expect restore(admin(), 2).status() == 204
+  })
+}
+
+test "a write that takes no figures accepts just an empty body or object, of any content type" {
+  with_server(() => {
+    load_north_shoal()
+    for body_type in [scenarios.BodyType.json, :form, :text, :bytes] {
+      for body in [" ", "null", "[]", `""`, `{`, `{}{}`, `{"wear_percent":null}`] {
+        expect admin().post("/pieces/2/discard", body, body_type).status() == 400
+      }
+
+      for body in ["", `{}`, " \{\r\n}\n"] {
+        expect admin().post("/pieces/2/discard", body, body_type).status() == 204
+        expect admin().post("/pieces/2/restore", body, body_type).status() == 204
+      }
+    }
   })
 }
 

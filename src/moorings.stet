@@ -187,7 +187,7 @@ fn save_reserved(crew: Crew, edit tx: Tx, voyage_id: Int, site_id: Int, safe: Sa
 }
 
 // The mooring's reservations are deleted with it.
-fn release(crew: Crew, edit tx: Tx, id: Int) {
+fn release(crew: Crew, edit tx: Tx, id: Int, body: http.Body) {
   claim before Tx.delete<access.Moorings, sql.Everyone, Mooring>(_, _, released) {
     find_undeployed(_, _, id) returned released
   }
@@ -196,13 +196,14 @@ fn release(crew: Crew, edit tx: Tx, id: Int) {
     find_undeployed(_, _, id) returned _ and Tx.delete returned _
   }
 
+  api.check_no_figures(body)
   tx.delete(access.moorings(crew), find_undeployed(crew, edit tx, id))
 }
 
 // ## Deploying
 
 // Clears the mooring to go over the side. Wear or the site may have changed since it was reserved.
-fn deploy(crew: Crew, edit tx: Tx, id: Int) {
+fn deploy(crew: Crew, edit tx: Tx, id: Int, body: http.Body) {
   // What's deployed is what was approved: this mooring's own pieces, at its own site.
   claim before save_deployed(_, _, deployed_id, safe) {
     deployed_id == id and any find_undeployed(_, _, found_id) returned mooring {
@@ -213,6 +214,7 @@ fn deploy(crew: Crew, edit tx: Tx, id: Int) {
   claim if succeeds { save_deployed returned _ }
   claim every approve failed refusal { fails error.Error(sent) and sent == refusal }
 
+  api.check_no_figures(body)
   mooring = find_undeployed(crew, edit tx, id)
   site = sites.find(crew, edit tx, mooring.site_id)
   safe = approve(site, pieces_of(crew, edit tx, mooring))

@@ -156,12 +156,13 @@ fn list_pieces(crew: Crew, filter: Filter, paging: Paging) -> Page<RatedPiece> {
   Page { items: page.items.map(piece => RatedPiece(piece)), next: page.next }
 }
 
-fn discard(crew: Crew, edit tx: Tx, id: Int) {
+fn discard(crew: Crew, edit tx: Tx, id: Int, body: http.Body) {
+  api.check_no_figures(body)
   _ = find_aboard(crew, edit tx, id)
   tx.must_change("update {access.pieces(crew)} set place = {Place.discarded} where id = {id}")
 }
 
-fn restore(crew: Crew, edit tx: Tx, id: Int) {
+fn restore(crew: Crew, edit tx: Tx, id: Int, body: http.Body) {
   // Nothing is saved until the piece has been found to be discarded, with a tag that's free and
   // that no later piece has had.
   claim never uses db.Db.write except [Tx.try_execute]
@@ -176,6 +177,7 @@ fn restore(crew: Crew, edit tx: Tx, id: Int) {
 
   claim if succeeds { Tx.try_execute returned _ }
 
+  api.check_no_figures(body)
   piece = find(crew, edit tx, id)
   if piece.place != :discarded {
     fail error.conflict("piece {id} isn't discarded", code: "not_discarded")
