@@ -42,7 +42,7 @@ A mooring is an anchor and then lengths of chain or rope, with a connector at ev
 Wear is the percentage of thickness lost, to one decimal place. Other figures have up to two. NOTES.md has the assumptions behind these rules, which an engineer should read first.
 
 - **The swing has no allowance for stretch or drag.** The engineer takes any off `swing_radius_m`.
-- **A backdated reading doesn't count over a later one,** even if it shows more wear, though it's kept in the piece's history. To make a reading count, send it with no `measured_at`.
+- **A backdated reading doesn't count over a later one,** even if it shows more wear, though it's kept in the piece's history. To make a reading count, send it with no `measured_at`, unless it may be retried more than a day later.
 
 ## Cutting to length
 
@@ -132,7 +132,9 @@ Of those with chain, the first assembly has the fewest pieces, and the shortest 
 
 Discarding, restoring, deploying, releasing and asking for a token take an empty body, or `{}`. Any other body gets 400, and changes nothing. That comes after checking the caller, and before finding the id.
 
-Lists have `items`, and a `next` to pass as `?after=`. A refusal has an `error`, and an unsafe mooring gets 409 with its first fault as the `code`. Send an `Idempotency-Key` header to make a write safe to retry. A request for a token ignores it, and makes a new token each time.
+Lists have `items`, and a `next` to pass as `?after=`. A refusal has an `error`, and an unsafe mooring gets 409 with its first fault as the `code`.
+
+Send an `Idempotency-Key` header to make a write safe to retry **for a day**. After that, a retry is carried out as a new request. So **a reading that may be retried later must carry `measured_at`,** or it's saved again as the latest, and counts over any taken since. Give a correction of it a later time, since a retry would win a tie. A request for a token ignores the key, and makes a new token each time.
 
 ## What's proved, and what's only tested
 
@@ -173,6 +175,6 @@ Lists have `items`, and a `next` to pass as `?after=`. A refusal has an `error`,
 - That a proposal is the best, and has fewer pieces than the first offer, against trying every subset of small stocks. Also that making its cut and reserving its list gives a `ready` mooring with the same figures, and that an ordinary deck of 200 pieces is searched in full within a second, for sites up to 200 m deep.
 - The order of a cut's refusals, and that the routes refuse the original afterward.
 - That a discard and then a restore leave every piece, reading and mooring as it was, and that a piece which an older build discarded can be restored. Also the order of a restore's refusals, and the id that each names.
-- That calls at once end as they would one after another, and that a reservation, a deployment, a cut or a restore outlasts a crash and a retry.
+- That calls at once end as they would one after another, and that a reservation, a deployment, a cut or a restore outlasts a crash and a retry. Also that a key lasts a day, and that a dated reading which is retried after that doesn't count over a later one.
 - That every write refuses a body with a figure that it doesn't take. The test fails if a write is added without a sample request.
 - That a new token signs its owner in and ends the last, that no route lets a role do more than it may, and that a figure out of range is refused.

@@ -587,11 +587,11 @@ const north_shoal: Str = """
 
 // Adds README.md's first voyage, site and pieces. Pieces 1 to 4 bear 270.75, 128, 191.40 and
 // 200 kN.
-fn load_north_shoal() {
+fn load_north_shoal(s1_wear: Str = "20") {
   expect add_voyage(admin()) == 1 and admin().post("/sites", north_shoal).int_at("id") == 1
   for (tag, kind, length_m, weight_kg, rating_kn, wear_percent) in [
     ("A1", "anchor", "0", "2000", 300, "5"),
-    ("S1", "connector", "0.15", "3.5", 200, "20"),
+    ("S1", "connector", "0.15", "3.5", 200, s1_wear),
     ("C1", "chain", "27.5", "400", 250, "12.5"),
     ("S2", "connector", "0.15", "3.5", 200, "0"),
   ] {
@@ -1562,6 +1562,40 @@ test "a role that's sent with a request for a token is refused, and the last tok
 
     expect dan.post("/accounts/2/token", `{"role": "admin"}`).status() == 403
     expect dan.get("/voyages").status() == 200
+  })
+}
+
+// ## Late retries
+
+fn measure_s1_with_key(key: Str, at: Str? = none) -> Reply {
+  measure(admin().with_header("idempotency-key", key), 2, 22, at)
+}
+
+test "a key lasts a day, and then an undated reading is saved again as the latest" {
+  with_server(() => {
+    load_north_shoal()
+    expect measure_s1_with_key("k").status() == 201 and measure(admin(), 2, 50).status() == 201
+    move_clock(23h)
+    expect measure_s1_with_key("k").json_at("strength_kn") == "50.00"
+    move_clock(2h)
+    expect measure_s1_with_key("k").json_at("strength_kn") == "121.68"
+  })
+}
+
+test "a dated reading doesn't count over a later one, however late it's retried" {
+  dated = "2026-09-01T00:00:00Z"
+  with_server(() => {
+    load_north_shoal(s1_wear: `20,"measured_at":"2026-03-01T00:00:00Z"`)
+    expect reserve(admin(), [1, 2, 3, 4]).status() == 201
+    expect measure_s1_with_key("k", dated).json_at("strength_kn") == "121.68"
+    expect measure(admin(), 2, 50).status() == 201
+
+    move_clock(25h)
+    for key in ["k", "a new key"] {
+      retry = measure_s1_with_key(key, dated)
+      expect retry.status() == 201 and retry.json_at("strength_kn") == "50.00"
+      expect admin().get("/moorings/1").text_at("status") == "unfit"
+    }
   })
 }
 
