@@ -43,6 +43,8 @@ Wear is the percentage of thickness lost, to one decimal place. Other figures ha
 
 - **The swing has no allowance for stretch or drag.** The engineer takes any off `swing_radius_m`.
 - **A backdated reading doesn't count over a later one,** even if it shows more wear, though it's kept in the piece's history. To make a reading count, send it with no `measured_at`, unless it may be retried more than a day later.
+- **Measure a worn piece before you discard it.** It can't be measured once it's discarded, and a restore brings it back at its last reading.
+- **Make the last inspection before you deploy.** A deployment is final. If one is called off, record its gear again.
 
 ## Cutting to length
 
