@@ -157,7 +157,7 @@ Send an `Idempotency-Key` header to make a write safe to retry **for a day**. Af
 - A mooring is deployed only if it has just been approved again. A deployed mooring is never released, or deployed again.
 - A mooring is shown with its own pieces, and judged at its own site.
 - Only chain or rope that's aboard, and that no mooring holds, is cut. It's cut at the requested length, and only if the parts' tags were found to differ.
-- Offers and proposals are for the requested site, with the lightest anchor that will do, chain next to it, and chain below rope. Their whole pieces are the voyage's free ones, unaltered. A proposal shows the piece to cut with its first part's figures.
+- Offers and proposals are for the requested site, with the lightest anchor that will do, and chain below rope. Their whole pieces are the voyage's free ones, unaltered. A proposal shows the piece to cut with its first part's figures.
 - Only the functions that src/main.stet lists write to the database. Only the routes for cutting, reserving and deploying can call the functions that save those.
 
 **Loading and saving aren't proved.** So it's only tested that a piece, a reading or a site is saved as it was entered, that the wear which is judged is the latest, and that deploying takes every piece off the deck. The same goes for each lookup: of an id, a tag in any spelling, a mooring's pieces, a voyage's moorings or its free pieces. Nor do the proofs cover the JSON that's sent, or say that a valid request is accepted or that anything is offered.
