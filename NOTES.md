@@ -1,7 +1,7 @@
 # Notes
 
 ## Open questions about the spec
-- **Should a write refuse a query string?** Rule 18 is kept for bodies, which is where every write takes its figures. A query that a route doesn't know is ignored, so `POST /pieces/2/discard?wear_percent=50` gets 204 and saves no reading. Refusing it would also refuse a caller or a proxy that adds a harmless parameter.
+There are none.
 
 ## Rules that must always hold
 1. No mooring is offered, reserved or deployed unless every piece, including the anchor and each connector, has the required strength at its latest measured wear.
@@ -21,7 +21,7 @@
 15. Restoring changes no other piece, and never brings back one that was deployed or cut.
 16. A piece is never restored once a later piece has had its tag.
 17. Nothing that the search offers or proposes has rope next to the anchor.
-18. A write is never accepted with its figures silently dropped.
+18. A write is never accepted with a figure in its body silently dropped.
 
 ## Other rules
 - Wear is the percentage of thickness lost at the thinnest place, and strength falls with the cross-section: 10% of wear leaves 81% of the rating.

@@ -132,6 +132,8 @@ Each of `assemblies` has chain next to the anchor, since rope would chafe throug
 
 Of those with chain, the first assembly has the fewest pieces, and the shortest line that so few can make. The others have one or two more lengths, and a shorter line. If `is_exhaustive` is false, that search or the one for a cut gave up, so it may have missed some or all of them. That has been seen with thousands of pieces, or with hundreds and a site that needs one exact length.
 
+Figures go in a request's body. A query parameter that a route doesn't know is ignored, so `POST /pieces/2/discard?wear_percent=50` saves no reading.
+
 Discarding, restoring, deploying, releasing and asking for a token take an empty body, or `{}`. Any other body gets 400, and changes nothing. That comes after checking the caller, and before finding the id.
 
 Lists have `items`, and a `next` to pass as `?after=`. A refusal has an `error`, and an unsafe mooring gets 409 with its first fault as the `code`.
