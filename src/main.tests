@@ -1,7 +1,6 @@
 // These tests run the real server beside an empty database, on a simulated network and clock.
 import error
 import json { Json }
-import keys { FakeKeys }
 import random
 import sql
 import tasks
@@ -19,22 +18,11 @@ import ./model {
   CutTotals, ShownProposal,
 }
 import ./rigging/assembly { Fault }
-
-with scenarios
-
-const admin_token: Str = "the admin's token for tests"
-
-// The test database accepts any client, so its password is empty.
-with Keys, KeyChecks =
-  FakeKeys.with_keys([("DATABASE_URL", "".bytes), ("ADMIN_TOKEN", admin_token.bytes)])
-
-fn with_server(scene: fn()) { test_db.run(main, database.Migrations.steps, scene) }
-
-fn with_token(name: Str, token: Str) -> TestClient {
-  as_user(name).with_header("authorization", "Bearer {token}")
+import ./scenes/helpers/server {
+  admin, admin_token, refusal_of, stored_deck, with_server, with_token, with_upgraded_server,
 }
 
-fn admin() -> TestClient { with_token("admin", admin_token) }
+with scenarios
 
 fn add_account(name: Str, role: Str) -> TestClient {
   body = json.object().text("name", name).text("role", role).finish()
@@ -94,8 +82,7 @@ test "when an account's token is replaced twice at once, just one new token work
 test "changing ADMIN_TOKEN and restarting ends the first admin's last token" {
   with_server(() => {
     kill()
-    Keys.put("ADMIN_TOKEN", "the admin's next token".bytes)
-    start([])
+    start(["ADMIN_TOKEN=the admin's next token"])
     expect role_of("the admin's next token") == :admin and role_of(admin_token) is none
   })
 }
@@ -130,13 +117,12 @@ test "a leaked token can't take its account back, by a request that began before
 }
 
 test "a token that an older build gave the first admin is unknown, and other tokens are kept" {
-  older_steps = database.Migrations.steps[..8]  // up to add_deployed_at
-  inserts: List<Sql> = [
+  rows: List<Sql> = [
     "update account set token_hash = sha256('the first token') where id = 1",
     "insert into account (name, role, token_hash) values ('ada', 'admin', sha256('the second token'))",
   ]
 
-  test_db.run(main, older_steps, inserts: inserts, () => {
+  with_upgraded_server(:before_fixed_admin_token, rows, () => {
     expect with_token("ada", "the second token").get("/voyages").status() == 200
     expect with_token("first", "the first token").get("/voyages").status() == 401
     expect admin().get("/voyages").status() == 200
@@ -785,8 +771,7 @@ test "when five hands record one tag at once, just one is accepted" {
 // The deck as an older build left it. It has README.md's first mooring, whose S1 is piece 2, then
 // a twin of that as piece 5, and a blank tag as piece 6.
 fn with_twins_aboard(scene: fn()) {
-  older_steps = database.Migrations.steps[..11]  // up to deployed_mooring_is_safe
-  inserts: List<Sql> = [
+  rows: List<Sql> = [
     "insert into voyage (name) values ('Spring round')",
     "insert into site values (1, 'North Shoal', 18, 22, 25, 30, 500, 1500, 3, 4)",
     """
@@ -805,7 +790,7 @@ fn with_twins_aboard(scene: fn()) {
       """,
   ]
 
-  test_db.run(main, older_steps, inserts: inserts, scene)
+  with_upgraded_server(:before_tag_spellings, rows, scene)
 }
 
 test "twins from an older build stay aboard, and hold their tag until the last has gone" {
@@ -1241,15 +1226,6 @@ fn restore(client: TestClient, id: Int) -> Reply { client.post("/pieces/{id}/res
 
 fn place_of(id: Int) -> Text { admin().get("/pieces/{id}").text_at("place") }
 
-// Every column of every piece, reading, mooring and reservation.
-fn stored_deck() -> List<List<Text?>> {
-  test_db.rows("""
-    select piece::text from piece union all select measurement::text from measurement
-    union all select mooring::text from mooring union all select reservation::text from reservation
-    order by 1
-    """)
-}
-
 test "a deckhand restores a discarded piece, which is shown and offered as before" {
   with_server(() => {
     load_north_shoal()
@@ -1396,8 +1372,7 @@ test "a restore gets tag_taken if its tag is taken between its lookup and its wr
 }
 
 test "what an older build discarded is restored, even with a blank tag, but not beside its twin" {
-  older_steps = database.Migrations.steps[..11]  // up to deployed_mooring_is_safe
-  inserts: List<Sql> = [
+  rows: List<Sql> = [
     """
       insert into piece (tag, kind, length_m, weight_kg, rated_strength_kn, place)
       select tag, 'connector', 0.15, 3.5, 200, 'discarded'
@@ -1406,7 +1381,7 @@ test "what an older build discarded is restored, even with a blank tag, but not 
     "insert into measurement (piece_id, wear_percent, measured_at) select id, 20, now() from piece",
   ]
 
-  test_db.run(main, older_steps, inserts: inserts, () => {
+  with_upgraded_server(:before_tag_spellings, rows, () => {
     for (id, tag) in [(2, "s1 "), (4, "  ")] {
       expect is_reused_by(restore(admin(), id - 1), id)
       shown = admin().get("/pieces/{id}").body
@@ -1493,8 +1468,7 @@ test "only the last piece that had a tag is restored, and a refusal names it" {
 }
 
 test "a tag that was used again before an upgrade still stops a restore" {
-  older_steps = database.Migrations.steps[..16]  // up to cut_is_sound
-  inserts: List<Sql> = [
+  rows: List<Sql> = [
     """
       insert into piece (tag, kind, length_m, weight_kg, rated_strength_kn, place, cut_from) values
       ('A1', 'anchor', 0, 2000, 300, 'aboard', null),
@@ -1509,7 +1483,7 @@ test "a tag that was used again before an upgrade still stops a restore" {
     "insert into measurement (piece_id, wear_percent, measured_at) select id, 0, now() from piece",
   ]
 
-  test_db.run(main, older_steps, inserts: inserts, expect_only_the_last_of_each_tag_to_be_restored)
+  with_upgraded_server(:before_reused_tags, rows, expect_only_the_last_of_each_tag_to_be_restored)
 }
 
 // ## Writes that take no figures
@@ -1600,17 +1574,6 @@ test "a dated reading doesn't count over a later one, however late it's retried"
 }
 
 // ## The database's own check
-
-// Sends the statements as one transaction, and returns why the database refused it.
-fn refusal_of(statements: [sql.Statement]) -> Text? {
-  with db.Pool = db.new_pool(), db.Db = test_db.of_scene() {
-    db.transaction(tx => for statement in statements { tx.execute(statement) }) catch e {
-      return "{e.reason}"
-    }
-  }
-
-  none
-}
 
 // Tries what a route with a bug might: to deploy mooring 1, and to copy it to a new voyage.
 fn expect_database_to_refuse_mooring() {
@@ -1712,8 +1675,7 @@ test "the database itself refuses to bring a piece back once a later one has had
 }
 
 test "an unfit mooring from an older build doesn't stop the upgrade, and can be released" {
-  older_steps = database.Migrations.steps[..9]  // up to first_admin_has_no_token
-  inserts: List<Sql> = [
+  rows: List<Sql> = [
     "insert into voyage (name) values ('Spring round')",
     "insert into site values (1, 'Shoal', 30, 33, 40, 27, 400, 1000, 3, 2)",
     """
@@ -1726,7 +1688,7 @@ test "an unfit mooring from an older build doesn't stop the upgrade, and can be 
     "insert into reservation select 1, id - 1, 1, id from piece",
   ]
 
-  test_db.run(main, older_steps, inserts: inserts, () => {
+  with_upgraded_server(:before_database_rules, rows, () => {
     expect admin().get("/moorings/1").text_at("status") == "unfit"
     expect_database_to_refuse_mooring()
     expect admin().delete("/moorings/1").status() == 204
