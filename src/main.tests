@@ -15,9 +15,11 @@ import server/test_db
 import ./actions { Action, Actions }
 import ./model {
   Call, Deck, Figures, Gear, Listings, ShownMooring, ShownPiece, ShownSheet, Totals, When, Held,
-  CutTotals, ShownProposal,
+  CutTotals, ShownProposal, Hundredths,
 }
 import ./rigging/assembly { Fault }
+import ./scenes/helpers/calls { add_piece, record }
+import ./scenes/helpers/samples { NewPiece, anchor, chain, connector, rope, with_field }
 import ./scenes/helpers/server {
   admin, admin_token, refusal_of, stored_deck, with_server, with_token, with_upgraded_server,
 }
@@ -191,17 +193,6 @@ test "the whole crew sees a voyage" {
 
 // ## Stock
 
-fn piece_body(tag: Str, kind: Str, length_m: Str, weight_kg: Str, wear_percent: Str = "0") -> Text {
-  """
-    \{"tag":"{tag}","kind":"{kind}","length_m":{length_m},"weight_kg":{weight_kg},
-    "rated_strength_kn":100,"wear_percent":{wear_percent}}
-    """
-}
-
-fn add_piece(client: TestClient, tag: Str, kind: Str, length_m: Str, weight_kg: Str) -> Int {
-  client.post("/pieces", piece_body(tag, kind, length_m, weight_kg)).int_at("id")
-}
-
 fn measure(client: TestClient, piece_id: Int, wear_percent: Int, at: Str? = none) -> Reply {
   var body = json.object().int("wear_percent", wear_percent)
   if at is some(time) { body = body.text("measured_at", time) }
@@ -212,7 +203,7 @@ fn measure(client: TestClient, piece_id: Int, wear_percent: Int, at: Str? = none
 test "the latest measurement counts, whenever it was entered" {
   with_server(() => {
     ann = add_account("ann", "deckhand")
-    id = add_piece(ann, "C1", "chain", "27.5", "300")
+    id = add_piece(chain("C1", 27.5, 300).rated(100), by: ann)
     wait(3h)
     expect measure(ann, id, 20, "2027-03-01T11:00:00Z").json_at("strength_kn") == "64.00"
     expect measure(ann, id, 5, "2027-03-01T10:00:00Z").json_at("strength_kn") == "64.00"
@@ -236,7 +227,7 @@ type LogSteps = List<LogStep> where it.size <= 12
 
 test "a reading that's taken now counts, whatever the clock has done" (steps: LogSteps) {
   with_server(() => {
-    id = add_piece(admin(), "C1", "chain", "27.5", "300")
+    id = add_piece(chain("C1", 27.5, 300).rated(100))
     var clock_hour = 9
     for at, step in steps {
       wear_percent = at + 1
@@ -260,35 +251,36 @@ test "a reading that's taken now counts, whatever the clock has done" (steps: Lo
 }
 
 test "a piece with an impossible figure is refused" {
+  sound = json.encode(chain("C1", 10, 100))
   with_server(() => {
     for body in [
-      piece_body("", "chain", "10", "100"),
-      piece_body("C1", "wire", "10", "100"),
-      piece_body("C1", "chain", "0", "100"),
-      piece_body("C1", "anchor", "-1", "100"),
-      piece_body("C1", "chain", "10.001", "100"),
-      piece_body("C1", "chain", "1e30", "100"),
-      piece_body("C1", "chain", "10", "0"),
-      piece_body("C1", "chain", "10", "100", "100.1"),
-      piece_body("C1", "chain", "10", "100", "null"),
+      with_field(sound, "tag", `""`),
+      with_field(sound, "kind", `"wire"`),
+      with_field(sound, "length_m", "0"),
+      with_field(json.encode(anchor("A1", 100)), "length_m", "-1"),
+      with_field(sound, "length_m", "10.001"),
+      with_field(sound, "length_m", "1e30"),
+      with_field(sound, "weight_kg", "0"),
+      with_field(sound, "wear_percent", "100.1"),
+      with_field(sound, "wear_percent", "null"),
     ] {
       expect admin().post("/pieces", body).status() == 400
     }
 
     expect admin().get("/pieces").int_at("items.size") == 0
+    expect admin().post("/pieces", with_field(sound, "wear_percent", "100")).status() == 201
   })
 }
 
 test "a discarded piece leaves the deck, and frees its tag" {
   with_server(() => {
-    body = piece_body("S1", "connector", "0.2", "2")
-    id = admin().post("/pieces", body).int_at("id")
-    expect admin().post("/pieces", body).text_at("code") == "tag_taken"
+    id = add_piece(connector("S1"))
+    expect record(connector("S1")).text_at("code") == "tag_taken"
     expect admin().post("/pieces/{id}/discard", "").status() == 204
     expect admin().get("/pieces").int_at("items.size") == 0
     expect admin().get("/pieces?place=discarded").int_at("items.0.id") == id
     expect measure(admin(), id, 5).text_at("code") == "not_aboard"
-    expect admin().post("/pieces", body).status() == 201
+    expect record(connector("S1")).status() == 201
   })
 }
 
@@ -334,18 +326,23 @@ test "a site with an impossible or a missing figure is refused" {
 
 // ## Moorings
 
+// Adds four pieces of 100 kN, which make a mooring for the shoal, and returns their ids.
+fn add_shoal_pieces(label: Str, chain_m: Hundredths, by: TestClient) -> List<Int> {
+  [
+    anchor("A{label}", 1000),
+    connector("S{label}", 0.2, 2),
+    chain("C{label}", chain_m, 350),
+    connector("T{label}", 0.2, 2),
+  ].map(piece => add_piece(piece.rated(100), by))
+}
+
 // Adds voyage 1, the shoal as site 1, and pieces 1 to 8, which make two moorings for it. Returns a
 // deckhand.
 fn put_to_sea() -> TestClient {
   dan = add_account("dan", "deckhand")
   expect add_voyage(dan) == 1 and admin().post("/sites", shoal).int_at("id") == 1
-  for n, length_m in ["36", "40"] {
-    _ = add_piece(dan, "A{n}", "anchor", "0", "1000")
-    _ = add_piece(dan, "S{n}", "connector", "0.2", "2")
-    _ = add_piece(dan, "C{n}", "chain", length_m, "350")
-    _ = add_piece(dan, "T{n}", "connector", "0.2", "2")
-  }
-
+  expect add_shoal_pieces("1", 36, by: dan) == [1, 2, 3, 4]
+  expect add_shoal_pieces("2", 40, by: dan) == [5, 6, 7, 8]
   dan
 }
 
@@ -378,9 +375,9 @@ test "an unsafe assembly is refused, with the reason" {
     expect reserve(dan, []).text_at("code") == "out_of_order"
     expect reserve(dan, [1, 2, 3, 2]).text_at("code") == "repeated"
     expect reserve(dan, [1, 2, 3, 4, 7, 8]).text_at("code") == "swings_too_far"
-    expect reserve(dan, [1, 2, add_piece(dan, "R", "rope", "34", "9"), 4]).text_at("code")
+    expect reserve(dan, [1, 2, add_piece(rope("R", 34, 9), by: dan), 4]).text_at("code")
       == "too_short"
-    expect reserve(dan, [1, 2, add_piece(dan, "H", "chain", "36", "397"), 4]).text_at("code")
+    expect reserve(dan, [1, 2, add_piece(chain("H", 36, 397), by: dan), 4]).text_at("code")
       == "too_heavy"
 
     expect reserve(dan, [1, 2, 3, 99]).text_at("error") == "there's no piece 99"
@@ -571,19 +568,16 @@ const north_shoal: Str = """
   "min_anchor_weight_kg":1500}
   """
 
-// Adds README.md's first voyage, site and pieces. Pieces 1 to 4 bear 270.75, 128, 191.40 and
-// 200 kN.
-fn load_north_shoal(s1_wear: Str = "20") {
+// README.md's first pieces, which bear 270.75, 128, 191.40 and 200 kN.
+const a1 = anchor("A1", 2000).worn(5)
+const s1 = connector("S1").worn(20)
+const c1 = chain("C1", 27.5, 400).worn(12.5)
+const s2 = connector("S2")
+
+// Adds voyage 1, North Shoal as site 1, and the pieces, whose ids count from 1.
+fn load_north_shoal(pieces: [NewPiece] = [a1, s1, c1, s2]) {
   expect add_voyage(admin()) == 1 and admin().post("/sites", north_shoal).int_at("id") == 1
-  for (tag, kind, length_m, weight_kg, rating_kn, wear_percent) in [
-    ("A1", "anchor", "0", "2000", 300, "5"),
-    ("S1", "connector", "0.15", "3.5", 200, s1_wear),
-    ("C1", "chain", "27.5", "400", 250, "12.5"),
-    ("S2", "connector", "0.15", "3.5", 200, "0"),
-  ] {
-    body = piece_body(tag, kind, length_m, weight_kg, wear_percent)
-    expect admin().post("/pieces", body.replace(`_kn":100`, "_kn\":{rating_kn}")).status() == 201
-  }
+  for at, piece in pieces { expect add_piece(piece) == at + 1 }
 }
 
 // That, and README.md's first mooring, whose line is 27.8 m and 407 kg.
@@ -671,16 +665,6 @@ test "a weak piece that another voyage deployed is named only as not aboard" {
 
 // ## Tags
 
-fn record(tag: Str, kind: Str = "connector") -> Reply {
-  admin().post(
-    "/pieces",
-    """
-      \{"tag":{json.quote(tag)},"kind":"{kind}","length_m":0.15,"weight_kg":3.5,
-      "rated_strength_kn":200,"wear_percent":0}
-      """,
-  )
-}
-
 data Tagged is Json { tag: Text }
 
 fn tags_aboard() -> List<Text> {
@@ -695,12 +679,12 @@ fn is_taken_by(reply: Reply, id: Int, tag: Str) -> Bool {
 
 test "a shackle can't come aboard again under another spelling of its tag" {
   with_server(() => {
-    expect record("S1").status() == 201
+    expect record(connector("S1")).status() == 201
     for tag in ["s1 ", "s1", "S1 ", " S1", "S 1", "S1\t", "S1\u{a0}"] {
-      expect is_taken_by(record(tag), 1, "S1")
+      expect is_taken_by(record(connector(tag)), 1, "S1")
     }
 
-    expect is_taken_by(record("s1", "chain"), 1, "S1")
+    expect is_taken_by(record(chain("s1", 27.5, 400)), 1, "S1")
     expect tags_aboard() == ["S1"]
     expect admin().get("/pieces/1/measurements").int_at("items.size") == 1
   })
@@ -708,7 +692,9 @@ test "a shackle can't come aboard again under another spelling of its tag" {
 
 test "tags that differ in any other way belong to different pieces" {
   with_server(() => {
-    for tag in ["S1", "S-1", "S01", "S11", "Ø1", "ø1"] { expect record(tag).status() == 201 }
+    for tag in ["S1", "S-1", "S01", "S11", "Ø1", "ø1"] {
+      expect record(connector(tag)).status() == 201
+    }
   })
 }
 
@@ -716,7 +702,7 @@ test "a tag is refused if it's only blanks, or has over 100 characters with its 
   with_server(() => {
     tags: List<Text> = [" ", "\t\u{a0}", "\r\n", "", "S1" + " ".repeat(99)]
     for tag in tags {
-      refusal = record(tag)
+      refusal = record(connector(tag))
       expect refusal.status() == 400 and refusal.text_at("field") == "tag"
     }
 
@@ -726,11 +712,11 @@ test "a tag is refused if it's only blanks, or has over 100 characters with its 
 
 test "a tag is shown as it was typed, and is free in every spelling once its piece is discarded" {
   with_server(() => {
-    first = record(" Ab 7")
+    first = record(connector(" Ab 7"))
     expect first.status() == 201 and first.text_at("tag") == " Ab 7"
-    expect is_taken_by(record("AB7"), 1, " Ab 7")
+    expect is_taken_by(record(connector("AB7")), 1, " Ab 7")
     expect admin().post("/pieces/1/discard", "").status() == 204
-    expect record("AB7").status() == 201
+    expect record(connector("AB7")).status() == 201
     expect admin().get("/pieces/1").text_at("tag") == " Ab 7"
   })
 }
@@ -739,8 +725,8 @@ test "a refusal gives the recorded tag exactly, and keeps it out of the log" {
   tag: Text = "Shackle" + each(" \{id} \{tag}", " \"\\'%_\t\r\n", "\u{1f6df}".repeat(93))
   with_server(() => {
     since = checkpoint()
-    expect record(tag).status() == 201
-    expect is_taken_by(record(tag.upper_ascii()), 1, tag)
+    expect record(connector(tag)).status() == 201
+    expect is_taken_by(record(connector(tag.upper_ascii())), 1, tag)
     wait(10s)
     expect since.was_logged("POST /pieces")
     expect not since.was_logged("Shackle") and not since.was_logged("SHACKLE")
@@ -750,9 +736,9 @@ test "a refusal gives the recorded tag exactly, and keeps it out of the log" {
 test "a reserved piece holds its tag until it's deployed" {
   with_server(() => {
     rig_north_shoal()
-    expect is_taken_by(record("c1"), 3, "C1")
+    expect is_taken_by(record(connector("c1")), 3, "C1")
     expect deploy(admin(), 1).status() == 204
-    expect record("c1").status() == 201
+    expect record(connector("c1")).status() == 201
   })
 }
 
@@ -760,7 +746,7 @@ test "when five hands record one tag at once, just one is accepted" {
   set_time_limit(2m)
   tags = each(["K9", "k9", "K9 ", " k9", "K 9"], ["K9", "K9", "K9", "K9", "K9"])
   with_server(() => {
-    replies = simulate(only: [], () => tasks.map_index(5, at => record(tags[at])))
+    replies = simulate(only: [], () => tasks.map_index(5, at => record(connector(tags[at]))))
     accepted = replies.filter(reply => reply.status() == 201)
     expect accepted.size == 1
     (id, tag) = (accepted[0].int_at("id"), accepted[0].text_at("tag"))
@@ -800,13 +786,13 @@ test "twins from an older build stay aboard, and hold their tag until the last h
     expect test_db.rows("select wear_percent::text from measurement order by piece_id")
       == [["5.0"], ["20.0"], ["12.5"], ["0.0"], ["0.0"], ["0.0"]]
     expect measure(admin(), 5, 10).status() == 201
-    expect record(" ").status() == 400
+    expect record(connector(" ")).status() == 400
 
-    expect is_taken_by(record("S 1"), 2, "S1")
+    expect is_taken_by(record(connector("S 1")), 2, "S1")
     expect deploy(admin(), 1).status() == 204
-    expect is_taken_by(record("S 1"), 5, "s1 ")
+    expect is_taken_by(record(connector("S 1")), 5, "s1 ")
     expect admin().post("/pieces/5/discard", "").status() == 204
-    expect record("S 1").status() == 201
+    expect record(connector("S 1")).status() == 201
   })
 }
 
@@ -890,24 +876,12 @@ test "every character counts in a tag, apart from the five blanks and the case o
 
 // ## Cuts
 
-// Chain and rope are rated at 250 kN.
-fn add_line(tag: Str, kind: Str, length_m: Str, weight_kg: Str, wear_percent: Str = "0") -> Int {
-  body = piece_body(tag, kind, length_m, weight_kg, wear_percent)
-  admin().post("/pieces", body.replace(`_kn":100`, `_kn":250`)).int_at("id")
-}
+// It's too long for North Shoal.
+const long_chain = chain("C1", 55, 800).worn(12.5)
 
-// Adds voyage 1, North Shoal as site 1, and A1, S1, S2 and S3 as pieces 1 to 4.
-fn load_hardware() {
-  expect add_voyage(admin()) == 1 and admin().post("/sites", north_shoal).int_at("id") == 1
-  anchor = piece_body("A1", "anchor", "0", "2000", "5").replace(`_kn":100`, `_kn":300`)
-  expect admin().post("/pieces", anchor).status() == 201
-  for tag in ["S1", "S2", "S3"] { expect record(tag).status() == 201 }
-}
-
-// That, and C1 as piece 5, which is too long for North Shoal.
-fn load_long_chain() {
-  load_hardware()
-  expect add_line("C1", "chain", "55", "800", "12.5") == 5
+// North Shoal, with A1 and three unworn shackles as pieces 1 to 4, and the chain as piece 5.
+fn load_long_chain(piece: NewPiece = long_chain) {
+  load_north_shoal([a1, connector("S1"), connector("S2"), connector("S3"), piece])
 }
 
 // A site that takes C1 whole.
@@ -963,8 +937,7 @@ fn history_of(id: Int) -> List<Logged> {
 
 test "both parts of a cut have the original's readings, and the original is never used again" {
   with_server(() => {
-    load_hardware()
-    expect add_line("C1", "chain", "55", "800", `5,"measured_at":"2026-03-01T00:00:00Z"`) == 5
+    load_long_chain(long_chain.worn(5, at: "2026-03-01T00:00:00Z"))
     for body in [
       `{"wear_percent":20,"measured_at":"2026-09-01T00:00:00Z"}`,
       `{"wear_percent":12.5,"measured_at":"2026-09-01T00:00:00Z"}`,
@@ -1000,7 +973,7 @@ test "both parts of a cut have the original's readings, and the original is neve
 test "a cut that's refused changes nothing" {
   with_server(() => {
     load_long_chain()
-    rope = add_line("R1", "rope", "100", "10")
+    rope = add_piece(rope("R1", 100, 10))
     before = test_db.rows("select piece::text from piece order by id")
 
     for id in [1, 2] { expect is_conflict(cut(id, "0.1"), "not_cuttable") }
@@ -1146,9 +1119,9 @@ test "no cut is proposed of a chain that another voyage holds" {
 test "a proposal cuts the shortest chain that the buoy can carry" {
   with_server(() => {
     load_long_chain()
-    _ = add_line("C2", "chain", "40", "900")
-    _ = add_line("C3", "chain", "45", "675")
-    _ = add_line("R1", "rope", "35", "28")
+    _ = add_piece(chain("C2", 40, 900))
+    _ = add_piece(chain("C3", 45, 675))
+    _ = add_piece(rope("R1", 35, 28))
     expect proposal_in(search_north_shoal()) == "A1 S1 C3 S2: 7 25.70 26.00 392.50"
     revise_north_shoal([("buoy_allowed_load_kg", "392.49")])
     expect proposal_in(search_north_shoal()) == long_chain_proposal
@@ -1160,13 +1133,13 @@ test "a proposal cuts the shortest chain that the buoy can carry" {
 test "a cut is proposed only if it takes fewer pieces than the first offer" {
   with_server(() => {
     load_long_chain()
-    for tag in ["C2", "C3"] { _ = add_line(tag, "chain", "13", "190") }
+    for tag in ["C2", "C3"] { _ = add_piece(chain(tag, 13, 190)) }
     found = search_north_shoal()
     expect found.int_at("assemblies.size") == 1
     expect fields_at(found, "assemblies.0", ["pieces.size", "length_m"]) == "6 26.45"
     expect proposal_in(found) == long_chain_proposal
 
-    _ = add_line("C4", "chain", "27.5", "400")
+    _ = add_piece(chain("C4", 27.5, 400))
     expect offered(admin())[0].size == 4 and proposal_in(search_north_shoal()) == "null"
   })
 }
@@ -1175,8 +1148,8 @@ test "a proposal uses at least a metre of the piece that it cuts" {
   with_server(() => {
     load_long_chain()
     expect admin().post("/pieces/5/discard", "").status() == 204
-    _ = add_line("C4", "chain", "25", "360")
-    _ = add_line("R2", "rope", "50", "40")
+    _ = add_piece(chain("C4", 25, 360))
+    _ = add_piece(rope("R2", 50, 40))
     expect proposal_in(search_north_shoal()) == "A1 S1 C4 S2 R2 S3: 7 1.00 26.45 371.30"
   })
 }
@@ -1187,8 +1160,8 @@ test "a rope isn't offered at the anchor, or in place of a cut, though the crew 
   with_server(() => {
     load_north_shoal()
     discard(3)
-    expect add_line("C2", "chain", "55", "800", "12.5") == 5
-    expect add_line("R1", "rope", "27", "20") == 6
+    expect add_piece(chain("C2", 55, 800).worn(12.5)) == 5
+    expect add_piece(rope("R1", 27, 20)) == 6
     expect offered(admin()) == []
     expect proposal_in(search_north_shoal()) == "A1 S1 C2 S2: 5 25.70 26.00 380.82"
 
@@ -1203,11 +1176,11 @@ test "a rope isn't offered at the anchor, or in place of a cut, though the crew 
 test "the offers are the best that have chain at the anchor, though rope alone would be shorter" {
   with_server(() => {
     load_north_shoal()
-    expect add_line("R1", "rope", "27", "20") == 5
+    expect add_piece(rope("R1", 27, 20)) == 5
     expect offered(admin()) == [[1, 2, 3, 4]] and proposal_in(search_north_shoal()) == "null"
 
-    expect record("S3").int_at("id") == 6 and add_line("C3", "chain", "6", "90") == 7
-    expect add_line("R2", "rope", "20", "15") == 8 and add_line("R3", "rope", "5.6", "4") == 9
+    expect record(connector("S3")).int_at("id") == 6 and add_piece(chain("C3", 6, 90)) == 7
+    expect add_piece(rope("R2", 20, 15)) == 8 and add_piece(rope("R3", 5.6, 4)) == 9
     expect offered(admin()) == [[1, 2, 3, 4], [1, 2, 7, 4, 8, 6]]
     (found, figures) = (search_north_shoal(), ["length_m", "suspended_weight_kg"])
     expect fields_at(found, "assemblies.0", figures) == "27.80 407.00"
@@ -1337,7 +1310,7 @@ test "a shackle that was recorded again isn't restored while its new id is aboar
   with_server(() => {
     rig_north_shoal()
     discard(2)
-    expect record(tag).int_at("id") == 5
+    expect record(connector(tag)).int_at("id") == 5
     stored = stored_deck()
     expect is_taken_by(restore_as_hand(1, 2), 5, tag) and stored_deck() == stored
 
@@ -1402,7 +1375,7 @@ test "a shackle that was found worn under a new id isn't restored under its old 
   with_server(() => {
     rig_north_shoal()
     discard(2)
-    expect record("S1").int_at("id") == 5 and measure(admin(), 5, 50).status() == 201
+    expect record(connector("S1")).int_at("id") == 5 and measure(admin(), 5, 50).status() == 201
     expect is_taken_by(restore(admin(), 2), 5, "S1")
 
     discard(5)
@@ -1421,7 +1394,7 @@ test "a shackle that was deployed under a new id isn't restored under its old on
   with_server(() => {
     load_north_shoal()
     discard(2)
-    expect record("s 1").int_at("id") == 5
+    expect record(connector("s 1")).int_at("id") == 5
     expect reserve(admin(), [1, 5, 3, 4]).status() == 201 and deploy(admin(), 1).status() == 204
     expect is_reused_by(restore(admin(), 2), 5)
     expect is_conflict(restore(admin(), 5), "not_discarded")
@@ -1432,8 +1405,7 @@ test "a chain that was cut under a new id isn't restored beside its parts" {
   with_server(() => {
     load_north_shoal()
     discard(3)
-    expect add_line("C1", "chain", "27.5", "400") == 5
-      and cut(5, "10", "C1a", "C1b").status() == 201
+    expect add_piece(chain("C1", 27.5, 400)) == 5 and cut(5, "10", "C1a", "C1b").status() == 201
     expect is_reused_by(restore(admin(), 3), 5)
     expect test_db.rows(
       "select sum(length_m)::text from piece where kind = 'chain' and place = 'aboard'"
@@ -1462,7 +1434,7 @@ test "only the last piece that had a tag is restored, and a refusal names it" {
     load_north_shoal()
     expect ids_at(cut(3, "20", "C1a", "C1"), "parts") == [5, 6]
     for id in [6, 4] { discard(id) }
-    for _ in 0..2 { discard(record("S2").int_at("id")) }
+    for _ in 0..2 { discard(record(connector("S2")).int_at("id")) }
     expect_only_the_last_of_each_tag_to_be_restored()
   })
 }
@@ -1559,7 +1531,7 @@ test "a key lasts a day, and then an undated reading is saved again as the lates
 test "a dated reading doesn't count over a later one, however late it's retried" {
   dated = "2026-09-01T00:00:00Z"
   with_server(() => {
-    load_north_shoal(s1_wear: `20,"measured_at":"2026-03-01T00:00:00Z"`)
+    load_north_shoal([a1, s1.worn(20, at: "2026-03-01T00:00:00Z"), c1, s2])
     expect reserve(admin(), [1, 2, 3, 4]).status() == 201
     expect measure_s1_with_key("k", dated).json_at("strength_kn") == "121.68"
     expect measure(admin(), 2, 50).status() == 201
@@ -1666,7 +1638,7 @@ test "the database itself refuses to bring a piece back once a later one has had
   with_server(() => {
     load_north_shoal()
     discard(2)
-    expect record("s 1").int_at("id") == 5
+    expect record(connector("s 1")).int_at("id") == 5
     expect refusal_of(["update piece set place = {place} where id = 5"]) is none
     expect refusal_of(["update piece set place = 'aboard' where id = 2"])
       == "it broke the rule restored_is_last_with_tag"
@@ -1700,10 +1672,14 @@ test "an unfit mooring from an older build doesn't stop the upgrade, and can be 
 // Sends the call, and returns its outcome in the model's words, with the ids of anything it added.
 fn send(call: Call) -> (Text, List<Int>) {
   reply = match call {
-    :record(gear) => {
-      first_reading = `,"wear_percent":0,"measured_at":"2027-03-01T08:00:00Z"}`
-      admin().post("/pieces", json.encode(gear).trim_suffix("}") + first_reading)
-    }
+    :record(gear) => record(NewPiece {
+      tag: gear.tag,
+      kind: gear.kind,
+      length_m: gear.length_m,
+      weight_kg: gear.weight_kg,
+      rated_strength_kn: gear.rated_strength_kn,
+      measured_at: time_of(:at_eight),
+    })
     :measure(id, wear_percent, when) => measure(admin(), id, wear_percent, time_of(when))
     :discard(id) => admin().post("/pieces/{id}/discard", "")
     :restore(id) => restore(admin(), id)
@@ -2109,7 +2085,7 @@ fn sample_requests() -> List<(Literal, Literal, Text)> {
     ("POST", "/voyages", `{"name":"Autumn round"}`),
     ("POST", "/sites", shoal),
     ("PUT", "/sites/1", shoal),
-    ("POST", "/pieces", piece_body("R", "rope", "40", "20")),
+    ("POST", "/pieces", json.encode(rope("R", 40, 20))),
     ("POST", "/pieces/1/measurements", `{"wear_percent":5}`),
     ("POST", "/pieces/9/cut", cut_body("10", "X1", "X2")),
     ("POST", "/moorings/1/deploy", `{}`),
@@ -2191,21 +2167,15 @@ fn set_up_crew(name: Str) -> Customer {
   dan = add_account("{name}-dan", "deckhand")
   (voyage_id, site_id) = (add_voyage(dan), eve.post("/sites", shoal).int_at("id"))
   moorings = [1, 2, 3].map(n => {
-    piece_ids = [
-      add_piece(dan, "{name} A{n}", "anchor", "0", "1000"),
-      add_piece(dan, "{name} S{n}", "connector", "0.2", "2"),
-      add_piece(dan, "{name} C{n}", "chain", "36", "350"),
-      add_piece(dan, "{name} T{n}", "connector", "0.2", "2"),
-    ]
-
+    piece_ids = add_shoal_pieces("{n} {name}", 36, by: dan)
     reserve(dan, piece_ids, voyage_id, site_id).int_at("id")
   })
 
-  rope_id = add_piece(dan, "{name} R", "rope", "40", "20")
+  rope_id = add_piece(rope("{name} R", 40, 20), by: dan)
   expect measure(dan, rope_id, 5).status() == 201
   expect dan.post("/pieces/{rope_id}/discard", "").status() == 204
   expect restore(dan, rope_id).status() == 204
-  coil_id = add_piece(dan, "{name} coil", "rope", "200", "100")
+  coil_id = add_piece(rope("{name} coil", 200, 100), by: dan)
   expect dan.post("/pieces/{coil_id}/cut", cut_body("80", "{name} X", "{name} Y")).status() == 201
   expect deploy(dan, moorings[0]).status() == 204
   expect dan.delete("/moorings/{moorings[1]}").status() == 204
