@@ -5,36 +5,33 @@ import random
 import sql
 import tasks
 import server/access_test { Customer }
-import server/db { Schema }
 import server/request_search
 import server/scenarios {
-  Reply, TestClient, anonymous, as_user, becomes_true, checkpoint, day, kill, move_clock, start,
-  wait,
+  Reply, TestClient, anonymous, checkpoint, day, kill, move_clock, start, wait,
 }
 import server/test_db
 import ./actions { Action, Actions }
 import ./model {
-  Call, Deck, Figures, Gear, Listings, ShownMooring, ShownPiece, ShownSheet, Totals, When, Held,
-  CutTotals, ShownProposal, Hundredths,
+  Call, CutTotals, Deck, Figures, Gear, Held, Listings, ShownMooring, ShownPiece, ShownProposal,
+  ShownSheet, Tenths, Totals, When,
 }
 import ./rigging/assembly { Fault }
-import ./scenes/helpers/calls { add_piece, record }
-import ./scenes/helpers/samples { NewPiece, anchor, chain, connector, rope, with_field }
+import ./scenes/helpers/calls {
+  add_account, add_piece, add_site, add_voyage, record, reserve, revise_site,
+}
+import ./scenes/helpers/decks {
+  add_shoal_pieces, load_long_chain, load_north_shoal, put_to_sea, rig_north_shoal,
+  with_twins_aboard,
+}
+import ./scenes/helpers/samples {
+  NewPiece, NewSite, a1, anchor, c1, chain, connector, deeper_site, long_chain, north_shoal, rope,
+  s1, s2, shoal, with_field,
+}
 import ./scenes/helpers/server {
   admin, admin_token, refusal_of, stored_deck, with_server, with_token, with_upgraded_server,
 }
 
 with scenarios
-
-fn add_account(name: Str, role: Str) -> TestClient {
-  body = json.object().text("name", name).text("role", role).finish()
-  id = admin().post("/accounts", body).int_at("id")
-  with_token(name, admin().post("/accounts/{id}/token", "").text_at("token"))
-}
-
-fn add_voyage(client: TestClient) -> Int {
-  client.post("/voyages", `{"name":"Spring round"}`).int_at("id")
-}
 
 test "only an admin hands out tokens, and a new token ends the last one" {
   with_server(() => {
@@ -185,7 +182,7 @@ test "a token that's handed out signs its owner in, and those that it replaced d
 
 test "the whole crew sees a voyage" {
   with_server(() => {
-    id = add_voyage(add_account("ann", "deckhand"))
+    id = add_voyage(by: add_account("ann", "deckhand"))
     listed = add_account("bo", "deckhand").get("/voyages")
     expect listed.int_at("items.0.id") == id and listed.text_at("items.0.name") == "Spring round"
   })
@@ -286,22 +283,14 @@ test "a discarded piece leaves the deck, and frees its tag" {
 
 // ## Sites
 
-// It needs 81 kN, and a line of 35 m to 50 m.
-const shoal: Str = """
-  \{"name":"Shoal","low_tide_depth_m":30,"high_tide_depth_m":33,"swing_radius_m":40,
-  "design_load_kn":27,"buoy_allowed_load_kg":400,"min_anchor_weight_kg":1000,
-  "safety_factor":3,"reach_margin_m":2}
-  """
-
 test "only an engineer enters or changes a site" {
   with_server(() => {
     (eve, dan) = (add_account("eve", "engineer"), add_account("dan", "deckhand"))
-    expect dan.post("/sites", shoal).status() == 403
-    id = eve.post("/sites", shoal).int_at("id")
-    expect dan.get("/sites").json_at("items.0").replace(".00", "")
-      == shoal.replace("\n", "").replace(`"name"`, `"id":1,"name"`)
+    expect dan.post("/sites", json.encode(shoal)).status() == 403
+    id = add_site(shoal, by: eve)
+    expect dan.get("/sites").json_at("items.0") == `{"id":1,` + json.encode(shoal).trim_prefix(`{`)
 
-    deeper = shoal.replace(":33", ":34.5")
+    deeper = json.encode(NewSite { ..shoal, high_tide_depth_m: 34.5 })
     expect dan.put("/sites/{id}", deeper).status() == 403
     expect eve.put("/sites/{id}", deeper).status() == 204
     expect dan.get("/sites/{id}").json_at("high_tide_depth_m") == "34.50"
@@ -310,46 +299,24 @@ test "only an engineer enters or changes a site" {
 }
 
 test "a site with an impossible or a missing figure is refused" {
+  sound = json.encode(shoal)
   with_server(() => {
     for body in [
-      shoal.replace(":33", ":29.99"),
-      shoal.replace(":27", ":0"),
-      shoal.replace(`"safety_factor":3`, `"safety_factor":0.99`),
-      shoal.replace(`"safety_factor":3,`, ""),
-      shoal.replace(`"reach_margin_m":2`, `"reach_margin_m":-2`),
-      shoal.replace(`"name"`, `"wave_margin_m":2,"name"`),
+      with_field(sound, "high_tide_depth_m", "29.99"),
+      with_field(sound, "design_load_kn", "0"),
+      with_field(sound, "safety_factor", "0.99"),
+      with_field(sound, "safety_factor", none),
+      with_field(sound, "reach_margin_m", "-2"),
+      with_field(sound, "wave_margin_m", "2"),
     ] {
       expect admin().post("/sites", body).status() == 400
     }
+
+    expect admin().post("/sites", with_field(sound, "safety_factor", "1")).status() == 201
   })
 }
 
 // ## Moorings
-
-// Adds four pieces of 100 kN, which make a mooring for the shoal, and returns their ids.
-fn add_shoal_pieces(label: Str, chain_m: Hundredths, by: TestClient) -> List<Int> {
-  [
-    anchor("A{label}", 1000),
-    connector("S{label}", 0.2, 2),
-    chain("C{label}", chain_m, 350),
-    connector("T{label}", 0.2, 2),
-  ].map(piece => add_piece(piece.rated(100), by))
-}
-
-// Adds voyage 1, the shoal as site 1, and pieces 1 to 8, which make two moorings for it. Returns a
-// deckhand.
-fn put_to_sea() -> TestClient {
-  dan = add_account("dan", "deckhand")
-  expect add_voyage(dan) == 1 and admin().post("/sites", shoal).int_at("id") == 1
-  expect add_shoal_pieces("1", 36, by: dan) == [1, 2, 3, 4]
-  expect add_shoal_pieces("2", 40, by: dan) == [5, 6, 7, 8]
-  dan
-}
-
-fn reserve(client: TestClient, piece_ids: [Int], voyage_id: Int = 1, site_id: Int = 1) -> Reply {
-  body = json.object().int("site_id", site_id).put("piece_ids", piece_ids).finish()
-  client.post("/voyages/{voyage_id}/moorings", body)
-}
 
 fn ids_at(reply: Reply, path: Str) -> List<Int> {
   List.filled_by(reply.int_at("{path}.size"), at => reply.int_at("{path}.{at}.id"))
@@ -358,34 +325,35 @@ fn ids_at(reply: Reply, path: Str) -> List<Int> {
 test "a piece is reserved for one mooring on a voyage, until that's released" {
   with_server(() => {
     dan = put_to_sea()
-    first = reserve(dan, [5, 4, 3, 2])
+    first = reserve([5, 4, 3, 2], by: dan)
     expect first.status() == 201 and ids_at(first, "pieces") == [5, 4, 3, 2]
-    expect reserve(dan, [1, 6, 7, 4]).text_at("error") == "piece 4 is reserved for mooring 1"
-    expect reserve(dan, [1, 6, 7, 4], add_voyage(dan)).status() == 201
+    expect reserve([1, 6, 7, 4], by: dan).text_at("error") == "piece 4 is reserved for mooring 1"
+    expect reserve([1, 6, 7, 4], add_voyage(by: dan), by: dan).status() == 201
     expect ids_at(dan.get("/voyages/1/moorings"), "items") == [1]
 
     expect dan.delete("/moorings/1").status() == 204 and dan.get("/moorings/1").status() == 404
-    expect reserve(dan, [1, 6, 7, 4]).status() == 201
+    expect reserve([1, 6, 7, 4], by: dan).status() == 201
   })
 }
 
 test "an unsafe assembly is refused, with the reason" {
   with_server(() => {
     dan = put_to_sea()
-    expect reserve(dan, []).text_at("code") == "out_of_order"
-    expect reserve(dan, [1, 2, 3, 2]).text_at("code") == "repeated"
-    expect reserve(dan, [1, 2, 3, 4, 7, 8]).text_at("code") == "swings_too_far"
-    expect reserve(dan, [1, 2, add_piece(rope("R", 34, 9), by: dan), 4]).text_at("code")
+    expect reserve([], by: dan).text_at("code") == "out_of_order"
+    expect reserve([1, 2, 3, 2], by: dan).text_at("code") == "repeated"
+    expect reserve([1, 2, 3, 4, 7, 8], by: dan).text_at("code") == "swings_too_far"
+    expect reserve([1, 2, add_piece(rope("R", 34, 9), by: dan), 4], by: dan).text_at("code")
       == "too_short"
-    expect reserve(dan, [1, 2, add_piece(chain("H", 36, 397), by: dan), 4]).text_at("code")
+    expect reserve([1, 2, add_piece(chain("H", 36, 397), by: dan), 4], by: dan).text_at("code")
       == "too_heavy"
 
-    expect reserve(dan, [1, 2, 3, 99]).text_at("error") == "there's no piece 99"
-    expect reserve(dan, [1, 2, 3, 4], voyage_id: 9).text_at("error") == "there's no voyage 9"
-    expect reserve(dan, [1, 2, 3, 4], site_id: 9).text_at("error") == "there's no site 9"
+    expect reserve([1, 2, 3, 99], by: dan).text_at("error") == "there's no piece 99"
+    expect reserve([1, 2, 3, 4], voyage_id: 9, by: dan).text_at("error") == "there's no voyage 9"
+    expect reserve([1, 2, 3, 4], site_id: 9, by: dan).text_at("error") == "there's no site 9"
 
     _ = measure(dan, 4, 11)
-    expect reserve(dan, [1, 2, 3, 4]).text_at("error") == "piece 4 is too weak at its latest wear"
+    expect reserve([1, 2, 3, 4], by: dan).text_at("error")
+      == "piece 4 is too weak at its latest wear"
     expect dan.get("/voyages/1/moorings").int_at("items.size") == 0
   })
 }
@@ -393,7 +361,7 @@ test "an unsafe assembly is refused, with the reason" {
 test "a reserved mooring is judged by the latest wear, site and stock" {
   with_server(() => {
     dan = put_to_sea()
-    expect reserve(dan, [1, 2, 3, 4]).text_at("status") == "ready"
+    expect reserve([1, 2, 3, 4], by: dan).text_at("status") == "ready"
 
     expect measure(dan, 4, 11).status() == 201
     worn = dan.get("/moorings/1")
@@ -403,7 +371,7 @@ test "a reserved mooring is judged by the latest wear, site and stock" {
     _ = measure(dan, 4, 10)
     expect dan.get("/moorings/1").text_at("status") == "ready"
 
-    _ = admin().put("/sites/1", shoal.replace(":400", ":353"))
+    revise_site(NewSite { ..shoal, buoy_allowed_load_kg: 353 })
     _ = dan.post("/pieces/2/discard", "")
     expect dan.get("/moorings/1").json_at("faults")
       == `[{"problem":"not_aboard","piece_id":2},{"problem":"too_heavy"}]`
@@ -414,7 +382,7 @@ test "when two hands reserve one shackle at once, only one gets it" {
   with_server(() => {
     hands = [put_to_sea(), add_account("bo", "deckhand")]
     wanted = [[1, 2, 3, 4], [5, 6, 7, 4]]
-    replies = tasks.map_index(2, i => reserve(hands[i], wanted[i]))
+    replies = tasks.map_index(2, i => reserve(wanted[i], by: hands[i]))
     expect replies.map(reply => reply.status()).sorted() == [201, 409]
     expect replies.any(reply => reply.contains("already_reserved"))
     expect admin().get("/voyages/1/moorings").int_at("items.size") == 1
@@ -424,8 +392,8 @@ test "when two hands reserve one shackle at once, only one gets it" {
 test "the database itself refuses a second reservation of a piece" {
   with_server(() => {
     dan = put_to_sea()
-    _ = reserve(dan, [1, 2, 3, 4])
-    _ = reserve(dan, [5, 6, 7, 8])
+    _ = reserve([1, 2, 3, 4], by: dan)
+    _ = reserve([5, 6, 7, 8], by: dan)
     with db.Pool = db.new_pool(), db.Db = test_db.of_scene() {
       expect db.transaction(
         tx => tx.execute("update reservation set piece_id = 4 where piece_id = 8")
@@ -438,8 +406,8 @@ test "a retry reserves once, whatever went wrong the first time" {
   set_time_limit(5m)
   with_server(() => {
     dan = put_to_sea().with_header("idempotency-key", "k")
-    _ = simulate(() => reserve(dan, [1, 2, 3, 4]))
-    expect ids_at(reserve(dan, [1, 2, 3, 4]), "pieces") == [1, 2, 3, 4]
+    _ = simulate(() => reserve([1, 2, 3, 4], by: dan))
+    expect ids_at(reserve([1, 2, 3, 4], by: dan), "pieces") == [1, 2, 3, 4]
     expect dan.get("/voyages/1/moorings").int_at("items.size") == 1
   })
 }
@@ -447,11 +415,11 @@ test "a retry reserves once, whatever went wrong the first time" {
 test "a retry after a restart doesn't repeat a status that's out of date" {
   with_server(() => {
     dan = put_to_sea().with_header("idempotency-key", "k")
-    expect reserve(dan, [1, 2, 3, 4]).text_at("status") == "ready"
+    expect reserve([1, 2, 3, 4], by: dan).text_at("status") == "ready"
     _ = measure(admin(), 3, 40)
     kill()
     start([])
-    expect reserve(dan, [1, 2, 3, 4]).text_at("status") == "unfit"
+    expect reserve([1, 2, 3, 4], by: dan).text_at("status") == "unfit"
   })
 }
 
@@ -468,11 +436,11 @@ test "an offer leaves out what this voyage has reserved" {
     dan = put_to_sea()
     for piece_ids in [[1, 2, 3, 4], [5, 6, 7, 8]] {
       expect offered(dan) == [piece_ids]
-      expect reserve(dan, piece_ids).status() == 201
+      expect reserve(piece_ids, by: dan).status() == 201
     }
 
     expect offered(dan) == []
-    expect offered(dan, add_voyage(dan)) == [[1, 2, 3, 4]]
+    expect offered(dan, add_voyage(by: dan)) == [[1, 2, 3, 4]]
     expect dan.get("/voyages/9/sites/1/assemblies").status() == 404
     expect dan.get("/voyages/1/sites/9/assemblies").status() == 404
   })
@@ -497,19 +465,19 @@ fn deploy(client: TestClient, id: Int) -> Reply { client.post("/moorings/{id}/de
 test "a deployed mooring's pieces are gone for every voyage" {
   with_server(() => {
     dan = put_to_sea()
-    _ = reserve(dan, [1, 2, 3, 4])
+    _ = reserve([1, 2, 3, 4], by: dan)
     expect deploy(dan, 1).status() == 204
     deployed = dan.get("/moorings/1")
     expect deployed.text_at("status") == "deployed" and deployed.json_at("faults") == "[]"
     expect deploy(dan, 1).text_at("code") == "already_deployed"
     expect dan.delete("/moorings/1").text_at("code") == "already_deployed"
 
-    next_voyage = add_voyage(dan)
+    next_voyage = add_voyage(by: dan)
     expect ids_at(dan.get("/pieces"), "items") == [5, 6, 7, 8]
     expect offered(dan, next_voyage) == [[5, 6, 7, 8]]
-    expect reserve(dan, [5, 6, 7, 4], next_voyage).text_at("code") == "not_aboard"
+    expect reserve([5, 6, 7, 4], next_voyage, by: dan).text_at("code") == "not_aboard"
 
-    _ = admin().put("/sites/1", shoal.replace(":33", ":35"))
+    revise_site(NewSite { ..shoal, high_tide_depth_m: 35 })
     expect dan.get("/moorings/1").json_at("faults") == `[{"problem":"too_short"}]`
   })
 }
@@ -517,10 +485,10 @@ test "a deployed mooring's pieces are gone for every voyage" {
 test "a mooring that has become unfit isn't deployed" {
   with_server(() => {
     dan = put_to_sea()
-    _ = reserve(dan, [1, 2, 3, 4])
-    _ = admin().put("/sites/1", shoal.replace(":33", ":35"))
+    _ = reserve([1, 2, 3, 4], by: dan)
+    revise_site(NewSite { ..shoal, high_tide_depth_m: 35 })
     expect deploy(dan, 1).text_at("code") == "too_short"
-    _ = admin().put("/sites/1", shoal)
+    revise_site(shoal)
     _ = measure(dan, 2, 11)
     expect deploy(dan, 1).text_at("code") == "too_weak"
     expect dan.get("/pieces").int_at("items.size") == 8
@@ -530,7 +498,7 @@ test "a mooring that has become unfit isn't deployed" {
 test "a shackle that's found worn after the clock is put back isn't deployed" {
   with_server(() => {
     dan = put_to_sea()
-    _ = reserve(dan, [1, 2, 3, 4])
+    _ = reserve([1, 2, 3, 4], by: dan)
     move_clock(-1h)
     expect measure(dan, 2, 50).status() == 201
     expect deploy(dan, 1).status() == 409
@@ -540,8 +508,8 @@ test "a shackle that's found worn after the clock is put back isn't deployed" {
 test "when two voyages deploy one shackle at once, only one does" {
   with_server(() => {
     dan = put_to_sea()
-    _ = reserve(dan, [1, 2, 3, 4])
-    _ = reserve(dan, [5, 6, 7, 4], add_voyage(dan))
+    _ = reserve([1, 2, 3, 4], by: dan)
+    _ = reserve([5, 6, 7, 4], add_voyage(by: dan), by: dan)
     expect tasks.map_index(2, i => deploy(dan, i + 1).status()).sorted() == [204, 409]
     statuses = [1, 2].map(id => dan.get("/moorings/{id}").text_at("status"))
     expect statuses.sorted() == ["deployed", "unfit"]
@@ -552,7 +520,7 @@ test "a deployment and a bad reading that arrive at once don't both succeed" {
   first = each(0, 1)
   with_server(() => {
     dan = put_to_sea()
-    _ = reserve(dan, [1, 2, 3, 4])
+    _ = reserve([1, 2, 3, 4], by: dan)
     replies = tasks.map_index(2, i => if i == first { deploy(dan, 1) } else { measure(dan, 2, 50) })
     statuses = (replies[first].status(), replies[1 - first].status())
     expect statuses == (204, 409) or statuses == (409, 201)
@@ -560,45 +528,6 @@ test "a deployment and a bad reading that arrive at once don't both succeed" {
 }
 
 // ## Moorings in the sea
-
-// README.md's site.
-const north_shoal: Str = """
-  \{"name":"North Shoal","low_tide_depth_m":18,"high_tide_depth_m":22,"swing_radius_m":25,
-  "design_load_kn":30,"safety_factor":3,"reach_margin_m":4,"buoy_allowed_load_kg":500,
-  "min_anchor_weight_kg":1500}
-  """
-
-// README.md's first pieces, which bear 270.75, 128, 191.40 and 200 kN.
-const a1 = anchor("A1", 2000).worn(5)
-const s1 = connector("S1").worn(20)
-const c1 = chain("C1", 27.5, 400).worn(12.5)
-const s2 = connector("S2")
-
-// Adds voyage 1, North Shoal as site 1, and the pieces, whose ids count from 1.
-fn load_north_shoal(pieces: [NewPiece] = [a1, s1, c1, s2]) {
-  expect add_voyage(admin()) == 1 and admin().post("/sites", north_shoal).int_at("id") == 1
-  for at, piece in pieces { expect add_piece(piece) == at + 1 }
-}
-
-// That, and README.md's first mooring, whose line is 27.8 m and 407 kg.
-fn rig_north_shoal() {
-  load_north_shoal()
-  expect reserve(admin(), [1, 2, 3, 4]).int_at("id") == 1
-}
-
-// Gives North Shoal these figures, and its first ones for the rest.
-fn revise_north_shoal(figures: [(Str, Str)]) {
-  var body = json.object()
-  for name, first in json.decode<Map<Text, json.RawJson>>(north_shoal) {
-    revised = figures.first_where(figure => figure.0 == name)
-    body = body.put(
-      name,
-      if revised is some((_, value)) { json.decode<json.RawJson>(value) } else { first },
-    )
-  }
-
-  expect admin().put("/sites/1", body.finish()).status() == 204
-}
 
 // Returns mooring 1's faults, as in "too_weak 2", once its own page and its voyage's list agree.
 fn faults_in_the_sea() -> List<Text> {
@@ -619,14 +548,14 @@ test "a deployed mooring shows each piece that's too weak for its site's current
     rig_north_shoal()
     expect deploy(admin(), 1).status() == 204
 
-    revise_north_shoal([("design_load_kn", "50")])
+    revise_site(NewSite { ..north_shoal, design_load_kn: 50 })
     expect faults_in_the_sea() == ["too_weak 2"]
-    revise_north_shoal([("design_load_kn", "30")])
+    revise_site(NewSite { ..north_shoal, design_load_kn: 30 })
     expect faults_in_the_sea() == []
 
-    revise_north_shoal([("design_load_kn", "32"), ("safety_factor", "4")])
+    revise_site(NewSite { ..north_shoal, design_load_kn: 32, safety_factor: 4 })
     expect faults_in_the_sea() == []
-    revise_north_shoal([("design_load_kn", "32.01"), ("safety_factor", "4")])
+    revise_site(NewSite { ..north_shoal, design_load_kn: 32.01, safety_factor: 4 })
     expect faults_in_the_sea() == ["too_weak 2"]
   })
 }
@@ -636,14 +565,16 @@ test "a deployed mooring lists its weak pieces from the anchor up, and then its 
     rig_north_shoal()
     expect deploy(admin(), 1).status() == 204
 
-    revise_north_shoal([
-      ("design_load_kn", "65"),
-      ("high_tide_depth_m", "24"),
-      ("buoy_allowed_load_kg", "400"),
-    ])
+    revise_site(NewSite {
+      ..north_shoal,
+      design_load_kn: 65,
+      high_tide_depth_m: 24,
+      buoy_allowed_load_kg: 400,
+    })
+
     expect faults_in_the_sea() == ["too_weak 2", "too_weak 3", "too_short", "too_heavy"]
 
-    revise_north_shoal([("design_load_kn", "100"), ("min_anchor_weight_kg", "2500")])
+    revise_site(NewSite { ..north_shoal, design_load_kn: 100, min_anchor_weight_kg: 2500 })
     expect faults_in_the_sea()
       == ["too_weak 1", "too_weak 2", "too_weak 3", "too_weak 4", "anchor_too_light"]
   })
@@ -652,9 +583,9 @@ test "a deployed mooring lists its weak pieces from the anchor up, and then its 
 test "a weak piece that another voyage deployed is named only as not aboard" {
   with_server(() => {
     rig_north_shoal()
-    expect reserve(admin(), [1, 2, 3, 4], add_voyage(admin())).int_at("id") == 2
+    expect reserve([1, 2, 3, 4], add_voyage()).int_at("id") == 2
     expect deploy(admin(), 1).status() == 204
-    revise_north_shoal([("design_load_kn", "50")])
+    revise_site(NewSite { ..north_shoal, design_load_kn: 50 })
 
     other = admin().get("/moorings/2")
     expect other.text_at("status") == "unfit"
@@ -754,31 +685,6 @@ test "when five hands record one tag at once, just one is accepted" {
   })
 }
 
-// The deck as an older build left it. It has README.md's first mooring, whose S1 is piece 2, then
-// a twin of that as piece 5, and a blank tag as piece 6.
-fn with_twins_aboard(scene: fn()) {
-  rows: List<Sql> = [
-    "insert into voyage (name) values ('Spring round')",
-    "insert into site values (1, 'North Shoal', 18, 22, 25, 30, 500, 1500, 3, 4)",
-    """
-      insert into piece (tag, kind, length_m, weight_kg, rated_strength_kn) values
-      ('A1', 'anchor', 0, 2000, 300), ('S1', 'connector', 0.15, 3.5, 200),
-      ('C1', 'chain', 27.5, 400, 250), ('S2', 'connector', 0.15, 3.5, 200),
-      ('s1 ', 'connector', 0.15, 3.5, 200), (' ', 'connector', 0.15, 3.5, 200)
-      """,
-    """
-      insert into measurement (piece_id, wear_percent, measured_at)
-      select id, (array[5, 20, 12.5, 0, 0, 0])[id], now() from piece
-      """,
-    """
-      with added as (insert into mooring (voyage_id, site_id) values (1, 1))
-      insert into reservation select 1, id - 1, 1, id from piece where id <= 4
-      """,
-  ]
-
-  with_upgraded_server(:before_tag_spellings, rows, scene)
-}
-
 test "twins from an older build stay aboard, and hold their tag until the last has gone" {
   with_twins_aboard(() => {
     expect tags_aboard() == ["A1", "S1", "C1", "S2", "s1 ", " "]
@@ -800,7 +706,7 @@ test "a twin or a blank tag from an older build is used like any other piece" {
   (id, is_deployed) = (each(5, 6), each(true, false))
   with_twins_aboard(() => {
     expect measure(admin(), id, 10).status() == 201
-    expect reserve(admin(), [1, id, 3, 4], add_voyage(admin())).text_at("status") == "ready"
+    expect reserve([1, id, 3, 4], add_voyage()).text_at("status") == "ready"
     gone = if is_deployed { deploy(admin(), 2) } else { admin().post("/pieces/{id}/discard", "") }
     expect gone.status() == 204
 
@@ -875,20 +781,6 @@ test "every character counts in a tag, apart from the five blanks and the case o
 }
 
 // ## Cuts
-
-// It's too long for North Shoal.
-const long_chain = chain("C1", 55, 800).worn(12.5)
-
-// North Shoal, with A1 and three unworn shackles as pieces 1 to 4, and the chain as piece 5.
-fn load_long_chain(piece: NewPiece = long_chain) {
-  load_north_shoal([a1, connector("S1"), connector("S2"), connector("S3"), piece])
-}
-
-// A site that takes C1 whole.
-fn add_deeper_site() -> Int {
-  depths = north_shoal.replace(":18", ":40").replace(":22", ":45")
-  admin().post("/sites", depths.replace(":25", ":50").replace(":500", ":1000")).int_at("id")
-}
 
 fn cut_body(length_m: Str, tag: Str, rest_tag: Str) -> Text {
   """
@@ -966,7 +858,7 @@ test "both parts of a cut have the original's readings, and the original is neve
     expect is_conflict(measure(admin(), 5, 10), "not_aboard")
     expect is_conflict(admin().post("/pieces/5/discard", ""), "not_aboard")
     expect is_conflict(cut(5, "10", "Y1", "Y2"), "not_aboard")
-    expect is_conflict(reserve(admin(), [1, 2, 5, 3]), "not_aboard")
+    expect is_conflict(reserve([1, 2, 5, 3]), "not_aboard")
   })
 }
 
@@ -995,9 +887,9 @@ test "a cut that's refused changes nothing" {
 test "of several reasons to refuse a cut, the first is given" {
   with_server(() => {
     load_long_chain()
-    site_id = add_deeper_site()
-    for voyage_id in [add_voyage(admin()), 1] {
-      expect reserve(admin(), [1, 2, 5, 3], voyage_id, site_id).status() == 201
+    site_id = add_site(deeper_site)
+    for voyage_id in [add_voyage(), 1] {
+      expect reserve([1, 2, 5, 3], voyage_id, site_id).status() == 201
     }
 
     expect admin().post("/pieces/3/discard", "").status() == 204  // Both moorings are now unfit.
@@ -1052,9 +944,9 @@ test "of a cut and a reservation of one chain at once, exactly one is accepted" 
   first = each(0, 1)
   with_server(() => {
     load_long_chain()
-    (voyage_id, site_id) = (add_voyage(admin()), add_deeper_site())
+    (voyage_id, site_id) = (add_voyage(), add_site(deeper_site))
     replies = simulate(only: [], () => tasks.map_index(2, at => {
-      if at == first { cut(5, "20") } else { reserve(admin(), [1, 2, 5, 3], voyage_id, site_id) }
+      if at == first { cut(5, "20") } else { reserve([1, 2, 5, 3], voyage_id, site_id) }
     }))
 
     (cutting, reserving) = (replies[first], replies[1 - first])
@@ -1092,10 +984,10 @@ test "a proposed cut is made, and its mooring is reserved with the same figures 
     expect fields_at(found, "with_cut", ["swing_m", "weakest.id", "weakest.strength_kn"])
       == "18.77 5 191.40"
     expect admin().get("/pieces").body == deck_before
-    expect is_conflict(reserve(admin(), ids_at(found, "with_cut.pieces")), "swings_too_far")
+    expect is_conflict(reserve(ids_at(found, "with_cut.pieces")), "swings_too_far")
 
     expect ids_at(cut(5, "25.7", "C1a", "C1"), "parts") == [6, 7]
-    mooring = reserve(admin(), [1, 2, 6, 3])
+    mooring = reserve([1, 2, 6, 3])
     expect mooring.text_at("status") == "ready" and mooring.int_at("weakest.cut_from") == 5
     for name in ["length_m", "suspended_weight_kg", "swing_m", "weakest.strength_kn"] {
       expect mooring.json_at(name) == found.json_at("with_cut.{name}")
@@ -1108,7 +1000,7 @@ test "a proposed cut is made, and its mooring is reserved with the same figures 
 test "no cut is proposed of a chain that another voyage holds" {
   with_server(() => {
     load_long_chain()
-    expect reserve(admin(), [1, 2, 5, 3], add_voyage(admin()), add_deeper_site()).status() == 201
+    expect reserve([1, 2, 5, 3], add_voyage(), add_site(deeper_site)).status() == 201
     expect proposal_in(search_north_shoal()) == "null"
     expect is_conflict(cut(5, "25.7"), "already_reserved")
     expect admin().delete("/moorings/1").status() == 204
@@ -1123,9 +1015,9 @@ test "a proposal cuts the shortest chain that the buoy can carry" {
     _ = add_piece(chain("C3", 45, 675))
     _ = add_piece(rope("R1", 35, 28))
     expect proposal_in(search_north_shoal()) == "A1 S1 C3 S2: 7 25.70 26.00 392.50"
-    revise_north_shoal([("buoy_allowed_load_kg", "392.49")])
+    revise_site(NewSite { ..north_shoal, buoy_allowed_load_kg: 392.49 })
     expect proposal_in(search_north_shoal()) == long_chain_proposal
-    revise_north_shoal([("buoy_allowed_load_kg", "380.81")])
+    revise_site(NewSite { ..north_shoal, buoy_allowed_load_kg: 380.81 })
     expect proposal_in(search_north_shoal()) == "null"
   })
 }
@@ -1167,7 +1059,7 @@ test "a rope isn't offered at the anchor, or in place of a cut, though the crew 
 
     discard(5)
     expect offered(admin()) == [] and proposal_in(search_north_shoal()) == "null"
-    mooring = reserve(admin(), [1, 2, 6, 4])
+    mooring = reserve([1, 2, 6, 4])
     expect mooring.text_at("status") == "ready" and mooring.json_at("length_m") == "27.30"
     expect mooring.json_at("suspended_weight_kg") == "27.00" and deploy(admin(), 1).status() == 204
   })
@@ -1395,7 +1287,7 @@ test "a shackle that was deployed under a new id isn't restored under its old on
     load_north_shoal()
     discard(2)
     expect record(connector("s 1")).int_at("id") == 5
-    expect reserve(admin(), [1, 5, 3, 4]).status() == 201 and deploy(admin(), 1).status() == 204
+    expect reserve([1, 5, 3, 4]).status() == 201 and deploy(admin(), 1).status() == 204
     expect is_reused_by(restore(admin(), 2), 5)
     expect is_conflict(restore(admin(), 5), "not_discarded")
   })
@@ -1532,7 +1424,7 @@ test "a dated reading doesn't count over a later one, however late it's retried"
   dated = "2026-09-01T00:00:00Z"
   with_server(() => {
     load_north_shoal([a1, s1.worn(20, at: "2026-03-01T00:00:00Z"), c1, s2])
-    expect reserve(admin(), [1, 2, 3, 4]).status() == 201
+    expect reserve([1, 2, 3, 4]).status() == 201
     expect measure_s1_with_key("k", dated).json_at("strength_kn") == "121.68"
     expect measure(admin(), 2, 50).status() == 201
 
@@ -1560,22 +1452,25 @@ fn expect_database_to_refuse_mooring() {
 }
 
 test "the database itself refuses a mooring that's just past a limit, and takes one that's on it" {
-  (figure, past_limit, on_limit) = each(
-    ("design_load_kn", "32.01", "32"),
-    ("buoy_allowed_load_kg", "406.99", "407"),
-    ("high_tide_depth_m", "23.81", "23.8"),
-    ("swing_radius_m", "22.23", "22.24"),
+  // With these, the limits of strength and of swing are whole hundredths.
+  site = NewSite { ..north_shoal, safety_factor: 4, low_tide_depth_m: 16.68 }
+  (past_limit, on_limit) = each(
+    (NewSite { ..site, design_load_kn: 32.01 }, NewSite { ..site, design_load_kn: 32 }),
+    (
+      NewSite { ..site, buoy_allowed_load_kg: 406.99 },
+      NewSite { ..site, buoy_allowed_load_kg: 407 },
+    ),
+    (NewSite { ..site, high_tide_depth_m: 23.81 }, NewSite { ..site, high_tide_depth_m: 23.8 }),
+    (NewSite { ..site, swing_radius_m: 22.23 }, NewSite { ..site, swing_radius_m: 22.24 }),
   )
 
-  // With these, the limits of strength and of swing are whole hundredths.
-  others: List<(Str, Str)> = [("safety_factor", "4"), ("low_tide_depth_m", "16.68")]
   with_server(() => {
     rig_north_shoal()
-    revise_north_shoal(others + [(figure, past_limit)])
+    revise_site(past_limit)
     expect_database_to_refuse_mooring()
 
-    revise_north_shoal(others + [(figure, on_limit)])
-    expect reserve(admin(), [1, 2, 3, 4], add_voyage(admin())).status() == 201
+    revise_site(on_limit)
+    expect reserve([1, 2, 3, 4], add_voyage()).status() == 201
     expect deploy(admin(), 1).status() == 204
   })
 }
@@ -1685,7 +1580,7 @@ fn send(call: Call) -> (Text, List<Int>) {
     :restore(id) => restore(admin(), id)
     :cut(id, length_m, tag, rest_tag) => cut(id, "{length_m}", tag, rest_tag)
     :revise(id, figures) => admin().put("/sites/{id}", json.encode(figures))
-    :reserve(voyage_id, site_id, piece_ids) => reserve(admin(), piece_ids, voyage_id, site_id)
+    :reserve(voyage_id, site_id, piece_ids) => reserve(piece_ids, voyage_id, site_id)
     :release(id) => admin().delete("/moorings/{id}")
     :deploy(id) => deploy(admin(), id)
   }
@@ -1720,7 +1615,7 @@ fn load_deck() -> Deck {
   for id in 1..=2 {
     deck.sites[id] = actions.site_figures[id - 1]
     expect admin().post("/sites", json.encode(deck.sites[id])).int_at("id") == id
-    expect add_voyage(admin()) == id
+    expect add_voyage() == id
   }
 
   for gear in actions.gear { expect call_both(edit deck, :record(gear)) == "201" }
@@ -1880,7 +1775,7 @@ fn follow_proposal(edit deck: Deck, voyage_id: Int, site_id: Int) -> Bool {
     }
   })
 
-  mooring = reserve(admin(), as_made.map(piece => piece.id), voyage_id, site_id)
+  mooring = reserve(as_made.map(piece => piece.id), voyage_id, site_id)
   weakest = as_made[shown.pieces.find(shown.weakest) else panic("it's listed")]
   expect mooring.text_at("status") == "ready"
   expect json.decode<ShownSheet>(mooring.body) == ShownSheet { ..shown, pieces: as_made, weakest }
@@ -2083,8 +1978,8 @@ fn sample_requests() -> List<(Literal, Literal, Text)> {
     ("POST", "/accounts", `{"name":"mal","role":"admin"}`),
     ("POST", "/accounts/3/token", `{}`),
     ("POST", "/voyages", `{"name":"Autumn round"}`),
-    ("POST", "/sites", shoal),
-    ("PUT", "/sites/1", shoal),
+    ("POST", "/sites", json.encode(shoal)),
+    ("PUT", "/sites/1", json.encode(shoal)),
     ("POST", "/pieces", json.encode(rope("R", 40, 20))),
     ("POST", "/pieces/1/measurements", `{"wear_percent":5}`),
     ("POST", "/pieces/9/cut", cut_body("10", "X1", "X2")),
@@ -2103,7 +1998,7 @@ test "a request is refused if its token is replaced while it arrives" {
   set_time_limit(2m)
   with_server(() => {
     var ada = add_account("ada", "admin")
-    expect reserve(put_to_sea(), [1, 2, 3, 4]).status() == 201
+    expect reserve([1, 2, 3, 4], by: put_to_sea()).status() == 201
     for (method, path, body) in sample_requests() {
       (reply, token) = replace_token_during(ada, slow => slow.call(method, path, body))
       expect reply.status() == 401
@@ -2143,7 +2038,7 @@ test "no write is accepted with a figure that it would drop" {
   set_time_limit(2m)
   with_server(() => {
     ada = add_account("ada", "admin")
-    expect reserve(put_to_sea(), [1, 2, 3, 4]).status() == 201
+    expect reserve([1, 2, 3, 4], by: put_to_sea()).status() == 201
     writes = sample_requests().filter(((method, _, _)) => method != "GET")
     for (method, pattern) in scenarios.served_routes() {
       expect method == "GET"
@@ -2165,10 +2060,10 @@ test "no write is accepted with a figure that it would drop" {
 fn set_up_crew(name: Str) -> Customer {
   (ada, eve) = (add_account("{name}-ada", "admin"), add_account("{name}-eve", "engineer"))
   dan = add_account("{name}-dan", "deckhand")
-  (voyage_id, site_id) = (add_voyage(dan), eve.post("/sites", shoal).int_at("id"))
+  (voyage_id, site_id) = (add_voyage(by: dan), add_site(shoal, by: eve))
   moorings = [1, 2, 3].map(n => {
     piece_ids = add_shoal_pieces("{n} {name}", 36, by: dan)
-    reserve(dan, piece_ids, voyage_id, site_id).int_at("id")
+    reserve(piece_ids, voyage_id, site_id, by: dan).int_at("id")
   })
 
   rope_id = add_piece(rope("{name} R", 40, 20), by: dan)
