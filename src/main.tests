@@ -17,7 +17,8 @@ import ./model {
 }
 import ./rigging/assembly { Fault }
 import ./scenes/helpers/calls {
-  add_account, add_piece, add_site, add_voyage, record, reserve, revise_site,
+  add_account, add_piece, add_site, add_voyage, cut, cut_body, deploy, discard, measure, record,
+  release, reserve, restore, revise_site, search, try_discard,
 }
 import ./scenes/helpers/decks {
   add_shoal_pieces, load_long_chain, load_north_shoal, put_to_sea, rig_north_shoal,
@@ -28,7 +29,8 @@ import ./scenes/helpers/samples {
   s1, s2, shoal, with_field,
 }
 import ./scenes/helpers/server {
-  admin, admin_token, refusal_of, stored_deck, with_server, with_token, with_upgraded_server,
+  admin, admin_token, refusal_of, stored_deck, with_key, with_server, with_token,
+  with_upgraded_server,
 }
 
 with scenarios
@@ -190,30 +192,24 @@ test "the whole crew sees a voyage" {
 
 // ## Stock
 
-fn measure(client: TestClient, piece_id: Int, wear_percent: Int, at: Str? = none) -> Reply {
-  var body = json.object().int("wear_percent", wear_percent)
-  if at is some(time) { body = body.text("measured_at", time) }
-  client.post("/pieces/{piece_id}/measurements", body.finish())
-}
-
 // The clock starts on 2027-03-01, just after 09:00.
 test "the latest measurement counts, whenever it was entered" {
   with_server(() => {
     ann = add_account("ann", "deckhand")
     id = add_piece(chain("C1", 27.5, 300).rated(100), by: ann)
     wait(3h)
-    expect measure(ann, id, 20, "2027-03-01T11:00:00Z").json_at("strength_kn") == "64.00"
-    expect measure(ann, id, 5, "2027-03-01T10:00:00Z").json_at("strength_kn") == "64.00"
+    expect measure(id, 20, "2027-03-01T11:00:00Z", by: ann).json_at("strength_kn") == "64.00"
+    expect measure(id, 5, "2027-03-01T10:00:00Z", by: ann).json_at("strength_kn") == "64.00"
 
     // A second reading for the same moment corrects the first.
-    expect measure(ann, id, 10, "2027-03-01T11:00:00Z").json_at("strength_kn") == "81.00"
-    expect measure(ann, id, 0, "2072-03-01T11:00:00Z").status() == 400
-    expect measure(ann, id, 50).status() == 201
+    expect measure(id, 10, "2027-03-01T11:00:00Z", by: ann).json_at("strength_kn") == "81.00"
+    expect measure(id, 0, "2072-03-01T11:00:00Z", by: ann).status() == 400
+    expect measure(id, 50, by: ann).status() == 201
     expect ann.get("/pieces/{id}").json_at("strength_kn") == "25.00"
 
     history = ann.get("/pieces/{id}/measurements")
     expect history.int_at("items.size") == 5 and history.json_at("items.0.wear_percent") == "50.0"
-    expect measure(ann, 99, 5).status() == 404
+    expect measure(99, 5, by: ann).status() == 404
       and ann.get("/pieces/99/measurements").status() == 404
   })
 }
@@ -227,20 +223,20 @@ test "a reading that's taken now counts, whatever the clock has done" (steps: Lo
     id = add_piece(chain("C1", 27.5, 300).rated(100))
     var clock_hour = 9
     for at, step in steps {
-      wear_percent = at + 1
+      wear_percent = Tenths(at + 1)
       match step {
         :set_clock(hour) => {
           move_clock(1h * (hour - clock_hour))
           clock_hour = hour
         }
         :measure_at(hour) => {
-          reply = measure(admin(), id, wear_percent, "2027-03-01T{hour.zero_pad(2)}:00:00Z")
+          reply = measure(id, wear_percent, "2027-03-01T{hour.zero_pad(2)}:00:00Z")
           expect reply.status() == if hour <= clock_hour { 201 } else { 400 }
         }
         :measure_now => {
-          expect measure(admin(), id, wear_percent).json_at("wear_percent") == "{wear_percent}.0"
+          expect measure(id, wear_percent).json_at("wear_percent") == "{wear_percent}"
           history = admin().get("/pieces/{id}/measurements")
-          expect history.json_at("items.0.wear_percent") == "{wear_percent}.0"
+          expect history.json_at("items.0.wear_percent") == "{wear_percent}"
         }
       }
     }
@@ -273,10 +269,10 @@ test "a discarded piece leaves the deck, and frees its tag" {
   with_server(() => {
     id = add_piece(connector("S1"))
     expect record(connector("S1")).text_at("code") == "tag_taken"
-    expect admin().post("/pieces/{id}/discard", "").status() == 204
+    discard(id)
     expect admin().get("/pieces").int_at("items.size") == 0
     expect admin().get("/pieces?place=discarded").int_at("items.0.id") == id
-    expect measure(admin(), id, 5).text_at("code") == "not_aboard"
+    expect measure(id, 5).text_at("code") == "not_aboard"
     expect record(connector("S1")).status() == 201
   })
 }
@@ -331,7 +327,7 @@ test "a piece is reserved for one mooring on a voyage, until that's released" {
     expect reserve([1, 6, 7, 4], add_voyage(by: dan), by: dan).status() == 201
     expect ids_at(dan.get("/voyages/1/moorings"), "items") == [1]
 
-    expect dan.delete("/moorings/1").status() == 204 and dan.get("/moorings/1").status() == 404
+    expect release(1, by: dan).status() == 204 and dan.get("/moorings/1").status() == 404
     expect reserve([1, 6, 7, 4], by: dan).status() == 201
   })
 }
@@ -351,7 +347,7 @@ test "an unsafe assembly is refused, with the reason" {
     expect reserve([1, 2, 3, 4], voyage_id: 9, by: dan).text_at("error") == "there's no voyage 9"
     expect reserve([1, 2, 3, 4], site_id: 9, by: dan).text_at("error") == "there's no site 9"
 
-    _ = measure(dan, 4, 11)
+    _ = measure(4, 11, by: dan)
     expect reserve([1, 2, 3, 4], by: dan).text_at("error")
       == "piece 4 is too weak at its latest wear"
     expect dan.get("/voyages/1/moorings").int_at("items.size") == 0
@@ -363,16 +359,16 @@ test "a reserved mooring is judged by the latest wear, site and stock" {
     dan = put_to_sea()
     expect reserve([1, 2, 3, 4], by: dan).text_at("status") == "ready"
 
-    expect measure(dan, 4, 11).status() == 201
+    expect measure(4, 11, by: dan).status() == 201
     worn = dan.get("/moorings/1")
     expect worn.text_at("status") == "unfit" and worn.int_at("weakest.id") == 4
     expect worn.json_at("faults") == `[{"problem":"too_weak","piece_id":4}]`
     expect dan.get("/voyages/1/moorings").text_at("items.0.status") == "unfit"
-    _ = measure(dan, 4, 10)
+    _ = measure(4, 10, by: dan)
     expect dan.get("/moorings/1").text_at("status") == "ready"
 
     revise_site(NewSite { ..shoal, buoy_allowed_load_kg: 353 })
-    _ = dan.post("/pieces/2/discard", "")
+    discard(2, by: dan)
     expect dan.get("/moorings/1").json_at("faults")
       == `[{"problem":"not_aboard","piece_id":2},{"problem":"too_heavy"}]`
   })
@@ -405,7 +401,7 @@ test "the database itself refuses a second reservation of a piece" {
 test "a retry reserves once, whatever went wrong the first time" {
   set_time_limit(5m)
   with_server(() => {
-    dan = put_to_sea().with_header("idempotency-key", "k")
+    dan = with_key("k", put_to_sea())
     _ = simulate(() => reserve([1, 2, 3, 4], by: dan))
     expect ids_at(reserve([1, 2, 3, 4], by: dan), "pieces") == [1, 2, 3, 4]
     expect dan.get("/voyages/1/moorings").int_at("items.size") == 1
@@ -414,9 +410,9 @@ test "a retry reserves once, whatever went wrong the first time" {
 
 test "a retry after a restart doesn't repeat a status that's out of date" {
   with_server(() => {
-    dan = put_to_sea().with_header("idempotency-key", "k")
+    dan = with_key("k", put_to_sea())
     expect reserve([1, 2, 3, 4], by: dan).text_at("status") == "ready"
-    _ = measure(admin(), 3, 40)
+    _ = measure(3, 40)
     kill()
     start([])
     expect reserve([1, 2, 3, 4], by: dan).text_at("status") == "unfit"
@@ -425,22 +421,21 @@ test "a retry after a restart doesn't repeat a status that's out of date" {
 
 // ## Offers
 
-fn offered(client: TestClient, voyage_id: Int = 1) -> List<List<Int>> {
-  reply = client.get("/voyages/{voyage_id}/sites/1/assemblies")
-  expect reply.json_at("is_exhaustive") == "true"
-  List.filled_by(reply.int_at("assemblies.size"), at => ids_at(reply, "assemblies.{at}.pieces"))
+// The pieces of each of a search's assemblies.
+fn offers_in(found: Reply) -> List<List<Int>> {
+  List.filled_by(found.int_at("assemblies.size"), at => ids_at(found, "assemblies.{at}.pieces"))
 }
 
 test "an offer leaves out what this voyage has reserved" {
   with_server(() => {
     dan = put_to_sea()
     for piece_ids in [[1, 2, 3, 4], [5, 6, 7, 8]] {
-      expect offered(dan) == [piece_ids]
+      expect offers_in(search(by: dan)) == [piece_ids]
       expect reserve(piece_ids, by: dan).status() == 201
     }
 
-    expect offered(dan) == []
-    expect offered(dan, add_voyage(by: dan)) == [[1, 2, 3, 4]]
+    expect offers_in(search(by: dan)) == []
+    expect offers_in(search(add_voyage(by: dan), by: dan)) == [[1, 2, 3, 4]]
     expect dan.get("/voyages/9/sites/1/assemblies").status() == 404
     expect dan.get("/voyages/1/sites/9/assemblies").status() == 404
   })
@@ -449,32 +444,30 @@ test "an offer leaves out what this voyage has reserved" {
 test "an offer follows the latest wear" {
   with_server(() => {
     dan = put_to_sea()
-    _ = measure(dan, 2, 10)
-    expect dan.get("/voyages/1/sites/1/assemblies").int_at("assemblies.0.weakest.id") == 2
-    _ = measure(dan, 2, 11)
-    expect offered(dan) == [[1, 4, 3, 6]]
-    _ = dan.post("/pieces/3/discard", "")
-    expect offered(dan) == [[1, 4, 7, 6]]
+    _ = measure(2, 10, by: dan)
+    expect search(by: dan).int_at("assemblies.0.weakest.id") == 2
+    _ = measure(2, 11, by: dan)
+    expect offers_in(search(by: dan)) == [[1, 4, 3, 6]]
+    discard(3, by: dan)
+    expect offers_in(search(by: dan)) == [[1, 4, 7, 6]]
   })
 }
 
 // ## Deploying
 
-fn deploy(client: TestClient, id: Int) -> Reply { client.post("/moorings/{id}/deploy", "") }
-
 test "a deployed mooring's pieces are gone for every voyage" {
   with_server(() => {
     dan = put_to_sea()
     _ = reserve([1, 2, 3, 4], by: dan)
-    expect deploy(dan, 1).status() == 204
+    expect deploy(1, by: dan).status() == 204
     deployed = dan.get("/moorings/1")
     expect deployed.text_at("status") == "deployed" and deployed.json_at("faults") == "[]"
-    expect deploy(dan, 1).text_at("code") == "already_deployed"
-    expect dan.delete("/moorings/1").text_at("code") == "already_deployed"
+    expect deploy(1, by: dan).text_at("code") == "already_deployed"
+    expect release(1, by: dan).text_at("code") == "already_deployed"
 
     next_voyage = add_voyage(by: dan)
     expect ids_at(dan.get("/pieces"), "items") == [5, 6, 7, 8]
-    expect offered(dan, next_voyage) == [[5, 6, 7, 8]]
+    expect offers_in(search(next_voyage, by: dan)) == [[5, 6, 7, 8]]
     expect reserve([5, 6, 7, 4], next_voyage, by: dan).text_at("code") == "not_aboard"
 
     revise_site(NewSite { ..shoal, high_tide_depth_m: 35 })
@@ -487,10 +480,10 @@ test "a mooring that has become unfit isn't deployed" {
     dan = put_to_sea()
     _ = reserve([1, 2, 3, 4], by: dan)
     revise_site(NewSite { ..shoal, high_tide_depth_m: 35 })
-    expect deploy(dan, 1).text_at("code") == "too_short"
+    expect deploy(1, by: dan).text_at("code") == "too_short"
     revise_site(shoal)
-    _ = measure(dan, 2, 11)
-    expect deploy(dan, 1).text_at("code") == "too_weak"
+    _ = measure(2, 11, by: dan)
+    expect deploy(1, by: dan).text_at("code") == "too_weak"
     expect dan.get("/pieces").int_at("items.size") == 8
   })
 }
@@ -500,8 +493,8 @@ test "a shackle that's found worn after the clock is put back isn't deployed" {
     dan = put_to_sea()
     _ = reserve([1, 2, 3, 4], by: dan)
     move_clock(-1h)
-    expect measure(dan, 2, 50).status() == 201
-    expect deploy(dan, 1).status() == 409
+    expect measure(2, 50, by: dan).status() == 201
+    expect deploy(1, by: dan).status() == 409
   })
 }
 
@@ -510,7 +503,7 @@ test "when two voyages deploy one shackle at once, only one does" {
     dan = put_to_sea()
     _ = reserve([1, 2, 3, 4], by: dan)
     _ = reserve([5, 6, 7, 4], add_voyage(by: dan), by: dan)
-    expect tasks.map_index(2, i => deploy(dan, i + 1).status()).sorted() == [204, 409]
+    expect tasks.map_index(2, i => deploy(i + 1, by: dan).status()).sorted() == [204, 409]
     statuses = [1, 2].map(id => dan.get("/moorings/{id}").text_at("status"))
     expect statuses.sorted() == ["deployed", "unfit"]
   })
@@ -521,7 +514,8 @@ test "a deployment and a bad reading that arrive at once don't both succeed" {
   with_server(() => {
     dan = put_to_sea()
     _ = reserve([1, 2, 3, 4], by: dan)
-    replies = tasks.map_index(2, i => if i == first { deploy(dan, 1) } else { measure(dan, 2, 50) })
+    replies =
+      tasks.map_index(2, i => if i == first { deploy(1, by: dan) } else { measure(2, 50, by: dan) })
     statuses = (replies[first].status(), replies[1 - first].status())
     expect statuses == (204, 409) or statuses == (409, 201)
   })
@@ -546,7 +540,7 @@ fn faults_of(mooring: Reply) -> List<Text> {
 test "a deployed mooring shows each piece that's too weak for its site's current figures" {
   with_server(() => {
     rig_north_shoal()
-    expect deploy(admin(), 1).status() == 204
+    expect deploy(1).status() == 204
 
     revise_site(NewSite { ..north_shoal, design_load_kn: 50 })
     expect faults_in_the_sea() == ["too_weak 2"]
@@ -563,7 +557,7 @@ test "a deployed mooring shows each piece that's too weak for its site's current
 test "a deployed mooring lists its weak pieces from the anchor up, and then its other faults" {
   with_server(() => {
     rig_north_shoal()
-    expect deploy(admin(), 1).status() == 204
+    expect deploy(1).status() == 204
 
     revise_site(NewSite {
       ..north_shoal,
@@ -584,7 +578,7 @@ test "a weak piece that another voyage deployed is named only as not aboard" {
   with_server(() => {
     rig_north_shoal()
     expect reserve([1, 2, 3, 4], add_voyage()).int_at("id") == 2
-    expect deploy(admin(), 1).status() == 204
+    expect deploy(1).status() == 204
     revise_site(NewSite { ..north_shoal, design_load_kn: 50 })
 
     other = admin().get("/moorings/2")
@@ -646,7 +640,7 @@ test "a tag is shown as it was typed, and is free in every spelling once its pie
     first = record(connector(" Ab 7"))
     expect first.status() == 201 and first.text_at("tag") == " Ab 7"
     expect is_taken_by(record(connector("AB7")), 1, " Ab 7")
-    expect admin().post("/pieces/1/discard", "").status() == 204
+    discard(1)
     expect record(connector("AB7")).status() == 201
     expect admin().get("/pieces/1").text_at("tag") == " Ab 7"
   })
@@ -668,7 +662,7 @@ test "a reserved piece holds its tag until it's deployed" {
   with_server(() => {
     rig_north_shoal()
     expect is_taken_by(record(connector("c1")), 3, "C1")
-    expect deploy(admin(), 1).status() == 204
+    expect deploy(1).status() == 204
     expect record(connector("c1")).status() == 201
   })
 }
@@ -691,13 +685,13 @@ test "twins from an older build stay aboard, and hold their tag until the last h
     expect admin().get("/moorings/1").text_at("status") == "ready"
     expect test_db.rows("select wear_percent::text from measurement order by piece_id")
       == [["5.0"], ["20.0"], ["12.5"], ["0.0"], ["0.0"], ["0.0"]]
-    expect measure(admin(), 5, 10).status() == 201
+    expect measure(5, 10).status() == 201
     expect record(connector(" ")).status() == 400
 
     expect is_taken_by(record(connector("S 1")), 2, "S1")
-    expect deploy(admin(), 1).status() == 204
+    expect deploy(1).status() == 204
     expect is_taken_by(record(connector("S 1")), 5, "s1 ")
-    expect admin().post("/pieces/5/discard", "").status() == 204
+    discard(5)
     expect record(connector("S 1")).status() == 201
   })
 }
@@ -705,9 +699,9 @@ test "twins from an older build stay aboard, and hold their tag until the last h
 test "a twin or a blank tag from an older build is used like any other piece" {
   (id, is_deployed) = (each(5, 6), each(true, false))
   with_twins_aboard(() => {
-    expect measure(admin(), id, 10).status() == 201
+    expect measure(id, 10).status() == 201
     expect reserve([1, id, 3, 4], add_voyage()).text_at("status") == "ready"
-    gone = if is_deployed { deploy(admin(), 2) } else { admin().post("/pieces/{id}/discard", "") }
+    gone = if is_deployed { deploy(2) } else { try_discard(id) }
     expect gone.status() == 204
 
     original = admin().get("/pieces/2")
@@ -782,16 +776,6 @@ test "every character counts in a tag, apart from the five blanks and the case o
 
 // ## Cuts
 
-fn cut_body(length_m: Str, tag: Str, rest_tag: Str) -> Text {
-  """
-    \{"length_m":{length_m},"tag":{json.quote(tag)},"rest_tag":{json.quote(rest_tag)}}
-    """
-}
-
-fn cut(id: Int, length_m: Str, tag: Str = "X1", rest_tag: Str = "X2") -> Reply {
-  admin().post("/pieces/{id}/cut", cut_body(length_m, tag, rest_tag))
-}
-
 fn fields_at(reply: Reply, path: Str, names: [Str]) -> Text {
   names.map(name => reply.json_at("{path}.{name}")).join(" ")
 }
@@ -830,13 +814,9 @@ fn history_of(id: Int) -> List<Logged> {
 test "both parts of a cut have the original's readings, and the original is never used again" {
   with_server(() => {
     load_long_chain(long_chain.worn(5, at: "2026-03-01T00:00:00Z"))
-    for body in [
-      `{"wear_percent":20,"measured_at":"2026-09-01T00:00:00Z"}`,
-      `{"wear_percent":12.5,"measured_at":"2026-09-01T00:00:00Z"}`,
-      `{"wear_percent":30,"measured_at":"2026-06-01T00:00:00Z"}`,
-    ] {
-      expect admin().post("/pieces/5/measurements", body).status() == 201
-    }
+    expect measure(5, 20, "2026-09-01T00:00:00Z").status() == 201
+    expect measure(5, 12.5, "2026-09-01T00:00:00Z").status() == 201
+    expect measure(5, 30, "2026-06-01T00:00:00Z").status() == 201
 
     history = history_of(5)
     expect history.map(reading => reading.wear_percent) == [12.5, 20, 30, 5]
@@ -846,7 +826,7 @@ test "both parts of a cut have the original's readings, and the original is neve
       expect fields_at(made, path, ["wear_percent", "strength_kn"]) == "12.5 191.40"
     }
 
-    expect measure(admin(), 6, 45).json_at("strength_kn") == "75.62"
+    expect measure(6, 45).json_at("strength_kn") == "75.62"
     expect admin().get("/pieces/7").json_at("strength_kn") == "191.40"
 
     listed = ["aboard", "deployed", "discarded", "cut"].map(place => {
@@ -855,7 +835,7 @@ test "both parts of a cut have the original's readings, and the original is neve
 
     expect listed == [[1, 2, 3, 4, 6, 7], [], [], [5]]
     expect admin().get("/pieces/5").json_at("length_m") == "55.00" and history_of(5) == history
-    expect is_conflict(measure(admin(), 5, 10), "not_aboard")
+    expect is_conflict(measure(5, 10), "not_aboard")
     expect is_conflict(admin().post("/pieces/5/discard", ""), "not_aboard")
     expect is_conflict(cut(5, "10", "Y1", "Y2"), "not_aboard")
     expect is_conflict(reserve([1, 2, 5, 3]), "not_aboard")
@@ -892,7 +872,7 @@ test "of several reasons to refuse a cut, the first is given" {
       expect reserve([1, 2, 5, 3], voyage_id, site_id).status() == 201
     }
 
-    expect admin().post("/pieces/3/discard", "").status() == 204  // Both moorings are now unfit.
+    discard(3)  // Both moorings are now unfit.
 
     expect is_bad_field(cut(99, "0", " ", "S1"), "tag")
     expect cut(99, "0", "S1", "S1").status() == 404
@@ -902,7 +882,7 @@ test "of several reasons to refuse a cut, the first is given" {
       refusal = cut(5, "0", "S1", "S1")
       expect is_conflict(refusal, "already_reserved")
       expect refusal.text_at("error") == "piece 5 is reserved for mooring {id}"
-      expect admin().delete("/moorings/{id}").status() == 204
+      expect release(id).status() == 204
     }
 
     expect is_bad_field(cut(5, "0", "S1", "S1"), "length_m")
@@ -914,26 +894,24 @@ test "of several reasons to refuse a cut, the first is given" {
 test "an older build's chain can be cut, but not under a tag that its twin has" {
   with_twins_aboard(() => {
     expect refusal_of(["update piece set tag = 'c 1' where id = 6"]) is none
-    expect admin().delete("/moorings/1").status() == 204
+    expect release(1).status() == 204
     expect is_taken_by(cut(3, "10", "X1", "C1"), 6, "c 1")
     expect fields_at(cut(3, "10"), "parts.0", ["wear_percent", "cut_from"]) == "12.5 3"
   })
-}
-
-// Each hand has their own tags and key.
-fn cut_as_hand(hand: Int, piece_id: Int = 5) -> Reply {
-  client = admin().with_header("idempotency-key", "k{hand}")
-  client.post("/pieces/{piece_id}/cut", cut_body("20", "X{hand}", "Y{hand}"))
 }
 
 test "when five hands cut one chain at once, just one does, and a retry cuts nothing" {
   set_time_limit(2m)
   with_server(() => {
     load_long_chain()
-    replies = simulate(only: [], () => tasks.map_index(5, hand => cut_as_hand(hand)))
+    replies = simulate(
+      only: [],
+      () => tasks.map_index(5, hand => cut(5, "20", "X{hand}", "Y{hand}", by: with_key("k{hand}"))),
+    )
     expect replies.count(reply => is_conflict(reply, "not_aboard")) == 4
     winner = replies.find_where(reply => reply.status() == 201) else panic("no cut was made")
-    expect ids_at(cut_as_hand(winner), "parts") == ids_at(replies[winner], "parts")
+    expect ids_at(cut(5, "20", "X{winner}", "Y{winner}", by: with_key("k{winner}")), "parts")
+      == ids_at(replies[winner], "parts")
     expect test_db.rows("select place, length_m::text from piece where id >= 5 order by id")
       == [["cut", "55.00"], ["aboard", "20.00"], ["aboard", "35.00"]]
   })
@@ -957,12 +935,6 @@ test "of a cut and a reservation of one chain at once, exactly one is accepted" 
 
 // ## Proposed cuts
 
-fn search_north_shoal() -> Reply {
-  reply = admin().get("/voyages/1/sites/1/assemblies")
-  expect reply.json_at("is_exhaustive") == "true"
-  reply
-}
-
 // The proposal's tags, its cut, and its line's length and weight.
 fn proposal_in(reply: Reply) -> Text {
   if reply.json_at("with_cut") == "null" { return "null" }
@@ -977,7 +949,7 @@ test "a proposed cut is made, and its mooring is reserved with the same figures 
   with_server(() => {
     load_long_chain()
     deck_before = admin().get("/pieces").body
-    found = search_north_shoal()
+    found = search()
     expect found.json_at("assemblies") == "[]" and proposal_in(found) == long_chain_proposal
     expect fields_at(found, "with_cut.pieces.2", ["id", "length_m", "weight_kg"])
       == "5 25.70 373.82"
@@ -993,7 +965,7 @@ test "a proposed cut is made, and its mooring is reserved with the same figures 
       expect mooring.json_at(name) == found.json_at("with_cut.{name}")
     }
 
-    expect deploy(admin(), mooring.int_at("id")).status() == 204
+    expect deploy(mooring.int_at("id")).status() == 204
   })
 }
 
@@ -1001,10 +973,10 @@ test "no cut is proposed of a chain that another voyage holds" {
   with_server(() => {
     load_long_chain()
     expect reserve([1, 2, 5, 3], add_voyage(), add_site(deeper_site)).status() == 201
-    expect proposal_in(search_north_shoal()) == "null"
+    expect proposal_in(search()) == "null"
     expect is_conflict(cut(5, "25.7"), "already_reserved")
-    expect admin().delete("/moorings/1").status() == 204
-    expect proposal_in(search_north_shoal()) == long_chain_proposal
+    expect release(1).status() == 204
+    expect proposal_in(search()) == long_chain_proposal
   })
 }
 
@@ -1014,11 +986,11 @@ test "a proposal cuts the shortest chain that the buoy can carry" {
     _ = add_piece(chain("C2", 40, 900))
     _ = add_piece(chain("C3", 45, 675))
     _ = add_piece(rope("R1", 35, 28))
-    expect proposal_in(search_north_shoal()) == "A1 S1 C3 S2: 7 25.70 26.00 392.50"
+    expect proposal_in(search()) == "A1 S1 C3 S2: 7 25.70 26.00 392.50"
     revise_site(NewSite { ..north_shoal, buoy_allowed_load_kg: 392.49 })
-    expect proposal_in(search_north_shoal()) == long_chain_proposal
+    expect proposal_in(search()) == long_chain_proposal
     revise_site(NewSite { ..north_shoal, buoy_allowed_load_kg: 380.81 })
-    expect proposal_in(search_north_shoal()) == "null"
+    expect proposal_in(search()) == "null"
   })
 }
 
@@ -1026,23 +998,23 @@ test "a cut is proposed only if it takes fewer pieces than the first offer" {
   with_server(() => {
     load_long_chain()
     for tag in ["C2", "C3"] { _ = add_piece(chain(tag, 13, 190)) }
-    found = search_north_shoal()
+    found = search()
     expect found.int_at("assemblies.size") == 1
     expect fields_at(found, "assemblies.0", ["pieces.size", "length_m"]) == "6 26.45"
     expect proposal_in(found) == long_chain_proposal
 
     _ = add_piece(chain("C4", 27.5, 400))
-    expect offered(admin())[0].size == 4 and proposal_in(search_north_shoal()) == "null"
+    expect offers_in(search())[0].size == 4 and proposal_in(search()) == "null"
   })
 }
 
 test "a proposal uses at least a metre of the piece that it cuts" {
   with_server(() => {
     load_long_chain()
-    expect admin().post("/pieces/5/discard", "").status() == 204
+    discard(5)
     _ = add_piece(chain("C4", 25, 360))
     _ = add_piece(rope("R2", 50, 40))
-    expect proposal_in(search_north_shoal()) == "A1 S1 C4 S2 R2 S3: 7 1.00 26.45 371.30"
+    expect proposal_in(search()) == "A1 S1 C4 S2 R2 S3: 7 1.00 26.45 371.30"
   })
 }
 
@@ -1054,14 +1026,14 @@ test "a rope isn't offered at the anchor, or in place of a cut, though the crew 
     discard(3)
     expect add_piece(chain("C2", 55, 800).worn(12.5)) == 5
     expect add_piece(rope("R1", 27, 20)) == 6
-    expect offered(admin()) == []
-    expect proposal_in(search_north_shoal()) == "A1 S1 C2 S2: 5 25.70 26.00 380.82"
+    expect offers_in(search()) == []
+    expect proposal_in(search()) == "A1 S1 C2 S2: 5 25.70 26.00 380.82"
 
     discard(5)
-    expect offered(admin()) == [] and proposal_in(search_north_shoal()) == "null"
+    expect offers_in(search()) == [] and proposal_in(search()) == "null"
     mooring = reserve([1, 2, 6, 4])
     expect mooring.text_at("status") == "ready" and mooring.json_at("length_m") == "27.30"
-    expect mooring.json_at("suspended_weight_kg") == "27.00" and deploy(admin(), 1).status() == 204
+    expect mooring.json_at("suspended_weight_kg") == "27.00" and deploy(1).status() == 204
   })
 }
 
@@ -1069,12 +1041,12 @@ test "the offers are the best that have chain at the anchor, though rope alone w
   with_server(() => {
     load_north_shoal()
     expect add_piece(rope("R1", 27, 20)) == 5
-    expect offered(admin()) == [[1, 2, 3, 4]] and proposal_in(search_north_shoal()) == "null"
+    expect offers_in(search()) == [[1, 2, 3, 4]] and proposal_in(search()) == "null"
 
     expect record(connector("S3")).int_at("id") == 6 and add_piece(chain("C3", 6, 90)) == 7
     expect add_piece(rope("R2", 20, 15)) == 8 and add_piece(rope("R3", 5.6, 4)) == 9
-    expect offered(admin()) == [[1, 2, 3, 4], [1, 2, 7, 4, 8, 6]]
-    (found, figures) = (search_north_shoal(), ["length_m", "suspended_weight_kg"])
+    expect offers_in(search()) == [[1, 2, 3, 4], [1, 2, 7, 4, 8, 6]]
+    (found, figures) = (search(), ["length_m", "suspended_weight_kg"])
     expect fields_at(found, "assemblies.0", figures) == "27.80 407.00"
     expect fields_at(found, "assemblies.1", figures) == "26.45 115.50"
     expect proposal_in(found) == "null"
@@ -1083,12 +1055,6 @@ test "the offers are the best that have chain at the anchor, though rope alone w
 
 // ## Taking back a discard
 
-fn discard(id: Int) {
-  expect admin().post("/pieces/{id}/discard", "").status() == 204
-}
-
-fn restore(client: TestClient, id: Int) -> Reply { client.post("/pieces/{id}/restore", "") }
-
 fn place_of(id: Int) -> Text { admin().get("/pieces/{id}").text_at("place") }
 
 test "a deckhand restores a discarded piece, which is shown and offered as before" {
@@ -1096,13 +1062,13 @@ test "a deckhand restores a discarded piece, which is shown and offered as befor
     load_north_shoal()
     shown = admin().get("/pieces/3").body
     discard(3)
-    expect offered(admin()) == []
+    expect offers_in(search()) == []
 
-    expect restore(add_account("dan", "deckhand"), 3).status() == 204
+    expect restore(3, by: add_account("dan", "deckhand")).status() == 204
     expect admin().get("/pieces/3").body == shown and tags_aboard() == ["A1", "S1", "C1", "S2"]
     expect admin().get("/pieces?place=discarded").int_at("items.size") == 0
-    expect offered(admin()) == [[1, 2, 3, 4]]
-    expect fields_at(search_north_shoal(), "assemblies.0", ["length_m", "suspended_weight_kg"])
+    expect offers_in(search()) == [[1, 2, 3, 4]]
+    expect fields_at(search(), "assemblies.0", ["length_m", "suspended_weight_kg"])
       == "27.80 407.00"
   })
 }
@@ -1110,18 +1076,18 @@ test "a deckhand restores a discarded piece, which is shown and offered as befor
 test "a piece that's restored years later has the readings that it had, and is used again" {
   with_server(() => {
     load_north_shoal()
-    expect measure(admin(), 3, 20).status() == 201
+    expect measure(3, 20).status() == 201
     (readings, stored) = (admin().get("/pieces/3/measurements").body, stored_deck())
     discard(3)
     move_clock(day * 1000)
 
-    expect restore(admin(), 3).status() == 204 and stored_deck() == stored
+    expect restore(3).status() == 204 and stored_deck() == stored
     shown = admin().get("/pieces/3")
     expect shown.json_at("wear_percent") == "20.0" and shown.json_at("strength_kn") == "160.00"
     expect history_of(3).map(reading => reading.wear_percent) == [20, 12.5]
     expect admin().get("/pieces/3/measurements").body == readings
 
-    expect measure(admin(), 3, 25).status() == 201 and cut(3, "26").status() == 201
+    expect measure(3, 25).status() == 201 and cut(3, "26").status() == 201
   })
 }
 
@@ -1132,20 +1098,20 @@ test "a mooring is ready again once its piece is restored, and a deployed piece 
     unfit = admin().get("/moorings/1")
     expect unfit.text_at("status") == "unfit" and faults_of(unfit) == ["not_aboard 2"]
 
-    expect restore(admin(), 2).status() == 204
+    expect restore(2).status() == 204
     ready = admin().get("/moorings/1")
     expect ready.text_at("status") == "ready" and faults_of(ready) == []
-    expect deploy(admin(), 1).status() == 204
-    expect is_conflict(restore(admin(), 2), "not_discarded") and place_of(2) == "deployed"
+    expect deploy(1).status() == 204
+    expect is_conflict(restore(2), "not_discarded") and place_of(2) == "deployed"
   })
 }
 
 test "a piece that was too weak for its mooring still is when it's restored" {
   with_server(() => {
     rig_north_shoal()
-    expect measure(admin(), 2, 40).status() == 201
+    expect measure(2, 40).status() == 201
     discard(2)
-    expect restore(admin(), 2).status() == 204
+    expect restore(2).status() == 204
 
     shown = admin().get("/moorings/1")
     expect shown.text_at("status") == "unfit" and faults_of(shown) == ["too_weak 2"]
@@ -1158,10 +1124,10 @@ test "a part of a cut is restored, and the original isn't" {
   with_server(() => {
     load_north_shoal()
     expect ids_at(cut(3, "26", "C1a", "C1b"), "parts") == [5, 6]
-    expect is_conflict(restore(admin(), 3), "not_discarded") and place_of(3) == "cut"
+    expect is_conflict(restore(3), "not_discarded") and place_of(3) == "cut"
 
     discard(6)
-    expect restore(admin(), 6).status() == 204
+    expect restore(6).status() == 204
     names = ["id", "place", "length_m", "weight_kg", "cut_from"]
     expect fields_at(admin().get("/pieces"), "items.4", names) == `6 "aboard" 1.50 21.81 3`
   })
@@ -1172,15 +1138,10 @@ test "a restore that's refused changes nothing" {
     load_north_shoal()
     discard(4)
     stored = stored_deck()
-    expect is_conflict(restore(admin(), 1), "not_discarded")
-    expect restore(admin(), 999).status() == 404 and restore(anonymous(), 4).status() == 401
+    expect is_conflict(restore(1), "not_discarded")
+    expect restore(999).status() == 404 and restore(4, by: anonymous()).status() == 401
     expect stored_deck() == stored
   })
-}
-
-// Each hand has their own key.
-fn restore_as_hand(hand: Int, piece_id: Int) -> Reply {
-  restore(admin().with_header("idempotency-key", "k{hand}"), piece_id)
 }
 
 test "when five hands restore one piece at once, just one does, and a retry restores nothing" {
@@ -1188,12 +1149,13 @@ test "when five hands restore one piece at once, just one does, and a retry rest
   with_server(() => {
     load_north_shoal()
     discard(4)
-    replies = simulate(only: [], () => tasks.map_index(5, hand => restore_as_hand(hand, 4)))
+    replies =
+      simulate(only: [], () => tasks.map_index(5, hand => restore(4, by: with_key("k{hand}"))))
     expect replies.count(reply => is_conflict(reply, "not_discarded")) == 4
     winner = replies.find_where(reply => reply.status() == 204) else panic("it wasn't restored")
 
     discard(4)
-    expect restore_as_hand(winner, 4).status() == 204 and place_of(4) == "discarded"
+    expect restore(4, by: with_key("k{winner}")).status() == 204 and place_of(4) == "discarded"
   })
 }
 
@@ -1204,11 +1166,12 @@ test "a shackle that was recorded again isn't restored while its new id is aboar
     discard(2)
     expect record(connector(tag)).int_at("id") == 5
     stored = stored_deck()
-    expect is_taken_by(restore_as_hand(1, 2), 5, tag) and stored_deck() == stored
+    expect is_taken_by(restore(2, by: with_key("k1")), 5, tag) and stored_deck() == stored
 
     discard(5)
-    expect is_reused_by(restore_as_hand(1, 2), 5)
-    expect restore_as_hand(1, 5).status() == 204 and tags_aboard() == ["A1", "C1", "S2", tag]
+    expect is_reused_by(restore(2, by: with_key("k1")), 5)
+    expect restore(5, by: with_key("k1")).status() == 204
+      and tags_aboard() == ["A1", "C1", "S2", tag]
   })
 }
 
@@ -1227,12 +1190,12 @@ test "a restore gets tag_taken if its tag is taken between its lookup and its wr
       },
       () => {
         wait(500ms)
-        restore(admin(), 2)
+        restore(2)
       },
     )
 
     expect is_conflict(reply, "tag_taken") and place_of(2) == "discarded"
-    expect is_taken_by(restore(admin(), 2), 5, "S1")
+    expect is_taken_by(restore(2), 5, "S1")
   })
 }
 
@@ -1248,11 +1211,11 @@ test "what an older build discarded is restored, even with a blank tag, but not 
 
   with_upgraded_server(:before_tag_spellings, rows, () => {
     for (id, tag) in [(2, "s1 "), (4, "  ")] {
-      expect is_reused_by(restore(admin(), id - 1), id)
+      expect is_reused_by(restore(id - 1), id)
       shown = admin().get("/pieces/{id}").body
-      expect restore(admin(), id).status() == 204
+      expect restore(id).status() == 204
       expect admin().get("/pieces/{id}").body == shown.replace("discarded", "aboard")
-      expect is_taken_by(restore(admin(), id - 1), id, tag)
+      expect is_taken_by(restore(id - 1), id, tag)
     }
   })
 }
@@ -1267,17 +1230,17 @@ test "a shackle that was found worn under a new id isn't restored under its old 
   with_server(() => {
     rig_north_shoal()
     discard(2)
-    expect record(connector("S1")).int_at("id") == 5 and measure(admin(), 5, 50).status() == 201
-    expect is_taken_by(restore(admin(), 2), 5, "S1")
+    expect record(connector("S1")).int_at("id") == 5 and measure(5, 50).status() == 201
+    expect is_taken_by(restore(2), 5, "S1")
 
     discard(5)
     stored = stored_deck()
-    expect is_reused_by(restore(admin(), 2), 5) and stored_deck() == stored
+    expect is_reused_by(restore(2), 5) and stored_deck() == stored
     shown = admin().get("/moorings/1")
     expect shown.text_at("status") == "unfit" and faults_of(shown) == ["not_aboard 2"]
-    expect is_conflict(deploy(admin(), 1), "not_aboard")
+    expect is_conflict(deploy(1), "not_aboard")
 
-    expect restore(admin(), 5).status() == 204
+    expect restore(5).status() == 204
     expect admin().get("/pieces/5").json_at("strength_kn") == "50.00"
   })
 }
@@ -1287,9 +1250,9 @@ test "a shackle that was deployed under a new id isn't restored under its old on
     load_north_shoal()
     discard(2)
     expect record(connector("s 1")).int_at("id") == 5
-    expect reserve([1, 5, 3, 4]).status() == 201 and deploy(admin(), 1).status() == 204
-    expect is_reused_by(restore(admin(), 2), 5)
-    expect is_conflict(restore(admin(), 5), "not_discarded")
+    expect reserve([1, 5, 3, 4]).status() == 201 and deploy(1).status() == 204
+    expect is_reused_by(restore(2), 5)
+    expect is_conflict(restore(5), "not_discarded")
   })
 }
 
@@ -1298,7 +1261,7 @@ test "a chain that was cut under a new id isn't restored beside its parts" {
     load_north_shoal()
     discard(3)
     expect add_piece(chain("C1", 27.5, 400)) == 5 and cut(5, "10", "C1a", "C1b").status() == 201
-    expect is_reused_by(restore(admin(), 3), 5)
+    expect is_reused_by(restore(3), 5)
     expect test_db.rows(
       "select sum(length_m)::text from piece where kind = 'chain' and place = 'aboard'"
     ) == [["27.50"]]
@@ -1308,17 +1271,17 @@ test "a chain that was cut under a new id isn't restored beside its parts" {
 test "an older build's twin is restored once the lower id has left the deck, and not before" {
   with_twins_aboard(() => {
     discard(5)
-    expect is_taken_by(restore(admin(), 5), 2, "S1")
-    expect deploy(admin(), 1).status() == 204 and restore(admin(), 5).status() == 204
+    expect is_taken_by(restore(5), 2, "S1")
+    expect deploy(1).status() == 204 and restore(5).status() == 204
   })
 }
 
 // Piece 3 was cut, and its rest, piece 6, kept its tag. Pieces 4, 7 and 8 were each S2 in turn. All
 // but piece 3 are discarded.
 fn expect_only_the_last_of_each_tag_to_be_restored() {
-  expect restore(admin(), 6).status() == 204
-  for id in [4, 7] { expect is_reused_by(restore(admin(), id), 8) }
-  expect restore(admin(), 8).status() == 204
+  expect restore(6).status() == 204
+  for id in [4, 7] { expect is_reused_by(restore(id), 8) }
+  expect restore(8).status() == 204
 }
 
 test "only the last piece that had a tag is restored, and a refusal names it" {
@@ -1371,7 +1334,7 @@ test "wear that's sent with a discard, a restore, a deployment or a release is r
 
     expect admin().post("/pieces/999/discard", half_worn).status() == 400
     expect anonymous().post("/pieces/2/discard", half_worn).status() == 401
-    expect restore(admin(), 2).status() == 204
+    expect restore(2).status() == 204
   })
 }
 
@@ -1405,18 +1368,14 @@ test "a role that's sent with a request for a token is refused, and the last tok
 
 // ## Late retries
 
-fn measure_s1_with_key(key: Str, at: Str? = none) -> Reply {
-  measure(admin().with_header("idempotency-key", key), 2, 22, at)
-}
-
 test "a key lasts a day, and then an undated reading is saved again as the latest" {
   with_server(() => {
     load_north_shoal()
-    expect measure_s1_with_key("k").status() == 201 and measure(admin(), 2, 50).status() == 201
+    expect measure(2, 22, by: with_key("k")).status() == 201 and measure(2, 50).status() == 201
     move_clock(23h)
-    expect measure_s1_with_key("k").json_at("strength_kn") == "50.00"
+    expect measure(2, 22, by: with_key("k")).json_at("strength_kn") == "50.00"
     move_clock(2h)
-    expect measure_s1_with_key("k").json_at("strength_kn") == "121.68"
+    expect measure(2, 22, by: with_key("k")).json_at("strength_kn") == "121.68"
   })
 }
 
@@ -1425,12 +1384,12 @@ test "a dated reading doesn't count over a later one, however late it's retried"
   with_server(() => {
     load_north_shoal([a1, s1.worn(20, at: "2026-03-01T00:00:00Z"), c1, s2])
     expect reserve([1, 2, 3, 4]).status() == 201
-    expect measure_s1_with_key("k", dated).json_at("strength_kn") == "121.68"
-    expect measure(admin(), 2, 50).status() == 201
+    expect measure(2, 22, dated, by: with_key("k")).json_at("strength_kn") == "121.68"
+    expect measure(2, 50).status() == 201
 
     move_clock(25h)
     for key in ["k", "a new key"] {
-      retry = measure_s1_with_key(key, dated)
+      retry = measure(2, 22, dated, by: with_key(key))
       expect retry.status() == 201 and retry.json_at("strength_kn") == "50.00"
       expect admin().get("/moorings/1").text_at("status") == "unfit"
     }
@@ -1471,7 +1430,7 @@ test "the database itself refuses a mooring that's just past a limit, and takes 
 
     revise_site(on_limit)
     expect reserve([1, 2, 3, 4], add_voyage()).status() == 201
-    expect deploy(admin(), 1).status() == 204
+    expect deploy(1).status() == 204
   })
 }
 
@@ -1481,7 +1440,7 @@ test "the database goes by the latest wear of every piece" {
     rig_north_shoal()
     wait(3h)
     for (wear_percent, hour) in [(0, 11), (60, 11), (0, 10)] {
-      expect measure(admin(), piece_id, wear_percent, "2027-03-01T{hour}:00:00Z").status() == 201
+      expect measure(piece_id, Tenths(wear_percent), "2027-03-01T{hour}:00:00Z").status() == 201
     }
 
     expect_database_to_refuse_mooring()
@@ -1510,7 +1469,7 @@ test "the database itself refuses to cut a reserved piece, or to change gear or 
   with_server(() => {
     rig_north_shoal()
     expect refusal_of_cut("select 1") == broken
-    expect admin().delete("/moorings/1").status() == 204
+    expect release(1).status() == 204
 
     slips: List<sql.Statement> = [
       "update piece set length_m = 11.01 where id = 5",
@@ -1558,7 +1517,7 @@ test "an unfit mooring from an older build doesn't stop the upgrade, and can be 
   with_upgraded_server(:before_database_rules, rows, () => {
     expect admin().get("/moorings/1").text_at("status") == "unfit"
     expect_database_to_refuse_mooring()
-    expect admin().delete("/moorings/1").status() == 204
+    expect release(1).status() == 204
   })
 }
 
@@ -1575,14 +1534,14 @@ fn send(call: Call) -> (Text, List<Int>) {
       rated_strength_kn: gear.rated_strength_kn,
       measured_at: time_of(:at_eight),
     })
-    :measure(id, wear_percent, when) => measure(admin(), id, wear_percent, time_of(when))
-    :discard(id) => admin().post("/pieces/{id}/discard", "")
-    :restore(id) => restore(admin(), id)
+    :measure(id, wear_percent, when) => measure(id, Tenths(wear_percent), time_of(when))
+    :discard(id) => try_discard(id)
+    :restore(id) => restore(id)
     :cut(id, length_m, tag, rest_tag) => cut(id, "{length_m}", tag, rest_tag)
     :revise(id, figures) => admin().put("/sites/{id}", json.encode(figures))
     :reserve(voyage_id, site_id, piece_ids) => reserve(piece_ids, voyage_id, site_id)
-    :release(id) => admin().delete("/moorings/{id}")
-    :deploy(id) => deploy(admin(), id)
+    :release(id) => release(id)
+    :deploy(id) => deploy(id)
   }
 
   // A refused call has ids too, since the model may accept it while it tries another order.
@@ -1643,9 +1602,8 @@ fn expect_to_show(deck: Deck) {
 
 // Returns each offer's pieces. The model leaves open which of two equal pieces is taken.
 fn checked_offers(deck: Deck, voyage_id: Int, site_id: Int) -> List<List<Int>> {
-  reply = admin().get("/voyages/{voyage_id}/sites/{site_id}/assemblies")
+  reply = search(voyage_id, site_id)
   sheets = json.decode<List<ShownSheet>>(reply.json_at("assemblies"))
-  expect reply.json_at("is_exhaustive") == "true"
   expect deck.offers(voyage_id, site_id) == sheets.map(totals_of)
 
   proposal = json.decode<ShownProposal?>(reply.json_at("with_cut"))
@@ -1705,7 +1663,7 @@ test "after drawn calls, discarding any piece and restoring it leaves every row 
     for id, item in deck.pieces {
       if item.place != "aboard" { continue }
       discard(id)
-      expect restore(admin(), id).status() == 204 and stored_deck() == stored
+      expect restore(id).status() == 204 and stored_deck() == stored
     }
   })
 }
@@ -1760,7 +1718,7 @@ test "the service agrees with the model after each call of a long voyage" {
 
 // Makes the proposed cut, if there's one, and reserves its list. Returns whether there was.
 fn follow_proposal(edit deck: Deck, voyage_id: Int, site_id: Int) -> Bool {
-  reply = admin().get("/voyages/{voyage_id}/sites/{site_id}/assemblies")
+  reply = search(voyage_id, site_id)
   proposal = json.decode<ShownProposal?>(reply.json_at("with_cut")) else return false
   (shown, original_id) = (proposal.sheet.value, proposal.cut.piece_id)
   (tag, rest_tag) = (copy deck.pieces[original_id].gear.tag, "rest of {original_id}")
@@ -1780,7 +1738,7 @@ fn follow_proposal(edit deck: Deck, voyage_id: Int, site_id: Int) -> Bool {
   expect mooring.text_at("status") == "ready"
   expect json.decode<ShownSheet>(mooring.body) == ShownSheet { ..shown, pieces: as_made, weakest }
 
-  expect admin().delete("/moorings/{mooring.int_at("id")}").status() == 204
+  expect release(mooring.int_at("id")).status() == 204
   expect call_both(edit deck, :discard(rest_id)) == "204"
   true
 }
@@ -1935,12 +1893,12 @@ test "whatever goes wrong, a deployment is saved whole or not at all, and a retr
     var after = copy before
     expect after.apply(:deploy(1), []) == "204"
 
-    client = admin().with_header("idempotency-key", "k")
-    reply = simulate(() => deploy(client, 1))
+    client = with_key("k")
+    reply = simulate(() => deploy(1, by: client))
     listed = read_listings()
     expect listed == after.listings()
       or (listed == before.listings() and reply.end is not :status(204))
-    expect deploy(client, 1).status() == 204 and read_listings() == after.listings()
+    expect deploy(1, by: client).status() == 204 and read_listings() == after.listings()
   })
 }
 
@@ -1948,11 +1906,11 @@ test "whatever goes wrong, a cut is saved whole or not at all, and a retry compl
   set_time_limit(5m)
   with_server(() => {
     before = load_deck()
-    _ = simulate(() => cut_as_hand(1, piece_id: 9))
+    _ = simulate(() => cut(9, "20", "X1", "Y1", by: with_key("k1")))
     listed = read_listings()
 
     var after = copy before
-    parts = ids_at(cut_as_hand(1, piece_id: 9), "parts")
+    parts = ids_at(cut(9, "20", "X1", "Y1", by: with_key("k1")), "parts")
     expect after.apply(:cut(9, 20, "X1", "Y1"), parts) == "201"
     expect listed == before.listings() or listed == after.listings()
     expect read_listings() == after.listings()
@@ -1965,9 +1923,9 @@ test "whatever goes wrong, a restore that's answered is saved, and a retry compl
     rig_north_shoal()
     stored = stored_deck()
     discard(2)
-    reply = simulate(() => restore_as_hand(1, 2))
+    reply = simulate(() => restore(2, by: with_key("k1")))
     expect place_of(2) == "aboard" or reply.end is not :status(204)
-    expect restore_as_hand(1, 2).status() == 204 and stored_deck() == stored
+    expect restore(2, by: with_key("k1")).status() == 204 and stored_deck() == stored
   })
 }
 
@@ -2067,13 +2025,13 @@ fn set_up_crew(name: Str) -> Customer {
   })
 
   rope_id = add_piece(rope("{name} R", 40, 20), by: dan)
-  expect measure(dan, rope_id, 5).status() == 201
-  expect dan.post("/pieces/{rope_id}/discard", "").status() == 204
-  expect restore(dan, rope_id).status() == 204
+  expect measure(rope_id, 5, by: dan).status() == 201
+  discard(rope_id, by: dan)
+  expect restore(rope_id, by: dan).status() == 204
   coil_id = add_piece(rope("{name} coil", 200, 100), by: dan)
   expect dan.post("/pieces/{coil_id}/cut", cut_body("80", "{name} X", "{name} Y")).status() == 201
-  expect deploy(dan, moorings[0]).status() == 204
-  expect dan.delete("/moorings/{moorings[1]}").status() == 204
+  expect deploy(moorings[0], by: dan).status() == 204
+  expect release(moorings[1], by: dan).status() == 204
   for list in ["/pieces/{rope_id}/measurements", "/voyages/{voyage_id}/moorings"] {
     next = dan.get("{list}?limit=1").text_at("next")
     expect dan.get("{list}?after={next}").int_at("items.size") == 1

@@ -35,6 +35,10 @@ pub fn with_token(name: Str, token: Str) -> TestClient {
 
 pub fn admin() -> TestClient { with_token("admin", admin_token) }
 
+pub fn with_key(key: Str, client: TestClient = admin()) -> TestClient {
+  client.with_header("idempotency-key", key)
+}
+
 // ## Reaching past the routes
 
 // Every column of every piece, reading, mooring and reservation.
