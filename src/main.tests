@@ -1,6 +1,6 @@
 // These tests run the real server beside an empty database, on a simulated network and clock.
 import error
-import json { Json }
+import json
 import random
 import sql
 import tasks
@@ -15,7 +15,6 @@ import ./model {
   Call, CutTotals, Deck, Figures, Gear, Held, Listings, ShownMooring, ShownPiece, ShownProposal,
   ShownSheet, Tenths, Totals, When,
 }
-import ./rigging/assembly { Fault }
 import ./scenes/helpers/calls {
   add_account, add_piece, add_site, add_voyage, cut, cut_body, deploy, discard, measure, record,
   release, reserve, restore, revise_site, search, try_discard,
@@ -23,6 +22,10 @@ import ./scenes/helpers/calls {
 import ./scenes/helpers/decks {
   add_shoal_pieces, load_long_chain, load_north_shoal, put_to_sea, rig_north_shoal,
   with_twins_aboard,
+}
+import ./scenes/helpers/replies {
+  faults_of, fields_at, history_of, ids_at, is_bad_field, is_conflict, is_taken_by, offers_in,
+  place_of, proposal_in, tags_aboard,
 }
 import ./scenes/helpers/samples {
   NewPiece, NewSite, a1, anchor, c1, chain, connector, deeper_site, long_chain, north_shoal, rope,
@@ -51,7 +54,7 @@ test "the first admin's token is a setting, which no call replaces" {
     accounts_before = test_db.rows("select account::text from account order by id")
     for client in [admin(), ada] {
       refusal = client.post("/accounts/1/token", "")
-      expect refusal.status() == 409 and refusal.text_at("code") == "token_is_a_setting"
+      expect is_conflict(refusal, "token_is_a_setting")
       expect refusal.text_at("error").contains("change ADMIN_TOKEN and restart")
     }
 
@@ -268,11 +271,11 @@ test "a piece with an impossible figure is refused" {
 test "a discarded piece leaves the deck, and frees its tag" {
   with_server(() => {
     id = add_piece(connector("S1"))
-    expect record(connector("S1")).text_at("code") == "tag_taken"
+    expect is_conflict(record(connector("S1")), "tag_taken")
     discard(id)
     expect admin().get("/pieces").int_at("items.size") == 0
     expect admin().get("/pieces?place=discarded").int_at("items.0.id") == id
-    expect measure(id, 5).text_at("code") == "not_aboard"
+    expect is_conflict(measure(id, 5), "not_aboard")
     expect record(connector("S1")).status() == 201
   })
 }
@@ -314,10 +317,6 @@ test "a site with an impossible or a missing figure is refused" {
 
 // ## Moorings
 
-fn ids_at(reply: Reply, path: Str) -> List<Int> {
-  List.filled_by(reply.int_at("{path}.size"), at => reply.int_at("{path}.{at}.id"))
-}
-
 test "a piece is reserved for one mooring on a voyage, until that's released" {
   with_server(() => {
     dan = put_to_sea()
@@ -335,13 +334,13 @@ test "a piece is reserved for one mooring on a voyage, until that's released" {
 test "an unsafe assembly is refused, with the reason" {
   with_server(() => {
     dan = put_to_sea()
-    expect reserve([], by: dan).text_at("code") == "out_of_order"
-    expect reserve([1, 2, 3, 2], by: dan).text_at("code") == "repeated"
-    expect reserve([1, 2, 3, 4, 7, 8], by: dan).text_at("code") == "swings_too_far"
-    expect reserve([1, 2, add_piece(rope("R", 34, 9), by: dan), 4], by: dan).text_at("code")
-      == "too_short"
-    expect reserve([1, 2, add_piece(chain("H", 36, 397), by: dan), 4], by: dan).text_at("code")
-      == "too_heavy"
+    expect is_conflict(reserve([], by: dan), "out_of_order")
+    expect is_conflict(reserve([1, 2, 3, 2], by: dan), "repeated")
+    expect is_conflict(reserve([1, 2, 3, 4, 7, 8], by: dan), "swings_too_far")
+    short = add_piece(rope("R", 34, 9), by: dan)
+    expect is_conflict(reserve([1, 2, short, 4], by: dan), "too_short")
+    heavy = add_piece(chain("H", 36, 397), by: dan)
+    expect is_conflict(reserve([1, 2, heavy, 4], by: dan), "too_heavy")
 
     expect reserve([1, 2, 3, 99], by: dan).text_at("error") == "there's no piece 99"
     expect reserve([1, 2, 3, 4], voyage_id: 9, by: dan).text_at("error") == "there's no voyage 9"
@@ -380,7 +379,7 @@ test "when two hands reserve one shackle at once, only one gets it" {
     wanted = [[1, 2, 3, 4], [5, 6, 7, 4]]
     replies = tasks.map_index(2, i => reserve(wanted[i], by: hands[i]))
     expect replies.map(reply => reply.status()).sorted() == [201, 409]
-    expect replies.any(reply => reply.contains("already_reserved"))
+    expect replies.any(reply => is_conflict(reply, "already_reserved"))
     expect admin().get("/voyages/1/moorings").int_at("items.size") == 1
   })
 }
@@ -421,11 +420,6 @@ test "a retry after a restart doesn't repeat a status that's out of date" {
 
 // ## Offers
 
-// The pieces of each of a search's assemblies.
-fn offers_in(found: Reply) -> List<List<Int>> {
-  List.filled_by(found.int_at("assemblies.size"), at => ids_at(found, "assemblies.{at}.pieces"))
-}
-
 test "an offer leaves out what this voyage has reserved" {
   with_server(() => {
     dan = put_to_sea()
@@ -462,13 +456,13 @@ test "a deployed mooring's pieces are gone for every voyage" {
     expect deploy(1, by: dan).status() == 204
     deployed = dan.get("/moorings/1")
     expect deployed.text_at("status") == "deployed" and deployed.json_at("faults") == "[]"
-    expect deploy(1, by: dan).text_at("code") == "already_deployed"
-    expect release(1, by: dan).text_at("code") == "already_deployed"
+    expect is_conflict(deploy(1, by: dan), "already_deployed")
+    expect is_conflict(release(1, by: dan), "already_deployed")
 
     next_voyage = add_voyage(by: dan)
     expect ids_at(dan.get("/pieces"), "items") == [5, 6, 7, 8]
     expect offers_in(search(next_voyage, by: dan)) == [[5, 6, 7, 8]]
-    expect reserve([5, 6, 7, 4], next_voyage, by: dan).text_at("code") == "not_aboard"
+    expect is_conflict(reserve([5, 6, 7, 4], next_voyage, by: dan), "not_aboard")
 
     revise_site(NewSite { ..shoal, high_tide_depth_m: 35 })
     expect dan.get("/moorings/1").json_at("faults") == `[{"problem":"too_short"}]`
@@ -480,10 +474,10 @@ test "a mooring that has become unfit isn't deployed" {
     dan = put_to_sea()
     _ = reserve([1, 2, 3, 4], by: dan)
     revise_site(NewSite { ..shoal, high_tide_depth_m: 35 })
-    expect deploy(1, by: dan).text_at("code") == "too_short"
+    expect is_conflict(deploy(1, by: dan), "too_short")
     revise_site(shoal)
     _ = measure(2, 11, by: dan)
-    expect deploy(1, by: dan).text_at("code") == "too_weak"
+    expect is_conflict(deploy(1, by: dan), "too_weak")
     expect dan.get("/pieces").int_at("items.size") == 8
   })
 }
@@ -523,18 +517,12 @@ test "a deployment and a bad reading that arrive at once don't both succeed" {
 
 // ## Moorings in the sea
 
-// Returns mooring 1's faults, as in "too_weak 2", once its own page and its voyage's list agree.
+// Returns mooring 1's faults, once its own page and its voyage's list agree.
 fn faults_in_the_sea() -> List<Text> {
   shown = admin().get("/moorings/1")
   expect shown.text_at("status") == "deployed" and shown.text_at("pieces.0.place") == "deployed"
   expect admin().get("/voyages/1/moorings").json_at("items.0") == shown.body
   faults_of(shown)
-}
-
-fn faults_of(mooring: Reply) -> List<Text> {
-  json.decode<List<Fault>>(mooring.json_at("faults")).map(fault => {
-    if fault.piece_id is some(id) { "{fault.problem} {id}" } else { "{fault.problem}" }
-  })
 }
 
 test "a deployed mooring shows each piece that's too weak for its site's current figures" {
@@ -590,18 +578,6 @@ test "a weak piece that another voyage deployed is named only as not aboard" {
 
 // ## Tags
 
-data Tagged is Json { tag: Text }
-
-fn tags_aboard() -> List<Text> {
-  json.decode<List<Tagged>>(admin().get("/pieces").json_at("items")).map(piece => piece.tag)
-}
-
-fn is_taken_by(reply: Reply, id: Int, tag: Str) -> Bool {
-  reply.status() == 409
-    and reply.text_at("code") == "tag_taken"
-    and reply.text_at("error") == "piece {id} is aboard with the tag \"{tag}\""
-}
-
 test "a shackle can't come aboard again under another spelling of its tag" {
   with_server(() => {
     expect record(connector("S1")).status() == 201
@@ -626,10 +602,7 @@ test "tags that differ in any other way belong to different pieces" {
 test "a tag is refused if it's only blanks, or has over 100 characters with its blanks" {
   with_server(() => {
     tags: List<Text> = [" ", "\t\u{a0}", "\r\n", "", "S1" + " ".repeat(99)]
-    for tag in tags {
-      refusal = record(connector(tag))
-      expect refusal.status() == 400 and refusal.text_at("field") == "tag"
-    }
+    for tag in tags { expect is_bad_field(record(connector(tag)), "tag") }
 
     expect tags_aboard() == []
   })
@@ -776,18 +749,6 @@ test "every character counts in a tag, apart from the five blanks and the case o
 
 // ## Cuts
 
-fn fields_at(reply: Reply, path: Str, names: [Str]) -> Text {
-  names.map(name => reply.json_at("{path}.{name}")).join(" ")
-}
-
-fn is_conflict(reply: Reply, code: Str) -> Bool {
-  reply.status() == 409 and reply.text_at("code") == code
-}
-
-fn is_bad_field(reply: Reply, field: Str) -> Bool {
-  reply.status() == 400 and reply.text_at("field") == field
-}
-
 test "a deckhand cuts a chain into two pieces, and either may keep its tag" {
   (tag, rest_tag) = each(("C1a", "C1"), ("c 1", "C1b"))
   with_server(() => {
@@ -803,12 +764,6 @@ test "a deckhand cuts a chain into two pieces, and either may keep its tag" {
 
     expect fields_at(cut(7, "10"), "parts.1", names) == `"chain" 19.30 280.72 191.40 "aboard" 7`
   })
-}
-
-data Logged is Json { wear_percent: model.Tenths, measured_at: Moment }
-
-fn history_of(id: Int) -> List<Logged> {
-  json.decode<List<Logged>>(admin().get("/pieces/{id}/measurements").json_at("items"))
 }
 
 test "both parts of a cut have the original's readings, and the original is never used again" {
@@ -836,7 +791,7 @@ test "both parts of a cut have the original's readings, and the original is neve
     expect listed == [[1, 2, 3, 4, 6, 7], [], [], [5]]
     expect admin().get("/pieces/5").json_at("length_m") == "55.00" and history_of(5) == history
     expect is_conflict(measure(5, 10), "not_aboard")
-    expect is_conflict(admin().post("/pieces/5/discard", ""), "not_aboard")
+    expect is_conflict(try_discard(5), "not_aboard")
     expect is_conflict(cut(5, "10", "Y1", "Y2"), "not_aboard")
     expect is_conflict(reserve([1, 2, 5, 3]), "not_aboard")
   })
@@ -934,14 +889,6 @@ test "of a cut and a reservation of one chain at once, exactly one is accepted" 
 }
 
 // ## Proposed cuts
-
-// The proposal's tags, its cut, and its line's length and weight.
-fn proposal_in(reply: Reply) -> Text {
-  if reply.json_at("with_cut") == "null" { return "null" }
-  tags = json.decode<List<Tagged>>(reply.json_at("with_cut.pieces")).map(piece => piece.tag)
-  figures = ["cut.piece_id", "cut.length_m", "length_m", "suspended_weight_kg"]
-  "{tags.join(" ")}: {fields_at(reply, "with_cut", figures)}"
-}
 
 const long_chain_proposal: Str = "A1 S1 C1 S2: 5 25.70 26.00 380.82"
 
@@ -1054,8 +1001,6 @@ test "the offers are the best that have chain at the anchor, though rope alone w
 }
 
 // ## Taking back a discard
-
-fn place_of(id: Int) -> Text { admin().get("/pieces/{id}").text_at("place") }
 
 test "a deckhand restores a discarded piece, which is shown and offered as before" {
   with_server(() => {
