@@ -10,10 +10,10 @@ import server/scenarios {
   Reply, TestClient, anonymous, checkpoint, day, kill, move_clock, start, wait,
 }
 import server/test_db
-import ./actions { Action, Actions }
-import ./model {
-  Call, CutTotals, Deck, Figures, Gear, Held, Listings, ShownMooring, ShownPiece, ShownProposal,
-  ShownSheet, Tenths, Totals, When,
+import ./actions { Actions }
+import ./model { Call, Deck, Figures, Gear, ShownPiece, ShownProposal, ShownSheet, Tenths }
+import ./scenes/helpers/beside_model {
+  act, call_both, checked_offers, load_deck, read_listings, record_both,
 }
 import ./scenes/helpers/calls {
   add_account, add_piece, add_site, add_voyage, cut, cut_body, deploy, discard, measure, record,
@@ -23,13 +23,14 @@ import ./scenes/helpers/decks {
   add_shoal_pieces, load_long_chain, load_north_shoal, put_to_sea, rig_north_shoal,
   with_twins_aboard,
 }
+import ./scenes/helpers/races { has_serial_order, load_contested_deck, race_each, send_at_once }
 import ./scenes/helpers/replies {
   faults_of, fields_at, history_of, ids_at, is_bad_field, is_conflict, is_taken_by, offers_in,
   place_of, proposal_in, tags_aboard,
 }
 import ./scenes/helpers/samples {
-  NewPiece, NewSite, a1, anchor, c1, chain, connector, deeper_site, long_chain, north_shoal, rope,
-  s1, s2, shoal, with_field,
+  NewSite, a1, anchor, c1, chain, connector, deeper_site, long_chain, north_shoal, rope, s1, s2,
+  shoal, with_field,
 }
 import ./scenes/helpers/server {
   admin, admin_token, refusal_of, stored_deck, with_key, with_server, with_token,
@@ -701,10 +702,6 @@ type Spelling = [Keystroke; 3]
 // `discard` and `restore` count round the pieces that have been recorded.
 type TagStep = record(Spelling) | discard(u8) | restore(u8)
 type TagSteps = List<TagStep> where it.size <= 24
-
-fn record_both(edit deck: Deck, tag: Str) {
-  _ = call_both(edit deck, :record(Gear { ..actions.gear[3], tag }))
-}
 
 test "a drawn tag is refused exactly when a piece aboard has it, and is kept as typed" (
   steps: TagSteps,
@@ -1468,123 +1465,11 @@ test "an unfit mooring from an older build doesn't stop the upgrade, and can be 
 
 // ## The service beside a model
 
-// Sends the call, and returns its outcome in the model's words, with the ids of anything it added.
-fn send(call: Call) -> (Text, List<Int>) {
-  reply = match call {
-    :record(gear) => record(NewPiece {
-      tag: gear.tag,
-      kind: gear.kind,
-      length_m: gear.length_m,
-      weight_kg: gear.weight_kg,
-      rated_strength_kn: gear.rated_strength_kn,
-      measured_at: time_of(:at_eight),
-    })
-    :measure(id, wear_percent, when) => measure(id, Tenths(wear_percent), time_of(when))
-    :discard(id) => try_discard(id)
-    :restore(id) => restore(id)
-    :cut(id, length_m, tag, rest_tag) => cut(id, "{length_m}", tag, rest_tag)
-    :revise(id, figures) => admin().put("/sites/{id}", json.encode(figures))
-    :reserve(voyage_id, site_id, piece_ids) => reserve(piece_ids, voyage_id, site_id)
-    :release(id) => release(id)
-    :deploy(id) => deploy(id)
-  }
-
-  // A refused call has ids too, since the model may accept it while it tries another order.
-  match reply.status() {
-    201 if call is :cut(_, _, _, _) => ("201", ids_at(reply, "parts"))
-    201 => ("201", [reply.int_at("id")])
-    409 => ("409 {reply.text_at("code")}", [0, 0])
-    else => ("{reply.status()}", [0, 0])
-  }
-}
-
-table time_of(when: When) -> Str? {
-  :at_seven  => "2027-03-01T07:00:00Z"
-  :at_eight  => "2027-03-01T08:00:00Z"
-  :at_nine   => "2027-03-01T09:00:00Z"
-  :now       => none
-  :next_year => "2028-03-01T09:00:00Z"
-}
-
-// Makes the call of both the service and the model, and returns the outcome that they agree on.
-fn call_both(edit deck: Deck, call: Call) -> Text {
-  (outcome, new_ids) = send(call)
-  expect deck.apply(call, new_ids) == outcome
-  outcome
-}
-
-// Adds voyages 1 and 2, sites 1 and 2, and the gear as pieces 1 to 12.
-fn load_deck() -> Deck {
-  var deck = Deck {}
-  for id in 1..=2 {
-    deck.sites[id] = actions.site_figures[id - 1]
-    expect admin().post("/sites", json.encode(deck.sites[id])).int_at("id") == id
-    expect add_voyage() == id
-  }
-
-  for gear in actions.gear { expect call_both(edit deck, :record(gear)) == "201" }
-  deck
-}
-
-fn read_listings() -> Listings {
-  pieces = ["aboard", "cut", "deployed", "discarded"].flat_map(place => {
-    json.decode<List<ShownPiece>>(admin().get("/pieces?place={place}").json_at("items"))
-  })
-
-  moorings = [1, 2].map(voyage_id => {
-    json.decode<List<ShownMooring>>(admin().get("/voyages/{voyage_id}/moorings").json_at("items"))
-  })
-
-  Listings { pieces, moorings }
-}
-
 fn expect_to_show(deck: Deck) {
   expect read_listings() == deck.listings()
   for voyage_id in 1..=2 {
     for site_id in 1..=2 { _ = checked_offers(deck, voyage_id, site_id) }
   }
-}
-
-// Returns each offer's pieces. The model leaves open which of two equal pieces is taken.
-fn checked_offers(deck: Deck, voyage_id: Int, site_id: Int) -> List<List<Int>> {
-  reply = search(voyage_id, site_id)
-  sheets = json.decode<List<ShownSheet>>(reply.json_at("assemblies"))
-  expect deck.offers(voyage_id, site_id) == sheets.map(totals_of)
-
-  proposal = json.decode<ShownProposal?>(reply.json_at("with_cut"))
-  expect deck.proposal(voyage_id, site_id) == proposal.map(shown => CutTotals {
-    line: totals_of(shown.sheet.value),
-    piece_id: shown.cut.piece_id,
-  })
-
-  if proposal is some(shown) {
-    _ = checked_sheet(deck.as_if_cut(shown.cut), voyage_id, site_id, shown.sheet.value)
-  }
-
-  sheets.map(sheet => checked_sheet(deck, voyage_id, site_id, sheet))
-}
-
-fn totals_of(sheet: ShownSheet) -> Totals {
-  Totals {
-    pieces: sheet.pieces.size,
-    length_m: sheet.length_m,
-    weight_kg: sheet.suspended_weight_kg,
-  }
-}
-
-fn checked_sheet(deck: Deck, voyage_id: Int, site_id: Int, sheet: ShownSheet) -> List<Int> {
-  piece_ids = sheet.pieces.map(piece => piece.id)
-  expect piece_ids.all(id => deck.is_free(voyage_id, id))
-  expect sheet.pieces[2].gear.value.kind == "chain"
-  expect deck.faults(Held { voyage_id, site_id, piece_ids, is_deployed: false }) == []
-  expect sheet == deck.sheet(site_id, piece_ids)
-  piece_ids
-}
-
-// Returns the outcome, as in "deploy 409 too_weak".
-fn act(edit deck: Deck, action: Action) -> Text {
-  call = action.call_for(deck, (voyage_id, site_id) => checked_offers(deck, voyage_id, site_id))
-  "{action.verb()} {call_both(edit deck, call)}"
 }
 
 test "drawn calls get the model's replies, and leave what it shows" (drawn: Actions) {
@@ -1714,14 +1599,6 @@ test "every proposal of a long voyage gives a ready mooring, with the figures th
 
 // ## Calls at once, and calls that are cut off
 
-// Reserves mooring 1 on voyage 1 and mooring 2 on voyage 2, which share piece 5.
-fn load_contested_deck() -> Deck {
-  var deck = load_deck()
-  expect call_both(edit deck, :reserve(1, 1, [1, 4, 9, 5])) == "201"
-  expect call_both(edit deck, :reserve(2, 2, [2, 5, 10, 6])) == "201"
-  deck
-}
-
 // On that deck, each of these changes the outcome of some of the others.
 const rivals: List<Call> = [
   :deploy(1),
@@ -1735,37 +1612,10 @@ const rivals: List<Call> = [
   :reserve(1, 1, [3, 6, 10, 7]),
 ]
 
-data Answered { call: Call, outcome: Text, new_ids: List<Int> }
-
-fn send_at_once(calls: [Call]) -> List<Answered> {
-  tasks.map_index(calls.size, at => {
-    (outcome, new_ids) = send(calls[at])
-    Answered { call: calls[at], outcome, new_ids }
-  })
-}
-
-// Whether the model, taking the calls in some order, gives their outcomes and ends as is listed.
-fn has_serial_order(deck: Deck, calls: [Answered], listed: Listings) -> Bool {
-  if calls.is_empty() { return deck.listings() == listed }
-  for at, first in calls {
-    var next = copy deck
-    if next.apply(first.call, first.new_ids) == first.outcome
-        and has_serial_order(next, calls[..at] + calls[at + 1..], listed) {
-      return true
-    }
-  }
-
-  false
-}
-
 test "any two calls at once end as they would one after the other" {
   set_time_limit(5m)
-  calls = [rivals[each(0..rivals.size)], rivals[each(0..rivals.size)]]
-  with_server(() => {
-    deck = load_contested_deck()
-    answered = send_at_once(calls)
-    expect has_serial_order(deck, answered, read_listings())
-  })
+  at = each(0..rivals.size)
+  race_each(rivals[at], rivals[at..], load_contested_deck)
 }
 
 // Each of these wants chain 11, or one of the tags of its parts.
@@ -1781,13 +1631,7 @@ const rivals_for_a_cut: List<Call> = [
 
 test "a cut and another call at once end as they would one after the other" {
   set_time_limit(5m)
-  pair = [rivals_for_a_cut[0], rivals_for_a_cut[each(0..rivals_for_a_cut.size)]]
-  calls = each(pair, [pair[1], pair[0]])
-  with_server(() => {
-    deck = load_contested_deck()
-    answered = send_at_once(calls)
-    expect has_serial_order(deck, answered, read_listings())
-  })
+  race_each(rivals_for_a_cut[0], rivals_for_a_cut, load_contested_deck)
 }
 
 // Each of these wants piece 14, or its tag. Pieces 5 and 13 were discarded with that tag before it.
@@ -1806,9 +1650,7 @@ const rivals_for_a_restore: List<Call> = [
 
 test "a restore and another call at once end as they would one after the other" {
   set_time_limit(5m)
-  pair = [rivals_for_a_restore[0], rivals_for_a_restore[each(0..rivals_for_a_restore.size)]]
-  calls = each(pair, [pair[1], pair[0]])
-  with_server(() => {
+  race_each(:restore(14), rivals_for_a_restore, () => {
     var deck = load_contested_deck()
     for (id, tag) in [(5, "s 2"), (13, "S2")] {
       expect call_both(edit deck, :discard(id)) == "204"
@@ -1817,8 +1659,7 @@ test "a restore and another call at once end as they would one after the other" 
 
     expect call_both(edit deck, :reserve(1, 1, [3, 14, 10, 7])) == "201"
     expect call_both(edit deck, :discard(14)) == "204"
-    answered = send_at_once(calls)
-    expect has_serial_order(deck, answered, read_listings())
+    deck
   })
 }
 
