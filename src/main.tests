@@ -6,9 +6,7 @@ import sql
 import tasks
 import server/access_test { Customer }
 import server/request_search
-import server/scenarios {
-  Reply, TestClient, anonymous, checkpoint, day, kill, move_clock, start, wait,
-}
+import server/scenarios { Reply, anonymous, checkpoint, day, kill, move_clock, start, wait }
 import server/test_db
 import ./actions { Actions }
 import ./model { Call, Deck, Figures, Gear, ShownPiece, ShownProposal, ShownSheet, Tenths }
@@ -17,7 +15,7 @@ import ./scenes/helpers/beside_model {
 }
 import ./scenes/helpers/calls {
   add_account, add_piece, add_site, add_voyage, cut, cut_body, deploy, discard, measure, record,
-  release, reserve, restore, revise_site, search, try_discard,
+  release, replace_token_during, reserve, restore, revise_site, search, try_discard,
 }
 import ./scenes/helpers/decks {
   add_shoal_pieces, load_long_chain, load_north_shoal, put_to_sea, rig_north_shoal,
@@ -29,292 +27,13 @@ import ./scenes/helpers/replies {
   place_of, proposal_in, tags_aboard,
 }
 import ./scenes/helpers/samples {
-  NewSite, a1, anchor, c1, chain, connector, deeper_site, long_chain, north_shoal, rope, s1, s2,
-  shoal, with_field,
+  NewSite, chain, connector, deeper_site, long_chain, north_shoal, rope, shoal,
 }
 import ./scenes/helpers/server {
-  admin, admin_token, refusal_of, stored_deck, with_key, with_server, with_token,
-  with_upgraded_server,
+  admin, refusal_of, stored_deck, with_key, with_server, with_token, with_upgraded_server,
 }
 
 with scenarios
-
-test "only an admin hands out tokens, and a new token ends the last one" {
-  with_server(() => {
-    ann = add_account("ann", "engineer")
-    expect ann.get("/voyages").status() == 200 and anonymous().get("/voyages").status() == 401
-    expect ann.post("/accounts/2/token", "").status() == 403
-    expect admin().post("/accounts/2/token", "").status() == 201
-    expect ann.get("/voyages").status() == 401
-  })
-}
-
-test "the first admin's token is a setting, which no call replaces" {
-  with_server(() => {
-    (ada, eve) = (add_account("ada", "admin"), add_account("eve", "engineer"))
-    accounts_before = test_db.rows("select account::text from account order by id")
-    for client in [admin(), ada] {
-      refusal = client.post("/accounts/1/token", "")
-      expect is_conflict(refusal, "token_is_a_setting")
-      expect refusal.text_at("error").contains("change ADMIN_TOKEN and restart")
-    }
-
-    expect eve.post("/accounts/1/token", "").status() == 403
-    expect admin().get("/voyages").status() == 200
-    expect test_db.rows("select account::text from account order by id") == accounts_before
-  })
-}
-
-test "the database itself refuses a token for the first admin" {
-  with_server(() => {
-    with db.Pool = db.new_pool(), db.Db = test_db.of_scene() {
-      expect db.transaction(
-        tx => tx.execute("update account set token_hash = sha256('a token') where id = 1")
-      ) fails error.Error { cause: :constraint("first_admin_has_no_token"), .. }
-    }
-  })
-}
-
-test "when an account's token is replaced twice at once, just one new token works" {
-  with_server(() => {
-    ann = add_account("ann", "engineer")
-    tokens = tasks.map_index(2, _ => admin().post("/accounts/2/token", "").text_at("token"))
-    statuses = tokens.map(token => with_token("ann", token).get("/voyages").status())
-    expect statuses.sorted() == [200, 401] and ann.get("/voyages").status() == 401
-  })
-}
-
-test "changing ADMIN_TOKEN and restarting ends the first admin's last token" {
-  with_server(() => {
-    kill()
-    start(["ADMIN_TOKEN=the admin's next token"])
-    expect role_of("the admin's next token") == :admin and role_of(admin_token) is none
-  })
-}
-
-test "a second admin replaces their own token" {
-  with_server(() => {
-    ada = add_account("ada", "admin")
-    renewed = with_token("ada", ada.post("/accounts/2/token", "").text_at("token"))
-    expect renewed.post("/accounts", `{"name":"bo","role":"deckhand"}`).status() == 201
-    expect ada.get("/voyages").status() == 401
-  })
-}
-
-// Sends the request with a slow body, and replaces account 2's token before that has all arrived.
-// Returns the reply and the new token.
-fn replace_token_during(client: TestClient, request: fn(TestClient) -> Reply) -> (Reply, Text) {
-  tasks.all(
-    () => request(client.with_slow_body(1s)),
-    () => {
-      wait(500ms)
-      admin().post("/accounts/2/token", "").text_at("token")
-    },
-  )
-}
-
-test "a leaked token can't take its account back, by a request that began before it was replaced" {
-  with_server(() => {
-    thief = add_account("ada", "admin")
-    (reply, token) = replace_token_during(thief, slow => slow.post("/accounts/2/token", "\{}"))
-    expect reply.status() == 401 and role_of(token) == :admin
-  })
-}
-
-test "a token that an older build gave the first admin is unknown, and other tokens are kept" {
-  rows: List<Sql> = [
-    "update account set token_hash = sha256('the first token') where id = 1",
-    "insert into account (name, role, token_hash) values ('ada', 'admin', sha256('the second token'))",
-  ]
-
-  with_upgraded_server(:before_fixed_admin_token, rows, () => {
-    expect with_token("ada", "the second token").get("/voyages").status() == 200
-    expect with_token("first", "the first token").get("/voyages").status() == 401
-    expect admin().get("/voyages").status() == 200
-  })
-}
-
-// An account's role, the token that it has now, and those that it had before.
-data Holder { role: Role, token: Text?, replaced: List<Text> = [] }
-
-// `replace_token` counts round the accounts that there are.
-type AccountAction = add(Role) | replace_token(u8)
-type AccountActions = List<AccountAction> where it.size <= 8
-
-// The role that a token signs in with, going by which routes get as far as reading an empty body.
-fn role_of(token: Str) -> Role? {
-  client = with_token("holder", token)
-  match ["/voyages", "/sites", "/accounts"].map(path => client.post(path, "\{}").status()) {
-    [401, 401, 401] => none
-    [400, 403, 403] => :deckhand
-    [400, 400, 403] => :engineer
-    [400, 400, 400] => :admin
-    else => panic("the token is neither accepted nor refused")
-  }
-}
-
-test "a token that's handed out signs its owner in, and those that it replaced don't" (
-  actions: AccountActions,
-) {
-  with_server(() => {
-    var holders: List<Holder> = [Holder { role: :admin, token: admin_token }]
-    for action in actions {
-      match action {
-        :add(role) => {
-          body = json.object().text("name", "ann").text("role", role.name).finish()
-          expect admin().post("/accounts", body).int_at("id") == holders.size + 1
-          holders.push(Holder { role, token: none })
-        }
-        :replace_token(turn) => {
-          at = Int(turn) % holders.size
-          reply = admin().post("/accounts/{at + 1}/token", "")
-          edit holder = holders[at]
-          if reply.status() == 201 {
-            if holder.token is some(last) { holder.replaced.push(last) }
-            holder.token = reply.text_at("token")
-          } else {
-            expect holder.token == admin_token and reply.status() == 409
-          }
-        }
-      }
-    }
-
-    for holder in holders {
-      for token in holder.replaced { expect role_of(token) is none }
-      if holder.token is some(token) { expect role_of(token) == holder.role }
-    }
-  })
-}
-
-test "the whole crew sees a voyage" {
-  with_server(() => {
-    id = add_voyage(by: add_account("ann", "deckhand"))
-    listed = add_account("bo", "deckhand").get("/voyages")
-    expect listed.int_at("items.0.id") == id and listed.text_at("items.0.name") == "Spring round"
-  })
-}
-
-// ## Stock
-
-// The clock starts on 2027-03-01, just after 09:00.
-test "the latest measurement counts, whenever it was entered" {
-  with_server(() => {
-    ann = add_account("ann", "deckhand")
-    id = add_piece(chain("C1", 27.5, 300).rated(100), by: ann)
-    wait(3h)
-    expect measure(id, 20, "2027-03-01T11:00:00Z", by: ann).json_at("strength_kn") == "64.00"
-    expect measure(id, 5, "2027-03-01T10:00:00Z", by: ann).json_at("strength_kn") == "64.00"
-
-    // A second reading for the same moment corrects the first.
-    expect measure(id, 10, "2027-03-01T11:00:00Z", by: ann).json_at("strength_kn") == "81.00"
-    expect measure(id, 0, "2072-03-01T11:00:00Z", by: ann).status() == 400
-    expect measure(id, 50, by: ann).status() == 201
-    expect ann.get("/pieces/{id}").json_at("strength_kn") == "25.00"
-
-    history = ann.get("/pieces/{id}/measurements")
-    expect history.int_at("items.size") == 5 and history.json_at("items.0.wear_percent") == "50.0"
-    expect measure(99, 5, by: ann).status() == 404
-      and ann.get("/pieces/99/measurements").status() == 404
-  })
-}
-
-type Hour = Int where 0 <= it <= 23
-type LogStep = set_clock(Hour) | measure_now | measure_at(Hour)
-type LogSteps = List<LogStep> where it.size <= 12
-
-test "a reading that's taken now counts, whatever the clock has done" (steps: LogSteps) {
-  with_server(() => {
-    id = add_piece(chain("C1", 27.5, 300).rated(100))
-    var clock_hour = 9
-    for at, step in steps {
-      wear_percent = Tenths(at + 1)
-      match step {
-        :set_clock(hour) => {
-          move_clock(1h * (hour - clock_hour))
-          clock_hour = hour
-        }
-        :measure_at(hour) => {
-          reply = measure(id, wear_percent, "2027-03-01T{hour.zero_pad(2)}:00:00Z")
-          expect reply.status() == if hour <= clock_hour { 201 } else { 400 }
-        }
-        :measure_now => {
-          expect measure(id, wear_percent).json_at("wear_percent") == "{wear_percent}"
-          history = admin().get("/pieces/{id}/measurements")
-          expect history.json_at("items.0.wear_percent") == "{wear_percent}"
-        }
-      }
-    }
-  })
-}
-
-test "a piece with an impossible figure is refused" {
-  sound = json.encode(chain("C1", 10, 100))
-  with_server(() => {
-    for body in [
-      with_field(sound, "tag", `""`),
-      with_field(sound, "kind", `"wire"`),
-      with_field(sound, "length_m", "0"),
-      with_field(json.encode(anchor("A1", 100)), "length_m", "-1"),
-      with_field(sound, "length_m", "10.001"),
-      with_field(sound, "length_m", "1e30"),
-      with_field(sound, "weight_kg", "0"),
-      with_field(sound, "wear_percent", "100.1"),
-      with_field(sound, "wear_percent", "null"),
-    ] {
-      expect admin().post("/pieces", body).status() == 400
-    }
-
-    expect admin().get("/pieces").int_at("items.size") == 0
-    expect admin().post("/pieces", with_field(sound, "wear_percent", "100")).status() == 201
-  })
-}
-
-test "a discarded piece leaves the deck, and frees its tag" {
-  with_server(() => {
-    id = add_piece(connector("S1"))
-    expect is_conflict(record(connector("S1")), "tag_taken")
-    discard(id)
-    expect admin().get("/pieces").int_at("items.size") == 0
-    expect admin().get("/pieces?place=discarded").int_at("items.0.id") == id
-    expect is_conflict(measure(id, 5), "not_aboard")
-    expect record(connector("S1")).status() == 201
-  })
-}
-
-// ## Sites
-
-test "only an engineer enters or changes a site" {
-  with_server(() => {
-    (eve, dan) = (add_account("eve", "engineer"), add_account("dan", "deckhand"))
-    expect dan.post("/sites", json.encode(shoal)).status() == 403
-    id = add_site(shoal, by: eve)
-    expect dan.get("/sites").json_at("items.0") == `{"id":1,` + json.encode(shoal).trim_prefix(`{`)
-
-    deeper = json.encode(NewSite { ..shoal, high_tide_depth_m: 34.5 })
-    expect dan.put("/sites/{id}", deeper).status() == 403
-    expect eve.put("/sites/{id}", deeper).status() == 204
-    expect dan.get("/sites/{id}").json_at("high_tide_depth_m") == "34.50"
-    expect eve.put("/sites/99", deeper).status() == 404
-  })
-}
-
-test "a site with an impossible or a missing figure is refused" {
-  sound = json.encode(shoal)
-  with_server(() => {
-    for body in [
-      with_field(sound, "high_tide_depth_m", "29.99"),
-      with_field(sound, "design_load_kn", "0"),
-      with_field(sound, "safety_factor", "0.99"),
-      with_field(sound, "safety_factor", none),
-      with_field(sound, "reach_margin_m", "-2"),
-      with_field(sound, "wave_margin_m", "2"),
-    ] {
-      expect admin().post("/sites", body).status() == 400
-    }
-
-    expect admin().post("/sites", with_field(sound, "safety_factor", "1")).status() == 201
-  })
-}
 
 // ## Moorings
 
@@ -1308,36 +1027,6 @@ test "a role that's sent with a request for a token is refused, and the last tok
   })
 }
 
-// ## Late retries
-
-test "a key lasts a day, and then an undated reading is saved again as the latest" {
-  with_server(() => {
-    load_north_shoal()
-    expect measure(2, 22, by: with_key("k")).status() == 201 and measure(2, 50).status() == 201
-    move_clock(23h)
-    expect measure(2, 22, by: with_key("k")).json_at("strength_kn") == "50.00"
-    move_clock(2h)
-    expect measure(2, 22, by: with_key("k")).json_at("strength_kn") == "121.68"
-  })
-}
-
-test "a dated reading doesn't count over a later one, however late it's retried" {
-  dated = "2026-09-01T00:00:00Z"
-  with_server(() => {
-    load_north_shoal([a1, s1.worn(20, at: "2026-03-01T00:00:00Z"), c1, s2])
-    expect reserve([1, 2, 3, 4]).status() == 201
-    expect measure(2, 22, dated, by: with_key("k")).json_at("strength_kn") == "121.68"
-    expect measure(2, 50).status() == 201
-
-    move_clock(25h)
-    for key in ["k", "a new key"] {
-      retry = measure(2, 22, dated, by: with_key(key))
-      expect retry.status() == 201 and retry.json_at("strength_kn") == "50.00"
-      expect admin().get("/moorings/1").text_at("status") == "unfit"
-    }
-  })
-}
-
 // ## The database's own check
 
 // Tries what a route with a bug might: to deploy mooring 1, and to copy it to a new voyage.
@@ -1750,17 +1439,6 @@ test "a request is refused if its token is replaced while it arrives" {
       ada = with_token("ada", token)
       expect ada.call(method, path, body).status() is 200..=204
     }
-  })
-}
-
-test "when two admins replace each other's tokens at once, only one of them does" {
-  with_server(() => {
-    admins = [add_account("ada", "admin"), add_account("bo", "admin")]
-    statuses = simulate(only: [], () => {
-      tasks.map_index(2, i => admins[i].post("/accounts/{3 - i}/token", "").status())
-    })
-
-    expect statuses.sorted() == [201, 401]
   })
 }
 

@@ -1,6 +1,7 @@
 // The requests that scenes make. Each is the first admin's, unless it's sent `by` someone else.
 import json
-import server/scenarios { Reply, TestClient }
+import tasks
+import server/scenarios { Reply, TestClient, wait }
 import /src/model { Tenths }
 import ./samples { NewPiece, NewSite }
 import ./server { admin, with_token }
@@ -12,6 +13,18 @@ pub fn add_account(name: Str, role: Str) -> TestClient {
   body = json.object().text("name", name).text("role", role).finish()
   id = admin().post("/accounts", body).int_at("id")
   with_token(name, admin().post("/accounts/{id}/token", "").text_at("token"))
+}
+
+// Sends the request with a slow body, and replaces account 2's token before that has all arrived.
+// Returns the reply and the new token.
+pub fn replace_token_during(client: TestClient, request: fn(TestClient) -> Reply) -> (Reply, Text) {
+  tasks.all(
+    () => request(client.with_slow_body(1s)),
+    () => {
+      wait(500ms)
+      admin().post("/accounts/2/token", "").text_at("token")
+    },
+  )
 }
 
 pub fn add_voyage(by: TestClient = admin()) -> Int {
