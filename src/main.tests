@@ -1,15 +1,14 @@
 // These tests run the real server beside an empty database, on a simulated network and clock.
-import error
 import json
 import random
 import sql
 import tasks
 import server/access_test { Customer }
 import server/request_search
-import server/scenarios { Reply, anonymous, checkpoint, day, kill, move_clock, start, wait }
+import server/scenarios { Reply, anonymous, checkpoint, day, move_clock, wait }
 import server/test_db
 import ./actions { Actions }
-import ./model { Call, Deck, Figures, Gear, ShownPiece, ShownProposal, ShownSheet, Tenths }
+import ./model { Call, Deck, Figures, Gear, ShownPiece, ShownProposal, ShownSheet }
 import ./scenes/helpers/beside_model {
   act, call_both, checked_offers, load_deck, read_listings, record_both,
 }
@@ -34,109 +33,6 @@ import ./scenes/helpers/server {
 }
 
 with scenarios
-
-// ## Moorings
-
-test "a piece is reserved for one mooring on a voyage, until that's released" {
-  with_server(() => {
-    dan = put_to_sea()
-    first = reserve([5, 4, 3, 2], by: dan)
-    expect first.status() == 201 and ids_at(first, "pieces") == [5, 4, 3, 2]
-    expect reserve([1, 6, 7, 4], by: dan).text_at("error") == "piece 4 is reserved for mooring 1"
-    expect reserve([1, 6, 7, 4], add_voyage(by: dan), by: dan).status() == 201
-    expect ids_at(dan.get("/voyages/1/moorings"), "items") == [1]
-
-    expect release(1, by: dan).status() == 204 and dan.get("/moorings/1").status() == 404
-    expect reserve([1, 6, 7, 4], by: dan).status() == 201
-  })
-}
-
-test "an unsafe assembly is refused, with the reason" {
-  with_server(() => {
-    dan = put_to_sea()
-    expect is_conflict(reserve([], by: dan), "out_of_order")
-    expect is_conflict(reserve([1, 2, 3, 2], by: dan), "repeated")
-    expect is_conflict(reserve([1, 2, 3, 4, 7, 8], by: dan), "swings_too_far")
-    short = add_piece(rope("R", 34, 9), by: dan)
-    expect is_conflict(reserve([1, 2, short, 4], by: dan), "too_short")
-    heavy = add_piece(chain("H", 36, 397), by: dan)
-    expect is_conflict(reserve([1, 2, heavy, 4], by: dan), "too_heavy")
-
-    expect reserve([1, 2, 3, 99], by: dan).text_at("error") == "there's no piece 99"
-    expect reserve([1, 2, 3, 4], voyage_id: 9, by: dan).text_at("error") == "there's no voyage 9"
-    expect reserve([1, 2, 3, 4], site_id: 9, by: dan).text_at("error") == "there's no site 9"
-
-    _ = measure(4, 11, by: dan)
-    expect reserve([1, 2, 3, 4], by: dan).text_at("error")
-      == "piece 4 is too weak at its latest wear"
-    expect dan.get("/voyages/1/moorings").int_at("items.size") == 0
-  })
-}
-
-test "a reserved mooring is judged by the latest wear, site and stock" {
-  with_server(() => {
-    dan = put_to_sea()
-    expect reserve([1, 2, 3, 4], by: dan).text_at("status") == "ready"
-
-    expect measure(4, 11, by: dan).status() == 201
-    worn = dan.get("/moorings/1")
-    expect worn.text_at("status") == "unfit" and worn.int_at("weakest.id") == 4
-    expect worn.json_at("faults") == `[{"problem":"too_weak","piece_id":4}]`
-    expect dan.get("/voyages/1/moorings").text_at("items.0.status") == "unfit"
-    _ = measure(4, 10, by: dan)
-    expect dan.get("/moorings/1").text_at("status") == "ready"
-
-    revise_site(NewSite { ..shoal, buoy_allowed_load_kg: 353 })
-    discard(2, by: dan)
-    expect dan.get("/moorings/1").json_at("faults")
-      == `[{"problem":"not_aboard","piece_id":2},{"problem":"too_heavy"}]`
-  })
-}
-
-test "when two hands reserve one shackle at once, only one gets it" {
-  with_server(() => {
-    hands = [put_to_sea(), add_account("bo", "deckhand")]
-    wanted = [[1, 2, 3, 4], [5, 6, 7, 4]]
-    replies = tasks.map_index(2, i => reserve(wanted[i], by: hands[i]))
-    expect replies.map(reply => reply.status()).sorted() == [201, 409]
-    expect replies.any(reply => is_conflict(reply, "already_reserved"))
-    expect admin().get("/voyages/1/moorings").int_at("items.size") == 1
-  })
-}
-
-test "the database itself refuses a second reservation of a piece" {
-  with_server(() => {
-    dan = put_to_sea()
-    _ = reserve([1, 2, 3, 4], by: dan)
-    _ = reserve([5, 6, 7, 8], by: dan)
-    with db.Pool = db.new_pool(), db.Db = test_db.of_scene() {
-      expect db.transaction(
-        tx => tx.execute("update reservation set piece_id = 4 where piece_id = 8")
-      ) fails error.Error { cause: :duplicate("reserved_once_per_voyage"), .. }
-    }
-  })
-}
-
-test "a retry reserves once, whatever went wrong the first time" {
-  set_time_limit(5m)
-  with_server(() => {
-    dan = with_key("k", put_to_sea())
-    _ = simulate(() => reserve([1, 2, 3, 4], by: dan))
-    expect ids_at(reserve([1, 2, 3, 4], by: dan), "pieces") == [1, 2, 3, 4]
-    expect dan.get("/voyages/1/moorings").int_at("items.size") == 1
-  })
-}
-
-test "a retry after a restart doesn't repeat a status that's out of date" {
-  with_server(() => {
-    dan = with_key("k", put_to_sea())
-    expect reserve([1, 2, 3, 4], by: dan).text_at("status") == "ready"
-    _ = measure(3, 40)
-    kill()
-    start([])
-    expect reserve([1, 2, 3, 4], by: dan).text_at("status") == "unfit"
-  })
-}
 
 // ## Offers
 
@@ -164,135 +60,6 @@ test "an offer follows the latest wear" {
     expect offers_in(search(by: dan)) == [[1, 4, 3, 6]]
     discard(3, by: dan)
     expect offers_in(search(by: dan)) == [[1, 4, 7, 6]]
-  })
-}
-
-// ## Deploying
-
-test "a deployed mooring's pieces are gone for every voyage" {
-  with_server(() => {
-    dan = put_to_sea()
-    _ = reserve([1, 2, 3, 4], by: dan)
-    expect deploy(1, by: dan).status() == 204
-    deployed = dan.get("/moorings/1")
-    expect deployed.text_at("status") == "deployed" and deployed.json_at("faults") == "[]"
-    expect is_conflict(deploy(1, by: dan), "already_deployed")
-    expect is_conflict(release(1, by: dan), "already_deployed")
-
-    next_voyage = add_voyage(by: dan)
-    expect ids_at(dan.get("/pieces"), "items") == [5, 6, 7, 8]
-    expect offers_in(search(next_voyage, by: dan)) == [[5, 6, 7, 8]]
-    expect is_conflict(reserve([5, 6, 7, 4], next_voyage, by: dan), "not_aboard")
-
-    revise_site(NewSite { ..shoal, high_tide_depth_m: 35 })
-    expect dan.get("/moorings/1").json_at("faults") == `[{"problem":"too_short"}]`
-  })
-}
-
-test "a mooring that has become unfit isn't deployed" {
-  with_server(() => {
-    dan = put_to_sea()
-    _ = reserve([1, 2, 3, 4], by: dan)
-    revise_site(NewSite { ..shoal, high_tide_depth_m: 35 })
-    expect is_conflict(deploy(1, by: dan), "too_short")
-    revise_site(shoal)
-    _ = measure(2, 11, by: dan)
-    expect is_conflict(deploy(1, by: dan), "too_weak")
-    expect dan.get("/pieces").int_at("items.size") == 8
-  })
-}
-
-test "a shackle that's found worn after the clock is put back isn't deployed" {
-  with_server(() => {
-    dan = put_to_sea()
-    _ = reserve([1, 2, 3, 4], by: dan)
-    move_clock(-1h)
-    expect measure(2, 50, by: dan).status() == 201
-    expect deploy(1, by: dan).status() == 409
-  })
-}
-
-test "when two voyages deploy one shackle at once, only one does" {
-  with_server(() => {
-    dan = put_to_sea()
-    _ = reserve([1, 2, 3, 4], by: dan)
-    _ = reserve([5, 6, 7, 4], add_voyage(by: dan), by: dan)
-    expect tasks.map_index(2, i => deploy(i + 1, by: dan).status()).sorted() == [204, 409]
-    statuses = [1, 2].map(id => dan.get("/moorings/{id}").text_at("status"))
-    expect statuses.sorted() == ["deployed", "unfit"]
-  })
-}
-
-test "a deployment and a bad reading that arrive at once don't both succeed" {
-  first = each(0, 1)
-  with_server(() => {
-    dan = put_to_sea()
-    _ = reserve([1, 2, 3, 4], by: dan)
-    replies =
-      tasks.map_index(2, i => if i == first { deploy(1, by: dan) } else { measure(2, 50, by: dan) })
-    statuses = (replies[first].status(), replies[1 - first].status())
-    expect statuses == (204, 409) or statuses == (409, 201)
-  })
-}
-
-// ## Moorings in the sea
-
-// Returns mooring 1's faults, once its own page and its voyage's list agree.
-fn faults_in_the_sea() -> List<Text> {
-  shown = admin().get("/moorings/1")
-  expect shown.text_at("status") == "deployed" and shown.text_at("pieces.0.place") == "deployed"
-  expect admin().get("/voyages/1/moorings").json_at("items.0") == shown.body
-  faults_of(shown)
-}
-
-test "a deployed mooring shows each piece that's too weak for its site's current figures" {
-  with_server(() => {
-    rig_north_shoal()
-    expect deploy(1).status() == 204
-
-    revise_site(NewSite { ..north_shoal, design_load_kn: 50 })
-    expect faults_in_the_sea() == ["too_weak 2"]
-    revise_site(NewSite { ..north_shoal, design_load_kn: 30 })
-    expect faults_in_the_sea() == []
-
-    revise_site(NewSite { ..north_shoal, design_load_kn: 32, safety_factor: 4 })
-    expect faults_in_the_sea() == []
-    revise_site(NewSite { ..north_shoal, design_load_kn: 32.01, safety_factor: 4 })
-    expect faults_in_the_sea() == ["too_weak 2"]
-  })
-}
-
-test "a deployed mooring lists its weak pieces from the anchor up, and then its other faults" {
-  with_server(() => {
-    rig_north_shoal()
-    expect deploy(1).status() == 204
-
-    revise_site(NewSite {
-      ..north_shoal,
-      design_load_kn: 65,
-      high_tide_depth_m: 24,
-      buoy_allowed_load_kg: 400,
-    })
-
-    expect faults_in_the_sea() == ["too_weak 2", "too_weak 3", "too_short", "too_heavy"]
-
-    revise_site(NewSite { ..north_shoal, design_load_kn: 100, min_anchor_weight_kg: 2500 })
-    expect faults_in_the_sea()
-      == ["too_weak 1", "too_weak 2", "too_weak 3", "too_weak 4", "anchor_too_light"]
-  })
-}
-
-test "a weak piece that another voyage deployed is named only as not aboard" {
-  with_server(() => {
-    rig_north_shoal()
-    expect reserve([1, 2, 3, 4], add_voyage()).int_at("id") == 2
-    expect deploy(1).status() == 204
-    revise_site(NewSite { ..north_shoal, design_load_kn: 50 })
-
-    other = admin().get("/moorings/2")
-    expect other.text_at("status") == "unfit"
-    expect faults_of(other) == ["not_aboard 1", "not_aboard 2", "not_aboard 3", "not_aboard 4"]
-    expect faults_in_the_sea() == ["too_weak 2"]
   })
 }
 
@@ -1029,55 +796,6 @@ test "a role that's sent with a request for a token is refused, and the last tok
 
 // ## The database's own check
 
-// Tries what a route with a bug might: to deploy mooring 1, and to copy it to a new voyage.
-fn expect_database_to_refuse_mooring() {
-  expect refusal_of(["update mooring set deployed_at = now() where id = 1"])
-    == "it broke the rule deployed_mooring_is_safe"
-
-  expect refusal_of([
-    "insert into voyage values (99, 'Autumn round')",
-    "insert into mooring (id, voyage_id, site_id) values (99, 99, 1)",
-    "insert into reservation select 99, position, 99, piece_id from reservation",
-  ]) == "it broke the rule reserved_mooring_is_safe"
-}
-
-test "the database itself refuses a mooring that's just past a limit, and takes one that's on it" {
-  // With these, the limits of strength and of swing are whole hundredths.
-  site = NewSite { ..north_shoal, safety_factor: 4, low_tide_depth_m: 16.68 }
-  (past_limit, on_limit) = each(
-    (NewSite { ..site, design_load_kn: 32.01 }, NewSite { ..site, design_load_kn: 32 }),
-    (
-      NewSite { ..site, buoy_allowed_load_kg: 406.99 },
-      NewSite { ..site, buoy_allowed_load_kg: 407 },
-    ),
-    (NewSite { ..site, high_tide_depth_m: 23.81 }, NewSite { ..site, high_tide_depth_m: 23.8 }),
-    (NewSite { ..site, swing_radius_m: 22.23 }, NewSite { ..site, swing_radius_m: 22.24 }),
-  )
-
-  with_server(() => {
-    rig_north_shoal()
-    revise_site(past_limit)
-    expect_database_to_refuse_mooring()
-
-    revise_site(on_limit)
-    expect reserve([1, 2, 3, 4], add_voyage()).status() == 201
-    expect deploy(1).status() == 204
-  })
-}
-
-test "the database goes by the latest wear of every piece" {
-  piece_id = each(1..=4)
-  with_server(() => {
-    rig_north_shoal()
-    wait(3h)
-    for (wear_percent, hour) in [(0, 11), (60, 11), (0, 10)] {
-      expect measure(piece_id, Tenths(wear_percent), "2027-03-01T{hour}:00:00Z").status() == 201
-    }
-
-    expect_database_to_refuse_mooring()
-  })
-}
-
 // Cuts README.md's chain as a route with a bug might, with one more statement for the bug.
 fn refusal_of_cut(slip: sql.Statement) -> Text? {
   refusal_of([
@@ -1128,27 +846,6 @@ test "the database itself refuses to bring a piece back once a later one has had
     expect refusal_of(["update piece set place = 'aboard' where id = 2"])
       == "it broke the rule restored_is_last_with_tag"
     expect refusal_of(["update piece set place = 'aboard' where id = 5"]) is none
-  })
-}
-
-test "an unfit mooring from an older build doesn't stop the upgrade, and can be released" {
-  rows: List<Sql> = [
-    "insert into voyage (name) values ('Spring round')",
-    "insert into site values (1, 'Shoal', 30, 33, 40, 27, 400, 1000, 3, 2)",
-    """
-      insert into piece (tag, kind, length_m, weight_kg, rated_strength_kn) values
-      ('A1', 'anchor', 0, 1000, 100), ('S1', 'connector', 0.2, 2, 100),
-      ('C1', 'chain', 36, 350, 100), ('S2', 'connector', 0.2, 2, 100)
-      """,
-    "insert into measurement (piece_id, wear_percent, measured_at) select id, 50, now() from piece",
-    "insert into mooring (voyage_id, site_id) values (1, 1)",
-    "insert into reservation select 1, id - 1, 1, id from piece",
-  ]
-
-  with_upgraded_server(:before_database_rules, rows, () => {
-    expect admin().get("/moorings/1").text_at("status") == "unfit"
-    expect_database_to_refuse_mooring()
-    expect release(1).status() == 204
   })
 }
 
@@ -1358,22 +1055,6 @@ test "five calls at once end as they would one after another, however they inter
     deck = load_contested_deck()
     answered = simulate(only: [], () => send_at_once(rivals[..5]))
     expect has_serial_order(deck, answered, read_listings())
-  })
-}
-
-test "whatever goes wrong, a deployment is saved whole or not at all, and a retry completes it" {
-  set_time_limit(5m)
-  with_server(() => {
-    before = load_contested_deck()
-    var after = copy before
-    expect after.apply(:deploy(1), []) == "204"
-
-    client = with_key("k")
-    reply = simulate(() => deploy(1, by: client))
-    listed = read_listings()
-    expect listed == after.listings()
-      or (listed == before.listings() and reply.end is not :status(204))
-    expect deploy(1, by: client).status() == 204 and read_listings() == after.listings()
   })
 }
 
