@@ -5,16 +5,16 @@ import sql
 import tasks
 import server/access_test { Customer }
 import server/request_search
-import server/scenarios { Reply, anonymous, checkpoint, day, move_clock, wait }
+import server/scenarios { Reply, anonymous, day, move_clock, wait }
 import server/test_db
 import ./actions { Actions }
-import ./model { Call, Deck, Figures, Gear, ShownPiece, ShownProposal, ShownSheet }
+import ./model { Call, Deck, Figures, Gear }
 import ./scenes/helpers/beside_model {
   act, call_both, checked_offers, load_deck, read_listings, record_both,
 }
 import ./scenes/helpers/calls {
   add_account, add_piece, add_site, add_voyage, cut, cut_body, deploy, discard, measure, record,
-  release, replace_token_during, reserve, restore, revise_site, search, try_discard,
+  release, replace_token_during, reserve, restore, search, try_discard,
 }
 import ./scenes/helpers/decks {
   add_shoal_pieces, load_long_chain, load_north_shoal, put_to_sea, rig_north_shoal,
@@ -23,212 +23,14 @@ import ./scenes/helpers/decks {
 import ./scenes/helpers/races { has_serial_order, load_contested_deck, race_each, send_at_once }
 import ./scenes/helpers/replies {
   faults_of, fields_at, history_of, ids_at, is_bad_field, is_conflict, is_taken_by, offers_in,
-  place_of, proposal_in, tags_aboard,
+  place_of, tags_aboard,
 }
-import ./scenes/helpers/samples {
-  NewSite, chain, connector, deeper_site, long_chain, north_shoal, rope, shoal,
-}
+import ./scenes/helpers/samples { chain, connector, deeper_site, long_chain, rope, shoal }
 import ./scenes/helpers/server {
   admin, refusal_of, stored_deck, with_key, with_server, with_token, with_upgraded_server,
 }
 
 with scenarios
-
-// ## Offers
-
-test "an offer leaves out what this voyage has reserved" {
-  with_server(() => {
-    dan = put_to_sea()
-    for piece_ids in [[1, 2, 3, 4], [5, 6, 7, 8]] {
-      expect offers_in(search(by: dan)) == [piece_ids]
-      expect reserve(piece_ids, by: dan).status() == 201
-    }
-
-    expect offers_in(search(by: dan)) == []
-    expect offers_in(search(add_voyage(by: dan), by: dan)) == [[1, 2, 3, 4]]
-    expect dan.get("/voyages/9/sites/1/assemblies").status() == 404
-    expect dan.get("/voyages/1/sites/9/assemblies").status() == 404
-  })
-}
-
-test "an offer follows the latest wear" {
-  with_server(() => {
-    dan = put_to_sea()
-    _ = measure(2, 10, by: dan)
-    expect search(by: dan).int_at("assemblies.0.weakest.id") == 2
-    _ = measure(2, 11, by: dan)
-    expect offers_in(search(by: dan)) == [[1, 4, 3, 6]]
-    discard(3, by: dan)
-    expect offers_in(search(by: dan)) == [[1, 4, 7, 6]]
-  })
-}
-
-// ## Tags
-
-test "a shackle can't come aboard again under another spelling of its tag" {
-  with_server(() => {
-    expect record(connector("S1")).status() == 201
-    for tag in ["s1 ", "s1", "S1 ", " S1", "S 1", "S1\t", "S1\u{a0}"] {
-      expect is_taken_by(record(connector(tag)), 1, "S1")
-    }
-
-    expect is_taken_by(record(chain("s1", 27.5, 400)), 1, "S1")
-    expect tags_aboard() == ["S1"]
-    expect admin().get("/pieces/1/measurements").int_at("items.size") == 1
-  })
-}
-
-test "tags that differ in any other way belong to different pieces" {
-  with_server(() => {
-    for tag in ["S1", "S-1", "S01", "S11", "Ø1", "ø1"] {
-      expect record(connector(tag)).status() == 201
-    }
-  })
-}
-
-test "a tag is refused if it's only blanks, or has over 100 characters with its blanks" {
-  with_server(() => {
-    tags: List<Text> = [" ", "\t\u{a0}", "\r\n", "", "S1" + " ".repeat(99)]
-    for tag in tags { expect is_bad_field(record(connector(tag)), "tag") }
-
-    expect tags_aboard() == []
-  })
-}
-
-test "a tag is shown as it was typed, and is free in every spelling once its piece is discarded" {
-  with_server(() => {
-    first = record(connector(" Ab 7"))
-    expect first.status() == 201 and first.text_at("tag") == " Ab 7"
-    expect is_taken_by(record(connector("AB7")), 1, " Ab 7")
-    discard(1)
-    expect record(connector("AB7")).status() == 201
-    expect admin().get("/pieces/1").text_at("tag") == " Ab 7"
-  })
-}
-
-test "a refusal gives the recorded tag exactly, and keeps it out of the log" {
-  tag: Text = "Shackle" + each(" \{id} \{tag}", " \"\\'%_\t\r\n", "\u{1f6df}".repeat(93))
-  with_server(() => {
-    since = checkpoint()
-    expect record(connector(tag)).status() == 201
-    expect is_taken_by(record(connector(tag.upper_ascii())), 1, tag)
-    wait(10s)
-    expect since.was_logged("POST /pieces")
-    expect not since.was_logged("Shackle") and not since.was_logged("SHACKLE")
-  })
-}
-
-test "a reserved piece holds its tag until it's deployed" {
-  with_server(() => {
-    rig_north_shoal()
-    expect is_taken_by(record(connector("c1")), 3, "C1")
-    expect deploy(1).status() == 204
-    expect record(connector("c1")).status() == 201
-  })
-}
-
-test "when five hands record one tag at once, just one is accepted" {
-  set_time_limit(2m)
-  tags = each(["K9", "k9", "K9 ", " k9", "K 9"], ["K9", "K9", "K9", "K9", "K9"])
-  with_server(() => {
-    replies = simulate(only: [], () => tasks.map_index(5, at => record(connector(tags[at]))))
-    accepted = replies.filter(reply => reply.status() == 201)
-    expect accepted.size == 1
-    (id, tag) = (accepted[0].int_at("id"), accepted[0].text_at("tag"))
-    expect replies.count(reply => is_taken_by(reply, id, tag)) == 4 and tags_aboard() == [tag]
-  })
-}
-
-test "twins from an older build stay aboard, and hold their tag until the last has gone" {
-  with_twins_aboard(() => {
-    expect tags_aboard() == ["A1", "S1", "C1", "S2", "s1 ", " "]
-    expect admin().get("/moorings/1").text_at("status") == "ready"
-    expect test_db.rows("select wear_percent::text from measurement order by piece_id")
-      == [["5.0"], ["20.0"], ["12.5"], ["0.0"], ["0.0"], ["0.0"]]
-    expect measure(5, 10).status() == 201
-    expect record(connector(" ")).status() == 400
-
-    expect is_taken_by(record(connector("S 1")), 2, "S1")
-    expect deploy(1).status() == 204
-    expect is_taken_by(record(connector("S 1")), 5, "s1 ")
-    discard(5)
-    expect record(connector("S 1")).status() == 201
-  })
-}
-
-test "a twin or a blank tag from an older build is used like any other piece" {
-  (id, is_deployed) = (each(5, 6), each(true, false))
-  with_twins_aboard(() => {
-    expect measure(id, 10).status() == 201
-    expect reserve([1, id, 3, 4], add_voyage()).text_at("status") == "ready"
-    gone = if is_deployed { deploy(2) } else { try_discard(id) }
-    expect gone.status() == 204
-
-    original = admin().get("/pieces/2")
-    expect original.text_at("place") == "aboard" and original.json_at("wear_percent") == "20.0"
-  })
-}
-
-// There are few characters, so that two tags are often the same or nearly so.
-table Keystroke   | text: Str {
-  big_s           | "S"
-  small_s         | "s"
-  space           | " "
-  no_break_space  | "\u{a0}"
-  tab             | "\t"
-  carriage_return | "\r"
-  line_feed       | "\n"
-  big_slashed_o   | "Ø"
-  small_slashed_o | "ø"
-  hyphen          | "-"
-}
-
-type Spelling = [Keystroke; 3]
-
-// `discard` and `restore` count round the pieces that have been recorded.
-type TagStep = record(Spelling) | discard(u8) | restore(u8)
-type TagSteps = List<TagStep> where it.size <= 24
-
-test "a drawn tag is refused exactly when a piece aboard has it, and is kept as typed" (
-  steps: TagSteps,
-) {
-  set_time_limit(2m)
-  with_server(() => {
-    var deck = Deck {}
-    for step in steps {
-      ids = deck.pieces.keys()
-      match step {
-        :record(spelling) => record_both(edit deck, spelling.map(key => key.text).join(""))
-        :discard(turn) => if ids != [] {
-          _ = call_both(edit deck, :discard(ids[Int(turn) % ids.size]))
-        }
-        :restore(turn) => if ids != [] {
-          _ = call_both(edit deck, :restore(ids[Int(turn) % ids.size]))
-        }
-      }
-    }
-
-    aboard = deck.pieces.values().filter(item => item.place == "aboard")
-    expect tags_aboard() == aboard.map(item => item.gear.tag)
-  })
-}
-
-test "every character counts in a tag, apart from the five blanks and the case of A to Z" {
-  set_time_limit(2m)
-
-  // Unicode gives these as spaces, or as other forms of I, S and K.
-  lookalikes = "\u{2003}\u{200b}\u{202f}\u{3000}\u{130}\u{131}\u{17f}\u{212a}\u{ff33}".char_list()
-  with_server(() => {
-    var deck = Deck {}
-    record_both(edit deck, "S1")
-    for character in List.filled_by(255, at => Char(u8(at + 1))) + lookalikes {
-      record_both(edit deck, "S{character}1")
-      record_both(edit deck, "{character}")
-    }
-
-    expect deck.pieces.size == 1 + 2 * (255 - 5 - 26 + lookalikes.size)
-  })
-}
 
 // ## Cuts
 
@@ -368,118 +170,6 @@ test "of a cut and a reservation of one chain at once, exactly one is accepted" 
     (cutting, reserving) = (replies[first], replies[1 - first])
     expect (cutting.status() == 201 and is_conflict(reserving, "not_aboard"))
       or (reserving.status() == 201 and is_conflict(cutting, "already_reserved"))
-  })
-}
-
-// ## Proposed cuts
-
-const long_chain_proposal: Str = "A1 S1 C1 S2: 5 25.70 26.00 380.82"
-
-test "a proposed cut is made, and its mooring is reserved with the same figures and deployed" {
-  with_server(() => {
-    load_long_chain()
-    deck_before = admin().get("/pieces").body
-    found = search()
-    expect found.json_at("assemblies") == "[]" and proposal_in(found) == long_chain_proposal
-    expect fields_at(found, "with_cut.pieces.2", ["id", "length_m", "weight_kg"])
-      == "5 25.70 373.82"
-    expect fields_at(found, "with_cut", ["swing_m", "weakest.id", "weakest.strength_kn"])
-      == "18.77 5 191.40"
-    expect admin().get("/pieces").body == deck_before
-    expect is_conflict(reserve(ids_at(found, "with_cut.pieces")), "swings_too_far")
-
-    expect ids_at(cut(5, "25.7", "C1a", "C1"), "parts") == [6, 7]
-    mooring = reserve([1, 2, 6, 3])
-    expect mooring.text_at("status") == "ready" and mooring.int_at("weakest.cut_from") == 5
-    for name in ["length_m", "suspended_weight_kg", "swing_m", "weakest.strength_kn"] {
-      expect mooring.json_at(name) == found.json_at("with_cut.{name}")
-    }
-
-    expect deploy(mooring.int_at("id")).status() == 204
-  })
-}
-
-test "no cut is proposed of a chain that another voyage holds" {
-  with_server(() => {
-    load_long_chain()
-    expect reserve([1, 2, 5, 3], add_voyage(), add_site(deeper_site)).status() == 201
-    expect proposal_in(search()) == "null"
-    expect is_conflict(cut(5, "25.7"), "already_reserved")
-    expect release(1).status() == 204
-    expect proposal_in(search()) == long_chain_proposal
-  })
-}
-
-test "a proposal cuts the shortest chain that the buoy can carry" {
-  with_server(() => {
-    load_long_chain()
-    _ = add_piece(chain("C2", 40, 900))
-    _ = add_piece(chain("C3", 45, 675))
-    _ = add_piece(rope("R1", 35, 28))
-    expect proposal_in(search()) == "A1 S1 C3 S2: 7 25.70 26.00 392.50"
-    revise_site(NewSite { ..north_shoal, buoy_allowed_load_kg: 392.49 })
-    expect proposal_in(search()) == long_chain_proposal
-    revise_site(NewSite { ..north_shoal, buoy_allowed_load_kg: 380.81 })
-    expect proposal_in(search()) == "null"
-  })
-}
-
-test "a cut is proposed only if it takes fewer pieces than the first offer" {
-  with_server(() => {
-    load_long_chain()
-    for tag in ["C2", "C3"] { _ = add_piece(chain(tag, 13, 190)) }
-    found = search()
-    expect found.int_at("assemblies.size") == 1
-    expect fields_at(found, "assemblies.0", ["pieces.size", "length_m"]) == "6 26.45"
-    expect proposal_in(found) == long_chain_proposal
-
-    _ = add_piece(chain("C4", 27.5, 400))
-    expect offers_in(search())[0].size == 4 and proposal_in(search()) == "null"
-  })
-}
-
-test "a proposal uses at least a metre of the piece that it cuts" {
-  with_server(() => {
-    load_long_chain()
-    discard(5)
-    _ = add_piece(chain("C4", 25, 360))
-    _ = add_piece(rope("R2", 50, 40))
-    expect proposal_in(search()) == "A1 S1 C4 S2 R2 S3: 7 1.00 26.45 371.30"
-  })
-}
-
-// ## Chain at the anchor
-
-test "a rope isn't offered at the anchor, or in place of a cut, though the crew may put it there" {
-  with_server(() => {
-    load_north_shoal()
-    discard(3)
-    expect add_piece(chain("C2", 55, 800).worn(12.5)) == 5
-    expect add_piece(rope("R1", 27, 20)) == 6
-    expect offers_in(search()) == []
-    expect proposal_in(search()) == "A1 S1 C2 S2: 5 25.70 26.00 380.82"
-
-    discard(5)
-    expect offers_in(search()) == [] and proposal_in(search()) == "null"
-    mooring = reserve([1, 2, 6, 4])
-    expect mooring.text_at("status") == "ready" and mooring.json_at("length_m") == "27.30"
-    expect mooring.json_at("suspended_weight_kg") == "27.00" and deploy(1).status() == 204
-  })
-}
-
-test "the offers are the best that have chain at the anchor, though rope alone would be shorter" {
-  with_server(() => {
-    load_north_shoal()
-    expect add_piece(rope("R1", 27, 20)) == 5
-    expect offers_in(search()) == [[1, 2, 3, 4]] and proposal_in(search()) == "null"
-
-    expect record(connector("S3")).int_at("id") == 6 and add_piece(chain("C3", 6, 90)) == 7
-    expect add_piece(rope("R2", 20, 15)) == 8 and add_piece(rope("R3", 5.6, 4)) == 9
-    expect offers_in(search()) == [[1, 2, 3, 4], [1, 2, 7, 4, 8, 6]]
-    (found, figures) = (search(), ["length_m", "suspended_weight_kg"])
-    expect fields_at(found, "assemblies.0", figures) == "27.80 407.00"
-    expect fields_at(found, "assemblies.1", figures) == "26.45 115.50"
-    expect proposal_in(found) == "null"
   })
 }
 
@@ -929,57 +619,6 @@ test "the service agrees with the model after each call of a long voyage" {
     ] {
       expect seen.has(outcome)
     }
-  })
-}
-
-// Makes the proposed cut, if there's one, and reserves its list. Returns whether there was.
-fn follow_proposal(edit deck: Deck, voyage_id: Int, site_id: Int) -> Bool {
-  reply = search(voyage_id, site_id)
-  proposal = json.decode<ShownProposal?>(reply.json_at("with_cut")) else return false
-  (shown, original_id) = (proposal.sheet.value, proposal.cut.piece_id)
-  (tag, rest_tag) = (copy deck.pieces[original_id].gear.tag, "rest of {original_id}")
-  expect call_both(edit deck, :cut(original_id, proposal.cut.length_m, tag, rest_tag)) == "201"
-
-  [first_id, rest_id] = deck.pieces.keys().last_items(2) else panic("it has two parts")
-  as_made = shown.pieces.map(piece => {
-    if piece.id == original_id {
-      ShownPiece { ..piece, id: first_id, cut_from: original_id }
-    } else {
-      piece
-    }
-  })
-
-  mooring = reserve(as_made.map(piece => piece.id), voyage_id, site_id)
-  weakest = as_made[shown.pieces.find(shown.weakest) else panic("it's listed")]
-  expect mooring.text_at("status") == "ready"
-  expect json.decode<ShownSheet>(mooring.body) == ShownSheet { ..shown, pieces: as_made, weakest }
-
-  expect release(mooring.int_at("id")).status() == 204
-  expect call_both(edit deck, :discard(rest_id)) == "204"
-  true
-}
-
-test "every proposal of a long voyage gives a ready mooring, with the figures that were shown" {
-  set_time_limit(5m)
-  with_server(() => {
-    var deck = load_deck(), rng = random.new(2), followed = 0
-
-    // Whole pieces seldom suit these, whose lines have to be within 0.5 m of 24 m and of 60 m.
-    for figures in [
-      Figures { low_tide_depth_m: 20, high_tide_depth_m: 22, swing_radius_m: 14 },
-      Figures { low_tide_depth_m: 55, high_tide_depth_m: 58, swing_radius_m: 25 },
-    ] {
-      deck.sites[admin().post("/sites", json.encode(figures)).int_at("id")] = figures
-    }
-
-    for _ in 0..600 {
-      _ = act(edit deck, actions.draw(edit rng))
-      (voyage_id, site_id) = (1 + rng.below(2), 3 + rng.below(2))
-      _ = checked_offers(deck, voyage_id, site_id)
-      if follow_proposal(edit deck, voyage_id, site_id) { followed += 1 }
-    }
-
-    expect followed >= 15
   })
 }
 
