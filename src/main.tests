@@ -1,26 +1,140 @@
-// These tests run the real server beside an empty database, on a simulated network and clock.
+// Tests of what every route has in common, including those that are added later. Each file in
+// scenes/ tests one subject, and scenes/helpers/ has what they share.
 import json
-import random
 import server/access_test { Customer }
 import server/request_search
 import server/scenarios { anonymous }
 import server/test_db
-import ./actions { Actions }
-import ./model { Call, Deck, Figures }
-import ./scenes/helpers/beside_model { act, checked_offers, load_deck, read_listings }
 import ./scenes/helpers/calls {
   add_account, add_piece, add_site, add_voyage, cut_body, deploy, discard, measure, release,
   replace_token_during, reserve, restore,
 }
 import ./scenes/helpers/decks { add_shoal_pieces, load_north_shoal, put_to_sea, rig_north_shoal }
-import ./scenes/helpers/races { has_serial_order, load_contested_deck, race_each, send_at_once }
 import ./scenes/helpers/replies { history_of, place_of }
 import ./scenes/helpers/samples { rope, shoal }
 import ./scenes/helpers/server { admin, stored_deck, with_server, with_token }
 
 with scenarios
 
-// ## Writes that take no figures
+// These succeed in turn, once account 2 is added, the crew has put to sea and mooring 1 is
+// reserved.
+fn sample_requests() -> List<(Literal, Literal, Text)> {
+  [
+    ("POST", "/accounts", `{"name":"mal","role":"admin"}`),
+    ("POST", "/accounts/3/token", `{}`),
+    ("POST", "/voyages", `{"name":"Autumn round"}`),
+    ("POST", "/sites", json.encode(shoal)),
+    ("PUT", "/sites/1", json.encode(shoal)),
+    ("POST", "/pieces", json.encode(rope("R", 40, 20))),
+    ("POST", "/pieces/1/measurements", `{"wear_percent":5}`),
+    ("POST", "/pieces/9/cut", cut_body("10", "X1", "X2")),
+    ("POST", "/moorings/1/deploy", `{}`),
+    ("POST", "/voyages/1/moorings", `{"site_id":1,"piece_ids":[5,6,7,8]}`),
+    ("DELETE", "/moorings/2", `{}`),
+    ("POST", "/pieces/5/discard", `{}`),
+    ("POST", "/pieces/5/restore", `{}`),
+    ("GET", "/pieces", `{}`),
+    ("GET", "/moorings/1", `{}`),
+    ("GET", "/voyages/1/sites/1/assemblies", `{}`),
+  ]
+}
+
+// ## Callers
+
+test "a request is refused if its token is replaced while it arrives" {
+  set_time_limit(2m)
+  with_server(() => {
+    var ada = add_account("ada", "admin")
+    expect reserve([1, 2, 3, 4], by: put_to_sea()).status() == 201
+    for (method, path, body) in sample_requests() {
+      (reply, token) = replace_token_during(ada, slow => slow.call(method, path, body))
+      expect reply.status() == 401
+
+      ada = with_token("ada", token)
+      expect ada.call(method, path, body).status() is 200..=204
+    }
+  })
+}
+
+// Each name gets its own people and gear, though they all share the deck.
+fn set_up_crew(name: Str) -> Customer {
+  (ada, eve) = (add_account("{name}-ada", "admin"), add_account("{name}-eve", "engineer"))
+  dan = add_account("{name}-dan", "deckhand")
+  (voyage_id, site_id) = (add_voyage(by: dan), add_site(shoal, by: eve))
+  moorings = [1, 2, 3].map(n => {
+    piece_ids = add_shoal_pieces("{n} {name}", 36, by: dan)
+    reserve(piece_ids, voyage_id, site_id, by: dan).int_at("id")
+  })
+
+  rope_id = add_piece(rope("{name} R", 40, 20), by: dan)
+  expect measure(rope_id, 5, by: dan).status() == 201
+  discard(rope_id, by: dan)
+  expect restore(rope_id, by: dan).status() == 204
+  coil_id = add_piece(rope("{name} coil", 200, 100), by: dan)
+  expect dan.post("/pieces/{coil_id}/cut", cut_body("80", "{name} X", "{name} Y")).status() == 201
+  expect deploy(moorings[0], by: dan).status() == 204
+  expect release(moorings[1], by: dan).status() == 204
+  for list in ["/pieces/{rope_id}/measurements", "/voyages/{voyage_id}/moorings"] {
+    next = dan.get("{list}?limit=1").text_at("next")
+    expect dan.get("{list}?after={next}").int_at("items.size") == 1
+  }
+
+  Customer {
+    people: [ada, eve, dan],
+    refused: [(eve, "/accounts/*"), (dan, "/accounts/*"), (dan, "POST PUT DELETE /sites/*")],
+    never_changes: [
+      ([dan], "select site::text from site"),
+      ([eve, dan], "select account::text from account"),
+    ],
+    never_sees: [([ada, eve, dan], "select encode(token_hash, 'hex') from account")],
+  }
+}
+
+test "no route lets a role do more than it may" {
+  set_time_limit(5m)
+  access_test.run(with_server, set_up_crew, [:shared("/*")], read_rows: test_db.rows)
+}
+
+test "no request gets a 500, or breaks one of the database's rules" (seed: request_search.Seed) {
+  set_time_limit(5m)
+  request_search.run(with_server, seed, set_up_crew, requests: 150)
+}
+
+// ## Figures that a write doesn't take
+
+fn is_path_of(pattern: Str, path: Str) -> Bool {
+  pattern.split('/').map(part => if part.starts_with(":") { "#" } else { part }).join("/")
+    == path.split('/').map(part => if part.to_int() is none { part } else { "#" }).join("/")
+}
+
+// The body with a figure that no route takes, in each place where one could hide.
+fn with_stray_figures(body: Str) -> List<Text> {
+  (stray, fields) = (`"depth_m":7`, body.trim_prefix("\{").trim_suffix("}"))
+  beside = if fields == "" { "" } else { ",{fields}" }
+  ["\{{stray}{beside}}", "{body}\{{stray}}", "[\{{stray}}]", "7", "depth_m=7"]
+}
+
+test "no write is accepted with a figure that it would drop" {
+  set_time_limit(2m)
+  with_server(() => {
+    ada = add_account("ada", "admin")
+    expect reserve([1, 2, 3, 4], by: put_to_sea()).status() == 201
+    writes = sample_requests().filter(((method, _, _)) => method != "GET")
+    for (method, pattern) in scenarios.served_routes() {
+      expect method == "GET"
+        or writes.any(write => write.0 == method and is_path_of(pattern, write.1))
+    }
+
+    for (method, path, body) in writes {
+      stored = stored_deck()
+      for spoiled in with_stray_figures(body) {
+        expect ada.call(method, path, spoiled).status() == 400
+      }
+
+      expect stored_deck() == stored and ada.call(method, path, body).status() is 200..=204
+    }
+  })
+}
 
 const half_worn: Str = `{"wear_percent": 50}`
 
@@ -71,218 +185,4 @@ test "a role that's sent with a request for a token is refused, and the last tok
     expect dan.post("/accounts/2/token", `{"role": "admin"}`).status() == 403
     expect dan.get("/voyages").status() == 200
   })
-}
-
-// ## The service beside a model
-
-fn expect_to_show(deck: Deck) {
-  expect read_listings() == deck.listings()
-  for voyage_id in 1..=2 {
-    for site_id in 1..=2 { _ = checked_offers(deck, voyage_id, site_id) }
-  }
-}
-
-test "drawn calls get the model's replies, and leave what it shows" (drawn: Actions) {
-  set_time_limit(5m)
-  with_server(() => {
-    var deck = load_deck()
-    for action in drawn { _ = act(edit deck, action) }
-    expect_to_show(deck)
-  })
-}
-
-// Short runs seldom reach a deployed mooring whose site then changes, so this one is long.
-test "the service agrees with the model after each call of a long voyage" {
-  set_time_limit(5m)
-  with_server(() => {
-    var deck = load_deck(), rng = random.new(1), seen = List<Text>()
-    for _ in 0..1000 {
-      _ = seen.push_unique(act(edit deck, actions.draw(edit rng)))
-      expect_to_show(deck)
-      for mooring in deck.moorings_of(1) + deck.moorings_of(2) {
-        for fault in mooring.faults { _ = seen.push_unique("{mooring.status} {fault.problem}") }
-      }
-    }
-
-    // The run was varied enough to mean something.
-    for outcome in [
-      "record 201",
-      "record 409 tag_taken",
-      "cut 201",
-      "cut 400",
-      "cut 409 already_reserved",
-      "cut 409 not_aboard",
-      "cut 409 not_cuttable",
-      "cut 409 tag_taken",
-      "restore 204",
-      "restore 409 not_discarded",
-      "restore 409 tag_reused",
-      "restore 409 tag_taken",
-      "take_offer 201",
-      "reserve 201",
-      "reserve 409 already_reserved",
-      "reserve 409 not_aboard",
-      "reserve 409 too_weak",
-      "release 204",
-      "release 409 already_deployed",
-      "deploy 204",
-      "deploy 409 not_aboard",
-      "deploy 409 too_weak",
-      "unfit not_aboard",
-      "unfit too_short",
-      "unfit too_weak",
-      "deployed too_heavy",
-      "deployed too_weak",
-    ] {
-      expect seen.has(outcome)
-    }
-  })
-}
-
-// ## Calls at once, and calls that are cut off
-
-// On that deck, each of these changes the outcome of some of the others.
-const rivals: List<Call> = [
-  :deploy(1),
-  :deploy(2),
-  :release(1),
-  :measure(5, 30, :now),
-  :discard(5),
-  :record(actions.gear[4]),
-  :revise(1, Figures { high_tide_depth_m: 36 }),
-  :reserve(1, 1, [2, 5, 10, 6]),
-  :reserve(1, 1, [3, 6, 10, 7]),
-]
-
-test "any two calls at once end as they would one after the other" {
-  set_time_limit(5m)
-  at = each(0..rivals.size)
-  race_each(rivals[at], rivals[at..], load_contested_deck)
-}
-
-test "five calls at once end as they would one after another, however they interleave" {
-  set_time_limit(5m)
-  with_server(() => {
-    deck = load_contested_deck()
-    answered = simulate(only: [], () => send_at_once(rivals[..5]))
-    expect has_serial_order(deck, answered, read_listings())
-  })
-}
-
-// These succeed in turn, once account 2 is added, the crew has put to sea and mooring 1 is
-// reserved.
-fn sample_requests() -> List<(Literal, Literal, Text)> {
-  [
-    ("POST", "/accounts", `{"name":"mal","role":"admin"}`),
-    ("POST", "/accounts/3/token", `{}`),
-    ("POST", "/voyages", `{"name":"Autumn round"}`),
-    ("POST", "/sites", json.encode(shoal)),
-    ("PUT", "/sites/1", json.encode(shoal)),
-    ("POST", "/pieces", json.encode(rope("R", 40, 20))),
-    ("POST", "/pieces/1/measurements", `{"wear_percent":5}`),
-    ("POST", "/pieces/9/cut", cut_body("10", "X1", "X2")),
-    ("POST", "/moorings/1/deploy", `{}`),
-    ("POST", "/voyages/1/moorings", `{"site_id":1,"piece_ids":[5,6,7,8]}`),
-    ("DELETE", "/moorings/2", `{}`),
-    ("POST", "/pieces/5/discard", `{}`),
-    ("POST", "/pieces/5/restore", `{}`),
-    ("GET", "/pieces", `{}`),
-    ("GET", "/moorings/1", `{}`),
-    ("GET", "/voyages/1/sites/1/assemblies", `{}`),
-  ]
-}
-
-test "a request is refused if its token is replaced while it arrives" {
-  set_time_limit(2m)
-  with_server(() => {
-    var ada = add_account("ada", "admin")
-    expect reserve([1, 2, 3, 4], by: put_to_sea()).status() == 201
-    for (method, path, body) in sample_requests() {
-      (reply, token) = replace_token_during(ada, slow => slow.call(method, path, body))
-      expect reply.status() == 401
-
-      ada = with_token("ada", token)
-      expect ada.call(method, path, body).status() is 200..=204
-    }
-  })
-}
-
-// ## Every route, including those that are added later
-
-fn is_path_of(pattern: Str, path: Str) -> Bool {
-  pattern.split('/').map(part => if part.starts_with(":") { "#" } else { part }).join("/")
-    == path.split('/').map(part => if part.to_int() is none { part } else { "#" }).join("/")
-}
-
-// The body with a figure that no route takes, in each place where one could hide.
-fn with_stray_figures(body: Str) -> List<Text> {
-  (stray, fields) = (`"depth_m":7`, body.trim_prefix("\{").trim_suffix("}"))
-  beside = if fields == "" { "" } else { ",{fields}" }
-  ["\{{stray}{beside}}", "{body}\{{stray}}", "[\{{stray}}]", "7", "depth_m=7"]
-}
-
-test "no write is accepted with a figure that it would drop" {
-  set_time_limit(2m)
-  with_server(() => {
-    ada = add_account("ada", "admin")
-    expect reserve([1, 2, 3, 4], by: put_to_sea()).status() == 201
-    writes = sample_requests().filter(((method, _, _)) => method != "GET")
-    for (method, pattern) in scenarios.served_routes() {
-      expect method == "GET"
-        or writes.any(write => write.0 == method and is_path_of(pattern, write.1))
-    }
-
-    for (method, path, body) in writes {
-      stored = stored_deck()
-      for spoiled in with_stray_figures(body) {
-        expect ada.call(method, path, spoiled).status() == 400
-      }
-
-      expect stored_deck() == stored and ada.call(method, path, body).status() is 200..=204
-    }
-  })
-}
-
-// Each name gets its own people and gear, though they all share the deck.
-fn set_up_crew(name: Str) -> Customer {
-  (ada, eve) = (add_account("{name}-ada", "admin"), add_account("{name}-eve", "engineer"))
-  dan = add_account("{name}-dan", "deckhand")
-  (voyage_id, site_id) = (add_voyage(by: dan), add_site(shoal, by: eve))
-  moorings = [1, 2, 3].map(n => {
-    piece_ids = add_shoal_pieces("{n} {name}", 36, by: dan)
-    reserve(piece_ids, voyage_id, site_id, by: dan).int_at("id")
-  })
-
-  rope_id = add_piece(rope("{name} R", 40, 20), by: dan)
-  expect measure(rope_id, 5, by: dan).status() == 201
-  discard(rope_id, by: dan)
-  expect restore(rope_id, by: dan).status() == 204
-  coil_id = add_piece(rope("{name} coil", 200, 100), by: dan)
-  expect dan.post("/pieces/{coil_id}/cut", cut_body("80", "{name} X", "{name} Y")).status() == 201
-  expect deploy(moorings[0], by: dan).status() == 204
-  expect release(moorings[1], by: dan).status() == 204
-  for list in ["/pieces/{rope_id}/measurements", "/voyages/{voyage_id}/moorings"] {
-    next = dan.get("{list}?limit=1").text_at("next")
-    expect dan.get("{list}?after={next}").int_at("items.size") == 1
-  }
-
-  Customer {
-    people: [ada, eve, dan],
-    refused: [(eve, "/accounts/*"), (dan, "/accounts/*"), (dan, "POST PUT DELETE /sites/*")],
-    never_changes: [
-      ([dan], "select site::text from site"),
-      ([eve, dan], "select account::text from account"),
-    ],
-    never_sees: [([ada, eve, dan], "select encode(token_hash, 'hex') from account")],
-  }
-}
-
-test "no route lets a role do more than it may" {
-  set_time_limit(5m)
-  access_test.run(with_server, set_up_crew, [:shared("/*")], read_rows: test_db.rows)
-}
-
-test "no request gets a 500, or breaks one of the database's rules" (seed: request_search.Seed) {
-  set_time_limit(5m)
-  request_search.run(with_server, seed, set_up_crew, requests: 150)
 }
