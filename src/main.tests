@@ -10,7 +10,7 @@ import ./scenes/helpers/calls {
   replace_token_during, reserve, restore,
 }
 import ./scenes/helpers/decks { add_shoal_pieces, load_north_shoal, put_to_sea, rig_north_shoal }
-import ./scenes/helpers/replies { history_of, place_of }
+import ./scenes/helpers/replies { history_of, ids_at, place_of }
 import ./scenes/helpers/samples { rope, shoal }
 import ./scenes/helpers/server { admin, stored_deck, with_server, with_token }
 
@@ -40,6 +40,10 @@ fn sample_requests() -> List<(Literal, Literal, Text)> {
 }
 
 // ## Callers
+
+test "the health check needs no token" {
+  with_server(() => { expect anonymous().get("/healthz").status() == 200 })
+}
 
 test "a request is refused if its token is replaced while it arrives" {
   set_time_limit(2m)
@@ -184,5 +188,14 @@ test "a role that's sent with a request for a token is refused, and the last tok
 
     expect dan.post("/accounts/2/token", `{"role": "admin"}`).status() == 403
     expect dan.get("/voyages").status() == 200
+  })
+}
+
+test "a query parameter that a route doesn't know is ignored" {
+  with_server(() => {
+    load_north_shoal()
+    expect admin().post("/pieces/2/discard?wear_percent=50", "").status() == 204
+    expect history_of(2).size == 1
+    expect ids_at(admin().get("/pieces?colour=red"), "items") == [1, 3, 4]
   })
 }

@@ -11,7 +11,9 @@ import ./helpers/calls {
 }
 import ./helpers/decks { load_long_chain, load_north_shoal, put_to_sea }
 import ./helpers/replies { fields_at, ids_at, is_conflict, offers_in, proposal_in }
-import ./helpers/samples { NewSite, chain, connector, deeper_site, north_shoal, rope }
+import ./helpers/samples {
+  NewSite, a1, anchor, c1, chain, connector, deeper_site, north_shoal, rope, s1, s2,
+}
 import ./helpers/server { admin, with_server }
 
 with scenarios
@@ -42,6 +44,16 @@ test "an offer follows the latest wear" {
     expect offers_in(search(by: dan)) == [[1, 4, 3, 6]]
     discard(3, by: dan)
     expect offers_in(search(by: dan)) == [[1, 4, 7, 6]]
+  })
+}
+
+test "an offer has the lightest anchor that will do, and the lightest of equally short lines" {
+  with_server(() => {
+    more = [chain("C2", 27.5, 380), anchor("A2", 1500), anchor("A3", 1499.99)]
+    load_north_shoal([a1, s1, c1, s2] + more)
+    found = search()
+    expect offers_in(found) == [[6, 2, 5, 4]] and proposal_in(found) == "null"
+    expect fields_at(found, "assemblies.0", ["length_m", "suspended_weight_kg"]) == "27.80 387.00"
   })
 }
 
@@ -114,6 +126,25 @@ test "no cut is proposed of a chain that another voyage holds" {
     expect is_conflict(cut(5, "25.7"), "already_reserved")
     expect release(1).status() == 204
     expect proposal_in(search()) == long_chain_proposal
+  })
+}
+
+test "a proposal may use whole what another voyage holds, and cuts the first of two equal chains" {
+  with_server(() => {
+    load_north_shoal([a1, s1, c1, s2, connector("S3"), chain("C2", 25, 365), chain("C3", 25, 365)])
+    other_voyage = add_voyage()
+    expect reserve([1, 2, 3, 4], other_voyage).status() == 201
+    revise_site(NewSite {
+      ..north_shoal,
+      low_tide_depth_m: 28,
+      high_tide_depth_m: 36,
+      swing_radius_m: 35,
+      buoy_allowed_load_kg: 700,
+    })
+
+    (here, there) = (search(), search(other_voyage))
+    expect offers_in(here) == [] and proposal_in(here) == "A1 S1 C1 S2 C2 S3: 6 12.05 40.00 586.43"
+    expect offers_in(there) == [] and proposal_in(there) == "null"
   })
 }
 

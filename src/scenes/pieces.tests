@@ -2,7 +2,8 @@
 import json
 import server/scenarios
 import ./helpers/calls { add_piece, discard, measure, record }
-import ./helpers/replies { is_conflict }
+import ./helpers/decks { load_north_shoal }
+import ./helpers/replies { ids_at, is_bad_field, is_conflict, is_taken_by, tags_aboard }
 import ./helpers/samples { anchor, chain, connector, with_field }
 import ./helpers/server { admin, with_server }
 
@@ -39,5 +40,31 @@ test "a discarded piece leaves the deck, and frees its tag" {
     expect admin().get("/pieces?place=discarded").int_at("items.0.id") == id
     expect is_conflict(measure(id, 5), "not_aboard")
     expect record(connector("S1")).status() == 201
+  })
+}
+
+test "a piece whose first reading is in the future isn't recorded, and a taken tag is named first" {
+  future = "2099-01-01T00:00:00Z"
+  with_server(() => {
+    load_north_shoal()
+    expect record(connector("S3").worn(0, at: future)).status() == 400 and tags_aboard().size == 4
+    expect is_taken_by(record(connector("S1").worn(0, at: future)), 2, "S1")
+    expect record(connector("S3")).status() == 201
+  })
+}
+
+test "pieces are listed a page at a time" {
+  with_server(() => {
+    load_north_shoal()
+    first = admin().get("/pieces?limit=3")
+    last = admin().get("/pieces?limit=3&after={first.text_at("next")}")
+    expect ids_at(first, "items") == [1, 2, 3]
+    expect ids_at(last, "items") == [4] and not last.body.contains("next")
+
+    for limit in [0, 101] {
+      expect is_bad_field(admin().get("/pieces?limit={limit}"), "limit")
+    }
+
+    expect is_bad_field(admin().get("/pieces?place=lost"), "place")
   })
 }

@@ -5,10 +5,10 @@ import server/test_db
 import /src/model { Deck }
 import ./helpers/beside_model { call_both, record_both }
 import ./helpers/calls {
-  add_voyage, deploy, discard, measure, record, reserve, restore, try_discard,
+  add_piece, add_voyage, cut, deploy, discard, measure, record, reserve, restore, try_discard,
 }
-import ./helpers/decks { rig_north_shoal, with_twins_aboard }
-import ./helpers/replies { is_bad_field, is_taken_by, tags_aboard }
+import ./helpers/decks { load_north_shoal, rig_north_shoal, with_twins_aboard }
+import ./helpers/replies { is_bad_field, is_taken_by, place_of, tags_aboard }
 import ./helpers/samples { chain, connector }
 import ./helpers/server { admin, with_server }
 
@@ -64,6 +64,16 @@ test "a refusal gives the recorded tag exactly, and keeps it out of the log" {
     wait(10s)
     expect since.was_logged("POST /pieces")
     expect not since.was_logged("Shackle") and not since.was_logged("SHACKLE")
+  })
+}
+
+test "a restore and a cut also give the recorded tag exactly" {
+  with_server(() => {
+    load_north_shoal()
+    discard(add_piece(connector(`{id} {tag}`)))
+    expect add_piece(connector(`{ID}{TAG}`)) == 6
+    expect is_taken_by(restore(5), 6, `{ID}{TAG}`)
+    expect is_taken_by(cut(3, "10", "X1", `{id} {tag}`), 6, `{ID}{TAG}`) and place_of(3) == "aboard"
   })
 }
 
