@@ -71,7 +71,7 @@ fn pick<T: Copy>(choices: [T], turn: Int) -> T { choices[turn % choices.size] }
 
 // The piece aboard with this tag, or else the last that was recorded with it.
 fn id_of(deck: Deck, tag: Str) -> Int {
-  if deck.holder_of(tag) is some(holder) { return holder }
+  if deck.aboard_with(tag) is some(id) { return id }
   deck.pieces.keys().last_where(id => model.is_same_tag(deck.pieces[id].gear.tag, tag))
     else panic("it was loaded")
 }

@@ -25,3 +25,15 @@ pub fn check_no_figures(body: http.Body) {
 pub type Saved = http.Noted<db.NoNote, Int>
 
 pub fn saved(id: Int) -> Saved { http.Noted { note: (), reply: id } }
+
+// Makes the reply to every route's failures. It's the library's, except that it shows a taken tag.
+pub fn show_error(request: http.Request, refusal: error.Error) -> http.Response {
+  if refusal.client_code() == "tag_taken" and refusal.sentence() is some((sentence, values)) {
+    var message = sentence
+    for (name, value) in values { message = message.replace("\{{name}}", value) }
+    body = json.object().put("error", message).put("code", refusal.client_code()).finish()
+    return http.json(refusal.status, body)
+  }
+
+  http.json_errors(request, refusal)
+}

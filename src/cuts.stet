@@ -11,12 +11,11 @@ import ./rigging/cut
 import ./rigging/rules
 import ./rigging/sheet { RatedPiece }
 import ./rigging/units { Length }
-import ./stock { NewTag }
+import ./stock
+import ./tags { NewTag }
 
 pub fn add_routes(edit router: http.Router<access.Token>) {
-  router.with_errors(stock.show_taken_tag, group => {
-    group.change_then("POST /pieces/:id/cut", record_cut, created_parts)
-  })
+  router.change_then("POST /pieces/:id/cut", record_cut, created_parts)
 }
 
 data NewCut is Json { length_m: Length, tag: NewTag, rest_tag: NewTag }

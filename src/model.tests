@@ -92,7 +92,7 @@ pub fn Deck.apply(edit self, call: Call, new_ids: [Int]) -> Text {
   match call {
     :record(gear) => {
       if marks(gear.tag) == [] { return "400" }
-      if @holder_of(gear.tag) is not none { return "409 tag_taken" }
+      if @aboard_with(gear.tag) is not none { return "409 tag_taken" }
       first = Reading { wear_percent: 0, when: :at_eight }
       @pieces[new_ids[0]] = Item { gear, place: "aboard", readings: [first] }
       "201"
@@ -110,7 +110,7 @@ pub fn Deck.apply(edit self, call: Call, new_ids: [Int]) -> Text {
     }
     :restore(id) => {
       if @pieces[id].place != "discarded" { return "409 not_discarded" }
-      if @holder_of(@pieces[id].gear.tag) is not none { return "409 tag_taken" }
+      if @aboard_with(@pieces[id].gear.tag) is not none { return "409 tag_taken" }
       if @last_with(@pieces[id].gear.tag) != id { return "409 tag_reused" }
       @pieces[id].place = "aboard"
       "204"
@@ -119,7 +119,7 @@ pub fn Deck.apply(edit self, call: Call, new_ids: [Int]) -> Text {
       if marks(tag) == [] or marks(rest_tag) == [] { return "400" }
       if @cut_refusal(id, length_m) is some(refusal) { return refusal }
       if is_same_tag(tag, rest_tag) { return "400" }
-      if [tag, rest_tag].any(new => (@holder_of(new) else id) != id) { return "409 tag_taken" }
+      if [tag, rest_tag].any(new => (@aboard_with(new) else id) != id) { return "409 tag_taken" }
 
       original = @pieces[id]
       first = Gear { ..original.gear.first_part(length_m), tag }
@@ -186,7 +186,7 @@ fn marks(tag: Str) -> List<Char> {
 pub fn is_same_tag(a: Str, b: Str) -> Bool { marks(a) == marks(b) }
 
 // The lowest id of a piece aboard that has this tag.
-pub fn Deck.holder_of(self, tag: Str) -> Int? {
+pub fn Deck.aboard_with(self, tag: Str) -> Int? {
   @pieces.keys()
     .filter(id => @pieces[id].place == "aboard" and is_same_tag(@pieces[id].gear.tag, tag))
     .min()

@@ -8,24 +8,21 @@ import server/row
 import server/verbs { Verbs }
 import ./access { Crew }
 import ./api { Name, Paging, Saved }
-import ./database { tag_key }
 import ./rigging/assembly { SafeAssembly }
 import ./rigging/cut { Parts }
 import ./rigging/piece { Kind, Piece, Place }
 import ./rigging/sheet { RatedPiece }
 import ./rigging/units { Force, Length, Wear, Weight }
+import ./tags { NewTag }
 
 pub fn add_routes(edit router: http.Router<access.Token>) {
-  router.with_errors(show_taken_tag, group => {
-    group.change_then("POST /pieces", add_piece, created_piece)
-    group.change("POST /pieces/:id/restore", restore)
-  })
-
+  router.change_then("POST /pieces", add_piece, created_piece)
   router.read("GET /pieces", list_pieces)
   router.query("GET /pieces/:id", show_piece)
   router.change_then("POST /pieces/:id/measurements", measure, created_piece)
   router.query("GET /pieces/:id/measurements", list_measurements)
   router.change("POST /pieces/:id/discard", discard)
+  router.change("POST /pieces/:id/restore", restore)
 }
 
 // Every piece, at its latest measured wear. That isn't stored with the piece, so it can't go stale.
@@ -54,10 +51,6 @@ pub fn find_each(crew: Crew, edit tx: Tx, ids: [Int]) -> List<Piece> {
   ids.map(id => by_id.get(id) else fail error.new(404, "there's no piece {id}"))
 }
 
-// These are the blanks that `tag_key` leaves out. An older build's tags may be all blanks.
-pub type NewTag = Name
-  where not it.chars.all(c => c is ' ' | '\u{a0}' | '\t' | '\r' | '\n'), "can't be blank"
-
 data NewPiece is Json {
   tag: NewTag,
   kind: Kind,
@@ -70,15 +63,15 @@ data NewPiece is Json {
 
 fn add_piece(crew: Crew, edit tx: Tx, new: NewPiece) -> Saved {
   // Nothing is saved until the tag has been looked up, and found to be free.
-  claim before Tx.execute_one<Int> { find_holder(_, _, new.tag) returned none }
-  claim before record_wear { find_holder(_, _, new.tag) returned none }
-  claim every find_holder returned holder {
-    holder is none or (fails error.Error(sent) and sent.status == 409 and sent.code == "tag_taken")
+  claim before Tx.execute_one<Int> { tags.find_aboard(_, _, new.tag) returned none }
+  claim before record_wear { tags.find_aboard(_, _, new.tag) returned none }
+  claim every tags.find_aboard returned found {
+    found is none or (fails error.Error(sent) and sent.status == 409 and sent.code == "tag_taken")
   }
 
   error.check(new.weight_kg > 0, "a piece needs a weight")
   error.check(new.length_m > 0 or new.kind is :anchor | :connector, "chain or rope needs a length")
-  if find_holder(crew, edit tx, new.tag) is some(holder) { fail tag_taken(holder) }
+  tags.check_free(crew, edit tx, new.tag)
 
   // If a request at the same moment takes the tag, this transaction is run again, and finds that
   // piece. `on conflict` has that happen in place of an error from the key `tag_once_aboard`.
@@ -95,50 +88,6 @@ fn add_piece(crew: Crew, edit tx: Tx, new: NewPiece) -> Saved {
   })
 
   api.saved(id)
-}
-
-data TagHolder is Row { id: Int, tag: Text }
-
-// The piece aboard that has this tag, in any spelling. Of twins, it's the one with the lowest id.
-fn find_holder(crew: Crew, edit tx: Tx, tag: Str) -> TagHolder? {
-  tx.one<TagHolder>("""
-    select id, tag from {access.pieces(crew)}
-    where place = {Place.aboard} and {tag_key} = (select {tag_key} from (select {tag} as tag) typed)
-    order by id limit 1
-    """)
-}
-
-// The highest id above `id` of a piece that has this tag, in any spelling, wherever that piece is.
-fn find_successor(crew: Crew, edit tx: Tx, id: Int, tag: Str) -> Int? {
-  tx.one<Int>("""
-    select id from {access.pieces(crew)}
-    where id > {id} and {tag_key} = (select {tag_key} from (select {tag} as tag) typed)
-    order by id desc limit 1
-    """)
-}
-
-// An error's own message is logged, so it can't have text that the crew typed. The tag goes beside
-// it, and `show_taken_tag` puts that in the reply.
-fn tag_taken(holder: TagHolder) -> error.Error {
-  claim result.status == 409 and result.code == "tag_taken"
-
-  error.with_sentence(
-    error.conflict("piece {holder.id} is aboard with that tag", code: "tag_taken"),
-    `piece {id} is aboard with the tag "{tag}"`,
-    // The tag is filled in last, as it may have braces.
-    [("id", "{holder.id}"), ("tag", holder.tag)],
-  )
-}
-
-pub fn show_taken_tag(_: http.Request, refusal: error.Error) -> http.Response {
-  if refusal.client_code() == "tag_taken" and refusal.sentence() is some((sentence, values)) {
-    var message = sentence
-    for (name, value) in values { message = message.replace("\{{name}}", value) }
-    body = json.object().put("error", message).put("code", refusal.client_code()).finish()
-    return http.json(refusal.status, body)
-  }
-
-  fail refusal
 }
 
 fn show_piece(crew: Crew, edit tx: Tx, id: Int) -> RatedPiece {
@@ -170,8 +119,8 @@ fn restore(crew: Crew, edit tx: Tx, id: Int, body: http.Body) {
     any find(_, _, found_id) returned found {
       found_id == id
         and found.place == :discarded
-        and find_holder(_, _, found.tag) returned none
-        and find_successor(_, _, id, found.tag) returned none
+        and tags.find_aboard(_, _, found.tag) returned none
+        and tags.find_successor(_, _, id, found.tag) returned none
     }
   }
 
@@ -184,10 +133,10 @@ fn restore(crew: Crew, edit tx: Tx, id: Int, body: http.Body) {
   }
 
   // Discarding freed the tag, so the same gear may be aboard again under another id.
-  if find_holder(crew, edit tx, piece.tag) is some(holder) { fail tag_taken(holder) }
+  tags.check_free(crew, edit tx, piece.tag)
 
   // Or it may have been worn out, deployed or cut under one, which this id wouldn't show.
-  if find_successor(crew, edit tx, id, piece.tag) is some(successor_id) {
+  if tags.find_successor(crew, edit tx, id, piece.tag) is some(successor_id) {
     fail error.conflict("piece {successor_id} has since had that tag", code: "tag_reused")
   }
 
@@ -222,7 +171,7 @@ pub fn find_aboard(crew: Crew, edit tx: Tx, id: Int) -> Piece {
 pub fn save_cut(crew: Crew, edit tx: Tx, id: Int, parts: Parts, tag: Str, rest_tag: Str) {
   // No part is saved until its tag has been found to be free, and to differ from the other's.
   claim before add_part(_, _, _, _, new_tag) {
-    find_holder(_, _, new_tag) returned none and is_same_tag(_, tag, rest_tag) returned false
+    tags.find_aboard(_, _, new_tag) returned none and tags.are_same(_, tag, rest_tag) returned false
   }
 
   claim if succeeds {
@@ -230,23 +179,17 @@ pub fn save_cut(crew: Crew, edit tx: Tx, id: Int, parts: Parts, tag: Str, rest_t
       and add_part(_, _, id, parts.rest, rest_tag) returned _
   }
 
-  if is_same_tag(edit tx, tag, rest_tag) {
+  if tags.are_same(edit tx, tag, rest_tag) {
     fail error.with_field(error.bad_request("can't be the same as tag"), "rest_tag")
   }
 
   // The original leaves the deck first, so that either part may have its tag.
   tx.must_change("update {access.pieces(crew)} set place = {Place.cut} where id = {id}")
-  if find_holder(crew, edit tx, tag) is some(holder) { fail tag_taken(holder) }
-  if find_holder(crew, edit tx, rest_tag) is some(holder) { fail tag_taken(holder) }
+  tags.check_free(crew, edit tx, tag)
+  tags.check_free(crew, edit tx, rest_tag)
 
   add_part(crew, edit tx, id, parts.first, tag)
   add_part(crew, edit tx, id, parts.rest, rest_tag)
-}
-
-fn is_same_tag(edit tx: Tx, tag: Str, other: Str) -> Bool {
-  row.required(tx.one<Bool>("""
-    select count(distinct {tag_key}) = 1 from (values ({tag}), ({other})) typed (tag)
-    """))
 }
 
 fn add_part(crew: Crew, edit tx: Tx, original_id: Int, part: Piece, tag: Str) {
