@@ -15,6 +15,8 @@ import ./cuts
 import ./database
 import ./moorings
 import ./offers
+import ./readings
+import ./restores
 import ./sites
 import ./stock
 import ./voyages
@@ -27,9 +29,9 @@ claim never uses Db.write except [
   sites.add_site,
   sites.replace_site,
   stock.add_piece,
-  stock.record_wear,
   stock.discard,
-  stock.restore,
+  readings.measure,
+  restores.restore,
   stock.save_cut,
   moorings.save_reserved,
   moorings.save_deployed,
@@ -48,6 +50,8 @@ fn add_routes(edit router: http.Router<access.Token>) {
   accounts.add_routes(edit router)
   voyages.add_routes(edit router)
   stock.add_routes(edit router)
+  readings.add_routes(edit router)
+  restores.add_routes(edit router)
   cuts.add_routes(edit router)
   sites.add_routes(edit router)
   moorings.add_routes(edit router)

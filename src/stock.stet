@@ -8,6 +8,7 @@ import server/row
 import server/verbs { Verbs }
 import ./access { Crew }
 import ./api { Name, Paging, Saved }
+import ./readings { Reading }
 import ./rigging/assembly { SafeAssembly }
 import ./rigging/cut { Parts }
 import ./rigging/piece { Kind, Piece, Place }
@@ -19,10 +20,7 @@ pub fn add_routes(edit router: http.Router<access.Token>) {
   router.change_then("POST /pieces", add_piece, created_piece)
   router.read("GET /pieces", list_pieces)
   router.query("GET /pieces/:id", show_piece)
-  router.change_then("POST /pieces/:id/measurements", measure, created_piece)
-  router.query("GET /pieces/:id/measurements", list_measurements)
   router.change("POST /pieces/:id/discard", discard)
-  router.change("POST /pieces/:id/restore", restore)
 }
 
 // Every piece, at its latest measured wear. That isn't stored with the piece, so it can't go stale.
@@ -35,7 +33,9 @@ pub fn pieces(crew: Crew) -> sql.Rows<Piece> {
     """
 }
 
-fn find(crew: Crew, edit tx: Tx, id: Int) -> Piece { error.found(tx.find<Piece>(pieces(crew), id)) }
+pub fn find(crew: Crew, edit tx: Tx, id: Int) -> Piece {
+  error.found(tx.find<Piece>(pieces(crew), id))
+}
 
 // Returns the pieces in the order of `ids`.
 pub fn find_each(crew: Crew, edit tx: Tx, ids: [Int]) -> List<Piece> {
@@ -64,7 +64,7 @@ data NewPiece is Json {
 fn add_piece(crew: Crew, edit tx: Tx, new: NewPiece) -> Saved {
   // Nothing is saved until the tag has been looked up, and found to be free.
   claim before Tx.execute_one<Int> { tags.find_aboard(_, _, new.tag) returned none }
-  claim before record_wear { tags.find_aboard(_, _, new.tag) returned none }
+  claim before readings.record_wear { tags.find_aboard(_, _, new.tag) returned none }
   claim every tags.find_aboard returned found {
     found is none or (fails error.Error(sent) and sent.status == 409 and sent.code == "tag_taken")
   }
@@ -82,7 +82,7 @@ fn add_piece(crew: Crew, edit tx: Tx, new: NewPiece) -> Saved {
     """)
   id = row.required(added)
 
-  record_wear(crew, edit tx, id, Reading {
+  readings.record_wear(crew, edit tx, id, Reading {
     wear_percent: new.wear_percent,
     measured_at: new.measured_at,
   })
@@ -94,7 +94,7 @@ fn show_piece(crew: Crew, edit tx: Tx, id: Int) -> RatedPiece {
   RatedPiece(find(crew, edit tx, id))
 }
 
-fn created_piece(crew: Crew, edit tx: Tx, id: Int) -> Created<RatedPiece>? {
+pub fn created_piece(crew: Crew, edit tx: Tx, id: Int) -> Created<RatedPiece>? {
   Created(show_piece(crew, edit tx, id))
 }
 
@@ -109,44 +109,6 @@ fn discard(crew: Crew, edit tx: Tx, id: Int, body: http.Body) {
   api.check_no_figures(body)
   _ = find_aboard(crew, edit tx, id)
   tx.must_change("update {access.pieces(crew)} set place = {Place.discarded} where id = {id}")
-}
-
-fn restore(crew: Crew, edit tx: Tx, id: Int, body: http.Body) {
-  // Nothing is saved until the piece has been found to be discarded, with a tag that's free and
-  // that no later piece has had.
-  claim never uses db.Db.write except [Tx.try_execute]
-  claim before Tx.try_execute {
-    any find(_, _, found_id) returned found {
-      found_id == id
-        and found.place == :discarded
-        and tags.find_aboard(_, _, found.tag) returned none
-        and tags.find_successor(_, _, id, found.tag) returned none
-    }
-  }
-
-  claim if succeeds { Tx.try_execute returned _ }
-
-  api.check_no_figures(body)
-  piece = find(crew, edit tx, id)
-  if piece.place != :discarded {
-    fail error.conflict("piece {id} isn't discarded", code: "not_discarded")
-  }
-
-  // Discarding freed the tag, so the same gear may be aboard again under another id.
-  tags.check_free(crew, edit tx, piece.tag)
-
-  // Or it may have been worn out, deployed or cut under one, which this id wouldn't show.
-  if tags.find_successor(crew, edit tx, id, piece.tag) is some(successor_id) {
-    fail error.conflict("piece {successor_id} has since had that tag", code: "tag_reused")
-  }
-
-  // An update has no `on conflict`. So if a request at the same moment takes this very spelling,
-  // the key may refuse it, over a piece that this transaction can't see to name.
-  _ = tx.try_execute(
-    "update {access.pieces(crew)} set place = {Place.aboard} where id = {id}"
-  ) catch error.Error { cause: :duplicate("tag_once_aboard"), .. } {
-    fail error.conflict("another piece has just come aboard with that tag", code: "tag_taken")
-  }
 }
 
 pub fn mark_deployed(crew: Crew, edit tx: Tx, safe: SafeAssembly) {
@@ -202,53 +164,10 @@ fn add_part(crew: Crew, edit tx: Tx, original_id: Int, part: Piece, tag: Str) {
     on conflict do nothing returning id
     """))
 
-  // Ids settle which of two readings at one time is the later, so the copies get theirs in order.
-  tx.execute("""
-    insert into {access.measurements(crew)} (piece_id, wear_percent, measured_at)
-    select {id}, wear_percent, measured_at from {access.measurements(crew)}
-    where piece_id = {original_id} order by id
-    """)
+  readings.copy_to_part(crew, edit tx, original_id, id)
 }
 
 // The first part, and then the rest.
 pub fn parts_of(crew: Crew, edit tx: Tx, id: Int) -> List<Piece> {
   tx.all<Piece>("select * from {pieces(crew)} measured where cut_from = {id} order by id")
-}
-
-// ## Measurements
-
-data Reading is Json { wear_percent: Wear, measured_at: Moment? = none }
-data Measurement is Json, Row { id: Int, wear_percent: Wear, measured_at: Moment }
-
-// A reading is a fact, so it's kept even if it makes a reserved mooring unfit.
-fn measure(crew: Crew, edit tx: Tx, id: Int, reading: Reading) -> Saved {
-  _ = find_aboard(crew, edit tx, id)
-  record_wear(crew, edit tx, id, reading)
-  api.saved(id)
-}
-
-fn record_wear(crew: Crew, edit tx: Tx, piece_id: Int, reading: Reading) {
-  now = row.required(tx.one<Moment>("select now()"))
-
-  // A date in the future would hide real measurements until then.
-  if reading.measured_at is some(given) {
-    error.check(given <= now, "measured_at is in the future")
-  }
-
-  // A reading that's taken now is the latest, even if the clock has been put back since the last.
-  latest = tx.one<Moment>("""
-    select measured_at from {access.measurements(crew)} where piece_id = {piece_id}
-    order by measured_at desc limit 1
-    """)
-  measured_at = reading.measured_at else max(now, latest else now)
-  tx.execute("""
-    insert into {access.measurements(crew)} (piece_id, wear_percent, measured_at)
-    values ({piece_id}, {reading.wear_percent}, {measured_at})
-    """)
-}
-
-fn list_measurements(crew: Crew, edit tx: Tx, id: Int, paging: Paging) -> Page<Measurement> {
-  piece = find(crew, edit tx, id)
-  measurements = access.measurements(crew).where("piece_id = {piece.id}")
-  tx.page<Measurement>(measurements, "measured_at desc, id desc", paging.page())
 }
