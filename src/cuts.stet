@@ -7,7 +7,9 @@ import server/verbs { Verbs }
 import ./access { Crew }
 import ./api { Saved }
 import ./moorings
-import ./rigging/cut
+import ./readings
+import ./rigging/cut { Parts }
+import ./rigging/piece { Piece, Place }
 import ./rigging/rules
 import ./rigging/sheet { RatedPiece }
 import ./rigging/units { Length }
@@ -22,7 +24,7 @@ data NewCut is Json { length_m: Length, tag: NewTag, rest_tag: NewTag }
 
 fn record_cut(crew: Crew, edit tx: Tx, id: Int, new: NewCut) -> Saved {
   // What's saved is the requested cut, of chain or rope that's aboard and that no mooring holds.
-  claim before stock.save_cut(_, _, cut_id, parts, tag, rest_tag) {
+  claim before save_cut(_, _, cut_id, parts, tag, rest_tag) {
     cut_id == id
       and tag == new.tag
       and rest_tag == new.rest_tag
@@ -36,7 +38,7 @@ fn record_cut(crew: Crew, edit tx: Tx, id: Int, new: NewCut) -> Saved {
       }
   }
 
-  claim if succeeds { stock.save_cut returned _ }
+  claim if succeeds { save_cut returned _ }
 
   piece = stock.find_aboard(crew, edit tx, id)
   if piece.kind is :anchor | :connector {
@@ -53,12 +55,56 @@ fn record_cut(crew: Crew, edit tx: Tx, id: Int, new: NewCut) -> Saved {
     "has to leave both parts some length and some weight",
   )
 
-  stock.save_cut(crew, edit tx, id, parts, new.tag, new.rest_tag)
+  save_cut(crew, edit tx, id, parts, new.tag, new.rest_tag)
   api.saved(id)
+}
+
+// Replaces the piece with its parts. If a tag is refused, that's rolled back.
+fn save_cut(crew: Crew, edit tx: Tx, id: Int, parts: Parts, tag: Str, rest_tag: Str) {
+  // No part is saved until its tag has been found to be free, and to differ from the other's.
+  claim before add_part(_, _, _, _, new_tag) {
+    tags.find_aboard(_, _, new_tag) returned none and tags.are_same(_, tag, rest_tag) returned false
+  }
+
+  claim if succeeds {
+    add_part(_, _, id, parts.first, tag) returned _
+      and add_part(_, _, id, parts.rest, rest_tag) returned _
+  }
+
+  if tags.are_same(edit tx, tag, rest_tag) {
+    fail error.with_field(error.bad_request("can't be the same as tag"), "rest_tag")
+  }
+
+  // The original leaves the deck first, so that either part may have its tag.
+  tx.must_change("update {access.pieces(crew)} set place = {Place.cut} where id = {id}")
+  tags.check_free(crew, edit tx, tag)
+  tags.check_free(crew, edit tx, rest_tag)
+
+  add_part(crew, edit tx, id, parts.first, tag)
+  add_part(crew, edit tx, id, parts.rest, rest_tag)
+}
+
+fn add_part(crew: Crew, edit tx: Tx, original_id: Int, part: Piece, tag: Str) {
+  id = stock.insert(
+    crew,
+    edit tx,
+    tag,
+    part.kind,
+    part.length_m,
+    part.weight_kg,
+    part.rated_strength_kn,
+    cut_from: original_id,
+  )
+  readings.copy_to_part(crew, edit tx, original_id, id)
+}
+
+// The first part, and then the rest.
+fn parts_of(crew: Crew, edit tx: Tx, id: Int) -> List<Piece> {
+  tx.all<Piece>("select * from {stock.pieces(crew)} measured where cut_from = {id} order by id")
 }
 
 data CutView is Json { parts: List<RatedPiece> }
 
 fn created_parts(crew: Crew, edit tx: Tx, id: Int) -> Created<CutView>? {
-  Created(CutView { parts: stock.parts_of(crew, edit tx, id).map(part => RatedPiece(part)) })
+  Created(CutView { parts: parts_of(crew, edit tx, id).map(part => RatedPiece(part)) })
 }

@@ -32,7 +32,7 @@ claim never uses Db.write except [
   stock.discard,
   readings.measure,
   restores.restore,
-  stock.save_cut,
+  cuts.save_cut,
   moorings.save_reserved,
   moorings.save_deployed,
   moorings.release,
@@ -44,7 +44,7 @@ claim never uses moorings.save_deployed except [moorings.deploy]
 claim never uses stock.mark_deployed except [moorings.save_deployed]
 
 // A cut is saved only by the handler that checks it first.
-claim never uses stock.save_cut except [cuts.record_cut]
+claim never uses cuts.save_cut except [cuts.record_cut]
 
 fn add_routes(edit router: http.Router<access.Token>) {
   accounts.add_routes(edit router)

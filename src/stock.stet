@@ -1,4 +1,4 @@
-// Deckhands record the pieces on deck, and each measurement of their wear.
+// Deckhands record the pieces on deck, list them and discard them.
 import error
 import json { Json }
 import sql { Row }
@@ -73,21 +73,34 @@ fn add_piece(crew: Crew, edit tx: Tx, new: NewPiece) -> Saved {
   error.check(new.length_m > 0 or new.kind is :anchor | :connector, "chain or rope needs a length")
   tags.check_free(crew, edit tx, new.tag)
 
-  // If a request at the same moment takes the tag, this transaction is run again, and finds that
-  // piece. `on conflict` has that happen in place of an error from the key `tag_once_aboard`.
-  added = tx.execute_one<Int>("""
-    insert into {access.pieces(crew)} (tag, kind, length_m, weight_kg, rated_strength_kn)
-    values ({new.tag}, {new.kind}, {new.length_m}, {new.weight_kg}, {new.rated_strength_kn})
-    on conflict do nothing returning id
-    """)
-  id = row.required(added)
-
+  id = insert(crew, edit tx, new.tag, new.kind, new.length_m, new.weight_kg, new.rated_strength_kn)
   readings.record_wear(crew, edit tx, id, Reading {
     wear_percent: new.wear_percent,
     measured_at: new.measured_at,
   })
 
   api.saved(id)
+}
+
+// Puts a piece aboard, and returns its id. The caller has to check its tag first, and to give it a
+// reading afterward.
+pub fn insert(
+  crew: Crew,
+  edit tx: Tx,
+  tag: Str,
+  kind: Kind,
+  length_m: Length,
+  weight_kg: Weight,
+  rated_strength_kn: Force,
+  cut_from: Int? = none,
+) -> Int {
+  // If a request at the same moment takes the tag, this transaction is run again, and finds that
+  // piece. `on conflict` has that happen in place of an error from the key `tag_once_aboard`.
+  row.required(tx.execute_one<Int>("""
+    insert into {access.pieces(crew)} (tag, kind, length_m, weight_kg, rated_strength_kn, cut_from)
+    values ({tag}, {kind}, {length_m}, {weight_kg}, {rated_strength_kn}, {cut_from})
+    on conflict do nothing returning id
+    """))
 }
 
 fn show_piece(crew: Crew, edit tx: Tx, id: Int) -> RatedPiece {
@@ -125,49 +138,4 @@ pub fn find_aboard(crew: Crew, edit tx: Tx, id: Int) -> Piece {
   }
 
   piece
-}
-
-// ## Cuts
-
-// Replaces the piece with its parts. If a tag is refused, that's rolled back.
-pub fn save_cut(crew: Crew, edit tx: Tx, id: Int, parts: Parts, tag: Str, rest_tag: Str) {
-  // No part is saved until its tag has been found to be free, and to differ from the other's.
-  claim before add_part(_, _, _, _, new_tag) {
-    tags.find_aboard(_, _, new_tag) returned none and tags.are_same(_, tag, rest_tag) returned false
-  }
-
-  claim if succeeds {
-    add_part(_, _, id, parts.first, tag) returned _
-      and add_part(_, _, id, parts.rest, rest_tag) returned _
-  }
-
-  if tags.are_same(edit tx, tag, rest_tag) {
-    fail error.with_field(error.bad_request("can't be the same as tag"), "rest_tag")
-  }
-
-  // The original leaves the deck first, so that either part may have its tag.
-  tx.must_change("update {access.pieces(crew)} set place = {Place.cut} where id = {id}")
-  tags.check_free(crew, edit tx, tag)
-  tags.check_free(crew, edit tx, rest_tag)
-
-  add_part(crew, edit tx, id, parts.first, tag)
-  add_part(crew, edit tx, id, parts.rest, rest_tag)
-}
-
-fn add_part(crew: Crew, edit tx: Tx, original_id: Int, part: Piece, tag: Str) {
-  // `on conflict` is for a request that takes the tag at the same moment, as in `add_piece`.
-  id = row.required(tx.execute_one<Int>("""
-    insert into {access.pieces(crew)} (tag, kind, length_m, weight_kg, rated_strength_kn, cut_from)
-    values (
-      {tag}, {part.kind}, {part.length_m}, {part.weight_kg}, {part.rated_strength_kn},
-      {original_id})
-    on conflict do nothing returning id
-    """))
-
-  readings.copy_to_part(crew, edit tx, original_id, id)
-}
-
-// The first part, and then the rest.
-pub fn parts_of(crew: Crew, edit tx: Tx, id: Int) -> List<Piece> {
-  tx.all<Piece>("select * from {pieces(crew)} measured where cut_from = {id} order by id")
 }
