@@ -1,16 +1,16 @@
 // Deckhands record the pieces on deck, list them and discard them.
 import error
 import json { Json }
-import sql { Row }
+import sql
 import server/db { Page, Tx }
 import server/http { Created }
 import server/row
 import server/verbs { Verbs }
 import ./access { Crew }
-import ./api { Name, Paging, Saved }
+import ./api { Paging, Saved }
 import ./readings { Reading }
 import ./rigging/assembly { SafeAssembly }
-import ./rigging/cut { Parts }
+import ./rigging/cut
 import ./rigging/piece { Kind, Piece, Place }
 import ./rigging/sheet { RatedPiece }
 import ./rigging/units { Force, Length, Wear, Weight }

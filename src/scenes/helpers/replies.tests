@@ -1,7 +1,7 @@
 // Reads what the service shows.
 import json { Json }
 import server/scenarios { Reply }
-import /src/model { Tenths }
+import /src/model
 import /src/rigging/assembly { Fault }
 import ./server { admin }
 

@@ -1,7 +1,7 @@
 // Runs the real server beside a database of its own, on a simulated network and clock. The clock
 // starts on 2027-03-01, just after 09:00.
 import sql
-import server/db { Schema }
+import server/db
 import server/scenarios { TestClient, as_user }
 import server/test_db
 import /src/database { Migrations }
