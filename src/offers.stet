@@ -6,10 +6,10 @@ import server/http
 import server/verbs { Verbs }
 import ./access { Crew }
 import ./moorings
+import ./rigging/knapsack { OverBudget }
 import ./rigging/piece { Piece }
 import ./rigging/rules
 import ./rigging/search
-import ./rigging/selection { OverBudget }
 import ./rigging/sheet { Sheet }
 import ./rigging/site { Site }
 import ./rigging/units { Metres }

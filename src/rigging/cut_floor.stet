@@ -1,8 +1,8 @@
 // Tells the search for a cut which pieces aren't worth cutting, before it tries any selection.
 import ./cut
+import ./knapsack { Bounds }
 import ./net_weight
 import ./piece { Piece }
-import ./selection { Bounds }
 import ./units { Kilograms, Metres }
 
 // The least of a piece that a proposal may use.

@@ -4,8 +4,8 @@
 // That's solved for each piece that could be cut, unless cut_floor.stet rules it out.
 import ./cut
 import ./cut_floor { Floor, Measure, Spares, shortest_part }
+import ./knapsack { Bounds, Budget, ByLength }
 import ./piece { Kind, Piece }
-import ./selection { Bounds, Budget, ByLength, OverBudget, Selection }
 import ./units { Kilograms, Metres }
 
 pub data Choice {
@@ -102,8 +102,7 @@ fn best_with(
   lines = Stage(others, count - 1, piece.kind == :rope, measures, beside_part, edit budget)
   joints = Stage(spares.connectors, count + 1, false, measures, try lines.rooms[0][0], edit budget)
 
-  nothing = Map.of_pairs([(Metres(0), Selection { weight: 0, picks: :empty })])
-  wholes = lines.extend(joints.extend(nothing, edit budget), edit budget)
+  wholes = lines.extend(joints.extend(knapsack.nothing_yet(), edit budget), edit budget)
   choices = wholes.filter_map((length, selection) => {
     part_length = max(goal.min_length - length, shortest_part)
     line_weight = selection.weight + cut.share(piece, part_length)
@@ -146,7 +145,7 @@ fn Stage.new(
   edit budget: Budget,
 ) -> Stage {
   cells = (pieces.size + 1) * (count + 1)
-  if cells > selection.max_selections { fail OverBudget {} }
+  knapsack.check_held(cells)
   budget.spend(cells)
 
   var rooms = List.filled(pieces.size + 1, List<Room?>.filled(count, none) + [some(last)])
@@ -184,21 +183,16 @@ fn Stage.extend(self, take start: ByLength, edit budget: Budget) -> ByLength {
     // Fuller selections come first, so that none gets this piece twice.
     for taken in reverse 0..min(at + 1, @count) {
       budget.spend(by_count[taken].size)
-      @add_piece(piece, by_count[taken], edit by_count[taken + 1], @rooms[at + 1][taken + 1])
+      room = @rooms[at + 1][taken + 1]
+      knapsack.add_piece(piece, by_count[taken], edit by_count[taken + 1], (length, weight) => {
+        @fits(room, length, weight)
+      })
+
       by_count[taken].retain((length, kept) => @fits(@rooms[at + 1][taken], length, kept.weight))
     }
 
-    if by_count.sum(selections => selections.size) > selection.max_selections { fail OverBudget {} }
+    knapsack.check_held(by_count.sum(selections => selections.size))
   }
 
   by_count.remove(@count)
-}
-
-fn Stage.add_piece(self, piece: Piece, without: ByLength, edit grown: ByLength, room: Room?) {
-  for shorter, earlier in without {
-    (length, weight) = (shorter + piece.length_m, earlier.weight + piece.weight_kg)
-    if not @fits(room, length, weight) { continue }
-    if grown.get(length) is some(rival) and rival.weight <= weight { continue }
-    grown[length] = Selection { weight, picks: :pick(piece.id, Frozen.of(earlier.picks)) }
-  }
 }

@@ -3,9 +3,10 @@ import ./assembly { SafeAssembly }
 import ./cut
 import ./cut_floor { shortest_part }
 import ./cut_selection { Choice }
+import ./knapsack { Bounds, Budget, OverBudget }
 import ./piece { Kind, Piece }
 import ./rules
-import ./selection { Bounds, Budget, OverBudget, Pool }
+import ./selection { Pool }
 import ./site { Site }
 import ./units { Metres }
 

@@ -1,27 +1,11 @@
 // Selects pieces whose lengths add up to within a range, under a limit on their weight.
 //
-// That's a knapsack problem. For each number of pieces and each total length, only the lightest
-// selection matters, so the work grows with the range of lengths and not with the combinations.
-//
 // A line needs chain for the anchor. So selections that have none yet are kept apart, where they
 // can't displace a heavier one that has some.
+import ./knapsack { Bounds, Budget, ByLength }
 import ./net_weight { Floor }
 import ./piece { Piece }
 import ./units { Kilograms, Metres }
-
-pub data Bounds { min_length: Metres, max_length: Metres, max_weight: Kilograms }
-
-// Limits the work of a search, since some stocks would keep one going for hours.
-pub data Budget { steps_left: Int }
-pub data OverBudget {}
-
-// Limits its memory.
-pub const max_selections = 500_000
-
-pub fn Budget.spend(edit self, steps: Int) {
-  if steps > @steps_left { fail OverBudget {} }
-  @steps_left -= steps
-}
 
 // Pieces that can stand in for each other.
 pub type Pool {
@@ -99,20 +83,6 @@ fn Pool.may_meet(self, goal: Bounds, count: Int, edit budget: Budget) -> Bool {
   floor.allows_with_chain(count, 0, goal.min_length, goal.max_weight)
 }
 
-// A list of ids that shares its tail with the selection that it grew from.
-pub type Picks = empty | pick(Int, Frozen<Picks>)
-pub data Selection { weight: Kilograms, picks: Picks }
-
-// The lightest selection of each total length.
-pub type ByLength = Map<Metres, Selection>
-
-pub fn Picks.ids(self) -> List<Int> {
-  match self {
-    :empty => []
-    :pick(id, earlier) => earlier.value.ids() + [id]
-  }
-}
-
 // Returns the ids of `count` lines, of which at least one is chain, and one more connector that are
 // within `goal`, if there are any. They're the shortest that are, and of those the lightest.
 pub fn shortest(
@@ -124,9 +94,9 @@ pub fn shortest(
 ) -> List<Int>? {
   if not lines.may_meet(connectors.leaves(goal, count + 1, 0), count, edit budget) { return none }
 
-  nothing = Map.of_pairs([(Metres(0), Selection { weight: 0, picks: :empty })])
   for_joints = try lines.leaves_with_chain(goal, count, 0)
-  joints = connectors.extend(nothing, count + 1, ends_line: false, for_joints, edit budget)
+  joints =
+    connectors.extend(knapsack.nothing_yet(), count + 1, ends_line: false, for_joints, edit budget)
   whole = lines.extend(joints, count, ends_line: true, goal, edit budget)
   whole[try whole.keys().min()].picks.ids()
 }
@@ -197,7 +167,7 @@ fn Pool.extend(
 
     held =
       by_count.sum(selections => selections.size) + chainless.sum(selections => selections.size)
-    if held > max_selections { fail OverBudget {} }
+    knapsack.check_held(held)
   }
 
   by_count.remove(count)
@@ -208,10 +178,7 @@ fn add_piece(piece: Piece, edit without: ByLength, edit grown: ByLength, bounds:
   // is one that's too long without it.
   without.retain((length, _) => bounds.min_length - piece.length_m <= length <= bounds.max_length)
 
-  for shorter, selection in without {
-    (length, weight) = (shorter + piece.length_m, selection.weight + piece.weight_kg)
-    if length > bounds.max_length or weight > bounds.max_weight { continue }
-    if grown.get(length) is some(rival) and rival.weight <= weight { continue }
-    grown[length] = Selection { weight, picks: :pick(piece.id, Frozen.of(selection.picks)) }
-  }
+  knapsack.add_piece(piece, without, edit grown, (length, weight) => {
+    length <= bounds.max_length and weight <= bounds.max_weight
+  })
 }
