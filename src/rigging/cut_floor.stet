@@ -1,42 +1,21 @@
 // Tells the search for a cut which pieces aren't worth cutting, before it tries any selection.
 import ./cut
 import ./knapsack { Bounds }
-import ./net_weight
+import ./measures { Measure, by_net_weight }
 import ./piece { Piece }
-import ./units { Kilograms, Metres }
+import ./units { Metres }
 
 // The least of a piece that a proposal may use.
 pub const shortest_part: Metres = 1
 
-// A figure that adds up over the pieces of a line, and that a line within its bounds keeps under a
-// limit. So if the pieces with the least of it are over the limit, there's no such line.
-pub data Measure { per_length: Int, per_weight: Int }
-
-pub const by_shortfall = Measure { per_length: -1, per_weight: 0 }
-pub const by_length = Measure { per_length: 1, per_weight: 0 }
-pub const by_weight = Measure { per_length: 0, per_weight: 1 }
-
-// The credit is in grams for each metre, as in net_weight.stet.
-pub fn by_net_weight(credit: Int) -> Measure { Measure { per_length: -credit, per_weight: 1000 } }
-
-pub fn Measure.of(self, length: Metres, weight: Kilograms) -> Int {
-  length.units * @per_length + weight.units * @per_weight
-}
-
-pub fn Measure.of_piece(self, piece: Piece) -> Int { @of(piece.length_m, piece.weight_kg) }
-
-pub fn Measure.limit(self, goal: Bounds) -> Int {
-  @of(if @per_length > 0 { goal.max_length } else { goal.min_length }, goal.max_weight)
-}
-
-// No part of the piece that a proposal may use has less than this.
-pub fn Measure.least_of_part(self, piece: Piece) -> Int {
-  min(@of_part(piece, shortest_part), @of_part(piece, cut.longest_part(piece)))
+// No part of the piece that a proposal may use has less of the measure than this.
+pub fn least_of_part(measure: Measure, piece: Piece) -> Int {
+  min(of_part(measure, piece, shortest_part), of_part(measure, piece, cut.longest_part(piece)))
 }
 
 // The part's weight isn't rounded up here, so that this changes evenly with its length.
-fn Measure.of_part(self, piece: Piece, length: Metres) -> Int {
-  @of(length, 0) + @of(0, piece.weight_kg) * length.units / piece.length_m.units
+fn of_part(measure: Measure, piece: Piece, length: Metres) -> Int {
+  measure.of(length, 0) + measure.of(0, piece.weight_kg) * length.units / piece.length_m.units
 }
 
 // The pieces that can be used whole beside a part.
@@ -61,7 +40,7 @@ pub fn Spares.new(usable: [Piece], max_line: Metres) -> Spares {
 pub fn Spares.size(self) -> Int { @connectors.size + @lines.size }
 
 // Item n of each list is the least that n spares can have of the measure.
-pub type Floor {
+pub type CutFloor {
   pub readonly measure: Measure,
   connectors: List<Int>,
   lines: List<Int>,
@@ -69,7 +48,7 @@ pub type Floor {
   max_length: Metres,
 }
 
-pub fn Floor.new(spares: Spares, measure: Measure) -> Floor {
+pub fn CutFloor.new(spares: Spares, measure: Measure) -> CutFloor {
   lines = spares.lines.map(line => measure.of_piece(line))
   chain_count = spares.lines.count(line => line.kind == :chain)
   ranked = lines.sorted()
@@ -80,7 +59,7 @@ pub fn Floor.new(spares: Spares, measure: Measure) -> Floor {
     on_chain = [least_chain] + ranked[..at] + ranked[at + 1..]
   }
 
-  Floor {
+  CutFloor {
     measure,
     connectors: running_totals(spares.connectors.map(each => measure.of_piece(each)).sorted()),
     lines: running_totals(ranked),
@@ -97,7 +76,7 @@ fn running_totals(figures: [Int]) -> List<Int> {
 
 // How far under its limit the measure can be, for `count` lengths of which one is a part of
 // `piece`. It's none if the spares are too few, or none of the lengths could be chain.
-fn Floor.slack(self, piece: Piece, count: Int, goal: Bounds) -> Int? {
+fn CutFloor.slack(self, piece: Piece, count: Int, goal: Bounds) -> Int? {
   if piece.kind == :rope and count == 1 { return none }
   totals = if piece.kind == :rope { @lines_on_chain[..] } else { @lines[..] }
   var whole = try totals.get(count - 1)
@@ -107,28 +86,28 @@ fn Floor.slack(self, piece: Piece, count: Int, goal: Bounds) -> Int? {
     whole = max(whole, (try totals.get(count)) - @measure.of_piece(piece))
   }
 
-  @measure.limit(goal) - whole - (try @connectors.get(count + 1)) - @measure.least_of_part(piece)
+  @measure.limit(goal) - whole - (try @connectors.get(count + 1)) - least_of_part(@measure, piece)
 }
 
 // It's false only if no line of `count` lengths, of which one is a part of `piece`, is within
 // `goal`.
-pub fn Floor.allows(self, piece: Piece, count: Int, goal: Bounds) -> Bool {
+pub fn CutFloor.allows(self, piece: Piece, count: Int, goal: Bounds) -> Bool {
   @slack(piece, count, goal) is some(slack) and slack >= 0
 }
 
-// Finding the tightest floor makes about this many.
-pub const tries = 41
+// `tightest` makes two floors in each round of its search, and then the one that it returns.
+pub const tries = 2 * measures.credit_rounds + 1
 
 // The floor on net weight that leaves this cut the least slack. As the credit grows, the slack
 // falls and then rises.
-pub fn tightest(spares: Spares, piece: Piece, count: Int, goal: Bounds) -> Floor {
-  var low = 0, high = net_weight.max_credit
+pub fn tightest(spares: Spares, piece: Piece, count: Int, goal: Bounds) -> CutFloor {
+  var low = 0, high = measures.max_credit
   while low < high {
     middle = (low + high) / 2
-    here = Floor(spares, by_net_weight(middle)).slack(piece, count, goal) else break
-    next = Floor(spares, by_net_weight(middle + 1)).slack(piece, count, goal) else break
+    here = CutFloor(spares, by_net_weight(middle)).slack(piece, count, goal) else break
+    next = CutFloor(spares, by_net_weight(middle + 1)).slack(piece, count, goal) else break
     if next < here { low = middle + 1 } else { high = middle }
   }
 
-  Floor(spares, by_net_weight(low))
+  CutFloor(spares, by_net_weight(low))
 }

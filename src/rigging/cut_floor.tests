@@ -1,5 +1,7 @@
 import random
+import ./measures { by_length, by_shortfall, by_weight }
 import ./samples { new_piece }
+import ./units { Kilograms }
 
 // Five connectors, and then eight lengths of chain or rope.
 fn drawn_stock(edit rng: random.Rng) -> List<Piece> {
@@ -37,7 +39,7 @@ test "a floor never rules out the bounds that some line is right on" {
 
     spares = Spares(stock, total)
     for measure in [by_shortfall, by_length, by_weight, by_net_weight(rng.below(30_000))] {
-      expect Floor(spares, measure).allows(piece, count, goal)
+      expect CutFloor(spares, measure).allows(piece, count, goal)
     }
 
     expect tightest(spares, piece, count, goal).allows(piece, count, goal)

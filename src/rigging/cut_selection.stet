@@ -2,9 +2,11 @@
 //
 // The whole pieces are a knapsack problem, as in selection.stet, and the part makes up the length.
 // That's solved for each piece that could be cut, unless cut_floor.stet rules it out.
+import arrays
 import ./cut
-import ./cut_floor { Floor, Measure, Spares, shortest_part }
+import ./cut_floor { CutFloor, Spares, shortest_part }
 import ./knapsack { Bounds, Budget, ByLength }
+import ./measures { Measure, by_length, by_shortfall, by_weight }
 import ./piece { Kind, Piece }
 import ./units { Kilograms, Metres }
 
@@ -21,6 +23,16 @@ fn Choice.rank(self) -> (Metres, Metres, Kilograms) {
   (@line_length, @piece.length_m, @line_weight)
 }
 
+// A selection is held to each of these, and to the net weight that's tightest for the piece to cut.
+const plain_measures = [by_shortfall, by_length, by_weight]
+const measure_count = plain_measures.size + 1
+
+type Measures = [Measure; measure_count]
+
+fn plain_measures_and(tightest: Measure) -> Measures {
+  arrays.filled_by(at => if at < plain_measures.size { plain_measures[at] } else { tightest })
+}
+
 // Returns the best line within `goal` of at most `max_count` lengths, of which one is a part of a
 // piece in `cuttable`, and at least one is chain.
 pub fn best(
@@ -32,14 +44,10 @@ pub fn best(
 ) -> Choice? {
   spares = Spares(usable, goal.max_length)
   candidates = worth_trying(cuttable)
+  plain_floors = plain_measures.map(measure => CutFloor(spares, measure))
 
-  // The last is replaced as the search goes on. What rules out one piece often rules out the next.
-  var floors = [
-    cut_floor.by_shortfall,
-    cut_floor.by_length,
-    cut_floor.by_weight,
-    cut_floor.by_weight,
-  ].map(measure => Floor(spares, measure))
+  // What rules out one piece often rules out the next.
+  var last_tightest: CutFloor? = none
 
   enough_for = min(spares.lines.size + 1, spares.connectors.size - 1)
   for count in 1..=min(max_count, enough_for) {
@@ -48,13 +56,16 @@ pub fn best(
     for piece in candidates {
       bounds = if leader is some(choice) { choice.bounds_to_beat(piece, goal) } else { goal }
       if bounds.min_length > bounds.max_length { break }
-      if not floors.all(floor => floor.allows(piece, count, bounds)) { continue }
+      if not plain_floors.all(floor => floor.allows(piece, count, bounds)) { continue }
+      if last_tightest is some(floor) and not floor.allows(piece, count, bounds) { continue }
 
       budget.spend(spares.size() * cut_floor.tries)
-      floors[3] = cut_floor.tightest(spares, piece, count, bounds)
-      if not floors[3].allows(piece, count, bounds) { continue }
+      tightest = cut_floor.tightest(spares, piece, count, bounds)
+      is_allowed = tightest.allows(piece, count, bounds)
+      measures = plain_measures_and(tightest.measure)
+      last_tightest = tightest
+      if not is_allowed { continue }
 
-      measures = [floors[0].measure, floors[1].measure, floors[2].measure, floors[3].measure]
       found = best_with(piece, spares, count, bounds, measures, edit budget) else continue
       if leader is some(choice) and choice.rank() <= found.rank() { continue }
       leader = found
@@ -93,9 +104,9 @@ fn best_with(
   measures: Measures,
   edit budget: Budget,
 ) -> Choice? {
-  var beside_part: Room = [0; 4]
+  var beside_part: Room = [0; measure_count]
   for i, measure in measures {
-    beside_part[i] = measure.limit(goal) - measure.least_of_part(piece)
+    beside_part[i] = measure.limit(goal) - cut_floor.least_of_part(measure, piece)
   }
 
   others = spares.lines.filter(line => line.id != piece.id)
@@ -119,10 +130,8 @@ fn best_with(
   }
 }
 
-type Measures = [Measure; 4]
-
 // The most of each measure that a selection may have, if it's to end within the goal.
-type Room = [Int; 4]
+type Room = [Int; measure_count]
 
 // The step of a search that adds exactly `count` of these pieces.
 type Stage {
@@ -154,7 +163,7 @@ fn Stage.new(
       // Chain comes first, so a selection that reaches the rope with nothing has none.
       if needs_chain and taken == 0 and piece.kind == :rope { continue }
       with_piece = rooms[at + 1][taken + 1] else continue
-      var room = rooms[at + 1][taken] else [Int.min_value(); 4]
+      var room = rooms[at + 1][taken] else [Int.min_value(); measure_count]
       for i, measure in measures {
         room[i] = max(room[i], with_piece[i] - measure.of_piece(piece))
       }

@@ -3,9 +3,9 @@
 // A line needs chain for the anchor. So selections that have none yet are kept apart, where they
 // can't displace a heavier one that has some.
 import ./knapsack { Bounds, Budget, ByLength }
-import ./net_weight { Floor }
 import ./piece { Piece }
 import ./units { Kilograms, Metres }
+import ./weight_floor { WeightFloor }
 
 // Pieces that can stand in for each other.
 pub type Pool {
@@ -70,9 +70,9 @@ fn Pool.leaves_with_chain(self, goal: Bounds, count: Int, from: Int) -> Bounds? 
   }
 }
 
-fn Pool.floor(self, count: Int, length: Metres, edit budget: Budget) -> Floor {
-  budget.spend(@size() * net_weight.sorts)
-  Floor(@longest_first, count, length)
+fn Pool.floor(self, count: Int, length: Metres, edit budget: Budget) -> WeightFloor {
+  budget.spend(@size() * weight_floor.sorts)
+  WeightFloor(@longest_first, count, length)
 }
 
 // It's false only if no `count` of the pieces that include chain are within `goal`.

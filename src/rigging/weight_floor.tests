@@ -8,7 +8,7 @@ test "a floor never rules out what some of its pieces add up to" (lines: List<Li
     line => new_piece(1, if line.is_chain { :chain } else { :rope }, line.length_m, line.weight_kg)
   )
   for count in 1..=min(pieces.size, 8) {
-    floor = Floor(pieces, count, aim)
+    floor = WeightFloor(pieces, count, aim)
     for from in 0..=lines.size {
       chosen = lines[from..].filter(line => line.is_chosen)
       (length, weight) = (chosen.sum(line => line.length_m), chosen.sum(line => line.weight_kg))
