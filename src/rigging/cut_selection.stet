@@ -5,7 +5,7 @@
 import arrays
 import ./cut
 import ./cut_floor { CutFloor, Spares, shortest_part }
-import ./knapsack { Bounds, Budget, ByLength }
+import ./knapsack { Bounds, Budget, ByLength, Need }
 import ./measures { Measure, by_length, by_shortfall, by_weight }
 import ./piece { Kind, Piece }
 import ./units { Kilograms, Metres }
@@ -110,8 +110,10 @@ fn best_with(
   }
 
   others = spares.lines.filter(line => line.id != piece.id)
-  lines = Stage(others, count - 1, piece.kind == :rope, measures, beside_part, edit budget)
-  joints = Stage(spares.connectors, count + 1, false, measures, try lines.rooms[0][0], edit budget)
+  line_need = Need { count: count - 1, with_chain: piece.kind == :rope }
+  joint_need = Need { count: count + 1 }
+  lines = Stage(others, line_need, measures, beside_part, edit budget)
+  joints = Stage(spares.connectors, joint_need, measures, try lines.rooms[0][0], edit budget)
 
   wholes = lines.extend(joints.extend(knapsack.nothing_yet(), edit budget), edit budget)
   choices = wholes.filter_map((length, selection) => {
@@ -144,15 +146,15 @@ type Stage {
   rooms: List<List<Room?>>,
 }
 
-// `last` is the room for a selection that has all `count`.
+// `last` is the room for a selection that has all it needs.
 fn Stage.new(
   pieces: [Piece],
-  count: Int,
-  needs_chain: Bool,
+  need: Need,
   measures: Measures,
   last: Room,
   edit budget: Budget,
 ) -> Stage {
+  count = need.count
   cells = (pieces.size + 1) * (count + 1)
   knapsack.check_held(cells)
   budget.spend(cells)
@@ -161,7 +163,7 @@ fn Stage.new(
   for at, piece in reverse pieces {
     for taken in 0..count {
       // Chain comes first, so a selection that reaches the rope with nothing has none.
-      if needs_chain and taken == 0 and piece.kind == :rope { continue }
+      if need.with_chain and taken == 0 and piece.kind == :rope { continue }
       with_piece = rooms[at + 1][taken + 1] else continue
       var room = rooms[at + 1][taken] else [Int.min_value(); measure_count]
       for i, measure in measures {

@@ -43,6 +43,15 @@ pub fn add_piece(
   }
 }
 
+// What a selection still needs: `count` pieces, of which one has to be chain if `with_chain`.
+pub data Need { count: Int, with_chain: Bool = false }
+
+// What's still needed once the piece is added. It's none if that leaves no place for the chain.
+pub fn Need.after(self, piece: Piece) -> Need? {
+  rest = Need { count: @count - 1, with_chain: @with_chain and piece.kind != :chain }
+  if rest.count == 0 and rest.with_chain { none } else { rest }
+}
+
 // ## Limits
 
 // Limits the work of a search, since some stocks would keep one going for hours.

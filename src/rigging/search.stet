@@ -5,8 +5,9 @@ import ./cut_floor { shortest_part }
 import ./cut_selection { Choice }
 import ./knapsack { Bounds, Budget, OverBudget }
 import ./piece { Kind, Piece }
+import ./pool { Pool }
 import ./rules
-import ./selection { Pool }
+import ./selection
 import ./site { Site }
 import ./units { Metres }
 

@@ -1,4 +1,5 @@
 // Tells the search for whole pieces when a line can't end up both long enough and light enough.
+import ./knapsack { Need }
 import ./measures { Credit, Measure, by_net_weight }
 import ./piece { Piece }
 import ./units { Kilograms, Metres }
@@ -52,25 +53,15 @@ fn least_credit(pieces: [Piece], count: Int, length: Metres) -> Credit {
   low
 }
 
-// It's false only if no `count` pieces from position `from` on are that long and that light.
+// It's false only if no pieces from position `from` on that meet the need are that long and that
+// light.
 pub fn WeightFloor.allows(
   self,
-  count: Int,
+  need: Need,
   from: Int,
   min_length: Metres,
   max_weight: Kilograms,
 ) -> Bool {
-  count * @par - @under_par[from] <= @net_weight.of(min_length, max_weight)
-}
-
-// The same, if one of them has to be chain.
-pub fn WeightFloor.allows_with_chain(
-  self,
-  count: Int,
-  from: Int,
-  min_length: Metres,
-  max_weight: Kilograms,
-) -> Bool {
-  over = @over_par[from] else return false
-  count * @par - @under_par[from] + over <= @net_weight.of(min_length, max_weight)
+  over = if need.with_chain { @over_par[from] else return false } else { 0 }
+  need.count * @par - @under_par[from] + over <= @net_weight.of(min_length, max_weight)
 }

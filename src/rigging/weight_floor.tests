@@ -12,9 +12,9 @@ test "a floor never rules out what some of its pieces add up to" (lines: List<Li
     for from in 0..=lines.size {
       chosen = lines[from..].filter(line => line.is_chosen)
       (length, weight) = (chosen.sum(line => line.length_m), chosen.sum(line => line.weight_kg))
-      expect floor.allows(chosen.size, from, length, weight)
+      expect floor.allows(Need { count: chosen.size }, from, length, weight)
       if chosen.any(line => line.is_chain) {
-        expect floor.allows_with_chain(chosen.size, from, length, weight)
+        expect floor.allows(Need { count: chosen.size, with_chain: true }, from, length, weight)
       }
     }
   }
