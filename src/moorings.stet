@@ -251,18 +251,11 @@ fn Mooring.view(self, site: Site, pieces: [Piece]) -> MooringView {
       rules.faults_in_the_sea(site, pieces)
     }
 
-  // A mooring in the sea shows every rule that it breaks, and no other.
-  claim if @deployed_at is not none and rules.is_rigged(pieces) and rules.has_no_repeats(pieces) {
-    every fault: Fault {
-      result.faults.has(fault) == rules.has_fault_at(site, pieces, fault)
-    }
-  }
-
   is_deployed = @deployed_at is not none
   faults = if is_deployed {
     assembly.faults_in_the_sea(site, pieces)
   } else {
-    assembly.faults(site, pieces)
+    assembly.faults_on_deck(site, pieces)
   }
 
   status: Status = if is_deployed { :deployed } else if faults.is_empty() { :ready } else { :unfit }

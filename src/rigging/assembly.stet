@@ -31,18 +31,13 @@ pub fn approve(site: Site, pieces: [Piece]) -> SafeAssembly {
   claim if succeeds { result.site == site and result.pieces == pieces }
   claim if fails Fault(fault) { rules.faults_on_deck(site, pieces).first() == fault }
 
-  if faults(site, pieces).first() is some(fault) { fail fault }
+  if faults_on_deck(site, pieces).first() is some(fault) { fail fault }
   SafeAssembly { site, pieces }
 }
 
-pub fn faults(site: Site, pieces: [Piece]) -> List<Fault> {
+pub fn faults_on_deck(site: Site, pieces: [Piece]) -> List<Fault> {
   claim result == rules.faults_on_deck(site, pieces)
   claim result.is_empty() == rules.is_safe(site, pieces)
-  claim if rules.is_rigged(pieces)
-      and rules.has_no_repeats(pieces)
-      and (every piece in pieces { piece.place == :aboard }) {
-    every fault: Fault { result.has(fault) == rules.has_fault_at(site, pieces, fault) }
-  }
 
   if not is_in_order(pieces) { return [Fault { problem: :out_of_order }] }
   if has_repeats(pieces) { return [Fault { problem: :repeated }] }
@@ -64,9 +59,6 @@ pub fn faults(site: Site, pieces: [Piece]) -> List<Fault> {
 // A deployed mooring's pieces are where they belong, so they're judged as if they were aboard.
 pub fn faults_in_the_sea(site: Site, pieces: [Piece]) -> List<Fault> {
   claim result == rules.faults_in_the_sea(site, pieces)
-  claim if rules.is_rigged(pieces) and rules.has_no_repeats(pieces) {
-    every fault: Fault { result.has(fault) == rules.has_fault_at(site, pieces, fault) }
-  }
 
   aboard = pieces.map(piece => Piece { ..piece, place: :aboard })
   prove rules.is_rigged(aboard) == rules.is_rigged(pieces)
@@ -75,7 +67,7 @@ pub fn faults_in_the_sea(site: Site, pieces: [Piece]) -> List<Fault> {
   prove rules.line_weight(aboard) == rules.line_weight(pieces)
   prove rules.faults_of_the_whole(site, aboard) == rules.faults_of_the_whole(site, pieces)
   proof rules.only_weakness_is_left(site, pieces, aboard)
-  faults(site, aboard)
+  faults_on_deck(site, aboard)
 }
 
 // Why this piece can't be in any mooring at the site, if it can't.

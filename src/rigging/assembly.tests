@@ -3,7 +3,7 @@ import ./samples { chain_and_rope, shoal }
 fn problems_after(change: fn(edit List<Piece>)) -> List<Problem> {
   var pieces = chain_and_rope()
   change(edit pieces)
-  faults(shoal(), pieces).map(fault => fault.problem)
+  faults_on_deck(shoal(), pieces).map(fault => fault.problem)
 }
 
 test "any piece may be worn down to the required strength, and no further" {
@@ -12,7 +12,7 @@ test "any piece may be worn down to the required strength, and no further" {
   pieces[at].wear_percent = 10
   expect approve(shoal(), pieces).pieces == pieces
   pieces[at].wear_percent = 10.1
-  expect faults(shoal(), pieces) == [Fault { problem: :too_weak, piece_id: at + 1 }]
+  expect faults_on_deck(shoal(), pieces) == [Fault { problem: :too_weak, piece_id: at + 1 }]
   expect approve(shoal(), pieces) fails Fault { problem: :too_weak, .. }
 }
 
@@ -70,7 +70,7 @@ test "pieces are named from the anchor up, and then the faults of the whole" {
     min_anchor_weight_kg: 2000,
   }
 
-  expect faults(site, pieces) == [
+  expect faults_on_deck(site, pieces) == [
     Fault { problem: :too_weak, piece_id: 2 },
     Fault { problem: :not_aboard, piece_id: 3 },
     Fault { problem: :too_weak, piece_id: 6 },

@@ -15,20 +15,6 @@ pub spec fn is_safe(site: Site, pieces: [Piece]) -> Bool {
     and can_be_carried(site, pieces)
 }
 
-// Whether rigged pieces have this fault at the site's figures, wherever those pieces are.
-pub spec fn has_fault_at(site: Site, pieces: [Piece], fault: Fault) -> Bool {
-  match fault.problem {
-    :too_weak => any piece in pieces {
-      fault.piece_id == piece.id and not is_strong_enough(site, piece)
-    }
-    :anchor_too_light => fault.piece_id is none and not has_heavy_anchor(site, pieces)
-    :too_short => fault.piece_id is none and not reaches(site, pieces)
-    :swings_too_far => fault.piece_id is none and not keeps_to_circle(site, pieces)
-    :too_heavy => fault.piece_id is none and not can_be_carried(site, pieces)
-    :out_of_order | :repeated | :not_aboard => false
-  }
-}
-
 // An anchor and then chain or rope, with a connector at each joint, including the one at the buoy.
 pub spec fn is_rigged(pieces: [Piece]) -> Bool {
   pieces.size >= 4
@@ -263,6 +249,30 @@ pub proof fn buoy_is_not_overloaded(site: Site, pieces: [Piece], on_bottom: Int)
   require is_safe(site, pieces), 1 <= on_bottom <= pieces.size
 
   claim pieces[on_bottom..].sum(piece => piece.weight_kg.units) <= site.buoy_allowed_load_kg.units
+}
+
+// Whether rigged pieces have this fault at the site's figures, wherever those pieces are.
+spec fn has_fault_at(site: Site, pieces: [Piece], fault: Fault) -> Bool {
+  match fault.problem {
+    :too_weak => any piece in pieces {
+      fault.piece_id == piece.id and not is_strong_enough(site, piece)
+    }
+    :anchor_too_light => fault.piece_id is none and not has_heavy_anchor(site, pieces)
+    :too_short => fault.piece_id is none and not reaches(site, pieces)
+    :swings_too_far => fault.piece_id is none and not keeps_to_circle(site, pieces)
+    :too_heavy => fault.piece_id is none and not can_be_carried(site, pieces)
+    :out_of_order | :repeated | :not_aboard => false
+  }
+}
+
+// A mooring shows every rule that it breaks, and no other, whether it's in the sea or all aboard.
+pub proof fn no_fault_is_hidden(site: Site, pieces: [Piece], fault: Fault) {
+  require is_rigged(pieces), has_no_repeats(pieces)
+
+  claim faults_in_the_sea(site, pieces).has(fault) == has_fault_at(site, pieces, fault)
+  claim if (every piece in pieces { piece.place == :aboard }) {
+    faults_on_deck(site, pieces).has(fault) == has_fault_at(site, pieces, fault)
+  }
 }
 
 // A part that was proposed under its original's id is just as safe once it's a piece of its own.

@@ -183,7 +183,7 @@ test "a large stock that's known to make a mooring gets an offer with no more pi
     stock.push(chain)
     known = rig(stock[0], connectors[..count + 2] + ropes[..count] + [chain])
     site = deep_water(assembly.length(known) - 10, assembly.suspended_weight(known))
-    expect assembly.faults(site, known) == []
+    expect assembly.faults_on_deck(site, known) == []
     expect find(site, stock).assemblies.first() is some(first) and first.pieces.size <= known.size
   }
 }

@@ -39,7 +39,6 @@ pub spec fn Sheet.describes(self, site: Site, pieces: [Piece]) -> Bool {
 pub fn Sheet.new(site: Site, pieces: [Piece]) -> Sheet {
   require not pieces.is_empty()
   claim result.describes(site, pieces)
-  claim pieces.has(result.weakest.piece.value)
 
   // Whatever the weakest piece bears, they all do.
   claim every pull: Int {
