@@ -63,7 +63,7 @@ test "a request is refused if its token is replaced while it arrives" {
 // Each name gets its own people and gear, though they all share the deck.
 fn set_up_crew(name: Str) -> Customer {
   (ada, eve) = (add_account("{name}-ada", "admin"), add_account("{name}-eve", "engineer"))
-  dan = add_account("{name}-dan", "deckhand")
+  dan = add_account("{name}-dan", "deckhand", by: ada)
   (voyage_id, site_id) = (add_voyage(by: dan), add_site(shoal, by: eve))
   moorings = [1, 2, 3].map(n => {
     piece_ids = add_shoal_pieces("{n} {name}", 36, by: dan)

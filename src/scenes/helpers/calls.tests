@@ -9,10 +9,10 @@ import ./server { admin, with_token }
 // ## Accounts, voyages and sites
 
 // Returns a client that's signed in to the new account.
-pub fn add_account(name: Str, role: Str) -> TestClient {
+pub fn add_account(name: Str, role: Str, by: TestClient = admin()) -> TestClient {
   body = json.object().text("name", name).text("role", role).finish()
-  id = admin().post("/accounts", body).int_at("id")
-  with_token(name, admin().post("/accounts/{id}/token", "").text_at("token"))
+  id = by.post("/accounts", body).int_at("id")
+  with_token(name, by.post("/accounts/{id}/token", "").text_at("token"))
 }
 
 // Sends the request with a slow body, and replaces account 2's token before that has all arrived.
