@@ -1,4 +1,4 @@
-// The tables.
+// The tables, and the rules that the database checks from its own rows before it commits a change.
 import sql
 import server/db
 import server/db_rules
@@ -155,7 +155,7 @@ const new_mooring_is_safe: Literal = """
     where site.id = new.site_id)
   """
 
-// Rules 11 and 12. Don't edit this, since it's a part of a step that has run.
+// Rules 11 and 12 of NOTES.md. Don't edit this, since it's a part of a step that has run.
 const cut_is_sound: Literal = """
   old.place <> 'cut' and (new.place <> 'cut' or (
     not exists (select 1 from reservation where reservation.piece_id = new.id)
@@ -174,8 +174,8 @@ const cut_is_sound: Literal = """
       from piece part where part.cut_from = new.id)))
   """
 
-// Rule 16. A Literal can't take in `tag_key`, so this spells that out, and its index still serves.
-// Don't edit this, since it's a part of a step that has run.
+// Rule 16 of NOTES.md. A Literal can't take in `tag_key`, so this spells that out, and its index
+// still serves. Don't edit this, since it's a part of a step that has run.
 const restored_is_last_with_tag: Literal = """
   old.place = 'aboard' or new.place <> 'aboard' or not exists (
     select 1 from piece later

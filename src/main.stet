@@ -1,5 +1,5 @@
 // A buoy crew's service, which assembles moorings from the stock on deck. NOTES.md lists the rules
-// that must always hold. database.stet has the tables, and access.stet says who may do what.
+// that must always hold. database.stet has the schema, and access.stet says who may do what.
 
 import cores
 import keys

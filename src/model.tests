@@ -1,5 +1,5 @@
 // A plain model of the deck, written from README.md and NOTES.md. It uses none of the service's
-// code, so a slip there isn't repeated here. main.tests sets the two side by side.
+// code, so a slip there isn't repeated here. scenes/helpers/beside_model.tests compares the two.
 import format
 import json { Json }
 

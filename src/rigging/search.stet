@@ -1,4 +1,5 @@
-// Finds short assemblies for a site. selection.stet proposes them, and assembly.stet decides.
+// Finds short assemblies for a site. selection.stet and cut_selection.stet choose the pieces, and
+// assembly.stet decides whether they're safe.
 import ./assembly { SafeAssembly }
 import ./cut
 import ./cut_floor { shortest_part }
