@@ -24,35 +24,35 @@ There are none.
 18. A write is never accepted with a figure in its body silently dropped.
 
 ## Other rules
-- Wear is the percentage of thickness lost at the thinnest place, and strength falls with the cross-section: 10% of wear leaves 81% of the rating.
-- The suspended weight is everything but the anchor, at its weight on deck, since a hard pull lifts the whole line off the bottom. There is no credit for buoyancy or for chain that rests on the seabed.
-- The swing has no allowance for stretch or drag. The engineer takes any off `swing_radius_m`.
-- The shortest assembly is the one with the fewest pieces, and it comes first. One with more pieces is offered only if its line is shorter.
-- An anchor holds if it's strong enough and has the least anchor weight that the engineer gave the site, which may be 0.
+
+### What an engineer should know
+- The suspended weight is the whole line's weight on deck, since a hard pull lifts it all off the bottom. There is no credit for buoyancy or for chain that rests on the seabed.
+- An anchor is taken to hold if it's strong enough and has the site's least anchor weight, which may be 0.
 - Every connector fits every piece, so no sizes are recorded.
-- Two voyages may reserve one piece. The first to deploy it gets it, and the other's mooring becomes unfit.
-- A mooring is made of whole pieces, so a cut has to be recorded before its part can be reserved. A cut uses up no length.
-- An anchor's own length doesn't count toward the reach.
-- A part's readings are copies of the original's, with ids of their own.
-- A part can't reuse its original's tag if that's only blanks, or if a twin aboard has it too.
-- A proposal cuts only a piece that no mooring holds, but its whole pieces may be reserved on other voyages, as in any offer.
-- Of proposals that are equally good, the one that cuts the piece with the lowest id is given.
-- The search takes the lightest anchor that will do, and puts chain below rope. Of equally short lines it takes the lightest.
-- Of equally weak pieces, the one nearest the anchor is named.
-- Strength and swing are compared exactly. When they're shown, a piece's strength is rounded down, and the required strength and the swing are rounded up.
-- The latest measurement is the one with the latest `measured_at`, and on a tie the one entered last. It counts even if it shows less wear, so that a mistake can be corrected. A time in the future is refused.
-- A backdated reading doesn't count over a later one, even if it shows more wear. It's kept in the piece's history.
-- A reading with no `measured_at` always becomes the latest. If the clock has been put back behind the piece's last reading, it's given that reading's time.
+- Strength and swing are compared before they're rounded. Of equally weak pieces, the one nearest the anchor is named.
+
+### Pieces and readings
+- The latest reading is the one with the latest `measured_at`, and on a tie the one entered last, even if it shows less wear. An undated one is dated now, or at the piece's last reading if the clock has been put back behind that. A time in the future is refused.
 - To correct any figure but wear, discard the piece and record it again.
-- If a restore loses its tag to a request at the same moment, its `tag_taken` may not name the other piece. A retry does.
-- An older build's piece with a blank tag can be restored, unless a piece aboard or a later piece has a blank tag too.
-- A new measurement, a changed site or a discarded piece is always accepted, even if it makes a reserved mooring unfit. An unfit mooring keeps its pieces until it's released.
-- The crew may reserve any safe assembly, and not only one that the search offered. It may have rope below chain, or no chain. A site may have several moorings on a voyage, such as a spare.
-- A search gives up after 100 million steps, or once it holds 500,000 partial assemblies, and then says that it wasn't exhaustive. The search for a cut has 50 million steps of its own, and the same limit on what it holds. It proposes nothing if it gives up.
-- A deployed mooring can't be released, and its pieces can't be measured. Recovered gear is recorded as new pieces, with fresh wear.
-- Faults name the pieces from the anchor up, and then come `anchor_too_light`, `too_short`, `swings_too_far` and `too_heavy`. A list that's out of order has that fault alone, and otherwise so does one with a repeat.
-- A deployed mooring stays `deployed`, and shows the same faults, in the same order, as it would if its pieces were aboard at their last measured wear. So it never shows `not_aboard`.
-- In an undeployed mooring, a piece that has left the deck is named once, as `not_aboard`, even if it's also too weak.
-- Changing the data by hand isn't a supported way to work. The database's own check of a mooring covers strength, weight, reach and swing, and only the routes check the order, the anchor's weight and that the pieces are aboard.
+- A part's readings are copies of the original's, with ids of their own.
+
+### Tags
+- A blank is a space, a no-break space, a tab, a carriage return or a line feed. A new piece or part can't have a tag of only blanks. An older build's blank tags all count as the same tag, and are restored like any other.
+- `tag_taken` names the lowest id aboard with the tag, and `tag_reused` the highest id that has had it. If a restore loses its tag to a request at the same moment, its `tag_taken` may name none, but a retry does.
+
+### Moorings
+- The crew may reserve any safe assembly, and not only one that was offered. A site may have several moorings on a voyage, such as a spare.
+- Two voyages may reserve one piece. The first to deploy it gets it, and the other's mooring becomes unfit. A cut of it is refused with the lowest of their moorings' ids.
+- A reading, a changed site or a discard is accepted even if it makes a reserved mooring unfit. An unfit mooring keeps its pieces until it's released.
+- Faults name the pieces from the anchor up, and then come `anchor_too_light`, `too_short`, `swings_too_far` and `too_heavy`. A piece that has left the deck is named once, as `not_aboard`, even if it's also too weak. A list that's out of order has that fault alone, and otherwise so does one with a repeat.
+- A deployed mooring stays `deployed`, and its pieces can't be measured. It shows the faults that it would if they were aboard at their last measured wear.
+
+### The search
+- Of equally short lines, the lightest is offered.
+- The best proposal has the fewest pieces, then the shortest line, then cuts the shortest piece, then has the lightest line, and then cuts the lowest id.
+- A search gives up after 100 million steps, or once it holds 500,000 partial assemblies. The search for a cut has 50 million steps of its own, and the same limit on what it holds. It proposes nothing if it gives up.
+
+### Requests and stored data
 - A request gets 401 if its token is replaced while it's arriving. One that's already being carried out counts as having come first.
-- A token that an older build handed out for account 1 gets 401, like any unknown token.
+- A write that takes no figures refuses a body after it has checked the caller, and before it looks for the id.
+- Changing the data by hand isn't supported. Only the routes check a mooring's order, its anchor's weight and that its pieces are aboard.

@@ -29,7 +29,7 @@ data Offers { assemblies: List<Sheet>, with_cut: WithCut?, is_exhaustive: Bool }
 Offers is Json { writes_null = true }
 
 // Whether the sheet is that of a safe assembly for the site, rigged from free pieces as
-// NOTES.md says.
+// README.md says.
 spec fn is_offer(site: Site, free: [Piece], sheet: Sheet) -> Bool {
   pieces = sheet.pieces.map(rated => rated.piece.value)
   rules.is_safe(site, pieces)

@@ -22,7 +22,7 @@ pub data Sheet is Json {
   suspended_weight_kg: Kilograms,
 }
 
-// Whether the sheet lists these pieces, with each figure exact or rounded as NOTES.md says.
+// Whether the sheet lists these pieces, with each figure exact or rounded as README.md says.
 pub spec fn Sheet.describes(self, site: Site, pieces: [Piece]) -> Bool {
   @pieces.map(rated => rated.piece.value) == pieces
     and (every rated in @pieces {
