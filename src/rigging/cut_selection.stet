@@ -2,7 +2,6 @@
 //
 // The whole pieces are a knapsack problem, as in selection.stet, and the part makes up the length.
 // That's solved for each piece that could be cut, unless cut_floor.stet rules it out.
-import arrays
 import ./cut
 import ./cut_floor { CutFloor, Spares, shortest_part }
 import ./knapsack { Bounds, Budget, ByLength, Need }
@@ -30,7 +29,9 @@ const measure_count = plain_measures.size + 1
 type Measures = [Measure; measure_count]
 
 fn plain_measures_and(tightest: Measure) -> Measures {
-  arrays.filled_by(at => if at < plain_measures.size { plain_measures[at] } else { tightest })
+  var all: Measures = [tightest; measure_count]
+  for at, measure in plain_measures { all[at] = measure }
+  all
 }
 
 // Returns the best line within `goal` of at most `max_count` lengths, of which one is a part of a
